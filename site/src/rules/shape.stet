@@ -56,4 +56,4 @@ fn row(north: Int, east: Int, down: Int) -> Vector {
 }
 
 // The angle by which poles typically lean toward a direction that has this share of them.
-pub fn lean(share: F64) -> F64 { share.sqrt().asin().to_degrees() }
+pub fn lean(share: F64) -> F64 { min(share, 1.0).sqrt().asin().to_degrees() }

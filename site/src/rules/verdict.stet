@@ -1,0 +1,88 @@
+// Decides whether an area's poles form one cluster, or the arc of a fold.
+import ./fabric { Outcrop }
+import ./fabric_proofs { are_all_within_20_degrees, close_layers_are_tight }
+import ./shape { Shape, lean, shape_of }
+import ./vector { Vector }
+
+// Some arc passes through any two points, so two outcrops show nothing.
+pub const least_outcrops = 3
+
+// How far poles may typically lie from an arc, or from the middle of a loose cluster, in degrees.
+const widest_arc = 15.0
+const widest_cluster = 30.0
+
+// A compass is good to about 2°, so a closer fit than that is luck. This is its squared sine.
+const compass_error = 0.0012
+
+// `margin` is the radius in degrees of a 95% confidence cone round the direction.
+pub data Estimate { direction: Vector, margin: F64 }
+
+// A cluster's estimate is its mean pole, and a fold's is its axis.
+pub type Verdict = too_few | cluster(Estimate) | fold(Estimate) | scatter
+
+pub type Kind = too_few | cluster | fold | scatter
+
+pub fn judge(outcrops: [Outcrop]) -> Verdict {
+  claim (result is :too_few) == (outcrops.size < 3)
+  claim if outcrops.size >= 3 and fabric.of_area(outcrops).is_tight() { result is :cluster(_) }
+
+  // Nobody is sent looking for a fold in layers that are all much the same.
+  claim if are_all_within_20_degrees(outcrops) { result is not :fold(_) }
+
+  if outcrops.size < least_outcrops { return :too_few }
+  whole = fabric.of_area(outcrops)
+  prove if are_all_within_20_degrees(outcrops) { whole.is_tight() } by {
+    close_layers_are_tight(outcrops)
+  }
+
+  found = shape_of(whole)
+  Shape { most, middle, least } = found
+  is_arc = is_drawn_out(found) and lean(least.share) <= widest_arc
+  is_loose_cluster = not is_drawn_out(found) and lean(middle.share + least.share) <= widest_cluster
+
+  // Tightness comes first, since a tiny cluster can happen to be shaped like an arc.
+  if whole.is_tight() or is_loose_cluster {
+    margin = confidence_angle(most.share, middle.share, outcrops.size)
+    :cluster(Estimate { direction: most.direction, margin })
+  } else if is_arc {
+    margin = confidence_angle(middle.share, least.share, outcrops.size)
+    :fold(Estimate { direction: least.direction, margin })
+  } else {
+    :scatter
+  }
+}
+
+// Whether Woodcock's K, which is ln(most / middle) / ln(middle / least), is less than 1.
+fn is_drawn_out(found: Shape) -> Bool {
+  found.middle.share * found.middle.share > found.most.share * found.least.share
+}
+
+// A principal direction is least sure toward the one whose share is nearest its own. This is its
+// standard error that way, scaled by the F distribution with 2 and n - 2 degrees of freedom.
+// It counts outcrops and not readings, so measuring one again can't make the page surer.
+fn confidence_angle(larger: F64, smaller: F64, outcrop_count: Int) -> F64 {
+  scale = F64(20).pow(2.0 / F64(outcrop_count - 2)) - 1.0
+  (scale * larger * max(smaller, compass_error)).sqrt().atan2(larger - smaller).to_degrees()
+}
+
+pub fn Verdict.kind(self) -> Kind {
+  match self {
+    :too_few => :too_few
+    :cluster(_) => :cluster
+    :fold(_) => :fold
+    :scatter => :scatter
+  }
+}
+
+pub fn Verdict.estimate(self) -> Estimate? {
+  match self {
+    :cluster(estimate) | :fold(estimate) => estimate
+    else => none
+  }
+}
+
+// How many degrees apart two answers are, or none unless both are folds or both are clusters.
+pub fn Verdict.distance_to(self, other: Verdict) -> F64? {
+  if @kind() != other.kind() { return none }
+  (try @estimate()).direction.angle_to((try other.estimate()).direction)
+}

@@ -1,0 +1,91 @@
+import random
+import ./helpers { measured_once, outcrops_of, pole_on_fold }
+import ./layer { Bearing, Layer }
+import ./vector { Line }
+
+type Wobble = Int where -6 <= it <= 6
+
+fn axis_of(angles: [(Int, Int)]) -> Line? {
+  :fold(axis) = judge(outcrops_of(angles)) else return none
+  axis.direction.as_line()
+}
+
+expect judge([]) is :too_few
+expect judge(outcrops_of([(40, 90), (40, 270)])) is :too_few
+expect axis_of([(40, 90), (0, 0), (40, 270)]) == Line { plunge: 0, trend: 0 }
+expect axis_of([(90, 10), (90, 250), (90, 130)]) == Line { plunge: 90, trend: 0 }
+
+// Each of these has an apparent dip of atan(tan 45° × cos 60°) = 26.6° toward the north.
+expect axis_of([(45, 60), (45, 300), (27, 0)]) == Line { plunge: 27, trend: 0 }
+
+// These lie exactly on an arc, but it's only 20° long.
+expect judge(outcrops_of([(30, 90), (35, 90), (45, 90), (50, 90)])) is :cluster(_)
+
+// These are too far apart to be tight, but are spread evenly round the flat.
+expect judge(outcrops_of([(22, 0), (22, 90), (22, 180), (22, 270)])) is :cluster(_)
+expect judge(outcrops_of([(40, 0), (40, 90), (40, 180), (40, 270)])) is :scatter
+expect judge(outcrops_of([(70, 0), (70, 90), (70, 180), (70, 270)])) is :scatter
+expect judge(outcrops_of([(0, 0), (90, 0), (90, 90)])) is :scatter
+
+test "two limbs are a fold once they differ by 30°" {
+  expect judge(outcrops_of([(14, 90), (14, 90), (14, 270), (14, 270)])) is :cluster(_)
+  expect judge(outcrops_of([(15, 90), (15, 90), (15, 270), (15, 270)])) is :fold(_)
+}
+
+test "the axis of any fold is found to within a degree" (line: Line) {
+  axis = vector.toward(F64(line.trend), F64(line.plunge))
+  outcrops =
+    [-50.0, -20.0, 10.0, 45.0].map(roll => measured_once(pole_on_fold(axis, roll).as_layer()))
+  expect judge(outcrops) is :fold(found) and found.direction.angle_to(axis) < 1.0
+}
+
+test "a tight cluster has no axis, wherever it is" (
+  middle: Layer,
+  wobbles: List<(Wobble, Wobble)>,
+) {
+  pole = vector.pole_of(middle)
+  (level, steep) = pole.crosswise()
+  poles =
+    wobbles.map(((along, across)) => pole.turned(level, F64(along)).turned(steep, F64(across)))
+  expected = if poles.size < 3 { Kind.too_few } else { Kind.cluster }
+  expect judge(poles.map(it => measured_once(it.as_layer()))).kind() == expected
+}
+
+test "it doesn't matter which side a vertical layer was measured from" (
+  others: List<Outcrop>,
+  direction: Bearing,
+) {
+  one_side = judge(others + outcrops_of([(90, direction)]))
+  expect one_side == judge(others + outcrops_of([(90, (direction + 180) % 360)]))
+}
+
+test "neither repeats nor order change the verdict" (first: Outcrop, others: List<Outcrop>) {
+  repeated = Outcrop { ..first, layers: first.layers.flat_map(it => List.filled(7, it)) }
+  expect judge(others + [first]) == judge((others + [repeated]).reversed())
+}
+
+// About normal, with a standard deviation of 5°.
+fn noise(edit dice: random.Rng) -> F64 { (dice.float() + dice.float() + dice.float() - 1.5) * 10.0 }
+
+test "the margin covers the truth 95 times in 100, and half of it doesn't" {
+  count = each(6, 12, 30)
+  is_folded = each(true, false)
+  truth = vector.toward(40.0, 20.0)
+  (level, steep) = truth.crosswise()
+  var dice = random.new(7), misses = List<F64>()
+  for _ in 0..400 {
+    poles = List.filled_by(count, i => {
+      if is_folded {
+        pole_on_fold(truth, 120.0 * F64(i) / F64(count) - 60.0).turned(truth, noise(edit dice))
+      } else {
+        truth.turned(level, noise(edit dice)).turned(steep, noise(edit dice))
+      }
+    })
+
+    found = judge(poles.map(it => measured_once(it.as_layer()))).estimate() else panic("no answer")
+    misses.push(found.direction.angle_to(truth) / found.margin)
+  }
+
+  expect misses.count(miss => miss <= 1.0) >= 380
+  expect misses.count(miss => miss <= 0.5) < 380
+}
