@@ -1,6 +1,8 @@
 // Rocks whose structure is known, for the tests to measure.
+import time { Date }
 import ./fabric { Outcrop }
 import ./layer { Layer }
+import ./reading { Reading }
 import ./vector { Vector }
 
 // One outcrop for each (dip, direction).
@@ -14,4 +16,10 @@ pub fn measured_once(measured: Layer) -> Outcrop { Outcrop { name: "Crag", layer
 pub fn pole_on_fold(axis: Vector, roll: F64) -> Vector {
   (level, steep) = axis.crosswise()
   steep.turned(level, roll)
+}
+
+pub fn june(day: Int) -> Date { Date.of(2026, 6, day) else panic("June has no such day") }
+
+pub fn taken(day: Int, outcrop: Str, dip: Int, direction: Int) -> Reading {
+  Reading { day: june(day), outcrop, layer: Layer { dip, direction } }
 }

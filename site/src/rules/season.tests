@@ -1,0 +1,60 @@
+import ./helpers { june, taken }
+import ./layer { Layer }
+import ./vector
+import ./verdict { Estimate }
+
+type Few = Int where 1 <= it <= 6
+
+// A night on which the axis is level, so that its movement is just the change in its trend.
+fn fold_night(trend: F64, new_outcrops: Int = 1) -> Night {
+  axis = Estimate { direction: vector.toward(trend, 0.0), margin: 5.0 }
+  Night { day: june(1), readings: 1, new_outcrops, verdict: :fold(axis) }
+}
+
+fn standing_after(trends: [F64]) -> Standing { standing_of(trends.map(trend => fold_night(trend))) }
+
+expect standing_after([]) == :no_answer
+expect standing_after([40.0]) == :untested
+expect standing_after([40.0, 43.0]) == :settling(1)
+expect standing_after([40.0, 43.1]) == :moving
+expect standing_after([40.0, 47.9]) == :moving
+expect standing_after([40.0, 48.0]) == :upset
+expect standing_after([10.0, 40.0, 41.0, 40.0]) == :settling(2)
+expect standing_after([10.0, 40.0, 41.0, 40.0, 41.0]) == :settled(3)
+expect standing_after([359.0, 1.0, 180.0, 0.0]) == :settled(3)
+expect standing_after([40.0, 40.0, 40.0, 40.0, 50.0]) == :upset
+
+test "a slow drift never settles" {
+  expect standing_after([40.0, 42.0, 44.0, 46.0, 48.0, 50.0]) == :settling(1)
+}
+
+test "days at old outcrops don't settle anything" {
+  revisits = List.filled(5, fold_night(40.0, new_outcrops: 0))
+  expect standing_of([fold_night(40.0)] + revisits) == :untested
+}
+
+test "a change of kind is an upset, even if the direction is the same" {
+  fold = fold_night(40.0)
+  same = fold.verdict.estimate() else panic("a fold has an axis")
+  other = Night { ..fold, verdict: each(Verdict.cluster(same), Verdict.scatter) }
+  expect standing_of([fold, fold, fold, fold, other]) == :upset
+}
+
+test "each night is judged on the readings up to then, in whatever order they were entered" (
+  lines: List<(Few, Few, Layer)>,
+) {
+  readings = lines.map(((day, place, it)) => taken(day, "Stop {place}", it.dip, it.direction))
+  days = june(1).through(june(6)).filter(day => readings.any(it => it.day == day))
+  expected = days.map(day => {
+    before = reading.by_outcrop(readings.filter(it => it.day < day))
+    after = reading.by_outcrop(readings.filter(it => it.day <= day))
+    Night {
+      day,
+      readings: readings.count(it => it.day == day),
+      new_outcrops: after.size - before.size,
+      verdict: judge(after.values()),
+    }
+  })
+
+  expect nights_of(readings) == expected
+}
