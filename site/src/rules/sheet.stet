@@ -1,0 +1,76 @@
+// Readings as a CSV file, for a backup or a spreadsheet.
+import csv
+import time { Date }
+import ./entry { Entry, Notation }
+import ./reading { Reading }
+
+pub data Unreadable { message: Text }
+
+pub fn write(readings: [Reading]) -> Text {
+  var sheet = csv.Writer.for_people(',', [:general, :words, :general, :general, :words])
+  sheet.write_row(["date", "outcrop", "dip", "dip direction", "note"])
+  for it in readings {
+    sheet.write_row(["{it.day}", it.outcrop, "{it.layer.dip}", "{it.layer.direction}", it.note])
+  }
+
+  // The mark at the start tells a spreadsheet that the file is in UTF-8.
+  "\u{feff}{sheet.take_text()}"
+}
+
+// One bad line fails the whole file, so that nothing is left out unnoticed.
+pub fn read(text: Str, today: Date) -> List<Reading> fails Unreadable {
+  read_rows(text, today) catch csv.ParseError(error) {
+    fail Unreadable { message: "Line {error.line}: {error.kind.message()}." }
+  }
+}
+
+fn read_rows(text: Str, today: Date) -> List<Reading> {
+  var rows = csv.named_reader(text, csv.guess_separator(text))
+  rows.rename_columns(name => name.trim().lower_ascii().replace("_", " "))
+  notation = notation_of(rows.names) else fail Unreadable {
+    message: "The first line has to name these columns: date, outcrop, dip, and dip direction or strike.",
+  }
+
+  var readings = List<Reading>()
+  while rows.next() {
+    readings.push(entry_in(rows, notation).reading(notation, today) catch mistake {
+      fail Unreadable { message: "Line {rows.line}: {mistake.message}" }
+    })
+  }
+
+  readings
+}
+
+fn notation_of(columns: [Text]) -> Notation? {
+  if not (columns.has("date") and columns.has("outcrop") and columns.has("dip")) { return none }
+  Notation.all.first_where(notation => columns.has(notation.label.lower_ascii()))
+}
+
+fn entry_in(row: csv.Reader, notation: Notation) -> Entry {
+  Entry {
+    day: Date.parse(cell(row, "date").trim()),
+    outcrop: cell(row, "outcrop"),
+    dip: cell(row, "dip"),
+    bearing: cell(row, notation.label.lower_ascii()),
+    note: cell(row, "note"),
+  }
+}
+
+fn cell(row: csv.Reader, column: Str) -> Text { csv.unescape_formula(row.get(column) else "") }
+
+// The incoming readings that aren't in the book yet, so that importing a file twice adds nothing.
+// A reading can really be taken twice, so each one in the book accounts for only one in the file.
+pub fn not_yet_in(book: [Reading], incoming: [Reading]) -> List<Reading> {
+  var unmatched = Map<Reading, Int>()
+  for known in book { unmatched.get_or_insert(essence(known), 0) += 1 }
+
+  var fresh = List<Reading>()
+  for arrival in incoming {
+    edit count = unmatched.get_or_insert(essence(arrival), 0)
+    if count > 0 { count -= 1 } else { fresh.push(arrival) }
+  }
+
+  fresh
+}
+
+fn essence(taken: Reading) -> Reading { Reading { ..taken, outcrop: taken.place(), note: "" } }

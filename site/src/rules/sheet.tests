@@ -1,0 +1,31 @@
+import unicode
+import ./helpers { june, taken }
+import ./layer { Layer }
+
+test "what's written is read back" (lines: List<(Text, Layer, Text)>) {
+  readings = lines.map(((name, layer, note)) => {
+    Reading { day: june(1), outcrop: unicode.trim("{name}1"), layer, note: unicode.trim(note) }
+  })
+
+  expect read(write(readings), june(1)) == readings
+}
+
+test "a sheet may have strikes, semicolons, and its columns in any order" {
+  text = "Strike;Dip;Rock;Outcrop;Date\n300;34,6;shale;Crag;2026-06-02\n"
+  expect read(text, june(9)) == [taken(2, "Crag", 35, 30)]
+}
+
+test "a bad sheet is refused, with the line that's wrong" {
+  start = "date,outcrop,dip,dip_direction\n2026-06-01,Crag,30,100\n"
+  expect read("{start}2026-06-01,Crag,100,30", june(9)) fails Unreadable {
+    message: "Line 3: Dip is from 0° (flat) to 90° (vertical).",
+  }
+
+  expect read(each("", "name,age\nAda,36", "{start}\"Crag"), june(9)) fails Unreadable { .. }
+}
+
+test "only what's new is taken from a sheet, though a real repeat is kept" {
+  (first, second) = (taken(1, "Crag", 30, 100), taken(2, "Crag", 30, 100))
+  expect not_yet_in([first], [first, first, second]) == [first, second]
+  expect not_yet_in([first], [Reading { ..first, outcrop: "CRAG", note: "Shale" }]) == []
+}
