@@ -1,0 +1,50 @@
+// The areas and their readings, which are saved in the browser.
+import json { Json }
+import storage
+import ./examples/examples { Example }
+import ./rules/reading { Reading }
+
+// `serial` keeps areas and readings in the order in which they were added.
+pub data Area { key id: Text, serial: Int, name: Text, is_example: Bool = false }
+Area is Json
+
+pub data Logged { key id: Text, serial: Int, area_id: Text, reading: Reading }
+Logged is Json
+
+live saved_areas = storage.records<Area>("areas")
+live saved_readings = storage.records<Logged>("readings")
+live has_had_examples = storage.slot("has had examples", false)
+
+pub live is_loading = @saved_areas.is_loading or @saved_readings.is_loading
+pub live areas = @saved_areas.all.values().sorted_by(area => area.serial)
+pub live log = @saved_readings.all.values().sorted_by(it => (it.reading.day, it.serial))
+
+task offer_examples_once {
+  run while not @is_loading
+
+  if @areas.is_empty() and not @has_had_examples.value { add_examples() }
+  @has_had_examples.set(true)
+}
+
+// The ids are fixed, so that two tabs that open at once don't each add a copy.
+pub fn add_examples() {
+  for example in Example.all {
+    area = Area {
+      id: example.name,
+      serial: next_area_serial(),
+      name: example.title,
+      is_example: true,
+    }
+
+    put_area(area)
+    for serial, taken in example.readings() {
+      put(Logged { id: "{area.id}-{serial}", serial, area_id: area.id, reading: taken })
+    }
+  }
+}
+
+fn next_area_serial() -> Int { (@areas.last()?.serial else 0) + 1 }
+
+fn put_area(area: Area) { @saved_areas.set(area.id, area) }
+
+fn put(logged: Logged) { @saved_readings.set(logged.id, logged) }

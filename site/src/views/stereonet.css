@@ -1,0 +1,33 @@
+figure { margin: 0; }
+.net { display: block; width: 100%; max-width: 34rem; margin-inline: auto; }
+
+.paper { fill: var(--card); stroke: var(--foreground); stroke-width: 1.2; }
+.ruling { fill: none; stroke: var(--ruling); stroke-width: 0.6; }
+.tick { stroke: var(--foreground); }
+
+text { fill: var(--muted-foreground); font-size: 10px; text-anchor: middle; dominant-baseline: central; }
+.cardinal { fill: var(--foreground); font: 600 15px var(--font-heading); }
+
+.dot { fill: var(--pencil); fill-opacity: 0.85; stroke: var(--card); stroke-width: 0.7; }
+.dot.fresh { fill: var(--fresh); fill-opacity: 1; stroke: var(--foreground); }
+
+.answer { pointer-events: none; }
+.arc { fill: none; stroke: var(--fold); stroke-width: 2.2; stroke-linecap: round; }
+.margin { fill: none; stroke: var(--kind); stroke-width: 1.3; stroke-dasharray: 4 3; }
+.trail { fill: none; stroke: var(--kind); opacity: 0.7; }
+.earlier { fill: var(--card); stroke: var(--kind); }
+.axis { fill: var(--kind); stroke: var(--card); }
+.mean { stroke: var(--kind); stroke-width: 2.5; stroke-linecap: round; }
+
+figcaption {
+  display: flex;
+  flex-wrap: wrap;
+  justify-content: center;
+  gap: 0.25rem 1rem;
+  min-height: 1lh;
+  color: var(--muted-foreground);
+  font-size: 0.8rem;
+}
+
+figcaption span { display: inline-flex; align-items: center; gap: 0.3rem; }
+figcaption svg { width: 1rem; }

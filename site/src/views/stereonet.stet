@@ -1,0 +1,111 @@
+// The circular plot, with a point for each reading.
+import ../drawing/net
+import ../rules/reading { Reading }
+import ../rules/vector { pole_of }
+import ../rules/verdict { Estimate }
+import ../viewing
+import ../words
+
+pub view Stereonet() {
+  <figure>
+    <svg
+      class="net"
+      viewBox="-230 -230 460 460"
+      role="img"
+      aria-label="Plot of {viewing.readings.size.with_noun("reading", "readings")}"
+    >
+      <Paper/>
+      match viewing.answer {
+        :fold(axis) => <path class="arc" d={net.great_circle(axis.direction)}/>
+        else => {}
+      }
+      for i, taken in viewing.readings key i { <Dot taken={taken}/> }
+      if viewing.answer.estimate() is some(estimate) { <Answer estimate={estimate}/> }
+    </svg>
+    <Legend/>
+  </figure>
+}
+
+view Paper() {
+  <circle class="paper" r={net.radius}/>
+  <path class="ruling" d={net.grid()}/>
+  for degrees in 0..360 by 10 {
+    <line
+      class="tick"
+      y1="-200"
+      y2={if degrees % 30 == 0 { -207 } else { -204 }}
+      transform="rotate({degrees})"
+    />
+  }
+  for i, label in ["N", "030", "060", "E", "120", "150", "S", "210", "240", "W", "300", "330"]
+      key i {
+    rim = net.plot(vector.toward(F64(i) * 30.0, 0.0))
+    <text class.cardinal={i % 3 == 0} x={rim.x * 1.1} y={rim.y * 1.1}>{label}</text>
+  }
+}
+
+view Dot(taken: Reading) {
+  live at = net.plot(pole_of(taken.layer))
+  live place = taken.place()
+
+  outcrop = viewing.outcrops.get(@place) else return
+
+  <circle
+    class="dot"
+    class.fresh={taken.day == viewing.day}
+    cx={@at.x}
+    cy={@at.y}
+    r={net.dot_radius(outcrop.layers.size)}
+    data-tip="{outcrop.name}, {words.short_date(taken.day)}: {words.layer_angles(taken.layer)}"
+  />
+}
+
+// The fold's axis or the cluster's mean, with its margin and where it was on earlier nights.
+view Answer(estimate: Estimate) {
+  live kind = viewing.answer.kind()
+  live trail = viewing.nights
+    .filter(night => night.verdict.kind() == @kind)
+    .filter_map(night => night.verdict.estimate()?.direction)
+  live at = net.plot(estimate.direction)
+
+  <g class="answer kind-{@kind.name}">
+    <path class="margin" d={net.ring(estimate.direction, estimate.margin)}/>
+    <path class="trail" d={net.path(@trail)}/>
+    for i, earlier in @trail.map(net.plot) key i {
+      <circle class="earlier" cx={earlier.x} cy={earlier.y} r="2"/>
+    }
+    <g class="marker" transform="translate({@at.x} {@at.y})"><Marker is_axis={@kind == :fold}/></g>
+  </g>
+}
+
+view Marker(is_axis: Bool) {
+  if is_axis {
+    <path class="axis" d="M0,-8L8,0L0,8L-8,0Z"/>
+  } else {
+    <path class="mean" d="M0,-9V9M-9,0H9"/>
+  }
+}
+
+view Legend() {
+  live kind = viewing.answer.kind()
+
+  <figcaption class="kind-{@kind.name}">
+    if viewing.day is some(day) {
+      <Key label={words.short_date(day)}><circle class="dot fresh" r="6"/></Key>
+      <Key label="Earlier"><circle class="dot" r="6"/></Key>
+    }
+    if viewing.answer.estimate() is not none {
+      <Key label={if @kind == :fold { "Axis" } else { "Mean" }}>
+        <Marker is_axis={@kind == :fold}/>
+      </Key>
+      <Key label="95% margin"><circle class="margin" r="8"/></Key>
+    }
+    if @kind == :fold {
+      <Key label="Best arc"><path class="arc" d="M-9,6Q-3,-6 9,-6"/></Key>
+    }
+  </figcaption>
+}
+
+view Key(label: Str, children: view()) {
+  <span><svg viewBox="-10 -10 20 20" aria-hidden="true">children()</svg>{label}</span>
+}
