@@ -17,7 +17,8 @@
 .kind-cluster { --kind: var(--cluster); }
 .kind-too_few, .kind-scatter { --kind: var(--muted-foreground); }
 
-body { background: var(--page); }
+html, body { background: var(--page); }
+h2 { font-family: var(--font-heading); font-size: 1.3rem; }
 .book { max-width: 86rem; margin-inline: auto; padding: 1rem clamp(1rem, 3vw, 2rem) 3rem; }
 
 .masthead { display: flex; align-items: center; gap: 0.8rem; margin-bottom: 0.5rem; }
@@ -27,7 +28,11 @@ body { background: var(--page); }
 
 .eyebrow { color: var(--muted-foreground); font-size: 0.8rem; }
 
+.area-bar { display: flex; align-items: center; gap: 0.5rem; }
+.area-bar [role="tablist"] { flex: 1; min-width: 0; }
+
 .spread {
+  margin-top: 1rem;
   display: grid;
   grid-template-columns: minmax(0, 1.15fr) minmax(0, 1fr) 19rem;
   gap: 1.25rem 2rem;

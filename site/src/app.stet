@@ -1,36 +1,48 @@
+import icons { Icon }
+import widgets/dialog
 import widgets/tabs
 import widgets/tooltips
-import ./book
+import ./book { Area }
 import ./viewing
+import ./views/areas { AreaBar, AreaDialog, NoAreas }
 import ./views/finding { Finding }
 import ./views/stereonet { Stereonet }
 
+claim before book.delete_area(_) { dialog.confirm returned true }
+
 view Page() {
   <div class="book">
-    <header class="masthead">
-      <img src="/icon.svg" alt="" width="40" height="40"/>
-      <hgroup>
-        <h1>"Rock Tilt Field Book"</h1>
-        <p>"Log each day's dips, and see whether they're still changing the answer."</p>
-      </hgroup>
-    </header>
-    if not book.is_loading and viewing.area is some(area) {
-      <tabs.Tabs
-        id="areas"
-        aria-label="Areas"
-        items={book.areas}
-        selected={area}
-        on.select={viewing.open_area(value.id)}
-      >
-        view label(it) { {it.name} }
-      </tabs.Tabs>
-      <tabs.Panel id="areas">
-        <main class="spread" key={area.id}>
-          <section class="plot" aria-label="Plot"><Stereonet/></section>
-          <Finding/>
-        </main>
-      </tabs.Panel>
+    <Masthead/>
+    if book.is_loading {
+      <p class="muted">"Opening the book…"</p>
+    } else if viewing.area is some(area) {
+      <AreaBar area={area}/>
+      <tabs.Panel id="areas"><Spread area={area} key={area.id}/></tabs.Panel>
+    } else {
+      <NoAreas/>
     }
+    <AreaDialog/>
+    <dialog.ConfirmDialog/>
     <tooltips.Tooltips/>
   </div>
+}
+
+view Masthead() {
+  <header class="masthead">
+    <img src="/icon.svg" alt="" width="40" height="40"/>
+    <hgroup>
+      <h1>"Rock Tilt Field Book"</h1>
+      <p class="wide-only">
+        "Log each day's dips, and see whether they're still changing the answer."
+      </p>
+    </hgroup>
+    <button on.click={areas.start_new_area()}><Icon name={icons.plus}/>"New area"</button>
+  </header>
+}
+
+view Spread(area: Area) {
+  <main class="spread" aria-label={area.name}>
+    <section class="plot" aria-label="Plot"><Stereonet/></section>
+    <Finding/>
+  </main>
 }

@@ -1,5 +1,6 @@
 // The areas and their readings, which are saved in the browser.
 import json { Json }
+import page
 import storage
 import ./examples/examples { Example }
 import ./rules/reading { Reading }
@@ -41,6 +42,20 @@ pub fn add_examples() {
       put(Logged { id: "{area.id}-{serial}", serial, area_id: area.id, reading: taken })
     }
   }
+}
+
+// Returns the new area's id.
+pub fn add_area(name: Str) -> Text {
+  area = Area { id: page.uuid(), serial: next_area_serial(), name }
+  put_area(area)
+  area.id
+}
+
+pub fn rename_area(id: Str, name: Str) { @saved_areas.change(id, area => area.name = name) }
+
+pub fn delete_area(id: Str) {
+  for logged in @log.filter(it => it.area_id == id) { @saved_readings.remove(logged.id) }
+  @saved_areas.remove(id)
 }
 
 fn next_area_serial() -> Int { (@areas.last()?.serial else 0) + 1 }

@@ -1,0 +1,99 @@
+// The row of areas, and how one is added, renamed or deleted.
+import icons { Icon }
+import unicode
+import widgets/dialog
+import widgets/menus
+import widgets/tabs
+import ../book { Area }
+import ../viewing
+
+type Naming = new_area | renaming(Area)
+
+var naming: Naming? = none
+
+pub fn start_new_area() { @naming = :new_area }
+
+action ask_to_delete(area: Area) {
+  skip if running
+
+  readings = viewing.log.size.with_noun("reading", "readings")
+  detail = "It has {readings}. This can't be undone."
+  if await dialog.confirm(
+    "Delete {area.name}?",
+    detail: detail,
+    accept: "Delete",
+    is_destructive: true,
+  ) {
+    book.delete_area(area.id)
+  }
+}
+
+pub view AreaBar(area: Area) {
+  <div class="area-bar">
+    <tabs.Tabs
+      id="areas"
+      aria-label="Areas"
+      items={book.areas}
+      selected={area}
+      on.select={viewing.open_area(value.id)}
+    >
+      view label(it) { {it.name} }
+    </tabs.Tabs>
+    <menus.Menu class="ghost icon" aria-label="This area">
+      view label() { <Icon name={icons.ellipsis}/> }
+      <menus.MenuItem on.click={@naming = :renaming(area)}>"Rename area"</menus.MenuItem>
+      <menus.MenuItem on.click={ask_to_delete(area)}>"Delete area"</menus.MenuItem>
+    </menus.Menu>
+  </div>
+}
+
+pub view NoAreas() {
+  <main class="empty">
+    <h2>"A blank book"</h2>
+    <p>"Start an area for each stretch of ground that might hold one structure."</p>
+    <div class="row">
+      <button class="primary" on.click={start_new_area()}>"Start an area"</button>
+      <button on.click={book.add_examples()}>"Bring back the examples"</button>
+    </div>
+  </main>
+}
+
+pub view AreaDialog() {
+  match @naming {
+    some(:new_area) => <NameForm title="Start an area" area={none} key="new"/>
+    some(:renaming(area)) => <NameForm title="Rename {area.name}" area={area} key={area.id}/>
+    none => {}
+  }
+}
+
+view NameForm(title: Str, area: Area?) {
+  var typed: Text = area?.name else ""
+  live name = unicode.trim(@typed)
+  live is_taken = book.areas.any(
+    other => other.id != area?.id and unicode.name_key(other.name) == unicode.name_key(@name)
+  )
+
+  fn save() {
+    if area is some(known) {
+      book.rename_area(known.id, @name)
+    } else {
+      viewing.open_area(book.add_area(@name))
+    }
+
+    @naming = none
+  }
+
+  <dialog.Dialog aria-label={title} on.close={@naming = none}>
+    <form on.submit={save()}>
+      <h2>{title}</h2>
+      <label>"Name" <input value={edit @typed} autocomplete="off" maxlength="60" autofocus/></label>
+      if @is_taken {
+        <p class="danger" role="alert">"Another area has that name."</p>
+      }
+      <footer>
+        <button type="button" on.click={@naming = none}>"Cancel"</button>
+        <button class="primary" disabled={@name.is_empty() or @is_taken}>"Save"</button>
+      </footer>
+    </form>
+  </dialog.Dialog>
+}

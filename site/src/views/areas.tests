@@ -1,0 +1,51 @@
+import test_tabs { open_tab }
+import ../steps { open_new_area, shown, start_area }
+
+with test_tabs
+
+test "a new area is empty, and is still there after it's renamed and reloaded" {
+  tab = open_new_area()
+  tab.click("This area")
+  tab.click("Rename area")
+  tab.type("Name", " Upper Glen ")
+  tab.click("Save")
+  tab.reload()
+  expect shown(tab, "[role=tab]") == "Kestrel Ridge | North Quarry | Upper Glen"
+  expect shown(tab, ".tally") == "0 readings at 0 outcrops"
+}
+
+test "an area's name can't be blank or taken" {
+  tab = open_tab("/")
+  tab.click("New area")
+  expect tab.is_disabled("Save")
+  tab.type("Name", "north quarry")
+  tab.press("enter")
+  expect tab.is_visible("Another area has that name.")
+  tab.click("Cancel")
+  expect shown(tab, "[role=tab]") == "Kestrel Ridge | North Quarry"
+}
+
+test "deleting asks first, and the examples come back only when they're asked for" {
+  tab = open_tab("/")
+  for (answer, left) in [
+    ("Cancel", "Kestrel Ridge | North Quarry"),
+    ("Delete", "North Quarry"),
+    ("Delete", ""),
+  ] {
+    tab.click("This area")
+    tab.click("Delete area")
+    tab.click(answer)
+    expect shown(tab, "[role=tab]") == left
+  }
+
+  tab.reload()
+  tab.click("Bring back the examples")
+  expect shown(tab, ".tally") == "43 readings at 19 outcrops"
+}
+
+test "an area that's started in one tab appears in another, without taking it over" {
+  (first, second) = (open_tab("/"), open_tab("/"))
+  start_area(second, "Glen")
+  expect shown(first, "[role=tab]") == "Kestrel Ridge | North Quarry | Glen"
+  expect shown(first, ".tally") == "43 readings at 19 outcrops"
+}
