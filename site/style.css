@@ -38,3 +38,12 @@ h2 { font-family: var(--font-heading); font-size: 1.3rem; }
   gap: 1.25rem 2rem;
   align-items: start;
 }
+
+.log-form { gap: 0.7rem; padding: 1rem 1.1rem; }
+.log-form > .primary, .log-form .segmented { width: 100%; }
+.log-form .segmented button { flex: auto; }
+.log-form p { margin: 0; font-size: 0.8rem; }
+.receipt { min-height: 1lh; overflow-wrap: anywhere; }
+.example-note { padding-top: 0.7rem; border-top: 1px solid var(--border); }
+.angles { display: grid; grid-template-columns: 1fr 1fr; gap: 0.7rem; }
+.angles input { width: 100%; min-width: 0; }

@@ -6,6 +6,7 @@ import ./book { Area }
 import ./viewing
 import ./views/areas { AreaBar, AreaDialog, NoAreas }
 import ./views/finding { Finding }
+import ./views/log_form { LogForm }
 import ./views/stereonet { Stereonet }
 
 claim before book.delete_area(_) { dialog.confirm returned true }
@@ -44,5 +45,6 @@ view Spread(area: Area) {
   <main class="spread" aria-label={area.name}>
     <section class="plot" aria-label="Plot"><Stereonet/></section>
     <Finding/>
+    <LogForm area={area}/>
   </main>
 }

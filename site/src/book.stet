@@ -58,6 +58,13 @@ pub fn delete_area(id: Str) {
   @saved_areas.remove(id)
 }
 
+pub fn add_readings(area_id: Str, readings: [Reading]) {
+  first = (@log.map(it => it.serial).max() else 0) + 1
+  for i, taken in readings {
+    put(Logged { id: page.uuid(), serial: first + i, area_id, reading: taken })
+  }
+}
+
 fn next_area_serial() -> Int { (@areas.last()?.serial else 0) + 1 }
 
 fn put_area(area: Area) { @saved_areas.set(area.id, area) }

@@ -14,3 +14,14 @@ pub fn open_new_area() -> BrowserTab {
 }
 
 pub fn shown(tab: BrowserTab, selector: Str) -> Text { tab.texts(css(selector)).join(" | ") }
+
+pub fn log(tab: BrowserTab, outcrop: Str, dip: Int, direction: Int) {
+  tab.type("Outcrop", outcrop)
+  tab.type("Dip", "{dip}")
+  tab.type("Dip direction", "{direction}")
+  tab.press("enter")
+}
+
+pub fn position(tab: BrowserTab, circle: Str) -> Text {
+  ["cx", "cy"].map(name => tab.attribute(css(circle), name) else "?").join(",")
+}

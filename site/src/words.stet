@@ -45,6 +45,14 @@ pub fn about_layers(mean: Layer) -> Text {
   }
 }
 
+pub fn about_layer(it: Layer) -> Text {
+  match it.dip {
+    0 => "This layer lies flat."
+    90 => "This layer is vertical, and runs {both_ways(layer.turn(it.direction, 90))}."
+    else => "This layer dips {it.dip}° to the {compass(it.direction)}."
+  }
+}
+
 fn both_ways(along: Bearing) -> Text { "{compass(along % 180)} to {compass(along % 180 + 180)}" }
 
 expect [0, 22, 23, 337, 338].map(compass) == ["north", "north", "northeast", "northwest", "north"]

@@ -11,7 +11,9 @@ text { fill: var(--muted-foreground); font-size: 10px; text-anchor: middle; domi
 .dot { fill: var(--pencil); fill-opacity: 0.85; stroke: var(--card); stroke-width: 0.7; }
 .dot.fresh { fill: var(--fresh); fill-opacity: 1; stroke: var(--foreground); }
 
-.answer { pointer-events: none; }
+.pending { fill: var(--fresh); fill-opacity: 0.35; stroke: var(--foreground); stroke-dasharray: 2 3; }
+
+.answer, .pending { pointer-events: none; }
 .arc { fill: none; stroke: var(--fold); stroke-width: 2.2; stroke-linecap: round; }
 .margin { fill: none; stroke: var(--kind); stroke-width: 1.3; stroke-dasharray: 4 3; }
 .trail { fill: none; stroke: var(--kind); opacity: 0.7; }

@@ -1,5 +1,7 @@
 // The circular plot, with a point for each reading.
 import ../drawing/net
+import ../logging
+import ../rules/layer { Layer }
 import ../rules/reading { Reading }
 import ../rules/vector { pole_of }
 import ../rules/verdict { Estimate }
@@ -21,6 +23,7 @@ pub view Stereonet() {
       }
       for i, taken in viewing.readings key i { <Dot taken={taken}/> }
       if viewing.answer.estimate() is some(estimate) { <Answer estimate={estimate}/> }
+      if logging.pending is some(pending) { <Pending layer={pending}/> }
     </svg>
     <Legend/>
   </figure>
@@ -58,6 +61,16 @@ view Dot(taken: Reading) {
     r={net.dot_radius(outcrop.layers.size)}
     data-tip="{outcrop.name}, {words.short_date(taken.day)}: {words.layer_angles(taken.layer)}"
   />
+}
+
+// Where the reading that's being typed will land.
+view Pending(layer: Layer) {
+  live at = net.plot(pole_of(layer))
+
+  <g class="pending">
+    <line x2={@at.x} y2={@at.y}/>
+    <circle cx={@at.x} cy={@at.y} r="10"/>
+  </g>
 }
 
 // The fold's axis or the cluster's mean, with its margin and where it was on earlier nights.

@@ -1,0 +1,91 @@
+import test_tabs { css, open_tab, wait }
+import ../steps { log, open_new_area, position, shown }
+
+with test_tabs
+
+test "three outcrops reveal a fold, which is still there after a reload" {
+  tab = open_new_area()
+  log(tab, "East", 45, 60)
+  log(tab, "West", 45, 300)
+  expect shown(tab, ".finding h2") == "Too few outcrops"
+  expect tab.has_text(css(".explanation"), "Measure 1 more.")
+  log(tab, "Crest", 27, 0)
+  expect shown(tab, ".receipt") == "Logged 27° → 000° at Crest."
+  expect tab.is_focused("Dip") and tab.value("Dip") == "" and tab.value("Outcrop") == "Crest"
+  tab.reload()
+  expect shown(tab, ".finding dd").starts_with("27° → 000°")
+
+  // That's 200 × √2 × sin((90° - 26.8°) / 2) from the middle.
+  expect tab.attribute(css(".marker"), "transform") == "translate(0 -148.3)"
+}
+
+test "a point is previewed where it then lands, opposite its dip" {
+  tab = open_new_area()
+  tab.type("Dip", "60")
+  tab.type("Dip direction", "120")
+  expect shown(tab, ".receipt") == "This layer dips 60° to the southeast."
+  expect position(tab, ".pending circle") == "-122.5,-70.7"
+  log(tab, "Crag", 60, 120)
+  expect position(tab, ".net .dot") == "-122.5,-70.7" and tab.count(css(".pending")) == 0
+}
+
+test "a vertical layer lands in one place from either side" {
+  tab = open_new_area()
+  log(tab, "Wall", 90, each(45, 225))
+  expect position(tab, ".net .dot") == "-141.4,141.4"
+}
+
+test "an outcrop that's measured five times still has one vote" {
+  tab = open_new_area()
+  log(tab, "Low", 30, 90)
+  log(tab, "Middle", 30, 90)
+  for name in ["High", "high", "HIGH", " High", "High"] { log(tab, name, 48, 90) }
+  expect shown(tab, ".tally") == "7 readings at 3 outcrops"
+  expect shown(tab, ".finding dd").starts_with("36° → 090°")
+  expect tab.count(css(`.net .dot[r="3.13"]`)) == 5
+}
+
+test "a strike is turned into a dip direction, and the choice is remembered" {
+  tab = open_new_area()
+  tab.click("By strike")
+  tab.reload()
+  tab.type("Outcrop", "Crag")
+  tab.type("Dip", "40")
+  tab.type("Strike", "300")
+  tab.double_click("Add reading")
+  expect shown(tab, ".receipt") == "Logged 40° → 030° at Crag."
+  expect shown(tab, ".tally") == "1 reading at 1 outcrop" and shown(tab, "form [role=alert]") == ""
+}
+
+test "a mistake is named, and what was typed is kept" {
+  tab = open_new_area()
+  tab.click("Add reading")
+  expect shown(tab, "form [role=alert]") == "Name the outcrop." and tab.is_focused("Outcrop")
+  log(tab, "Crag", 120, 35)
+  expect shown(tab, "form [role=alert]") == "Dip is from 0° (flat) to 90° (vertical)."
+  expect tab.is_focused("Dip") and tab.value("Dip direction") == "35"
+  tab.type("Date", "2999-01-01")
+  log(tab, "Crag", 35, 120)
+  expect shown(tab, "form [role=alert]") == "That date hasn't come yet."
+  expect shown(tab, ".tally") == "0 readings at 0 outcrops"
+}
+
+test "known outcrops are suggested" {
+  tab = open_tab("/")
+  tab.type("Outcrop", "adit")
+  tab.click(css("[role=option]"))
+  expect tab.value("Outcrop") == "Old Adit"
+}
+
+test "the date catches up after a long break, unless a reading is half typed" {
+  tab = open_new_area()
+  today = tab.value("Date")
+  tab.type("Date", "2026-06-01")
+  tab.type("Dip", "35")
+  wait(6h + 1m)
+  log(tab, "Crag", 35, 120)
+  wait(1h)
+  expect tab.value("Date") == "2026-06-01"
+  wait(5h + 1m)
+  expect tab.value("Date") == today and tab.value("Outcrop") == ""
+}
