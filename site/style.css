@@ -39,6 +39,14 @@ h2 { font-family: var(--font-heading); font-size: 1.3rem; }
   align-items: start;
 }
 
+.trace { grid-column: 1 / -1; }
+.reckoning { display: flex; flex-direction: column; gap: 0.8rem; }
+
+.night-bar { display: grid; grid-template-columns: 6rem 1fr; align-items: center; gap: 0.9rem; }
+.night-bar p { display: flex; justify-content: space-between; margin: 0; font-size: 0.8rem; }
+.night-bar .link { font-size: inherit; }
+.night-bar input { display: block; width: 100%; height: 1.2rem; min-height: 0; }
+
 .log-form { gap: 0.7rem; padding: 1rem 1.1rem; }
 .log-form > .primary, .log-form .segmented { width: 100%; }
 .log-form .segmented button { flex: auto; }

@@ -7,7 +7,9 @@ import ./viewing
 import ./views/areas { AreaBar, AreaDialog, NoAreas }
 import ./views/finding { Finding }
 import ./views/log_form { LogForm }
+import ./views/night_bar { NightBar }
 import ./views/stereonet { Stereonet }
+import ./views/trace { Trace }
 
 claim before book.delete_area(_) { dialog.confirm returned true }
 
@@ -44,7 +46,11 @@ view Masthead() {
 view Spread(area: Area) {
   <main class="spread" aria-label={area.name}>
     <section class="plot" aria-label="Plot"><Stereonet/></section>
-    <Finding/>
+    <div class="reckoning">
+      <NightBar/>
+      <Finding/>
+    </div>
     <LogForm area={area}/>
+    if not viewing.log.is_empty() { <Trace/> }
   </main>
 }

@@ -1,4 +1,5 @@
 // What's being looked at, and all that follows from it.
+import time { Date }
 import ./book
 import ./rules/reading { by_outcrop }
 import ./rules/season { nights_of }
@@ -7,19 +8,52 @@ import ./rules/verdict { Verdict }
 // Each tab has its own area, so that one can't switch another's in the middle of an entry.
 var area_id: Text? = Storage.get(:local, "open area")
 
+// The night that's been gone back to, or none to follow the latest.
+var cutoff: Date? = none
+
 pub live area = book.areas.first_where(it => it.id == @area_id) else book.areas.first()
 pub live log = book.log.filter(it => it.area_id == @area?.id)
 pub live all_readings = @log.map(it => it.reading)
 pub live all_nights = nights_of(@all_readings)
 
 // These are as they stood on the night that's shown.
-pub live nights = @all_nights
-pub live readings = @all_readings
+pub live nights = @all_nights.filter(night => night.day <= (@cutoff else night.day))
+pub live readings = @all_readings.filter(taken => taken.day <= (@cutoff else taken.day))
 pub live outcrops = by_outcrop(@readings)
 pub live day = @nights.last()?.day
 pub live answer = @nights.last()?.verdict else Verdict.too_few
 
 pub fn open_area(id: Str) {
+  go_to_latest()
   @area_id = id
   _ = Storage.set(:local, "open area", id)
+}
+
+pub fn go_to(shown: Date) {
+  replay.stop()
+  @cutoff = if shown == @all_nights.last()?.day { none } else { shown }
+}
+
+pub fn go_to_latest() {
+  replay.stop()
+  @cutoff = none
+}
+
+// Plays on from the night that's shown, or from the first if that's the latest.
+pub action replay() {
+  restart if running
+
+  if @cutoff is none { @cutoff = @all_nights.first()?.day }
+  while @cutoff is not none {
+    await sleep(min(1s, 20s / max(@all_nights.size, 1)))
+    next = @nights.size
+    @cutoff = if next + 1 < @all_nights.size { @all_nights[next].day } else { none }
+  }
+}
+
+// Any change to the readings is shown in full, even if it's from another tab.
+task follow_changes {
+  restart on @all_readings
+
+  go_to_latest()
 }

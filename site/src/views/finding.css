@@ -6,3 +6,17 @@ dl { display: block; }
 dt { color: var(--muted-foreground); font-size: 0.8rem; }
 dd { color: var(--kind); font: 600 2.3rem/1.15 var(--font-heading); white-space: nowrap; }
 dd small { color: var(--muted-foreground); font-size: 1.15rem; font-weight: 400; }
+
+.standing {
+  --tone: var(--pencil);
+  padding: 0.55rem 0.8rem;
+  border-radius: var(--radius);
+  background: color-mix(in srgb, var(--tone) 10%, transparent);
+}
+
+.standing.settled { --tone: var(--success); }
+.standing.upset { --tone: var(--warning); }
+.standing strong { margin-right: 0.4rem; color: var(--tone); }
+.standing p { font-size: 0.82rem; }
+.pip { display: inline-block; width: 0.55rem; height: 0.55rem; margin-left: 0.2rem; border: 1px solid var(--tone); border-radius: 50%; }
+.pip.done { background: var(--tone); }

@@ -1,4 +1,5 @@
 // The verdict, in figures and in words.
+import ../rules/season { Standing, days_to_settle, effect_of, standing_of, steady_degrees }
 import ../rules/verdict { Estimate, Verdict, least_outcrops }
 import ../viewing
 import ../words
@@ -27,6 +28,7 @@ pub view Finding() {
       else => {}
     }
     <p class="explanation">{explanation(viewing.answer, viewing.outcrops.size)}</p>
+    <Progress/>
   </section>
 }
 
@@ -35,6 +37,47 @@ view Figure(label: Str, angles: Str, estimate: Estimate) {
     <dt>{label}</dt>
     <dd>"{angles} " <small>{words.margin(estimate)}</small></dd>
   </dl>
+}
+
+// Whether more readings are still changing the answer.
+view Progress() {
+  live standing = standing_of(viewing.nights)
+  live days = match @standing {
+    :settling(count) | :settled(count) => count
+    else => 0
+  }
+
+  if @standing == :no_answer { return }
+  <div class="standing" class.settled={@standing is :settled(_)} class.upset={@standing == :upset}>
+    <strong>{headline(@standing)}</strong>
+    for day in 0..days_to_settle { <span class="pip" class.done={day < @days}></span> }
+    <p>{progress(@standing)}</p>
+  </div>
+}
+
+table headline(standing: Standing) -> Str {
+  :no_answer or :untested => "Not tested yet"
+  :upset                  => "Upset"
+  :moving                 => "Still moving"
+  :settling(_)            => "Settling"
+  :settled(_)             => "Settled"
+}
+
+fn progress(standing: Standing) -> Text {
+  match standing {
+    :no_answer | :untested => "This answer has yet to come through a day on new ground."
+    :upset | :moving => match effect_of(viewing.nights, viewing.nights.size - 1) {
+      :upset(degrees) | :shifted(degrees) =>
+        "This day's readings moved the answer by {degrees.to_fixed(1)}°. Keep measuring."
+      else => "This day's readings changed the verdict. Keep measuring."
+    }
+    :settling(days) => "{held_for(days)} It takes {days_to_settle} to settle."
+    :settled(days) => "{held_for(days)} More of the same ground is unlikely to change it."
+  }
+}
+
+fn held_for(days: Int) -> Text {
+  "It has stayed within {steady_degrees.to_fixed(0)}° through {days.with_noun("day", "days")} on new ground."
 }
 
 fn explanation(answer: Verdict, outcrop_count: Int) -> Text {

@@ -1,0 +1,106 @@
+// The day-by-day trace, which has a column for each day in the field.
+import ../drawing/lanes { Mark }
+import ../rules/season { Effect, Night, effect_of }
+import ../rules/verdict { Kind }
+import ../viewing
+import ../words
+
+pub view Trace() {
+  live verdicts = viewing.all_nights.map(night => night.verdict)
+  live marks = lanes.marks(@verdicts)
+  live follows_axis = lanes.kind_to_follow(@verdicts) == :fold
+
+  <section class="trace card" aria-labelledby="trace-title">
+    <header>
+      <h2 id="trace-title">"Day by day"</h2>
+      <p class="muted">"The answer as it stood each night. Pick a day to go back to it."</p>
+    </header>
+    <div class="scroller">
+      <div class="days">
+        <div class="headings" aria-hidden="true">
+          <span>"Night"</span>
+          <span>"Verdict"</span>
+          <span>
+            if @follows_axis { "Axis trend" } else { "Dip direction" }
+          </span>
+          <span>
+            if @follows_axis { "Axis plunge" } else { "Mean dip" }
+          </span>
+          <span>"Moved by"</span>
+          <span>"New outcrops"</span>
+        </div>
+        for i, night in viewing.all_nights {
+          <Day
+            night={night}
+            effect={effect_of(viewing.all_nights, i)}
+            mark={@marks[i]}
+            next={@marks.get(i + 1) else none}
+          />
+        }
+      </div>
+    </div>
+  </section>
+}
+
+view Day(night: Night, effect: Effect, mark: Mark?, next: Mark?) {
+  <button
+    class="day plain kind-{night.verdict.kind().name}"
+    class.to-come={viewing.day is some(shown) and night.day > shown}
+    aria-pressed={night.day == viewing.day}
+    on.click={viewing.go_to(night.day)}
+  >
+    <span class="date">{words.short_date(night.day)}</span>
+    <span class="ribbon">{short_title(night.verdict.kind())}</span>
+    if mark is some(here) {
+      <Lane
+        class="bearing"
+        label={words.bearing(here.angles.bearing)}
+        level={here.bearing_height}
+        next={next?.bearing_height}
+      />
+      <Lane
+        class="slope"
+        label="{here.angles.slope}°"
+        level={here.slope_height}
+        next={next?.slope_height}
+      />
+    }
+    <Movement effect={effect}/>
+    <span class="ground">
+      if night.new_outcrops == 0 { "none" } else { "+{night.new_outcrops}" }
+    </span>
+  </button>
+}
+
+// One night's point on a line, and the stretch of line from there to the next column.
+view Lane(label: Str, level: F64, next: F64?, ...svg) {
+  <svg ...>
+    if next is some(onward) {
+      <line x1="50%" y1={lane_y(level)} x2="150%" y2={lane_y(onward)}/>
+    }
+    <circle cx="50%" cy={lane_y(level)} r="3.5"/>
+    <text x="50%" y={lane_y(level) - 8.0}>{label}</text>
+  </svg>
+}
+
+fn lane_y(level: F64) -> F64 { (46.0 - 26.0 * level).round_to(1) }
+
+view Movement(effect: Effect) {
+  <span class="movement" class.upset={effect is :upset(_) | :overturned}>
+    match effect {
+      :no_answer | :first_answer => "–"
+      :overturned => "new verdict"
+      :upset(degrees) | :shifted(degrees) | :steady(degrees) => {
+        "{degrees.to_fixed(1)}°"
+        <span class="bar" style.height="{min(1.0 + degrees * 2.0, 26.0)}px"></span>
+      }
+    }
+  </span>
+}
+
+table short_title(kind: Kind) -> Str {
+  :too_few => "Too few"
+  :cluster => "Cluster"
+  :fold    => "Fold"
+  :scatter => "Unclear"
+}
