@@ -39,7 +39,7 @@ h2 { font-family: var(--font-heading); font-size: 1.3rem; }
   align-items: start;
 }
 
-.trace { grid-column: 1 / -1; }
+.trace, .ledger { grid-column: 1 / -1; }
 .reckoning { display: flex; flex-direction: column; gap: 0.8rem; }
 
 .night-bar { display: grid; grid-template-columns: 6rem 1fr; align-items: center; gap: 0.9rem; }

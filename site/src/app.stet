@@ -1,6 +1,7 @@
 import icons { Icon }
 import widgets/dialog
 import widgets/tabs
+import widgets/toasts
 import widgets/tooltips
 import ./book { Area }
 import ./viewing
@@ -8,6 +9,7 @@ import ./views/areas { AreaBar, AreaDialog, NoAreas }
 import ./views/finding { Finding }
 import ./views/log_form { LogForm }
 import ./views/night_bar { NightBar }
+import ./views/readings { Readings }
 import ./views/stereonet { Stereonet }
 import ./views/trace { Trace }
 
@@ -26,6 +28,7 @@ view Page() {
     }
     <AreaDialog/>
     <dialog.ConfirmDialog/>
+    <toasts.ToastList/>
     <tooltips.Tooltips/>
   </div>
 }
@@ -51,6 +54,9 @@ view Spread(area: Area) {
       <Finding/>
     </div>
     <LogForm area={area}/>
-    if not viewing.log.is_empty() { <Trace/> }
+    if not viewing.log.is_empty() {
+      <Trace/>
+      <section class="ledger card" aria-label="Readings"><Readings/></section>
+    }
   </main>
 }

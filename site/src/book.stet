@@ -69,4 +69,9 @@ fn next_area_serial() -> Int { (@areas.last()?.serial else 0) + 1 }
 
 fn put_area(area: Area) { @saved_areas.set(area.id, area) }
 
-fn put(logged: Logged) { @saved_readings.set(logged.id, logged) }
+// Saves a reading, unless its area has been deleted meanwhile.
+pub fn put(logged: Logged) {
+  if @saved_areas.all.has(logged.area_id) { @saved_readings.set(logged.id, logged) }
+}
+
+pub fn delete_reading(id: Str) { @saved_readings.remove(id) }

@@ -1,5 +1,5 @@
 // What a person does with the page, for the page tests to share.
-import test_tabs { BrowserTab, css, open_tab }
+import test_tabs { BrowserTab, css, open_tab, role }
 
 pub fn start_area(tab: BrowserTab, name: Str) {
   tab.click("New area")
@@ -15,10 +15,13 @@ pub fn open_new_area() -> BrowserTab {
 
 pub fn shown(tab: BrowserTab, selector: Str) -> Text { tab.texts(css(selector)).join(" | ") }
 
+// The tables have headers with the same labels as the fields.
+pub fn field(label: Str) -> Text { role(:field, label) }
+
 pub fn log(tab: BrowserTab, outcrop: Str, dip: Int, direction: Int) {
-  tab.type("Outcrop", outcrop)
-  tab.type("Dip", "{dip}")
-  tab.type("Dip direction", "{direction}")
+  tab.type(field("Outcrop"), outcrop)
+  tab.type(field("Dip"), "{dip}")
+  tab.type(field("Dip direction"), "{direction}")
   tab.press("enter")
 }
 

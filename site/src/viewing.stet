@@ -18,7 +18,8 @@ pub live all_nights = nights_of(@all_readings)
 
 // These are as they stood on the night that's shown.
 pub live nights = @all_nights.filter(night => night.day <= (@cutoff else night.day))
-pub live readings = @all_readings.filter(taken => taken.day <= (@cutoff else taken.day))
+pub live log_so_far = @log.filter(it => it.reading.day <= (@cutoff else it.reading.day))
+pub live readings = @log_so_far.map(it => it.reading)
 pub live outcrops = by_outcrop(@readings)
 pub live day = @nights.last()?.day
 pub live answer = @nights.last()?.verdict else Verdict.too_few

@@ -1,5 +1,5 @@
 import test_tabs { css, open_tab, wait }
-import ../steps { log, open_new_area, position, shown }
+import ../steps { field, log, open_new_area, position, shown }
 
 with test_tabs
 
@@ -11,7 +11,9 @@ test "three outcrops reveal a fold, which is still there after a reload" {
   expect tab.has_text(css(".explanation"), "Measure 1 more.")
   log(tab, "Crest", 27, 0)
   expect shown(tab, ".receipt") == "Logged 27° → 000° at Crest."
-  expect tab.is_focused("Dip") and tab.value("Dip") == "" and tab.value("Outcrop") == "Crest"
+  expect tab.is_focused(field("Dip"))
+    and tab.value(field("Dip")) == ""
+    and tab.value(field("Outcrop")) == "Crest"
   tab.reload()
   expect shown(tab, ".finding dd").starts_with("27° → 000°")
 
@@ -21,8 +23,8 @@ test "three outcrops reveal a fold, which is still there after a reload" {
 
 test "a point is previewed where it then lands, opposite its dip" {
   tab = open_new_area()
-  tab.type("Dip", "60")
-  tab.type("Dip direction", "120")
+  tab.type(field("Dip"), "60")
+  tab.type(field("Dip direction"), "120")
   expect shown(tab, ".receipt") == "This layer dips 60° to the southeast."
   expect position(tab, ".pending circle") == "-122.5,-70.7"
   log(tab, "Crag", 60, 120)
@@ -49,9 +51,9 @@ test "a strike is turned into a dip direction, and the choice is remembered" {
   tab = open_new_area()
   tab.click("By strike")
   tab.reload()
-  tab.type("Outcrop", "Crag")
-  tab.type("Dip", "40")
-  tab.type("Strike", "300")
+  tab.type(field("Outcrop"), "Crag")
+  tab.type(field("Dip"), "40")
+  tab.type(field("Strike"), "300")
   tab.double_click("Add reading")
   expect shown(tab, ".receipt") == "Logged 40° → 030° at Crag."
   expect shown(tab, ".tally") == "1 reading at 1 outcrop" and shown(tab, "form [role=alert]") == ""
@@ -60,11 +62,11 @@ test "a strike is turned into a dip direction, and the choice is remembered" {
 test "a mistake is named, and what was typed is kept" {
   tab = open_new_area()
   tab.click("Add reading")
-  expect shown(tab, "form [role=alert]") == "Name the outcrop." and tab.is_focused("Outcrop")
+  expect shown(tab, "form [role=alert]") == "Name the outcrop." and tab.is_focused(field("Outcrop"))
   log(tab, "Crag", 120, 35)
   expect shown(tab, "form [role=alert]") == "Dip is from 0° (flat) to 90° (vertical)."
-  expect tab.is_focused("Dip") and tab.value("Dip direction") == "35"
-  tab.type("Date", "2999-01-01")
+  expect tab.is_focused(field("Dip")) and tab.value(field("Dip direction")) == "35"
+  tab.type(field("Date"), "2999-01-01")
   log(tab, "Crag", 35, 120)
   expect shown(tab, "form [role=alert]") == "That date hasn't come yet."
   expect shown(tab, ".tally") == "0 readings at 0 outcrops"
@@ -72,20 +74,20 @@ test "a mistake is named, and what was typed is kept" {
 
 test "known outcrops are suggested" {
   tab = open_tab("/")
-  tab.type("Outcrop", "adit")
+  tab.type(field("Outcrop"), "adit")
   tab.click(css("[role=option]"))
-  expect tab.value("Outcrop") == "Old Adit"
+  expect tab.value(field("Outcrop")) == "Old Adit"
 }
 
 test "the date catches up after a long break, unless a reading is half typed" {
   tab = open_new_area()
-  today = tab.value("Date")
-  tab.type("Date", "2026-06-01")
-  tab.type("Dip", "35")
+  today = tab.value(field("Date"))
+  tab.type(field("Date"), "2026-06-01")
+  tab.type(field("Dip"), "35")
   wait(6h + 1m)
   log(tab, "Crag", 35, 120)
   wait(1h)
-  expect tab.value("Date") == "2026-06-01"
+  expect tab.value(field("Date")) == "2026-06-01"
   wait(5h + 1m)
-  expect tab.value("Date") == today and tab.value("Outcrop") == ""
+  expect tab.value(field("Date")) == today and tab.value(field("Outcrop")) == ""
 }

@@ -1,6 +1,6 @@
 // The examples' figures were worked out separately, by power iteration on floats.
 import test_tabs { css, open_tab, wait }
-import ../steps { log, shown }
+import ../steps { field, log, shown }
 
 with test_tabs
 
@@ -63,7 +63,7 @@ test "a replay can be paused and resumed, and stops at the end" {
 test "logging a reading ends a replay, and one that's late goes under its own day" {
   tab = open_tab("/")
   tab.click("Replay")
-  tab.type("Date", "2026-06-14")
+  tab.type(field("Date"), "2026-06-14")
   log(tab, "Forgotten", 30, 90)
   wait(3s)
   expect shown(tab, ".night") == "Day 13 of 13, Jun 21, 2026"

@@ -1,0 +1,138 @@
+// The table of readings, where one can be corrected or deleted.
+import fields
+import icons { Icon }
+import locale
+import time { Date }
+import extra/data_table { DataTable }
+import widgets/dialog
+import widgets/toasts
+import ../book { Logged }
+import ../logging
+import ../rules/entry { Entry, Mistake }
+import ../rules/layer { Bearing, Slope, turn }
+import ../viewing
+import ../words
+import ./entry_fields { EntryFields }
+
+data Row {
+  id: Text,
+  day: Date,
+  outcrop: Text,
+  dip: Slope,
+  direction: Bearing,
+  strike: Bearing,
+  note: Text,
+}
+
+Row is fields.Fields
+
+fn row_of(logged: Logged) -> Row {
+  it = logged.reading
+  Row {
+    id: logged.id,
+    day: it.day,
+    outcrop: it.outcrop,
+    dip: it.layer.dip,
+    direction: it.layer.direction,
+    strike: turn(it.layer.direction, -90),
+    note: it.note,
+  }
+}
+
+fn name_of(logged: Logged) -> Text {
+  "{words.layer_angles(logged.reading.layer)} at {logged.reading.outcrop}"
+}
+
+action delete(logged: Logged) {
+  overlap if running
+
+  book.delete_reading(logged.id)
+  if await toasts.show_with_button("Deleted {name_of(logged)}.", "Undo") { book.put(logged) }
+}
+
+pub view Readings() {
+  var correcting: Logged? = none
+
+  live shown = Map.of(viewing.log_so_far, it => (it.id, it))
+  live columns = [
+    data_table.column("day", "Date"),
+    data_table.column("outcrop", "Outcrop"),
+    data_table.column("dip", "Dip"),
+    data_table.column("direction", "Dip direction"),
+    data_table.column("strike", "Strike"),
+    data_table.column("note", "Note", cell_class: "wrap"),
+    data_table.actions_column("Actions", width: 96),
+  ]
+  live table = data_table.table(viewing.log_so_far.reversed().map(row_of), row => row.id, @columns)
+
+  <DataTable table={@table} label="Readings">
+    view cell(row, field) {
+      match field {
+        "day" => "{locale.date(row.day)}"
+        "dip" => "{row.dip}°"
+        "direction" => "{words.bearing(row.direction)}"
+        "strike" => "{words.bearing(row.strike)}"
+        "actions" => if @shown.get(row.id) is some(logged) {
+          <Actions logged={logged} on.correct={@correcting = logged}/>
+        }
+        else => "{@table.cell_text(row, field)}"
+      }
+    }
+  </DataTable>
+  if @correcting is some(logged) {
+    <Correction logged={logged} key={logged.id} on.close={@correcting = none}/>
+  }
+}
+
+view Actions(logged: Logged, on.correct) {
+  <button class="ghost icon small" aria-label="Correct {name_of(logged)}" on.click={on.correct()}>
+    <Icon name={icons.pencil}/>
+  </button>
+
+  // The second click of a double click would land on the row that has moved up.
+  <button
+    class="ghost icon small"
+    aria-label="Delete {name_of(logged)}"
+    on.click={if event.click_count <= 1 { delete(logged) }}
+  >
+    <Icon name={icons.trash}/>
+  </button>
+}
+
+view Correction(logged: Logged, on.close) {
+  // Another tab could change the notation, which would give the bearing here a new meaning.
+  var notation = logging.notation
+  var typed = Entry.of(logged.reading, logging.notation)
+  var mistake: Mistake? = none
+
+  fn save() {
+    corrected = @typed.reading(@notation, logging.today()) catch found {
+      Window.focus("old-{found.field.name}")
+      @mistake = found
+      return
+    }
+
+    book.put(Logged { ..logged, reading: corrected })
+    on.close()
+  }
+
+  <dialog.AlertDialog aria-label="Correct a reading" on.close={on.close()}>
+    <form on.submit={save()}>
+      <h2>"Correct a reading"</h2>
+      <EntryFields
+        id="old"
+        typed={@typed}
+        notation={@notation}
+        mistake={@mistake}
+        on.revise={
+          @typed = value
+          @mistake = none
+        }
+      />
+      <footer>
+        <button type="button" on.click={on.close()}>"Cancel"</button>
+        <button class="primary">"Save"</button>
+      </footer>
+    </form>
+  </dialog.AlertDialog>
+}

@@ -1,0 +1,49 @@
+import test_tabs { BrowserTab, css }
+import ../steps { field, log, open_new_area, shown }
+
+with test_tabs
+
+fn open_three_readings() -> BrowserTab {
+  tab = open_new_area()
+  tab.type(field("Date"), "2026-06-01")
+  log(tab, "East", 45, 60)
+  log(tab, "West", 45, 300)
+  tab.type(field("Note"), "Shale")
+  log(tab, "Crest", 27, 0)
+  tab
+}
+
+test "readings are listed with the newest first" {
+  tab = open_three_readings()
+  expect shown(tab, "td:nth-child(2)") == "Crest | West | East"
+  expect tab.texts(css("td"))[..6] == ["Jun 1, 2026", "Crest", "27°", "000°", "270°", "Shale"]
+}
+
+test "a correction is checked, and changes the answer only once it's saved" {
+  tab = open_three_readings()
+  tab.click("Correct 45° → 300° at West")
+  tab.type(css("#old-outcrop"), "East")
+  tab.click("Cancel")
+  expect shown(tab, ".finding h2") == "A fold"
+
+  tab.click("Correct 45° → 300° at West")
+  expect tab.value(css("#old-outcrop")) == "West"
+  tab.type(css("#old-outcrop"), "East")
+  tab.type(css("#old-dip"), "95")
+  tab.click("Save")
+  expect shown(tab, "dialog .danger") == "Dip is from 0° (flat) to 90° (vertical)."
+  tab.type(css("#old-dip"), "59")
+  tab.click("Save")
+  tab.reload()
+  expect shown(tab, "td:nth-child(3)") == "27° | 59° | 45°"
+  expect shown(tab, ".tally") == "3 readings at 2 outcrops"
+}
+
+test "a double click deletes one reading, and Undo puts it back in its place" {
+  tab = open_three_readings()
+  tab.double_click("Delete 45° → 300° at West")
+  expect shown(tab, "td:nth-child(2)") == "Crest | East"
+  expect shown(tab, ".finding h2") == "Too few outcrops"
+  tab.click("Undo")
+  expect shown(tab, "td:nth-child(2)") == "Crest | West | East"
+}
