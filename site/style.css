@@ -55,3 +55,6 @@ h2 { font-family: var(--font-heading); font-size: 1.3rem; }
 .example-note { padding-top: 0.7rem; border-top: 1px solid var(--border); }
 .angles { display: grid; grid-template-columns: 1fr 1fr; gap: 0.7rem; }
 .angles input { width: 100%; min-width: 0; }
+
+.ledger { padding: 0.4rem 1.1rem 1rem; }
+.ledger [role="tabpanel"] { margin-top: 0.8rem; }

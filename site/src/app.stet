@@ -7,9 +7,9 @@ import ./book { Area }
 import ./viewing
 import ./views/areas { AreaBar, AreaDialog, NoAreas }
 import ./views/finding { Finding }
+import ./views/ledger { Ledger }
 import ./views/log_form { LogForm }
 import ./views/night_bar { NightBar }
-import ./views/readings { Readings }
 import ./views/stereonet { Stereonet }
 import ./views/trace { Trace }
 
@@ -48,7 +48,7 @@ view Masthead() {
 
 view Spread(area: Area) {
   <main class="spread" aria-label={area.name}>
-    <section class="plot" aria-label="Plot"><Stereonet/></section>
+    <section id="plot" aria-label="Plot"><Stereonet/></section>
     <div class="reckoning">
       <NightBar/>
       <Finding/>
@@ -56,7 +56,7 @@ view Spread(area: Area) {
     <LogForm area={area}/>
     if not viewing.log.is_empty() {
       <Trace/>
-      <section class="ledger card" aria-label="Readings"><Readings/></section>
+      <Ledger/>
     }
   </main>
 }

@@ -1,7 +1,8 @@
 // What's being looked at, and all that follows from it.
 import time { Date }
 import ./book
-import ./rules/reading { by_outcrop }
+import ./rules/influence { influences_of }
+import ./rules/reading { by_outcrop, key_of }
 import ./rules/season { nights_of }
 import ./rules/verdict { Verdict }
 
@@ -10,6 +11,8 @@ var area_id: Text? = Storage.get(:local, "open area")
 
 // The night that's been gone back to, or none to follow the latest.
 var cutoff: Date? = none
+
+var picked_place: Text? = none
 
 pub live area = book.areas.first_where(it => it.id == @area_id) else book.areas.first()
 pub live log = book.log.filter(it => it.area_id == @area?.id)
@@ -23,8 +26,15 @@ pub live readings = @log_so_far.map(it => it.reading)
 pub live outcrops = by_outcrop(@readings)
 pub live day = @nights.last()?.day
 pub live answer = @nights.last()?.verdict else Verdict.too_few
+pub live influences = influences_of(@outcrops.values())
+pub live picked = if @picked_place is some(place) { @outcrops.get(place) } else { none }
+
+pub fn pick(outcrop: Str) { @picked_place = key_of(outcrop) }
+
+pub fn unpick() { @picked_place = none }
 
 pub fn open_area(id: Str) {
+  unpick()
   go_to_latest()
   @area_id = id
   _ = Storage.set(:local, "open area", id)

@@ -1,5 +1,5 @@
 // Decides whether an area's poles form one cluster, or the arc of a fold.
-import ./fabric { Outcrop }
+import ./fabric { Fabric, Outcrop }
 import ./fabric_proofs { are_all_within_20_degrees, close_layers_are_tight }
 import ./shape { Shape, lean, shape_of }
 import ./vector { Vector }
@@ -29,12 +29,17 @@ pub fn judge(outcrops: [Outcrop]) -> Verdict {
   // Nobody is sent looking for a fold in layers that are all much the same.
   claim if are_all_within_20_degrees(outcrops) { result is not :fold(_) }
 
-  if outcrops.size < least_outcrops { return :too_few }
-  whole = fabric.of_area(outcrops)
-  prove if are_all_within_20_degrees(outcrops) { whole.is_tight() } by {
+  proof if outcrops.size > 0 and are_all_within_20_degrees(outcrops) {
     close_layers_are_tight(outcrops)
   }
 
+  judge_averages(outcrops.map(fabric.of_outcrop))
+}
+
+// The same, for outcrops that have each been averaged already.
+pub fn judge_averages(outcrops: [Fabric]) -> Verdict {
+  if outcrops.size < least_outcrops { return :too_few }
+  whole = fabric.average(outcrops)
   found = shape_of(whole)
   Shape { most, middle, least } = found
   is_arc = is_drawn_out(found) and lean(least.share) <= widest_arc

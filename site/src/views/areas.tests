@@ -10,7 +10,7 @@ test "a new area is empty, and is still there after it's renamed and reloaded" {
   tab.type("Name", " Upper Glen ")
   tab.click("Save")
   tab.reload()
-  expect shown(tab, "[role=tab]") == "Kestrel Ridge | North Quarry | Upper Glen"
+  expect shown(tab, ".area-bar [role=tab]") == "Kestrel Ridge | North Quarry | Upper Glen"
   expect shown(tab, ".tally") == "0 readings at 0 outcrops"
 }
 
@@ -22,7 +22,7 @@ test "an area's name can't be blank or taken" {
   tab.press("enter")
   expect tab.is_visible("Another area has that name.")
   tab.click("Cancel")
-  expect shown(tab, "[role=tab]") == "Kestrel Ridge | North Quarry"
+  expect shown(tab, ".area-bar [role=tab]") == "Kestrel Ridge | North Quarry"
 }
 
 test "deleting asks first, and the examples come back only when they're asked for" {
@@ -35,7 +35,7 @@ test "deleting asks first, and the examples come back only when they're asked fo
     tab.click("This area")
     tab.click("Delete area")
     tab.click(answer)
-    expect shown(tab, "[role=tab]") == left
+    expect shown(tab, ".area-bar [role=tab]") == left
   }
 
   tab.reload()
@@ -46,6 +46,6 @@ test "deleting asks first, and the examples come back only when they're asked fo
 test "an area that's started in one tab appears in another, without taking it over" {
   (first, second) = (open_tab("/"), open_tab("/"))
   start_area(second, "Glen")
-  expect shown(first, "[role=tab]") == "Kestrel Ridge | North Quarry | Glen"
+  expect shown(first, ".area-bar [role=tab]") == "Kestrel Ridge | North Quarry | Glen"
   expect shown(first, ".tally") == "43 readings at 19 outcrops"
 }

@@ -1,4 +1,6 @@
 // The verdict, in figures and in words.
+import locale
+import ../rules/influence { keystones }
 import ../rules/season { Standing, days_to_settle, effect_of, standing_of, steady_degrees }
 import ../rules/verdict { Estimate, Verdict, least_outcrops }
 import ../viewing
@@ -28,6 +30,7 @@ pub view Finding() {
       else => {}
     }
     <p class="explanation">{explanation(viewing.answer, viewing.outcrops.size)}</p>
+    if viewing.answer is :fold(_) { <Caution/> }
     <Progress/>
   </section>
 }
@@ -37,6 +40,20 @@ view Figure(label: Str, angles: Str, estimate: Estimate) {
     <dt>{label}</dt>
     <dd>"{angles} " <small>{words.margin(estimate)}</small></dd>
   </dl>
+}
+
+view Caution() {
+  live names = keystones(viewing.influences)
+
+  if @names.is_empty() { return }
+
+  which = if @names.size <= 3 {
+    locale.list(@names, :disjunction)
+  } else {
+    "any one of {@names.size} outcrops"
+  }
+
+  <p class="caution warning">"Without {which}, this would be one cluster. Check those readings."</p>
 }
 
 // Whether more readings are still changing the answer.

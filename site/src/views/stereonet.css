@@ -10,6 +10,10 @@ text { fill: var(--muted-foreground); font-size: 10px; text-anchor: middle; domi
 
 .dot { fill: var(--pencil); fill-opacity: 0.85; stroke: var(--card); stroke-width: 0.7; }
 .dot.fresh { fill: var(--fresh); fill-opacity: 1; stroke: var(--foreground); }
+.net .dot { cursor: pointer; transition: opacity 0.2s, fill 0.4s; }
+.faded { opacity: 0.2; }
+.layer { fill: none; stroke: var(--pencil); stroke-width: 0.8; }
+.picked { margin: 0.3rem 0 0; font-size: 0.8rem; text-align: center; }
 
 .pending { fill: var(--fresh); fill-opacity: 0.35; stroke: var(--foreground); stroke-dasharray: 2 3; }
 

@@ -21,11 +21,20 @@ pub view Stereonet() {
         :fold(axis) => <path class="arc" d={net.great_circle(axis.direction)}/>
         else => {}
       }
+      for i, measured in (viewing.picked?.layers else []) key i {
+        <path class="layer" d={net.great_circle(pole_of(measured))}/>
+      }
       for i, taken in viewing.readings key i { <Dot taken={taken}/> }
       if viewing.answer.estimate() is some(estimate) { <Answer estimate={estimate}/> }
       if logging.pending is some(pending) { <Pending layer={pending}/> }
     </svg>
     <Legend/>
+    if viewing.picked is some(outcrop) {
+      <p class="picked">
+        "The thin curves are the layers at {outcrop.name}. "
+        <button class="link" on.click={viewing.unpick()}>"Show all"</button>
+      </p>
+    }
   </figure>
 }
 
@@ -52,10 +61,13 @@ view Dot(taken: Reading) {
   live place = taken.place()
 
   outcrop = viewing.outcrops.get(@place) else return
+  is_picked = viewing.picked?.name == outcrop.name
 
   <circle
     class="dot"
     class.fresh={taken.day == viewing.day}
+    class.faded={viewing.picked is not none and not is_picked}
+    on.click={if is_picked { viewing.unpick() } else { viewing.pick(outcrop.name) }}
     cx={@at.x}
     cy={@at.y}
     r={net.dot_radius(outcrop.layers.size)}

@@ -1,0 +1,31 @@
+// The two tables under the trace.
+import widgets/tabs
+import ./outcrops { Outcrops }
+import ./readings { Readings }
+
+table Listing | label: Str {
+  readings    | "Readings"
+  outcrops    | "Outcrops"
+}
+
+pub view Ledger() {
+  var open = Listing.readings
+
+  <section class="ledger card" aria-label="Log">
+    <tabs.Tabs
+      id="ledger"
+      aria-label="Tables"
+      items={Listing.all}
+      selected={@open}
+      on.select={@open = value}
+    >
+      view label(listing) { {listing.label} }
+    </tabs.Tabs>
+    <tabs.Panel id="ledger">
+      match @open {
+        :readings => <Readings/>
+        :outcrops => <Outcrops/>
+      }
+    </tabs.Panel>
+  </section>
+}

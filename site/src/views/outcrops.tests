@@ -1,0 +1,47 @@
+import test_tabs { css, open_tab }
+import ../steps { log, open_new_area, shown }
+
+with test_tabs
+
+test "each outcrop's mean, misfit and pull are listed" {
+  tab = open_new_area()
+  log(tab, "Low", 28, 90)
+  log(tab, "Low", 32, 90)
+  log(tab, "Middle", 34, 90)
+  log(tab, "Twin", 34, 90)
+  log(tab, "High", 38, 90)
+  tab.click("Outcrops")
+  expect tab.texts(css("td")) == [
+    "Low", "2", "30° → 090°", "4°", "moves 1.3°",
+    "Middle", "1", "34° → 090°", "0°", "moves 0.0°",
+    "Twin", "1", "34° → 090°", "0°", "moves 0.0°",
+    "High", "1", "38° → 090°", "4°", "moves 1.3°",
+  ]
+}
+
+test "a fold that rests on one outcrop says so, until another bears it out" {
+  tab = open_new_area()
+  for dip in [30, 33, 36] { log(tab, "Bank {dip}", dip, 90) }
+  log(tab, "Odd Block", 35, 270)
+  expect shown(tab, ".caution")
+    == "Without Odd Block, this would be one cluster. Check those readings."
+  tab.click("Outcrops")
+  expect shown(tab, "td .warning") == "One cluster"
+  log(tab, "Far Side", 30, 270)
+  expect shown(tab, ".finding h2") == "A fold" and shown(tab, ".caution") == ""
+}
+
+test "picking an outcrop picks out its points, and draws its layers" {
+  tab = open_tab("/")
+  tab.click("Outcrops")
+  tab.click("Old Adit")
+  expect tab.count(css(".net .dot:not(.faded)")) == 9 and tab.count(css(".net .layer")) == 9
+  tab.click("Show all")
+  expect tab.count(css(".net .faded")) == 0
+  tab.click(css(`.dot[data-tip^="The Saddle"]`))
+  expect tab.count(css(".net .faded")) == 42
+
+  // It hadn't been visited by the second night.
+  tab.type("Day shown", "2")
+  expect tab.count(css(".net .faded")) == 0
+}
