@@ -58,6 +58,10 @@ pub fn delete_area(id: Str) {
   @saved_areas.remove(id)
 }
 
+pub fn readings_in(area_id: Str) -> List<Reading> {
+  @log.filter(it => it.area_id == area_id).map(it => it.reading)
+}
+
 pub fn add_readings(area_id: Str, readings: [Reading]) {
   first = (@log.map(it => it.serial).max() else 0) + 1
   for i, taken in readings {

@@ -1,10 +1,12 @@
 // The row of areas, and how one is added, renamed or deleted.
 import icons { Icon }
 import unicode
+import uploads
 import widgets/dialog
 import widgets/menus
 import widgets/tabs
 import ../book { Area }
+import ../transfer
 import ../viewing
 
 type Naming = new_area | renaming(Area)
@@ -39,6 +41,17 @@ pub view AreaBar(area: Area) {
     >
       view label(it) { {it.name} }
     </tabs.Tabs>
+    <uploads.FileButton
+      class="ghost"
+      aria-label="Import CSV"
+      accept=".csv,text/csv"
+      on.files={for file in value { transfer.upload(file, area) }}
+    >
+      <Icon name={icons.upload}/><span class="wide-only">"Import CSV"</span>
+    </uploads.FileButton>
+    <button class="ghost" aria-label="Export CSV" on.click={transfer.download(area)}>
+      <Icon name={icons.download}/><span class="wide-only">"Export CSV"</span>
+    </button>
     <menus.Menu class="ghost icon" aria-label="This area">
       view label() { <Icon name={icons.ellipsis}/> }
       <menus.MenuItem on.click={@naming = :renaming(area)}>"Rename area"</menus.MenuItem>

@@ -56,6 +56,7 @@ view Paper() {
   }
 }
 
+// A click picks its outcrop. With the keyboard, that's done from the table of outcrops.
 view Dot(taken: Reading) {
   live at = net.plot(pole_of(taken.layer))
   live place = taken.place()
@@ -67,6 +68,7 @@ view Dot(taken: Reading) {
     class="dot"
     class.fresh={taken.day == viewing.day}
     class.faded={viewing.picked is not none and not is_picked}
+    role="presentation"
     on.click={if is_picked { viewing.unpick() } else { viewing.pick(outcrop.name) }}
     cx={@at.x}
     cy={@at.y}

@@ -1,0 +1,27 @@
+// Moves an area's readings to and from a CSV file.
+import browser
+import widgets/toasts
+import ./book { Area }
+import ./logging
+import ./rules/sheet
+
+pub fn download(area: Area) {
+  Files.download(File([sheet.write(book.readings_in(area.id))], "{area.name}.csv"))
+}
+
+pub action upload(file: File, area: Area) {
+  queue if running
+
+  text = await Files.read_text(file) else return refuse("That file isn't UTF-8 text.")
+  found = sheet.read(text, logging.today()) catch problem { return refuse(problem.message) }
+  fresh = sheet.not_yet_in(book.readings_in(area.id), found)
+  book.add_readings(area.id, fresh)
+
+  added = "Added {fresh.size.with_noun("reading", "readings")} to {area.name}."
+  known = found.size - fresh.size
+  toasts.show(if known == 0 { added } else { "{added} It already had {known}." }, kind: :success)
+}
+
+fn refuse(reason: Str) {
+  toasts.show("Nothing was imported. {reason}", kind: :error, duration: 0s)
+}

@@ -1,0 +1,38 @@
+import test_tabs { BrowserTab, css, open_tab }
+import ./steps { open_new_area, shown, start_area }
+
+with test_tabs
+
+fn import_file(tab: BrowserTab, bytes: [u8]) {
+  tab.add_file("sheet.csv", "text/csv", bytes)
+  tab.type(css("input[type=file]"), "sheet.csv")
+}
+
+test "an exported area is imported whole, and only once" {
+  tab = open_tab("/")
+  tab.click("Export CSV")
+  saved = tab.downloads()[0]
+  expect saved.name == "Kestrel Ridge.csv"
+
+  start_area(tab, "Copy")
+  import_file(tab, saved.body)
+  import_file(tab, saved.body)
+  expect tab.is_visible("Added 43 readings to Copy.")
+  expect tab.is_visible("Added 0 readings to Copy. It already had 43.")
+  expect shown(tab, ".tally") == "43 readings at 19 outcrops"
+  expect shown(tab, ".finding dd") == "22° → 043° ±5°"
+}
+
+test "an export has every reading, even while an earlier night is shown" {
+  tab = open_tab("/")
+  tab.type("Day shown", "1")
+  tab.click("Export CSV")
+  expect tab.downloads()[0].body.utf8_lossy().lines().size == 1 + 43
+}
+
+test "a file with a bad line adds nothing" {
+  tab = open_new_area()
+  import_file(tab, "date,outcrop,dip,strike\n2026-06-01,Crag,30,10\n2026-06-01,,30,10\n")
+  expect tab.is_visible("Nothing was imported. Line 3: Name the outcrop.")
+  expect shown(tab, ".tally") == "0 readings at 0 outcrops"
+}
