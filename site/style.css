@@ -50,6 +50,7 @@ h2 { font-family: var(--font-heading); font-size: 1.3rem; }
 .log-form { gap: 0.7rem; padding: 1rem 1.1rem; }
 .log-form > .primary, .log-form .segmented { width: 100%; }
 .log-form .segmented button { flex: auto; }
+.log-form h2 { margin-bottom: 0; }
 .log-form p { margin: 0; font-size: 0.8rem; }
 .receipt { min-height: 1lh; overflow-wrap: anywhere; }
 .example-note { padding-top: 0.7rem; border-top: 1px solid var(--border); }
@@ -58,3 +59,18 @@ h2 { font-family: var(--font-heading); font-size: 1.3rem; }
 
 .ledger { padding: 0.4rem 1.1rem 1rem; }
 .ledger [role="tabpanel"] { margin-top: 0.8rem; }
+
+.guide h3 { margin: 0.6rem 0 0.2rem; }
+
+@media (width < 70rem) {
+  .spread { grid-template-columns: minmax(0, 1fr) minmax(0, 1fr); }
+  .log-form { grid-column: 1 / -1; max-width: none; }
+}
+
+@media (width < 46rem) {
+  .spread { grid-template-columns: minmax(0, 1fr); }
+  .masthead { gap: 0.4rem; }
+  .masthead h1 { font-size: 1.15rem; }
+  .masthead img { width: 2rem; height: 2rem; }
+  .area-bar { gap: 0; }
+}

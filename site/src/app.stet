@@ -7,9 +7,11 @@ import ./book { Area }
 import ./viewing
 import ./views/areas { AreaBar, AreaDialog, NoAreas }
 import ./views/finding { Finding }
+import ./views/guide { Guide }
 import ./views/ledger { Ledger }
 import ./views/log_form { LogForm }
 import ./views/night_bar { NightBar }
+import ./views/sketch { Sketch }
 import ./views/stereonet { Stereonet }
 import ./views/trace { Trace }
 
@@ -42,16 +44,23 @@ view Masthead() {
         "Log each day's dips, and see whether they're still changing the answer."
       </p>
     </hgroup>
-    <button on.click={areas.start_new_area()}><Icon name={icons.plus}/>"New area"</button>
+    <Guide/>
+    <button aria-label="New area" on.click={areas.start_new_area()}>
+      <Icon name={icons.plus}/><span class="wide-only">"New area"</span>
+    </button>
   </header>
 }
 
 view Spread(area: Area) {
   <main class="spread" aria-label={area.name}>
+    <button class="to-form narrow-only" on.click={Window.focus("new-outcrop")}>
+      <Icon name={icons.pencil}/>"Log a reading"
+    </button>
     <section id="plot" aria-label="Plot"><Stereonet/></section>
     <div class="reckoning">
       <NightBar/>
       <Finding/>
+      <Sketch/>
     </div>
     <LogForm area={area}/>
     if not viewing.log.is_empty() {

@@ -1,5 +1,6 @@
 // The examples' figures were worked out separately, by power iteration on floats.
 import test_tabs { css, open_tab }
+import ./steps { field, log }
 
 with test_tabs
 
@@ -20,4 +21,36 @@ test "a tight cluster across north has a mean to the north, and no axis" {
   expect tab.texts(css(".finding h2")) == ["One cluster"]
   expect tab.texts(css(".finding dd")) == ["34° → 001° ±8°"]
   expect tab.count(css(".net .axis")) == 0 and tab.count(css(".net .arc")) == 0
+}
+
+test "the guide opens and closes" {
+  tab = open_tab("/")
+  tab.click("How it works")
+  expect tab.is_visible("One outcrop, one vote")
+  tab.press("escape")
+  expect not tab.is_visible("One outcrop, one vote")
+}
+
+test "the page fits a phone, where a button leads to the form" {
+  tab = open_tab("/")
+  tab.resize(360, 740)
+  expect not tab.overflows_horizontally(css("html"))
+  tab.click(css(".to-form"))
+  expect tab.is_focused(css("#new-outcrop"))
+}
+
+test "two tabs can log readings at once" {
+  (first, second) = (open_tab("/"), open_tab("/"))
+  first.type(field("Outcrop"), "Near")
+  first.type(field("Dip"), "0")
+  log(second, "Far", 50, 330)
+  first.click("Add reading")
+  for tab in [first, second] {
+    expect tab.texts(css(".tally")) == ["45 readings at 21 outcrops"]
+  }
+}
+
+test "clicking and typing at random breaks nothing" {
+  set_time_limit(120s)
+  open_tab("/").run_random_steps(80)
 }

@@ -6,6 +6,7 @@ pub data Vector { north: F64, east: F64, down: F64 }
 // A line that goes down by `plunge`, toward `trend`.
 pub data Line { plunge: Slope, trend: Bearing }
 
+pub const zero = Vector { north: 0.0, east: 0.0, down: 0.0 }
 pub const straight_down = Vector { north: 0.0, east: 0.0, down: 1.0 }
 
 // Here and below, angles are in degrees.

@@ -44,9 +44,9 @@ pub view LogForm(area: Area) {
     </p>
     if area.is_example {
       <p class="example-note muted">
-        "This area is a made-up example. "
+        "A made-up example. "
         <button type="button" class="link" on.click={areas.start_new_area()}>
-          "Start your own"
+          "Start your own area"
         </button>
       </p>
     }

@@ -1,0 +1,63 @@
+// How to read the page, for someone who has never seen a stereonet.
+import icons { Icon }
+import widgets/dialog
+
+table Topic | title: Str {
+  points    | "Each layer is a point"
+  patterns  | "A cluster, or an arc"
+  weights   | "One outcrop, one vote"
+  settling  | "When to stop"
+  keeping   | "Your readings"
+}
+
+fn text_of(topic: Topic) -> Text {
+  match topic {
+    :points => """
+      Lay a slab of the rock across a bowl, at its true tilt, and push a pin straight through it.
+      The plot is that bowl seen from above, and the point is where the pin lands. Flat layers land
+      in the middle, and vertical ones on the rim. A layer that dips east lands on the west side.
+      """
+    :patterns => """
+      Layers that are only tilted make one cluster. Round a fold they spread along an arc, and the
+      fold's axis is at right angles to all of them. The dashed ring is its 95% margin, and the thin
+      trail is where it was on earlier nights. Points that are typically within 20° of each other
+      are a cluster, however well they line up.
+      """
+    :weights => """
+      Ten readings at an easy roadside count as much as one on a far ridge. That's why the points
+      from a well-measured outcrop are smaller. Click a point to see the rest of its outcrop. If a
+      fold is exposed in one cliff, give each place on it a name of its own.
+      """
+    :settling => """
+      The answer has settled once it has stayed within 3° through 3 days that each added a new
+      outcrop. It's upset by a day that moves it 8° or more, or changes the verdict. Ground that you
+      haven't walked can always do that.
+      """
+    :keeping => """
+      They're kept in this browser alone, to the nearest degree, so export a copy now and then. A
+      CSV file to import needs the columns date (as 2026-06-21), outcrop, dip, and either dip
+      direction or strike. A strike follows the right-hand rule: face along it, and the layer dips
+      to your right.
+      """
+  }
+}
+
+pub view Guide() {
+  var is_open = false
+
+  <button class="ghost" aria-label="How it works" on.click={@is_open = true}>
+    <Icon name={icons.book_open}/>
+    <span class="wide-only">"How it works"</span>
+  </button>
+  if @is_open {
+    <dialog.Sheet side={:right} class="guide" aria-label="Guide" on.close={@is_open = false}>
+      <header class="row">
+        <h2>"How it works"</h2>
+        <button class="end" on.click={@is_open = false}>"Close"</button>
+      </header>
+      for topic in Topic.all {
+        <section><h3>{topic.title}</h3><p>{text_of(topic)}</p></section>
+      }
+    </dialog.Sheet>
+  }
+}
