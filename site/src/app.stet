@@ -20,6 +20,11 @@ claim before book.delete_area(_) { dialog.confirm returned true }
 view Page() {
   <div class="book">
     <Masthead/>
+    if book.unreadable_count > 0 {
+      <p class="alert warning">
+        "What's shown leaves out {book.unreadable_count.with_noun("saved entry", "saved entries")} that couldn't be read."
+      </p>
+    }
     if book.is_loading {
       <p class="muted">"Opening the book…"</p>
     } else if viewing.area is some(area) {

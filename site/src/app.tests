@@ -54,3 +54,11 @@ test "clicking and typing at random breaks nothing" {
   set_time_limit(120s)
   open_tab("/").run_random_steps(80)
 }
+
+test "a damaged reading is left out, and the page says so" {
+  tab = open_tab("/")
+  tab.store_file("readings/kestrel_ridge-0", "smudged")
+  tab.reload()
+  expect tab.is_visible("What's shown leaves out 1 saved entry that couldn't be read.")
+  expect tab.texts(css(".tally")) == ["42 readings at 19 outcrops"]
+}

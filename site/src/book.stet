@@ -17,6 +17,7 @@ live saved_readings = storage.records<Logged>("readings")
 live has_had_examples = storage.slot("has had examples", false)
 
 pub live is_loading = @saved_areas.is_loading or @saved_readings.is_loading
+pub live unreadable_count = @saved_areas.unreadable.size + @saved_readings.unreadable.size
 pub live areas = @saved_areas.all.values().sorted_by(area => area.serial)
 pub live log = @saved_readings.all.values().sorted_by(it => (it.reading.day, it.serial))
 
@@ -62,11 +63,15 @@ pub fn readings_in(area_id: Str) -> List<Reading> {
   @log.filter(it => it.area_id == area_id).map(it => it.reading)
 }
 
-pub fn add_readings(area_id: Str, readings: [Reading]) {
+// Returns the new readings' ids.
+pub fn add_readings(area_id: Str, readings: [Reading]) -> ignorable List<Text> {
   first = (@log.map(it => it.serial).max() else 0) + 1
+  ids = readings.map(_ => page.uuid())
   for i, taken in readings {
-    put(Logged { id: page.uuid(), serial: first + i, area_id, reading: taken })
+    put(Logged { id: ids[i], serial: first + i, area_id, reading: taken })
   }
+
+  ids
 }
 
 fn next_area_serial() -> Int { (@areas.last()?.serial else 0) + 1 }

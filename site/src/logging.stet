@@ -24,6 +24,11 @@ pub fn use_notation(chosen: Notation) { @saved_notation.set(chosen) }
 
 pub fn revise(typed: Entry) { @draft = typed }
 
+// The last area's outcrop is no use in another, unless a reading at it has been begun.
+pub fn leave_outcrop() {
+  if not @is_begun { @draft.outcrop = "" }
+}
+
 // The date and the outcrop stay, since the next reading often shares them.
 pub fn log_in(area_id: Str) -> Reading fails Mistake {
   taken = @draft.reading(@notation, today())

@@ -10,16 +10,20 @@ pub fn download(area: Area) {
 }
 
 pub action upload(file: File, area: Area) {
-  queue if running
+  overlap if running
 
   text = await Files.read_text(file) else return refuse("That file isn't UTF-8 text.")
   found = sheet.read(text, logging.today()) catch problem { return refuse(problem.message) }
   fresh = sheet.not_yet_in(book.readings_in(area.id), found)
-  book.add_readings(area.id, fresh)
+  ids = book.add_readings(area.id, fresh)
 
   added = "Added {fresh.size.with_noun("reading", "readings")} to {area.name}."
   known = found.size - fresh.size
-  toasts.show(if known == 0 { added } else { "{added} It already had {known}." }, kind: :success)
+  report = if known == 0 { added } else { "{added} It already had {known}." }
+  if ids.is_empty() { return toasts.show(report) }
+  if await toasts.show_with_button(report, "Undo") {
+    for id in ids { book.delete_reading(id) }
+  }
 }
 
 fn refuse(reason: Str) {

@@ -36,3 +36,11 @@ test "a file with a bad line adds nothing" {
   expect tab.is_visible("Nothing was imported. Line 3: Name the outcrop.")
   expect shown(tab, ".tally") == "0 readings at 0 outcrops"
 }
+
+test "an import into the wrong area can be undone" {
+  tab = open_tab("/")
+  import_file(tab, "date,outcrop,dip,strike\n2026-06-01,Crag,30,10\n")
+  expect shown(tab, ".tally") == "44 readings at 20 outcrops"
+  tab.click("Undo")
+  expect shown(tab, ".tally") == "43 readings at 19 outcrops"
+}

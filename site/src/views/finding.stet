@@ -6,6 +6,8 @@ import ../rules/verdict { Estimate, Verdict, least_outcrops }
 import ../viewing
 import ../words
 
+const wide_margin = 20.0
+
 pub view Finding() {
   live outcrops = viewing.outcrops.size.with_noun("outcrop", "outcrops")
 
@@ -14,7 +16,9 @@ pub view Finding() {
       <p class="eyebrow tally">
         "{viewing.readings.size.with_noun("reading", "readings")} at {@outcrops}"
       </p>
-      <h2>{words.title(viewing.answer.kind())}</h2>
+      <h2>
+        if viewing.log.is_empty() { "A fresh page" } else { {words.title(viewing.answer.kind())} }
+      </h2>
     </hgroup>
     match viewing.answer {
       :fold(axis) => <Figure
@@ -30,7 +34,9 @@ pub view Finding() {
       else => {}
     }
     <p class="explanation">{explanation(viewing.answer, viewing.outcrops.size)}</p>
-    if viewing.answer is :fold(_) { <Caution/> }
+    if viewing.answer is :fold(axis) and caution(axis) is some(doubt) {
+      <p class="caution warning">{doubt}</p>
+    }
     <Progress/>
   </section>
 }
@@ -42,18 +48,24 @@ view Figure(label: Str, angles: Str, estimate: Estimate) {
   </dl>
 }
 
-view Caution() {
-  live names = keystones(viewing.influences)
-
-  if @names.is_empty() { return }
-
-  which = if @names.size <= 3 {
-    locale.list(@names, :disjunction)
-  } else {
-    "any one of {@names.size} outcrops"
+// A reason to doubt the fold, if there is one.
+fn caution(axis: Estimate) -> Text? {
+  names = keystones(viewing.influences)
+  if names.is_empty() {
+    return if axis.margin > wide_margin {
+      "The margin is wide, so take this as a first guess."
+    } else {
+      none
+    }
   }
 
-  <p class="caution warning">"Without {which}, this would be one cluster. Check those readings."</p>
+  which = if names.size <= 3 {
+    locale.list(names, :disjunction)
+  } else {
+    "any one of {names.size} outcrops"
+  }
+
+  "Without {which}, this would be one cluster. Check those readings."
 }
 
 // Whether more readings are still changing the answer.
@@ -101,7 +113,7 @@ fn explanation(answer: Verdict, outcrop_count: Int) -> Text {
   match answer {
     :too_few if outcrop_count == 0 => "Log your first reading, and it appears on the plot."
     :too_few => "It takes {least_outcrops} outcrops to tell a cluster from an arc. Measure {least_outcrops - outcrop_count} more."
-    :cluster(mean) => "{words.about_layers(mean.direction.as_layer())} The points don't spread along an arc, so there's no fold axis to give."
+    :cluster(mean) => "{words.about_layers(mean.direction.as_layer())} The points make no clear arc, so there's no fold axis to give."
     :fold(axis) =>
       "The points spread along an arc, as a fold's do. {words.about_axis(axis.direction.as_line())}"
     :scatter => "The points form neither a cluster nor an arc. This may be a dome, or two structures that need an area each."

@@ -10,6 +10,8 @@ pub view LogForm(area: Area) {
   var mistake: Mistake? = none
   var receipt = ""
 
+  task arrive { logging.leave_outcrop() }
+
   fn submit() {
     // A second press finds the form just emptied, which is no mistake.
     if not @receipt.is_empty() { return }

@@ -16,6 +16,7 @@ test "three outcrops reveal a fold, which is still there after a reload" {
     and tab.value(field("Outcrop")) == "Crest"
   tab.reload()
   expect shown(tab, ".finding dd").starts_with("27° → 000°")
+  expect shown(tab, ".caution") == "The margin is wide, so take this as a first guess."
 
   // That's 200 × √2 × sin((90° - 26.8°) / 2) from the middle.
   expect tab.attribute(css(".marker"), "transform") == "translate(0 -148.3)"
@@ -90,4 +91,15 @@ test "the date catches up after a long break, unless a reading is half typed" {
   expect tab.value(field("Date")) == "2026-06-01"
   wait(5h + 1m)
   expect tab.value(field("Date")) == today and tab.value(field("Outcrop")) == ""
+}
+
+test "a half-typed reading is carried to another area, but a finished one's outcrop isn't" {
+  tab = open_tab("/")
+  tab.type(field("Outcrop"), "Ledge")
+  tab.type(field("Dip"), "0")
+  tab.click("North Quarry")
+  tab.click("Add reading")
+  expect shown(tab, ".tally") == "12 readings at 9 outcrops"
+  tab.click("Kestrel Ridge")
+  expect tab.value(field("Outcrop")) == ""
 }
