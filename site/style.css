@@ -67,6 +67,12 @@ h2 { font-family: var(--font-heading); font-size: 1.3rem; }
   .log-form { grid-column: 1 / -1; max-width: none; }
 }
 
+@media (46rem <= width < 70rem) {
+  .log-form { display: grid; grid-template-columns: 1fr 1fr; align-items: start; column-gap: 2rem; }
+  .log-form > .primary { grid-column: 1; }
+  .example-note { grid-column: 1 / -1; }
+}
+
 @media (width < 46rem) {
   .spread { grid-template-columns: minmax(0, 1fr); }
   .masthead { gap: 0.4rem; }

@@ -24,7 +24,7 @@ h2, p { margin: 0; }
 
 .day {
   flex: 1 0 auto;
-  width: 3.4rem;
+  width: var(--column);
   max-width: 11rem;
   height: auto;
   padding: 0;
@@ -39,7 +39,7 @@ h2, p { margin: 0; }
 .day[aria-pressed="true"] { background: color-mix(in srgb, var(--fresh) 20%, transparent); }
 .day[aria-pressed="true"] .date { font-weight: 700; }
 .day:focus-visible { outline-offset: -2px; }
-.to-come > :not(.date) { opacity: 0.3; }
+.to-come > :not(.date), .day[aria-pressed="true"] line { opacity: 0.3; }
 
 .ribbon { background: color-mix(in srgb, var(--kind) 14%, var(--card)); color: var(--kind); font-weight: 600; line-height: 22px; }
 

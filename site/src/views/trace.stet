@@ -5,17 +5,29 @@ import ../rules/verdict { Kind }
 import ../viewing
 import ../words
 
+// A column's width in pixels, once there are too many to fit.
+const column_width = 54
+
 pub view Trace() {
   live verdicts = viewing.all_nights.map(night => night.verdict)
   live marks = lanes.marks(@verdicts)
   live follows_axis = lanes.kind_to_follow(@verdicts) == :fold
+
+  // The trace scrolls from its right end, so going back in time is a negative offset.
+  task keep_replay_in_sight {
+    run while viewing.replay.running
+    restart on viewing.day
+
+    nights_to_come = viewing.all_nights.size - viewing.nights.size
+    Window.scroll("trace-scroller", (1 - nights_to_come) * column_width, 0)
+  }
 
   <section class="trace card" aria-labelledby="trace-title">
     <header>
       <h2 id="trace-title">"Day by day"</h2>
       <p class="muted">"The answer as it stood each night. Pick a day to go back to it."</p>
     </header>
-    <div class="scroller">
+    <div id="trace-scroller" class="scroller" style.--column="{column_width}px">
       <div class="days">
         <div class="headings" aria-hidden="true">
           <span>"Night"</span>

@@ -77,3 +77,14 @@ test "opening another area ends a replay" {
   expect shown(tab, ".night") == "Day 4 of 4, Jun 26, 2026" and tab.is_visible("Replay")
   expect shown(tab, ".bearing text") == "007° | 000° | 001° | 001°"
 }
+
+test "on a phone, the trace scrolls along with a replay" {
+  tab = open_tab("/")
+  tab.resize(390, 800)
+  tab.click("Replay")
+  for _ in 0..13 {
+    wait(1s)
+    box = tab.bounding_box(css(".day[aria-pressed=true]"))
+    expect box.x > 100.0 and box.x + box.width < 390.0
+  }
+}
