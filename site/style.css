@@ -59,6 +59,8 @@ h2 { font-family: var(--font-heading); font-size: 1.3rem; }
 
 .ledger { padding: 0.4rem 1.1rem 1rem; }
 .ledger [role="tabpanel"] { margin-top: 0.8rem; }
+.row-actions { display: inline-flex; gap: 0.25rem; }
+.row-actions button { margin-inline: 0; }
 
 .guide h3 { margin: 0.6rem 0 0.2rem; }
 

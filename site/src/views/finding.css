@@ -18,5 +18,14 @@ dd small { color: var(--muted-foreground); font-size: 1.15rem; font-weight: 400;
 .standing.upset { --tone: var(--warning); }
 .standing strong { margin-right: 0.4rem; color: var(--tone); }
 .standing p { font-size: 0.82rem; }
-.pip { display: inline-block; width: 0.55rem; height: 0.55rem; margin-left: 0.2rem; border: 1px solid var(--tone); border-radius: 50%; }
+
+.pip {
+  display: inline-block;
+  width: 9px;
+  height: 9px;
+  margin-left: 3px;
+  border: 1px solid var(--tone);
+  border-radius: 50%;
+}
+
 .pip.done { background: var(--tone); }

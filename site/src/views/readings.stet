@@ -59,7 +59,7 @@ pub view Readings() {
     data_table.column("outcrop", "Outcrop"),
     data_table.column("dip", "Dip"),
     data_table.column("direction", "Dip direction"),
-    data_table.column("strike", "Strike"),
+    data_table.column("strike", "Strike", cell_class: "wide-only"),
     data_table.column("note", "Note", cell_class: "wrap"),
     data_table.actions_column("Actions", width: 96),
   ]
@@ -85,18 +85,20 @@ pub view Readings() {
 }
 
 view Actions(logged: Logged, on.correct) {
-  <button class="ghost icon small" aria-label="Correct {name_of(logged)}" on.click={on.correct()}>
-    <Icon name={icons.pencil}/>
-  </button>
+  <div class="row-actions">
+    <button class="ghost icon small" aria-label="Correct {name_of(logged)}" on.click={on.correct()}>
+      <Icon name={icons.pencil}/>
+    </button>
 
-  // The second click of a double click would land on the row that has moved up.
-  <button
-    class="ghost icon small"
-    aria-label="Delete {name_of(logged)}"
-    on.click={if event.click_count <= 1 { delete(logged) }}
-  >
-    <Icon name={icons.trash}/>
-  </button>
+    // The second click of a double click would land on the row that has moved up.
+    <button
+      class="ghost icon small"
+      aria-label="Delete {name_of(logged)}"
+      on.click={if event.click_count <= 1 { delete(logged) }}
+    >
+      <Icon name={icons.trash}/>
+    </button>
+  </div>
 }
 
 view Correction(logged: Logged, on.close) {

@@ -47,3 +47,10 @@ test "a double click deletes one reading, and Undo puts it back in its place" {
   tab.click("Undo")
   expect shown(tab, "td:nth-child(2)") == "Crest | West | East"
 }
+
+test "on a phone, Delete doesn't overlap Correct" {
+  tab = open_three_readings()
+  tab.resize(390, 800)
+  correct = tab.bounding_box("Correct 45° → 300° at West")
+  expect correct.x + correct.width <= tab.bounding_box("Delete 45° → 300° at West").x
+}

@@ -5,7 +5,13 @@ figure { margin: 0; }
 .ruling { fill: none; stroke: var(--ruling); stroke-width: 0.6; }
 .tick { stroke: var(--foreground); }
 
-text { fill: var(--muted-foreground); font-size: 10px; text-anchor: middle; dominant-baseline: central; }
+text {
+  fill: var(--muted-foreground);
+  font-size: 10px;
+  text-anchor: middle;
+  dominant-baseline: central;
+}
+
 .cardinal { fill: var(--foreground); font: 600 15px var(--font-heading); }
 
 .dot { fill: var(--pencil); fill-opacity: 0.85; stroke: var(--card); stroke-width: 0.7; }
@@ -15,7 +21,12 @@ text { fill: var(--muted-foreground); font-size: 10px; text-anchor: middle; domi
 .layer { fill: none; stroke: var(--pencil); stroke-width: 0.8; }
 .picked { margin: 0.3rem 0 0; font-size: 0.8rem; text-align: center; }
 
-.pending { fill: var(--fresh); fill-opacity: 0.35; stroke: var(--foreground); stroke-dasharray: 2 3; }
+.pending {
+  fill: var(--fresh);
+  fill-opacity: 0.35;
+  stroke: var(--foreground);
+  stroke-dasharray: 2 3;
+}
 
 .answer, .pending { pointer-events: none; }
 .arc { fill: none; stroke: var(--fold); stroke-width: 2.2; stroke-linecap: round; }

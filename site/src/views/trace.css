@@ -1,5 +1,13 @@
 .trace { min-width: 0; padding: 0.9rem 1.1rem; }
-header { display: flex; flex-wrap: wrap; align-items: baseline; gap: 0 1rem; margin-bottom: 0.4rem; }
+
+header {
+  display: flex;
+  flex-wrap: wrap;
+  align-items: baseline;
+  gap: 0 1rem;
+  margin-bottom: 0.4rem;
+}
+
 h2, p { margin: 0; }
 
 /* A reversed row starts scrolled to its end, where the latest night is. */
@@ -41,7 +49,12 @@ h2, p { margin: 0; }
 .day:focus-visible { outline-offset: -2px; }
 .to-come > :not(.date), .day[aria-pressed="true"] line { opacity: 0.3; }
 
-.ribbon { background: color-mix(in srgb, var(--kind) 14%, var(--card)); color: var(--kind); font-weight: 600; line-height: 22px; }
+.ribbon {
+  background: color-mix(in srgb, var(--kind) 14%, var(--card));
+  color: var(--kind);
+  font-weight: 600;
+  line-height: 22px;
+}
 
 svg { width: 100%; height: 100%; overflow: visible; pointer-events: none; }
 line { stroke: var(--kind); stroke-width: 2; }
