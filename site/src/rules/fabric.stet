@@ -37,11 +37,13 @@ pub fn of_layer(measured: Layer) -> Fabric {
 
 pub fn of_outcrop(outcrop: Outcrop) -> Fabric { average(outcrop.layers.map(of_layer)) }
 
+pub fn of_each(outcrops: [Outcrop]) -> List<Fabric> { outcrops.map(of_outcrop) }
+
 // Each outcrop is averaged by itself first, which is what gives them all the same weight.
 pub fn of_area(outcrops: [Outcrop]) -> Fabric {
   require outcrops.size > 0
 
-  average(outcrops.map(of_outcrop))
+  average(of_each(outcrops))
 }
 
 pub fn average(parts: [Fabric]) -> Fabric {

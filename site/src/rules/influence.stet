@@ -9,7 +9,7 @@ import ./verdict { Verdict, judge_averages }
 pub data Influence { outcrop: Outcrop, mean: Layer, misfit: F64?, without: Verdict }
 
 pub fn influences_of(outcrops: [Outcrop]) -> List<Influence> {
-  averages = outcrops.map(fabric.of_outcrop)
+  averages = fabric.of_each(outcrops)
   answer = judge_averages(averages)
   List.filled_by(outcrops.size, i => Influence {
     outcrop: outcrops[i],

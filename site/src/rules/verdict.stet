@@ -29,15 +29,19 @@ pub fn judge(outcrops: [Outcrop]) -> Verdict {
   // Nobody is sent looking for a fold in layers that are all much the same.
   claim if are_all_within_20_degrees(outcrops) { result is not :fold(_) }
 
-  proof if outcrops.size > 0 and are_all_within_20_degrees(outcrops) {
+  answer = judge_averages(fabric.of_each(outcrops))
+  proof if outcrops.size >= 3 and are_all_within_20_degrees(outcrops) {
     close_layers_are_tight(outcrops)
   }
 
-  judge_averages(outcrops.map(fabric.of_outcrop))
+  answer
 }
 
 // The same, for outcrops that have each been averaged already.
 pub fn judge_averages(outcrops: [Fabric]) -> Verdict {
+  claim (result is :too_few) == (outcrops.size < 3)
+  claim if outcrops.size >= 3 and fabric.average(outcrops).is_tight() { result is :cluster(_) }
+
   if outcrops.size < least_outcrops { return :too_few }
   whole = fabric.average(outcrops)
   found = shape_of(whole)
