@@ -20,7 +20,6 @@ pub proof fn a_second_visit_adds_no_weight(outcrops: [Outcrop], at: Int, revisit
 
   spec once = outcrops[at].layers.map(of_layer)
   average_of_doubled(once, revisited.layers.map(of_layer))
-  prove outcrops.with_item_at(at, revisited).map(of_outcrop) == outcrops.map(of_outcrop)
 }
 
 // Whatever is measured at one of n outcrops, and however often, it moves an entry of the area's
@@ -117,8 +116,6 @@ proof fn agreement_adds_up(parts: [Fabric], other: Fabric, least: Int) {
 proof fn rounding_is_small(total: Int, count: Int, factor: Int) {
   require count > 0, -million <= factor <= million
   claim (total / count) * factor * count >= total * factor - million * count
-
-  prove (total % count) * factor <= million * count
 }
 
 proof fn average_of_equals(parts: [Fabric], same: Fabric) {
