@@ -62,3 +62,13 @@ test "a damaged reading is left out, and the page says so" {
   expect tab.is_visible("What's shown leaves out 1 saved entry that couldn't be read.")
   expect tab.texts(css(".tally")) == ["42 readings at 19 outcrops"]
 }
+
+test "the arc, the margin and the trail are drawn from the axis" {
+  tab = open_tab("/")
+  [arc, margin, trail] = ["arc", "margin", "trail"].map(
+    name => tab.attribute(css(".net .{name}"), "d") else ""
+  ) else panic("there are three")
+  expect arc.starts_with("M146.8,135.9L") and arc.contains("L-36.9,39.8L")
+  expect margin.starts_with("M117.1,-106.2L")
+  expect trail.starts_with("M93.9,-145.9L") and trail.ends_with("L107.3,-115.9")
+}

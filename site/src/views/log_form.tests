@@ -70,6 +70,9 @@ test "a mistake is named, and what was typed is kept" {
   tab.type(field("Date"), "2999-01-01")
   log(tab, "Crag", 35, 120)
   expect shown(tab, "form [role=alert]") == "That date hasn't come yet."
+  tab.type(field("Date"), "")
+  tab.click("Add reading")
+  expect shown(tab, "form [role=alert]").starts_with("Give the date")
   expect shown(tab, ".tally") == "0 readings at 0 outcrops"
 }
 
