@@ -49,3 +49,14 @@ test "an area that's started in one tab appears in another, without taking it ov
   expect shown(first, ".area-bar [role=tab]") == "Kestrel Ridge | North Quarry | Glen"
   expect shown(first, ".tally") == "43 readings at 19 outcrops"
 }
+
+test "deleting an area erases its readings, and no other area's" {
+  tab = open_tab("/")
+  expect tab.stored_file("readings/kestrel_ridge-0") is not none
+  tab.click("This area")
+  tab.click("Delete area")
+  tab.click("Delete")
+  tab.reload()
+  expect tab.stored_file("readings/kestrel_ridge-0") is none
+  expect shown(tab, ".tally") == "11 readings at 8 outcrops"
+}

@@ -45,3 +45,10 @@ test "picking an outcrop picks out its points, and draws its layers" {
   tab.type("Day shown", "2")
   expect tab.count(css(".net .faded")) == 0
 }
+
+test "a picked layer's curve bows the way that it dips" {
+  tab = open_new_area()
+  log(tab, "Crag", 30, 90)
+  tab.click(css(".net .dot"))
+  expect (tab.attribute(css(".net .layer"), "d") else "").contains("L141.4,")
+}

@@ -1,4 +1,4 @@
-import test_tabs { BrowserTab, css }
+import test_tabs { BrowserTab, browser_only, css, open_tab }
 import ../steps { field, log, open_new_area, shown }
 
 with test_tabs
@@ -53,4 +53,11 @@ test "on a phone, Delete doesn't overlap Correct" {
   tab.resize(390, 800)
   correct = tab.bounding_box("Correct 45° → 300° at West")
   expect correct.x + correct.width <= tab.bounding_box("Delete 45° → 300° at West").x
+}
+
+test "a double click spares the row that moves up under the pointer" {
+  browser_only()
+  tab = open_tab("/")
+  tab.double_click("Delete 48° → 331° at Last Bluff")
+  expect shown(tab, ".tally") == "42 readings at 19 outcrops"
 }

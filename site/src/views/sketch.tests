@@ -1,4 +1,5 @@
 import test_tabs { BrowserTab, css, open_tab }
+import ../steps { log, open_new_area }
 
 with test_tabs
 
@@ -27,3 +28,21 @@ test "the sketch's near side follows a drag, and stops when it's let go" {
   tab.point_at(css(".sketch svg"), 130.0, 50.0)
   expect dragged > at_first and number(tab, north, "x") == dragged
 }
+
+test "flat layers are sketched flat" {
+  tab = open_new_area()
+  for name in ["A", "B", "C"] { log(tab, name, 0, 0) }
+
+  // However it's turned, a level slab is at most 66 × (2.67 sin 20° + 0.36 cos 20°) = 83 tall.
+  corners = List
+    .filled_by(tab.count(css(".face")), i => {
+      tab.attribute(css(".face:nth-of-type({i + 2})"), "points") else ""
+    })
+    .join(" ")
+    .split(' ')
+    .list()
+  ys = corners.filter_map(corner => corner.cut(',').1?.to_float())
+  expect 0.0 < extent(ys) < 83.0
+}
+
+fn extent(values: [F64]) -> F64 { (values.max() else 0.0) - (values.min() else 0.0) }

@@ -18,6 +18,9 @@ test "the trace shows a cluster becoming a fold, which is upset and then settles
   // The trends span 10° of a lane of 16°, so 034° is a quarter of the way up, and 043° is 13/16.
   leap = css(".day:nth-of-type(6) .bearing line")
   expect tab.attribute(leap, "y1") == "39.5" and tab.attribute(leap, "y2") == "24.9"
+
+  // The plunges run from 14° to 22°, so 16° is 3/8 of the way up.
+  expect tab.attribute(css(".day:nth-of-type(6) .slope circle"), "cy")?.to_float()?.round() == 36.0
 }
 
 test "each night has its own standing" {
