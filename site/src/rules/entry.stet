@@ -2,7 +2,7 @@
 import json { Json }
 import time { Date }
 import unicode
-import ./layer { Bearing, Layer, Slope, turn }
+import ./layer { Layer, Slope, turn }
 import ./reading { Reading }
 import ./vector { whole }
 
@@ -61,15 +61,14 @@ pub fn Entry.layer(self, notation: Notation) -> Layer fails Mistake {
 
   // A flat layer has no direction to give.
   if dip == 0 and @bearing.is_blank() { return Layer { dip, direction: 0 } }
-  bearing: Bearing = (degrees(@bearing, 360.0)
-      else fail Mistake { field: :bearing, message: "{notation.label} is from 0° to 360°." })
-    % 360
-  Layer { dip, direction: turn(bearing, notation.to_direction) }
+  bearing = degrees(@bearing, 360.0)
+    else fail Mistake { field: :bearing, message: "{notation.label} is from 0° to 360°." }
+  Layer { dip, direction: turn(bearing % 360, notation.to_direction) }
 }
 
 // Reads an angle such as "035", "35°" or "34,6", to the nearest degree.
 fn degrees(typed: Str, most: F64) -> Int? {
-  text = typed.trim()
-  number = try (text.strip_suffix("°") else text).utf8()?.replace(",", ".").to_float()
+  text = typed.trim().replace(",", ".")
+  number = try (text.strip_suffix("°") else text[..]).to_float()
   if 0.0 <= number <= most { whole(number) } else { none }
 }

@@ -1,4 +1,4 @@
-import test_tabs { BrowserTab, browser_only, css, open_tab }
+import test_tabs { BrowserTab, css, open_tab }
 import ../steps { field, log, open_new_area, shown }
 
 with test_tabs
@@ -56,8 +56,10 @@ test "on a phone, Delete doesn't overlap Correct" {
 }
 
 test "a double click spares the row that moves up under the pointer" {
-  browser_only()
   tab = open_tab("/")
+  tab.resize(1360, 1400)
+  clicked = tab.bounding_box("Delete 48° → 331° at Last Bluff")
   tab.double_click("Delete 48° → 331° at Last Bluff")
+  expect tab.bounding_box("Delete 58° → 329° at Last Bluff") == clicked
   expect shown(tab, ".tally") == "42 readings at 19 outcrops"
 }
