@@ -25,7 +25,9 @@ pub fn read(text: Str, today: Date) -> List<Reading> fails Unreadable {
 }
 
 fn read_rows(text: Str, today: Date) -> List<Reading> {
-  var rows = csv.named_reader(text, csv.guess_separator(text))
+  // Only the header is a safe guide, since names and notes can have any punctuation in them.
+  (header, _) = text.trim().cut('\n')
+  var rows = csv.named_reader(text, csv.guess_separator(header))
   rows.rename_columns(name => name.trim().lower_ascii().replace("_", " "))
   notation = notation_of(rows.names) else fail Unreadable {
     message: "The first line has to name these columns: date, outcrop, dip, and dip direction or strike.",

@@ -10,6 +10,11 @@ test "what's written is read back" (lines: List<(Text, Layer, Text)>) {
   expect read(write(readings), june(1)) == readings
 }
 
+test "tabs in a name aren't taken for the separator" {
+  readings = [taken(1, "a\t\n\t\n\t1", 0, 0)]
+  expect read(write(readings), june(1)) == readings
+}
+
 test "a sheet may have strikes, semicolons, and its columns in any order" {
   text = "Strike;Dip;Rock;Outcrop;Date\n300;34,6;shale;Crag;2026-06-02\n"
   expect read(text, june(9)) == [taken(2, "Crag", 35, 30)]
