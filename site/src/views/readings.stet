@@ -90,11 +90,10 @@ view Actions(logged: Logged, on.correct) {
       <Icon name={icons.pencil}/>
     </button>
 
-    // The second click of a double click would land on the row that has moved up.
     <button
       class="ghost icon small"
       aria-label="Delete {name_of(logged)}"
-      on.click={if event.click_count <= 1 { delete(logged) }}
+      on.click={delete(logged)}
     >
       <Icon name={icons.trash}/>
     </button>
