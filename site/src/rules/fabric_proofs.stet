@@ -2,7 +2,7 @@
 import ./fabric {
   Fabric, Outcrop, agreement, average, of_area, of_layer, of_outcrop, rounding, within_20_degrees,
 }
-import ./layer { Bearing, Layer, Slope, million }
+import ./layer { Bearing, Layer, Pole, Slope, million }
 
 // Measuring the same layer again and again at an outcrop is the same as measuring it once.
 pub proof fn repeats_add_no_weight(outcrop: Outcrop, measured: Layer) {
@@ -175,5 +175,22 @@ proof fn fabrics_mirror_across_north(dip: Slope, offset: Bearing) {
   spec west = of_layer(Layer { dip, direction: (360 - offset) % 360 })
   claim west == Fabric { ..east, ne: -east.ne, ed: -east.ed }
 
+  spec one = Layer { dip, direction: offset }
+  spec other = Layer { dip, direction: (360 - offset) % 360 }
   if dip < 90 { layer.poles_mirror_across_north(dip, offset) }
+
+  // A vertical layer's pole may be the far end of the mirrored line, which has the same fabric.
+  prove are_mirrored(one.pole(), other.pole())
+  mirrored_poles_mirror_fabrics(one, other)
+}
+
+spec fn are_mirrored(a: Pole, b: Pole) -> Bool {
+  b == Pole { ..a, east: -a.east } or b == Pole { ..a, north: -a.north, down: -a.down }
+}
+
+proof fn mirrored_poles_mirror_fabrics(one: Layer, other: Layer) {
+  require are_mirrored(one.pole(), other.pole())
+
+  spec first = of_layer(one)
+  claim of_layer(other) == Fabric { ..first, ne: -first.ne, ed: -first.ed }
 }
