@@ -25,6 +25,11 @@ pub fn log(tab: BrowserTab, outcrop: Str, dip: Int, direction: Int) {
   tab.press("enter")
 }
 
+pub fn import_file(tab: BrowserTab, bytes: [u8]) {
+  tab.add_file("sheet.csv", "text/csv", bytes)
+  tab.type(css("input[type=file]"), "sheet.csv")
+}
+
 pub fn position(tab: BrowserTab, circle: Str) -> Text {
   ["cx", "cy"].map(name => tab.attribute(css(circle), name) else "?").join(",")
 }

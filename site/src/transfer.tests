@@ -1,12 +1,7 @@
-import test_tabs { BrowserTab, css, open_tab }
-import ./steps { open_new_area, shown, start_area }
+import test_tabs { css, open_tab }
+import ./steps { import_file, open_new_area, shown, start_area }
 
 with test_tabs
-
-fn import_file(tab: BrowserTab, bytes: [u8]) {
-  tab.add_file("sheet.csv", "text/csv", bytes)
-  tab.type(css("input[type=file]"), "sheet.csv")
-}
 
 test "an exported area is imported whole, and only once" {
   tab = open_tab("/")
