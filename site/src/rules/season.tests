@@ -1,4 +1,5 @@
 import ./helpers { june, taken }
+import ./influence
 import ./layer { Layer }
 import ./vector
 import ./verdict { Estimate }
@@ -57,4 +58,59 @@ test "each night is judged on the readings up to then, in whatever order they we
   })
 
   expect nights_of(readings) == expected
+}
+
+// A stop in a day's walk. Only an odd one can be at a place that has been measured before.
+type Stop = more_of_the_same | odd(place: Few, found: Layer)
+type Walks = List<(Stop, Stop?)> where it.size <= 8
+
+// The first day has so many outcrops that a few odd ones hardly move the answer. The last three
+// give it the chance to settle again.
+fn season_with(walks: Walks, is_folded: Bool) -> List<Reading> {
+  var readings = List.filled_by(60, i => {
+    taken(1, "Base {i}", 40, if is_folded and i % 2 == 0 { 270 } else { 90 })
+  })
+
+  for i, (first, second) in walks + List.filled(3, (Stop.more_of_the_same, none)) {
+    for stop in [some(first), second].filter_map(it => it) {
+      readings.push(match stop {
+        :more_of_the_same => taken(i + 2, "Same {readings.size}", 40, 90)
+        :odd(place, found) => taken(i + 2, "Odd {place}", found.dip, found.direction)
+      })
+    }
+  }
+
+  readings
+}
+
+// Whether that night's table of outcrops shows one that was first measured that day 31° or more
+// off.
+fn table_shows_new_stray(readings: [Reading], day: Date) -> Bool {
+  outcrops = reading.by_outcrop(readings.filter(it => it.day <= day))
+  influence.influences_of(outcrops.values()).any(row => {
+    is_new = not readings.any(it => it.day < day and it.outcrop == row.outcrop.name)
+    is_new and row.misfit?.to_fixed(0).to_int() is some(degrees) and degrees >= 31
+  })
+}
+
+test "just the days since new ground last contradicted the answer count toward settling" (
+  walks: Walks,
+  is_folded: Bool,
+) {
+  readings = season_with(walks, is_folded)
+  nights = nights_of(readings)
+  fitted = nights.map(night => not table_shows_new_stray(readings, night.day))
+  for last, tonight in nights {
+    var expected = 0
+    for i in reverse 1..=last {
+      if not fitted[i] or not agree(nights[i - 1], tonight) { break }
+      if nights[i].new_outcrops > 0 { expected += 1 }
+    }
+
+    match standing_of(nights[..last + 1]) {
+      :settled(days) => expect days == expected and expected >= 3
+      :settling(days) => expect days == expected and expected < 3
+      else => expect expected == 0
+    }
+  }
 }
