@@ -2,8 +2,11 @@
 import ./fabric { Fabric, Outcrop }
 import ./layer { Layer }
 import ./shape { shape_of }
-import ./vector { pole_of }
+import ./vector { pole_of, whole }
 import ./verdict { Verdict, judge_averages }
+
+// An outcrop is a stray if it's this many degrees off the mean or the arc, or more.
+const stray_degrees = 31
 
 // `misfit` is in degrees, and `without` is what the verdict would be if this outcrop were left out.
 pub data Influence { outcrop: Outcrop, mean: Layer, misfit: F64?, without: Verdict }
@@ -28,6 +31,11 @@ fn misfit(outcrop: Outcrop, answer: Verdict) -> F64? {
   direction = (try answer.estimate()).direction
   angle = outcrop.layers.sum(it => pole_of(it).angle_to(direction)) / F64(outcrop.layers.size)
   if answer is :fold(_) { (90.0 - angle).abs() } else { angle }
+}
+
+// The misfit is rounded as the table of outcrops shows it, so that the two always agree.
+pub fn is_stray(outcrop: Outcrop, answer: Verdict) -> Bool {
+  misfit(outcrop, answer) is some(degrees) and whole(degrees) >= stray_degrees
 }
 
 // One slumped block or slip of the pen can stretch a cluster into an arc. These are the outcrops

@@ -15,3 +15,20 @@ test "a misfit is measured from a fold's arc" {
   found = influences_of(outcrops_of([(50, 90), (50, 270), (7, 0), (7, 180)]))
   expect found.filter_map(it => it.misfit?.round()) == [0.0, 0.0, 7.0, 7.0]
 }
+
+test "a stray is one that shows as 31° or more off the mean or the arc" {
+  upright = verdict.Estimate { direction: vector.straight_down, margin: 5.0 }
+  (off, expected) = each(([30, 30, 31], false), ([30, 31, 31], true))
+  off_the_mean = Outcrop { name: "Crag", layers: off.map(dip => Layer { dip, direction: 0 }) }
+  off_the_arc = Outcrop {
+    name: "Crag",
+    layers: off.map(it => Layer { dip: 90 - it, direction: 0 }),
+  }
+
+  expect is_stray(off_the_mean, :cluster(upright)) == expected
+  expect is_stray(off_the_arc, :fold(upright)) == expected
+}
+
+test "with neither a cluster nor a fold, there are no strays" (outcrop: Outcrop) {
+  expect not is_stray(outcrop, :too_few) and not is_stray(outcrop, :scatter)
+}

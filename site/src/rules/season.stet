@@ -1,6 +1,7 @@
 // The answer as it stood each night, and whether new ground is still changing it.
 import time { Date }
 import ./fabric { Outcrop }
+import ./influence { is_stray }
 import ./reading { Reading, gather }
 import ./verdict { Verdict, judge }
 
@@ -13,8 +14,9 @@ pub const upset_degrees = 8.0
 // It has settled once it has stayed steady through this many days on new ground.
 pub const days_to_settle = 3
 
-// A day in the field. The verdict is on all that had been measured by that night.
-pub data Night { key day: Date, readings: Int, new_outcrops: Int, verdict: Verdict }
+// A day in the field. The verdict is on all that had been measured by that night. The day fits
+// unless one of its new outcrops is a stray by that verdict.
+pub data Night { key day: Date, readings: Int, new_outcrops: Int, verdict: Verdict, fits: Bool }
 
 // What one day's readings did to the answer.
 pub type Effect = no_answer | first_answer | overturned | upset(F64) | shifted(F64) | steady(F64)
@@ -29,12 +31,17 @@ pub fn nights_of(readings: [Reading]) -> List<Night> {
   for day, batch in by_day {
     known = outcrops.size
     for taken in batch { gather(edit outcrops, taken) }
-    new_outcrops = outcrops.size - known
+
+    // A Map keeps its order, so the day's new outcrops come last.
+    so_far = outcrops.values()
+    new_ground = so_far[known..]
+    answer = judge(so_far)
     nights.push(Night {
       day,
       readings: batch.size,
-      new_outcrops,
-      verdict: judge(outcrops.values()),
+      new_outcrops: new_ground.size,
+      verdict: answer,
+      fits: not new_ground.any(outcrop => is_stray(outcrop, answer)),
     })
   }
 
@@ -87,6 +94,13 @@ pub fn standing_of(nights: [Night]) -> Standing {
     any from in 0..nights.size {
       nights[from + 1..].count(night => night.new_outcrops > 0) >= 3
         and every i in from..nights.size - 1 { agree(nights[i], nights[nights.size - 1]) }
+    }
+  }
+
+  // Nor until three such days have followed every day that didn't fit.
+  claim if result is :settled(_) {
+    every i in 0..nights.size {
+      nights[i].fits or nights[i + 1..].count(night => night.new_outcrops > 0) >= 3
     }
   }
 

@@ -9,7 +9,7 @@ type Few = Int where 1 <= it <= 6
 // A night on which the axis is level, so that its movement is just the change in its trend.
 fn fold_night(trend: F64, new_outcrops: Int = 1) -> Night {
   axis = Estimate { direction: vector.toward(trend, 0.0), margin: 5.0 }
-  Night { day: june(1), readings: 1, new_outcrops, verdict: :fold(axis) }
+  Night { day: june(1), readings: 1, new_outcrops, verdict: :fold(axis), fits: true }
 }
 
 fn standing_after(trends: [F64]) -> Standing { standing_of(trends.map(trend => fold_night(trend))) }
@@ -54,6 +54,7 @@ test "each night is judged on the readings up to then, in whatever order they we
       readings: readings.count(it => it.day == day),
       new_outcrops: after.size - before.size,
       verdict: judge(after.values()),
+      fits: not table_shows_new_stray(readings, day),
     }
   })
 
