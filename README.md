@@ -31,6 +31,12 @@ Each layer is plotted as its pole, on a lower-hemisphere, equal-area net. The po
 
 An answer has **settled** once it has stayed within 3° of where it is now through three days that each added an outcrop. A day that moves it by 8° or more, or changes the verdict, **upsets** it.
 
+On any night, an outcrop is a **stray** if that night's table of outcrops shows it 31° or more off the mean or the arc. With neither a cluster nor a fold, there are no strays. A day **doesn't fit** if an outcrop first measured that day is a stray that night.
+
+- Only days after the last one that didn't fit count toward settling. So if that day is followed only by visits to old outcrops, a steady answer reads "Not tested yet".
+- On such a night the standing is "New ground doesn't fit". "Upset", "Still moving" and a first answer's "Not tested yet" come first.
+- The dips can't tell a new limb from a slumped block, so neither can this rule, and strays keep their full weight.
+
 The 95% margin is approximate, and assumes a cylindrical fold and independent outcrops. Dips alone can't tell an arch from a trough, so the sketch offers both, and is only an illustration.
 
 ## The rules that it keeps
@@ -43,7 +49,7 @@ The tensor is worked out in whole millionths, so that rules about it can be prov
 | A vertical layer is the same from either side. | Both ways of writing it have exactly the same pole. | It gets the same point and the same verdict. |
 | Each outcrop carries equal weight. | Each reading is gathered once, under its own outcrop. Measuring one layer many times is the same as once, and taking all of an outcrop's readings again leaves the area's tensor unchanged. One of n outcrops can move an entry of the tensor by at most 2/n, give or take rounding. | Names that differ only in case or spaces are one outcrop. Neither repeats nor order change the verdict or its margin. |
 | No fold axis is given for a single tight cluster. | If no two readings differ by more than 20°, the verdict is never a fold. Three or more outcrops whose poles are tight are always a cluster. | The whole-number measure of that angle matches trigonometry. Real folds are found, with their axes. |
-| Nothing is called settled too soon. | It takes three days with new outcrops, through which every answer agreed with the latest. | Measuring that agreement, counting the new outcrops, and that a steady answer does settle. |
+| Nothing is called settled too soon. | It takes three days with new outcrops, through which every answer agreed with the latest. Three days with new outcrops have to follow the last day that didn't fit. | Measuring that agreement, counting the new outcrops, finding the strays and the days that didn't fit, and that a steady answer does settle. |
 | An area is deleted only after a yes. | The code that deletes an area runs only after the question has been accepted. | It deletes just that area's readings. |
 
 All the rest is only tested: the margin, against simulated surveys; reading forms and files; saving; and everything that the page shows. The page tests read back the examples' figures and lines, and compare them with answers that were worked out by a different method.

@@ -27,6 +27,7 @@ test "the guide opens and closes" {
   tab = open_tab("/")
   tab.click("How it works")
   expect tab.is_visible("One outcrop, one vote")
+  expect tab.has_text(css(".guide"), "31° or more off the mean")
   tab.press("escape")
   expect not tab.is_visible("One outcrop, one vote")
 }

@@ -21,7 +21,14 @@ pub data Night { key day: Date, readings: Int, new_outcrops: Int, verdict: Verdi
 // What one day's readings did to the answer.
 pub type Effect = no_answer | first_answer | overturned | upset(F64) | shifted(F64) | steady(F64)
 
-pub type Standing = no_answer | untested | upset | moving | settling(days: Int) | settled(days: Int)
+pub type Standing =
+  | no_answer
+  | untested
+  | upset
+  | moving
+  | contradicted
+  | settling(days: Int)
+  | settled(days: Int)
 
 pub fn nights_of(readings: [Reading]) -> List<Night> {
   var by_day = Map<Date, List<Reading>>()
@@ -81,11 +88,13 @@ fn steady_since(nights: [Night]) -> Int {
 }
 
 // How many days on new ground the latest answer has come through. Going back to old outcrops
-// doesn't test it, so those days aren't counted.
+// doesn't test it, so those days aren't counted, and the count starts again after a day that didn't
+// fit.
 fn days_survived(nights: [Night]) -> Int {
   require nights.size > 0
 
-  nights[steady_since(nights) + 1..].count(night => night.new_outcrops > 0)
+  since = max(steady_since(nights), nights.find_last_where(night => not night.fits) else -1)
+  nights[since + 1..].count(night => night.new_outcrops > 0)
 }
 
 pub fn standing_of(nights: [Night]) -> Standing {
@@ -110,6 +119,7 @@ pub fn standing_of(nights: [Night]) -> Standing {
     :first_answer => :untested
     :overturned | :upset(_) => :upset
     :shifted(_) => :moving
+    :steady(_) if not nights[nights.size - 1].fits => :contradicted
     :steady(_) => match days_survived(nights) {
       0 => :untested
       days if days < days_to_settle => :settling(days)

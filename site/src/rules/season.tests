@@ -34,6 +34,23 @@ test "days at old outcrops don't settle anything" {
   expect standing_of([fold_night(40.0)] + revisits) == :untested
 }
 
+fn stray_night(trend: F64) -> Night { Night { ..fold_night(trend), fits: false } }
+
+test "a day that doesn't fit says so, unless it gave the first answer or moved it" {
+  expect standing_of([fold_night(40.0), stray_night(43.0)]) == :contradicted
+  expect standing_of([fold_night(40.0), stray_night(43.1)]) == :moving
+  expect standing_of([fold_night(40.0), stray_night(48.0)]) == :upset
+  expect standing_of([stray_night(40.0)]) == :untested
+}
+
+test "settling starts again after the last day that didn't fit" {
+  (good, bad) = (fold_night(40.0), stray_night(40.0))
+  past = [good, bad, good, good, good, bad]
+  expect standing_of(past + [fold_night(40.0, new_outcrops: 0)]) == :untested
+  expect standing_of(past + [good, good]) == :settling(2)
+  expect standing_of(past + [good, good, good]) == :settled(3)
+}
+
 test "a change of kind is an upset, even if the direction is the same" {
   fold = fold_night(40.0)
   same = fold.verdict.estimate() else panic("a fold has an axis")
@@ -111,6 +128,7 @@ test "just the days since new ground last contradicted the answer count toward s
     match standing_of(nights[..last + 1]) {
       :settled(days) => expect days == expected and expected >= 3
       :settling(days) => expect days == expected and expected < 3
+      :contradicted => expect not fitted[last]
       else => expect expected == 0
     }
   }

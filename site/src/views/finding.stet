@@ -77,7 +77,11 @@ view Progress() {
   }
 
   if @standing == :no_answer { return }
-  <div class="standing" class.settled={@standing is :settled(_)} class.upset={@standing == :upset}>
+  <div
+    class="standing"
+    class.settled={@standing is :settled(_)}
+    class.upset={@standing is :upset | :contradicted}
+  >
     <strong>{headline(@standing)}</strong>
     for day in 0..days_to_settle { <span class="pip" class.done={day < @days}></span> }
     <p>{progress(@standing)}</p>
@@ -88,6 +92,7 @@ table headline(standing: Standing) -> Str {
   :no_answer or :untested => "Not tested yet"
   :upset                  => "Upset"
   :moving                 => "Still moving"
+  :contradicted           => "New ground doesn't fit"
   :settling(_)            => "Settling"
   :settled(_)             => "Settled"
 }
@@ -100,6 +105,7 @@ fn progress(standing: Standing) -> Text {
         "This day's readings moved the answer by {degrees.to_fixed(1)}°. Keep measuring."
       else => "This day's readings changed the verdict. Keep measuring."
     }
+    :contradicted => "Some of this day's new ground is far off the answer. It may be a new limb, or just a slumped block. Measure more there."
     :settling(days) => "{held_for(days)} It takes {days_to_settle} to settle."
     :settled(days) => "{held_for(days)} More of the same ground is unlikely to change it."
   }

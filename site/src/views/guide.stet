@@ -7,6 +7,7 @@ table Topic | title: Str {
   patterns  | "A cluster, or an arc"
   weights   | "One outcrop, one vote"
   settling  | "When to stop"
+  strays    | "Ground that doesn't fit"
   keeping   | "Your readings"
 }
 
@@ -32,6 +33,12 @@ fn text_of(topic: Topic) -> Text {
       The answer has settled once it has stayed within 3° through 3 days that each added a new
       outcrop. It's upset by a day that moves it 8° or more, or changes the verdict. Ground that you
       haven't walked can always do that.
+      """
+    :strays => """
+      An outcrop is a stray if that night's table of outcrops shows it 31° or more off the mean or
+      the arc. A day doesn't fit if an outcrop first measured that day is a stray that night, and
+      only days after the last such day count toward settling. The dips can't tell a new limb from a
+      slumped block, so a stray keeps its full weight. Measure more there to find out which it is.
       """
     :keeping => """
       They're kept in this browser alone, to the nearest degree, so export a copy now and then. A
