@@ -35,6 +35,7 @@ On any night, an outcrop is a **stray** if that night's table of outcrops shows 
 
 - Only days after the last one that didn't fit count toward settling. So if that day is followed only by visits to old outcrops, a steady answer reads "Not tested yet".
 - On such a night the standing is "New ground doesn't fit". "Upset", "Still moving" and a first answer's "Not tested yet" come first.
+- The finding names the strays of the night that's shown, or the first three and how many more, even once it has settled again.
 - The dips can't tell a new limb from a slumped block, so neither can this rule, and strays keep their full weight.
 
 The 95% margin is approximate, and assumes a cylindrical fold and independent outcrops. Dips alone can't tell an arch from a trough, so the sketch offers both, and is only an illustration.

@@ -6,7 +6,7 @@ import ./vector { pole_of, whole }
 import ./verdict { Verdict, judge_averages }
 
 // An outcrop is a stray if it's this many degrees off the mean or the arc, or more.
-const stray_degrees = 31
+pub const stray_degrees = 31
 
 // `misfit` is in degrees, and `without` is what the verdict would be if this outcrop were left out.
 pub data Influence { outcrop: Outcrop, mean: Layer, misfit: F64?, without: Verdict }

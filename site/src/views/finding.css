@@ -7,6 +7,8 @@ dt { color: var(--muted-foreground); font-size: 0.8rem; }
 dd { color: var(--kind); font: 600 2.3rem/1.15 var(--font-heading); white-space: nowrap; }
 dd small { color: var(--muted-foreground); font-size: 1.15rem; font-weight: 400; }
 
+.strays { overflow-wrap: anywhere; }
+
 .standing {
   --tone: var(--pencil);
   padding: 0.55rem 0.8rem;

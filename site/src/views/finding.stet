@@ -1,12 +1,13 @@
 // The verdict, in figures and in words.
 import locale
-import ../rules/influence { keystones }
+import ../rules/influence { is_stray, keystones, stray_degrees }
 import ../rules/season { Standing, days_to_settle, effect_of, standing_of, steady_degrees }
 import ../rules/verdict { Estimate, Verdict, least_outcrops }
 import ../viewing
 import ../words
 
 const wide_margin = 20.0
+const most_names = 3
 
 pub view Finding() {
   live outcrops = viewing.outcrops.size.with_noun("outcrop", "outcrops")
@@ -37,6 +38,7 @@ pub view Finding() {
     if viewing.answer is :fold(axis) and caution(axis) is some(doubt) {
       <p class="caution warning">{doubt}</p>
     }
+    <Strays/>
     <Progress/>
   </section>
 }
@@ -59,13 +61,32 @@ fn caution(axis: Estimate) -> Text? {
     }
   }
 
-  which = if names.size <= 3 {
+  which = if names.size <= most_names {
     locale.list(names, :disjunction)
   } else {
     "any one of {names.size} outcrops"
   }
 
   "Without {which}, this would be one cluster. Check those readings."
+}
+
+view Strays() {
+  live names =
+    viewing.outcrops.values().filter(it => is_stray(it, viewing.answer)).map(it => it.name)
+
+  if @names.is_empty() { return }
+
+  are_strays = if @names.size == 1 { "is a stray" } else { "are strays" }
+  pattern = if viewing.answer is :fold(_) { "arc" } else { "mean" }
+
+  <p class="strays warning">
+    "{some_of(@names)} {are_strays}, {stray_degrees}° or more off the {pattern}."
+  </p>
+}
+
+fn some_of(names: [Text]) -> Text {
+  if names.size <= most_names { return locale.list(names) }
+  locale.list(names[..most_names] + ["{names.size - most_names} more"])
 }
 
 // Whether more readings are still changing the answer.

@@ -37,8 +37,9 @@ test "the day that the other limb turns up doesn't fit" {
   expect shown(tab, ".finding h2") == "One cluster"
   expect shown(tab, ".standing strong") == "New ground doesn't fit"
   expect shown(tab, ".standing p").ends_with("Measure more there.")
+  expect shown(tab, ".strays") == "W1 and W2 are strays, 31° or more off the mean."
   tab.type("Day shown", "10")
-  expect shown(tab, ".standing strong") == "Settled"
+  expect shown(tab, ".standing strong") == "Settled" and shown(tab, ".strays") == ""
   expect shown(tab, ".standing p").contains("through 9 days")
 }
 
@@ -50,6 +51,7 @@ test "new ground fits at 30° off in the table, and not at 31°" {
   tab = open_ten_days()
   add(tab, [taken(11, "X", dip, 90)])
   expect misfit_of(tab, "X") == off
+  expect shown(tab, ".strays").starts_with("X is a stray") == (off == "31°")
   expect shown(tab, ".standing strong") == standing and shown(tab, ".standing p").contains(words)
 }
 
@@ -59,5 +61,35 @@ test "new ground that's off a fold's arc doesn't fit" {
   expect shown(tab, ".finding h2") == "A fold" and shown(tab, ".finding dd") == "20° → 043° ±13°"
   expect shown(tab, ".day[aria-pressed=true] .movement") == "2.3°"
   expect misfit_of(tab, "X") == "50°"
+  expect shown(tab, ".strays") == "X is a stray, 31° or more off the arc."
   expect shown(tab, ".standing strong") == "New ground doesn't fit"
+}
+
+test "a third outcrop on the other limb makes a fold, which has no strays" {
+  tab = open_other_limb()
+  add(tab, [taken(12, "W3", 40, 270)])
+  expect shown(tab, ".finding h2") == "A fold" and shown(tab, ".finding dd") == "0° → 000° ±4°"
+  expect shown(tab, ".standing strong") == "Upset" and shown(tab, ".strays") == ""
+}
+
+test "three more days on new ground settle it again, and the strays are still named" {
+  tab = open_other_limb()
+  for (next, standing, days) in [
+    (taken(12, "A", 40, 90), "Settling", "1 day"),
+    (taken(13, "W1", 40, 270), "Settling", "1 day"),
+    (taken(14, "B", 40, 90), "Settling", "2 days"),
+    (taken(15, "C", 40, 90), "Settled", "3 days"),
+  ] {
+    add(tab, [next])
+    expect shown(tab, ".standing strong") == standing
+    expect shown(tab, ".standing p").contains("through {days} on new ground")
+    expect shown(tab, ".strays") == "W1 and W2 are strays, 31° or more off the mean."
+  }
+}
+
+test "three strays are named, and any more are counted" {
+  (count, names) = each((3, "W1, W2, and W3"), (4, "W1, W2, W3, and 1 more"))
+  tab = open_ten_days()
+  add(tab, List.filled_by(count, i => taken(11, "W{i + 1}", 80, 90)))
+  expect shown(tab, ".strays") == "{names} are strays, 31° or more off the mean."
 }
