@@ -33,6 +33,7 @@ An answer has **settled** once it has stayed within 3° of where it is now throu
 
 On any night, an outcrop is a **stray** if that night's table of outcrops shows it 31° or more off the mean or the arc. With neither a cluster nor a fold, there are no strays. A day **doesn't fit** if an outcrop first measured that day is a stray that night.
 
+- The trace marks such a day with the words "doesn't fit", and it stays marked whatever later days show.
 - Only days after the last one that didn't fit count toward settling. So if that day is followed only by visits to old outcrops, a steady answer reads "Not tested yet".
 - On such a night the standing is "New ground doesn't fit". "Upset", "Still moving" and a first answer's "Not tested yet" come first.
 - The finding names the strays of the night that's shown, or the first three and how many more, even once it has settled again.

@@ -32,12 +32,15 @@ fn misfit_of(tab: BrowserTab, outcrop: Str) -> Text {
   shown(tab, "td:nth-child(4)")
 }
 
+fn marked_days(tab: BrowserTab) -> Text { shown(tab, ".day:has(.no-fit) .date") }
+
 test "the day that the other limb turns up doesn't fit" {
   tab = open_other_limb()
   expect shown(tab, ".finding h2") == "One cluster"
   expect shown(tab, ".standing strong") == "New ground doesn't fit"
   expect shown(tab, ".standing p").ends_with("Measure more there.")
   expect shown(tab, ".strays") == "W1 and W2 are strays, 31° or more off the mean."
+  expect marked_days(tab) == "Jun 11" and shown(tab, ".no-fit") == "doesn't fit"
   tab.type("Day shown", "10")
   expect shown(tab, ".standing strong") == "Settled" and shown(tab, ".strays") == ""
   expect shown(tab, ".standing p").contains("through 9 days")
@@ -57,7 +60,9 @@ test "new ground fits at 30° off in the table, and not at 31°" {
 
 test "new ground that's off a fold's arc doesn't fit" {
   tab = open_tab("/")
+  expect marked_days(tab) == "" and shown(tab, ".strays") == ""
   add(tab, [taken(22, "X", 30, 223)])
+  expect marked_days(tab) == "Jun 22"
   expect shown(tab, ".finding h2") == "A fold" and shown(tab, ".finding dd") == "20° → 043° ±13°"
   expect shown(tab, ".day[aria-pressed=true] .movement") == "2.3°"
   expect misfit_of(tab, "X") == "50°"
@@ -70,6 +75,7 @@ test "a third outcrop on the other limb makes a fold, which has no strays" {
   add(tab, [taken(12, "W3", 40, 270)])
   expect shown(tab, ".finding h2") == "A fold" and shown(tab, ".finding dd") == "0° → 000° ±4°"
   expect shown(tab, ".standing strong") == "Upset" and shown(tab, ".strays") == ""
+  expect marked_days(tab) == "Jun 11"
 }
 
 test "three more days on new ground settle it again, and the strays are still named" {
@@ -84,6 +90,7 @@ test "three more days on new ground settle it again, and the strays are still na
     expect shown(tab, ".standing strong") == standing
     expect shown(tab, ".standing p").contains("through {days} on new ground")
     expect shown(tab, ".strays") == "W1 and W2 are strays, 31° or more off the mean."
+    expect marked_days(tab) == "Jun 11"
   }
 }
 

@@ -76,3 +76,10 @@ text { fill: var(--foreground); text-anchor: middle; }
 .bar { width: 1.4rem; border-radius: 2px 2px 0 0; background: var(--pencil); }
 .upset .bar { background: var(--warning-mark); }
 .ground { grid-row: 6; color: var(--muted-foreground); }
+
+.no-fit {
+  grid-row: 7;
+  color: var(--warning);
+  font-weight: 700;
+  line-height: 1.2;
+}

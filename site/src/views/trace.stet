@@ -81,6 +81,7 @@ view Day(night: Night, effect: Effect, mark: Mark?, next: Mark?) {
     <span class="ground">
       if night.new_outcrops == 0 { "none" } else { "+{night.new_outcrops}" }
     </span>
+    if not night.fits { <span class="no-fit">"doesn't fit"</span> }
   </button>
 }
 
