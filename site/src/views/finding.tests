@@ -1,5 +1,5 @@
 import test_tabs { BrowserTab, css, open_tab }
-import ../rules/helpers { taken }
+import ../rules/helpers { june, taken }
 import ../rules/reading { Reading }
 import ../rules/sheet
 import ../steps { import_file, open_new_area, shown }
@@ -99,4 +99,21 @@ test "three strays are named, and any more are counted" {
   tab = open_ten_days()
   add(tab, List.filled_by(count, i => taken(11, "W{i + 1}", 80, 90)))
   expect shown(tab, ".strays") == "{names} are strays, 31° or more off the mean."
+}
+
+test "a small cluster's margin is Fisher's" {
+  (angles, expected) = each(
+    ([(40, 350), (40, 0), (40, 10)], "40° → 000° ±10°"),
+    ([(40, 0), (40, 0), (40, 0)], "40° → 000° ±2°"),
+    ([(90, 90), (86, 270), (86, 90)], "90° → 090° ±7°"),
+    ([(90, 270), (86, 270), (86, 90)], "90° → 090° ±7°"),
+  )
+  readings = List.filled_by(3, i => taken(1, "Crag {i}", angles[i].0, angles[i].1))
+  tab = open_new_area()
+  add(tab, readings)
+  expect shown(tab, ".finding dd") == expected
+
+  add(tab, List.filled_by(9, i => Reading { ..readings[0], day: june(i + 2) }))
+  expect shown(tab, ".tally") == "12 readings at 3 outcrops"
+  expect shown(tab, ".finding dd") == expected
 }
