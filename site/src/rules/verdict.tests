@@ -89,3 +89,22 @@ test "the margin covers the truth 95 times in 100, and half of it doesn't" {
   expect misses.count(miss => miss <= 1.0) >= 380
   expect misses.count(miss => miss <= 0.5) < 380
 }
+
+// A margin that's too wide covers the truth too often. In 2,000 surveys, chance moves the count of
+// 1,900 by about 10.
+test "a round cluster's margin covers the truth about 95 times in 100, however few its outcrops" {
+  count = each(3, 4, 6, 12, 30)
+  truth = vector.pole_of(Layer { dip: each(0, 40, 90), direction: 0 })
+  (level, steep) = truth.crosswise()
+  var dice = random.new(7), covered = 0
+  for _ in 0..2000 {
+    poles = List.filled_by(count, _ => {
+      truth.turned(level, noise(edit dice)).turned(steep, noise(edit dice))
+    })
+
+    :cluster(found) = judge(poles.map(it => measured_once(it.as_layer()))) else panic("no cluster")
+    if found.direction.angle_to(truth) <= found.margin { covered += 1 }
+  }
+
+  expect 1870 <= covered <= 1930
+}
