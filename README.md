@@ -39,7 +39,9 @@ On any night, an outcrop is a **stray** if that night's table of outcrops shows 
 - The finding names the strays of the night that's shown, or the first three and how many more, even once it has settled again.
 - The dips can't tell a new limb from a slumped block, so neither can this rule, and strays keep their full weight.
 
-The 95% margin is approximate, and assumes a cylindrical fold and independent outcrops. Dips alone can't tell an arch from a trough, so the sketch offers both, and is only an illustration.
+A cluster's margin is Fisher's α95: cos α = 1 − (n − R) / R × (20^(1/(n−1)) − 1). Here n counts outcrops, and R is the length of the sum of their mean poles, each of unit length and taken at the end nearer the cluster's mean. It's never under 2°, a compass's own error, nor over 90°. It assumes a round cluster, for which it covers the truth about 95 times in 100.
+
+A fold's 95% margin is approximate, and assumes a cylindrical fold and independent outcrops. Both margins are rounded up. Dips alone can't tell an arch from a trough, so the sketch offers both, and is only an illustration.
 
 ## The rules that it keeps
 

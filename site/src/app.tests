@@ -19,7 +19,7 @@ test "a tight cluster across north has a mean to the north, and no axis" {
   tab.click("North Quarry")
   tab.reload()
   expect tab.texts(css(".finding h2")) == ["One cluster"]
-  expect tab.texts(css(".finding dd")) == ["34° → 001° ±8°"]
+  expect tab.texts(css(".finding dd")) == ["34° → 001° ±5°"]
   expect tab.count(css(".net .axis")) == 0 and tab.count(css(".net .arc")) == 0
 }
 

@@ -1,9 +1,8 @@
 // How well each outcrop fits the answer, and how much the answer leans on it.
-import ./fabric { Fabric, Outcrop }
+import ./fabric { Outcrop }
 import ./layer { Layer }
-import ./shape { shape_of }
 import ./vector { pole_of, whole }
-import ./verdict { Verdict, judge_averages }
+import ./verdict { Average, Verdict, average_of, judge_averages }
 
 // An outcrop is a stray if it's this many degrees off the mean or the arc, or more.
 pub const stray_degrees = 31
@@ -12,17 +11,17 @@ pub const stray_degrees = 31
 pub data Influence { outcrop: Outcrop, mean: Layer, misfit: F64?, without: Verdict }
 
 pub fn influences_of(outcrops: [Outcrop]) -> List<Influence> {
-  averages = fabric.of_each(outcrops)
+  averages = outcrops.map(average_of)
   answer = judge_averages(averages)
   List.filled_by(outcrops.size, i => Influence {
     outcrop: outcrops[i],
-    mean: shape_of(averages[i]).most.direction.as_layer(),
+    mean: averages[i].pole.as_layer(),
     misfit: misfit(outcrops[i], answer),
     without: judge_averages(all_but(averages, i)),
   })
 }
 
-fn all_but(averages: [Fabric], left_out: Int) -> List<Fabric> {
+fn all_but(averages: [Average], left_out: Int) -> List<Average> {
   averages[..left_out] + averages[left_out + 1..]
 }
 

@@ -14,6 +14,13 @@ const widest_cluster = 30.0
 // A compass is good to about 2°, so a closer fit than that is luck. This is its squared sine.
 const compass_error = 0.0012
 
+// The limits of a cluster's margin, in degrees. The least is a compass's own error.
+const least_margin = 2.0
+const most_margin = 90.0
+
+// An outcrop's readings taken together. `pole` is the pole of its mean layer, and has unit length.
+pub data Average { fabric: Fabric, pole: Vector }
+
 // `margin` is the radius in degrees of a 95% confidence cone round the direction.
 pub data Estimate { direction: Vector, margin: F64 }
 
@@ -22,6 +29,11 @@ pub type Verdict = too_few | cluster(Estimate) | fold(Estimate) | scatter
 
 pub type Kind = too_few | cluster | fold | scatter
 
+pub fn average_of(outcrop: Outcrop) -> Average {
+  whole = fabric.of_outcrop(outcrop)
+  Average { fabric: whole, pole: shape_of(whole).most.direction }
+}
+
 pub fn judge(outcrops: [Outcrop]) -> Verdict {
   claim (result is :too_few) == (outcrops.size < 3)
   claim if outcrops.size >= 3 and fabric.of_area(outcrops).is_tight() { result is :cluster(_) }
@@ -29,7 +41,7 @@ pub fn judge(outcrops: [Outcrop]) -> Verdict {
   // Nobody is sent looking for a fold in layers that are all much the same.
   claim if are_all_within_20_degrees(outcrops) { result is not :fold(_) }
 
-  answer = judge_averages(fabric.of_each(outcrops))
+  answer = judge_averages(outcrops.map(average_of))
   proof if outcrops.size >= 3 and are_all_within_20_degrees(outcrops) {
     close_layers_are_tight(outcrops)
   }
@@ -38,12 +50,14 @@ pub fn judge(outcrops: [Outcrop]) -> Verdict {
 }
 
 // The same, for outcrops that have each been averaged already.
-pub fn judge_averages(outcrops: [Fabric]) -> Verdict {
+pub fn judge_averages(outcrops: [Average]) -> Verdict {
   claim (result is :too_few) == (outcrops.size < 3)
-  claim if outcrops.size >= 3 and fabric.average(outcrops).is_tight() { result is :cluster(_) }
+  claim if outcrops.size >= 3 and fabric.average(outcrops.map(it => it.fabric)).is_tight() {
+    result is :cluster(_)
+  }
 
   if outcrops.size < least_outcrops { return :too_few }
-  whole = fabric.average(outcrops)
+  whole = fabric.average(outcrops.map(it => it.fabric))
   found = shape_of(whole)
   Shape { most, middle, least } = found
   is_arc = is_drawn_out(found) and lean(least.share) <= widest_arc
@@ -51,7 +65,7 @@ pub fn judge_averages(outcrops: [Fabric]) -> Verdict {
 
   // Tightness comes first, since a tiny cluster can happen to be shaped like an arc.
   if whole.is_tight() or is_loose_cluster {
-    margin = confidence_angle(most.share, middle.share, outcrops.size)
+    margin = fisher_angle(outcrops.map(it => it.pole.facing(most.direction)))
     :cluster(Estimate { direction: most.direction, margin })
   } else if is_arc {
     margin = confidence_angle(middle.share, least.share, outcrops.size)
@@ -64,6 +78,16 @@ pub fn judge_averages(outcrops: [Fabric]) -> Verdict {
 // Whether Woodcock's K, which is ln(most / middle) / ln(middle / least), is less than 1.
 fn is_drawn_out(found: Shape) -> Bool {
   found.middle.share * found.middle.share > found.most.share * found.least.share
+}
+
+// Fisher's α95 for these unit vectors, of which there's one for each outcrop.
+fn fisher_angle(poles: [Vector]) -> F64 {
+  count = F64(poles.size)
+  resultant = vector.sum(poles).length()
+  cosine = 1.0 - (count - resultant) / resultant * (F64(20).pow(1.0 / (count - 1.0)) - 1.0)
+
+  // Rounding can take that just over 1, and a wide scatter can take it under -1.
+  cosine.clamp(-1.0, 1.0).acos().to_degrees().clamp(least_margin, most_margin)
 }
 
 // A principal direction is least sure toward the one whose share is nearest its own. This is its

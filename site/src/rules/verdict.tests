@@ -67,13 +67,11 @@ test "neither repeats nor order change the verdict" (first: Outcrop, others: Lis
 // About normal, with a standard deviation of 5°.
 fn noise(edit dice: random.Rng) -> F64 { (dice.float() + dice.float() + dice.float() - 1.5) * 10.0 }
 
-test "the margin covers the truth 95 times in 100, and half of it doesn't" {
-  count = each(6, 12, 30)
-  is_folded = each(true, false)
-  truth = vector.toward(40.0, 20.0)
+// How far each of many surveys misses the truth, as a share of the margin that it gives.
+fn misses_in(surveys: Int, count: Int, truth: Vector, is_folded: Bool) -> List<F64> {
   (level, steep) = truth.crosswise()
   var dice = random.new(7), misses = List<F64>()
-  for _ in 0..400 {
+  for _ in 0..surveys {
     poles = List.filled_by(count, i => {
       if is_folded {
         pole_on_fold(truth, 120.0 * F64(i) / F64(count) - 60.0).turned(truth, noise(edit dice))
@@ -86,6 +84,11 @@ test "the margin covers the truth 95 times in 100, and half of it doesn't" {
     misses.push(found.direction.angle_to(truth) / found.margin)
   }
 
+  misses
+}
+
+test "a fold's margin covers the truth 95 times in 100, and half of it doesn't" {
+  misses = misses_in(400, each(6, 12, 30), vector.toward(40.0, 20.0), is_folded: true)
   expect misses.count(miss => miss <= 1.0) >= 380
   expect misses.count(miss => miss <= 0.5) < 380
 }
@@ -93,18 +96,20 @@ test "the margin covers the truth 95 times in 100, and half of it doesn't" {
 // A margin that's too wide covers the truth too often. In 2,000 surveys, chance moves the count of
 // 1,900 by about 10.
 test "a round cluster's margin covers the truth about 95 times in 100, however few its outcrops" {
-  count = each(3, 4, 6, 12, 30)
   truth = vector.pole_of(Layer { dip: each(0, 40, 90), direction: 0 })
-  (level, steep) = truth.crosswise()
-  var dice = random.new(7), covered = 0
-  for _ in 0..2000 {
-    poles = List.filled_by(count, _ => {
-      truth.turned(level, noise(edit dice)).turned(steep, noise(edit dice))
-    })
+  misses = misses_in(2000, each(3, 4, 6, 12, 30), truth, is_folded: false)
+  expect 1870 <= misses.count(miss => miss <= 1.0) <= 1930
+  expect misses.count(miss => miss <= 0.5) < 1900
+}
 
-    :cluster(found) = judge(poles.map(it => measured_once(it.as_layer()))) else panic("no cluster")
-    if found.direction.angle_to(truth) <= found.margin { covered += 1 }
-  }
+test "a cluster's margin is from 2° to 90°" (first: Layer, second: Layer, rest: List<Layer>) {
+  expect 2.0 <= fisher_angle((rest + [first, second]).map(vector.pole_of)) <= 90.0
+  expect fisher_angle(List.filled(3, vector.pole_of(first))) == 2.0
+}
 
-  expect 1870 <= covered <= 1930
+expect fisher_angle([0.0, 80.0, 280.0].map(trend => vector.toward(trend, 0.0))) == 90.0
+
+test "scatter within an outcrop doesn't widen a cluster's margin" {
+  rough = Outcrop { name: "Crag", layers: [30, 50].map(dip => Layer { dip, direction: 90 }) }
+  expect judge([rough, rough, rough]) is :cluster(found) and found.margin == 2.0
 }

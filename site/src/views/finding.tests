@@ -37,11 +37,13 @@ fn marked_days(tab: BrowserTab) -> Text { shown(tab, ".day:has(.no-fit) .date") 
 test "the day that the other limb turns up doesn't fit" {
   tab = open_other_limb()
   expect shown(tab, ".finding h2") == "One cluster"
+  expect shown(tab, ".finding dd") == "39° → 090° ±6°"
   expect shown(tab, ".standing strong") == "New ground doesn't fit"
   expect shown(tab, ".standing p").ends_with("Measure more there.")
   expect shown(tab, ".strays") == "W1 and W2 are strays, 31° or more off the mean."
   expect marked_days(tab) == "Jun 11" and shown(tab, ".no-fit") == "doesn't fit"
   tab.type("Day shown", "10")
+  expect shown(tab, ".finding dd") == "40° → 090° ±2°"
   expect shown(tab, ".standing strong") == "Settled" and shown(tab, ".strays") == ""
   expect shown(tab, ".standing p").contains("through 9 days")
 }

@@ -44,7 +44,7 @@ test "an earlier night shows only what was known by then" {
   tab.click(css(".date", text: "Jun 10"))
   expect shown(tab, ".night") == "Day 3 of 12, Jun 10, 2026"
   expect shown(tab, ".tally") == "14 readings at 5 outcrops" and tab.count(css(".net .dot")) == 14
-  expect shown(tab, ".finding dd") == "47° → 108° ±20°" and tab.count(css(".net .axis")) == 0
+  expect shown(tab, ".finding dd") == "47° → 108° ±9°" and tab.count(css(".net .axis")) == 0
   tab.click("Go to latest")
   expect shown(tab, ".finding h2") == "A fold"
 }
