@@ -3,7 +3,7 @@ import time { Date }
 import ./fabric { Outcrop }
 import ./influence { is_stray }
 import ./reading { Reading, gather }
-import ./verdict { Verdict, judge }
+import ./verdict { Average, Verdict, average_of, judge, judge_averages }
 
 // An answer is steady if it moves by no more than this many degrees.
 pub const steady_degrees = 3.0
@@ -35,14 +35,25 @@ pub fn nights_of(readings: [Reading]) -> List<Night> {
   for taken in readings.sorted_by(it => it.day) { by_day.get_or_insert(taken.day, []).push(taken) }
 
   var nights = List<Night>(), outcrops = Map<Text, Outcrop>()
+  var known = List<Outcrop>(), averages = List<Average>()
   for day, batch in by_day {
-    known = outcrops.size
+    invariant identical(averages, known.map(average_of))
+
     for taken in batch { gather(edit outcrops, taken) }
 
     // A Map keeps its order, so the day's new outcrops come last.
     so_far = outcrops.values()
-    new_ground = so_far[known..]
-    answer = judge(so_far)
+    new_ground = so_far[known.size..]
+
+    // Finding a mean pole is slow, so an outcrop that hasn't changed keeps last night's average.
+    averages = List.filled_by(so_far.size, i => {
+      if i < known.size and known[i] == so_far[i] { averages[i] } else { average_of(so_far[i]) }
+    })
+
+    // That shortcut changes nothing, so all that `judge` claims holds of each night.
+    answer = judge_averages(averages)
+    prove identical(answer, judge(so_far))
+
     nights.push(Night {
       day,
       readings: batch.size,
@@ -50,6 +61,8 @@ pub fn nights_of(readings: [Reading]) -> List<Night> {
       verdict: answer,
       fits: not new_ground.any(outcrop => is_stray(outcrop, answer)),
     })
+
+    known = so_far
   }
 
   nights
