@@ -29,8 +29,9 @@ pub type Verdict = too_few | cluster(Estimate) | fold(Estimate) | scatter
 
 pub type Kind = too_few | cluster | fold | scatter
 
-pub fn average_of(outcrop: Outcrop) -> Average {
-  whole = fabric.of_outcrop(outcrop)
+pub fn average_of(outcrop: Outcrop) -> Average { with_pole(fabric.of_outcrop(outcrop)) }
+
+fn with_pole(whole: Fabric) -> Average {
   Average { fabric: whole, pole: shape_of(whole).most.direction }
 }
 
@@ -41,7 +42,7 @@ pub fn judge(outcrops: [Outcrop]) -> Verdict {
   // Nobody is sent looking for a fold in layers that are all much the same.
   claim if are_all_within_20_degrees(outcrops) { result is not :fold(_) }
 
-  answer = judge_averages(outcrops.map(average_of))
+  answer = judge_averages(fabric.of_each(outcrops).map(with_pole))
   proof if outcrops.size >= 3 and are_all_within_20_degrees(outcrops) {
     close_layers_are_tight(outcrops)
   }
