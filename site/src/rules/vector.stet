@@ -28,18 +28,6 @@ pub fn Vector.plus(self, other: Vector) -> Vector {
   Vector { north: @north + other.north, east: @east + other.east, down: @down + other.down }
 }
 
-// The sum of unit vectors, which is exactly the same in any order.
-pub fn sum(parts: [Vector]) -> Vector {
-  Vector {
-    north: parts.sum(part => on_grid(part.north)),
-    east: parts.sum(part => on_grid(part.east)),
-    down: parts.sum(part => on_grid(part.down)),
-  }
-}
-
-// The nearest multiple of 2^-32. Floats add those without rounding.
-fn on_grid(part: F64) -> F64 { (part * F64(1 << 32)).round() / F64(1 << 32) }
-
 pub fn Vector.times(self, factor: F64) -> Vector {
   Vector { north: @north * factor, east: @east * factor, down: @down * factor }
 }

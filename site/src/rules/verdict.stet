@@ -66,7 +66,7 @@ pub fn judge_averages(outcrops: [Average]) -> Verdict {
 
   // Tightness comes first, since a tiny cluster can happen to be shaped like an arc.
   if whole.is_tight() or is_loose_cluster {
-    margin = fisher_angle(outcrops.map(it => it.pole.facing(most.direction)))
+    margin = fisher_angle(outcrops, most.direction)
     :cluster(Estimate { direction: most.direction, margin })
   } else if is_arc {
     margin = confidence_angle(middle.share, least.share, outcrops.size)
@@ -81,14 +81,29 @@ fn is_drawn_out(found: Shape) -> Bool {
   found.middle.share * found.middle.share > found.most.share * found.least.share
 }
 
-// Fisher's α95 for these unit vectors, of which there's one for each outcrop.
-fn fisher_angle(poles: [Vector]) -> F64 {
-  count = F64(poles.size)
-  resultant = vector.sum(poles).length()
+// Fisher's α95. It counts outcrops, and not readings.
+fn fisher_angle(outcrops: [Average], mean: Vector) -> F64 {
+  count = F64(outcrops.size)
+  resultant = resultant_of(outcrops, mean)
   cosine = 1.0 - (count - resultant) / resultant * (F64(20).pow(1.0 / (count - 1.0)) - 1.0)
 
   // Rounding can take that just over 1, and a wide scatter can take it under -1.
   cosine.clamp(-1.0, 1.0).acos().to_degrees().clamp(least_margin, most_margin)
+}
+
+// The length of the sum of their poles, each taken at the end nearer the mean. They're added in
+// whole billionths, so that the sum is exactly the same in any order.
+fn resultant_of(outcrops: [Average], mean: Vector) -> F64 {
+  billion = 1e9
+  var north = 0.0, east = 0.0, down = 0.0
+  for outcrop in outcrops {
+    scale = if outcrop.pole.dot(mean) < 0.0 { -billion } else { billion }
+    north += (outcrop.pole.north * scale).round()
+    east += (outcrop.pole.east * scale).round()
+    down += (outcrop.pole.down * scale).round()
+  }
+
+  Vector { north, east, down }.length() / billion
 }
 
 // A principal direction is least sure toward the one whose share is nearest its own. This is its

@@ -102,12 +102,16 @@ test "a round cluster's margin covers the truth about 95 times in 100, however f
   expect misses.count(miss => miss <= 0.5) < 1900
 }
 
-test "a cluster's margin is from 2° to 90°" (first: Layer, second: Layer, rest: List<Layer>) {
-  expect 2.0 <= fisher_angle((rest + [first, second]).map(vector.pole_of)) <= 90.0
-  expect fisher_angle(List.filled(3, vector.pole_of(first))) == 2.0
+fn margin_round_first(outcrops: [Outcrop]) -> F64 {
+  fisher_angle(outcrops.map(average_of), average_of(outcrops[0]).pole)
 }
 
-expect fisher_angle([0.0, 80.0, 280.0].map(trend => vector.toward(trend, 0.0))) == 90.0
+test "a cluster's margin is from 2° to 90°" (first: Outcrop, second: Outcrop, rest: List<Outcrop>) {
+  expect 2.0 <= margin_round_first(rest + [first, second]) <= 90.0
+  expect margin_round_first([first, first, first]) == 2.0
+}
+
+expect margin_round_first(outcrops_of([(0, 0), (80, 90), (80, 270)])) == 90.0
 
 test "scatter within an outcrop doesn't widen a cluster's margin" {
   rough = Outcrop { name: "Crag", layers: [30, 50].map(dip => Layer { dip, direction: 90 }) }
