@@ -9,6 +9,10 @@ It's a web page with no server, written in Stet. Stet's pages are experimental, 
     stet prove
     stet release        # writes the site to site/dist
 
+## An open question
+
+Measuring the same layer again at an outcrop must never narrow a margin. That holds where the outcrop's readings are all one layer, or are all taken again. But where they differ, repeating just one of them moves the outcrop's mean toward it, and a margin can go either way. With two outcrops at 30° → 090°, and a third read as 30° and 40°, another 30° at the third takes ±5° to ±3°. A fold's margin does the same. Counting identical readings at an outcrop only once would stop that, but would change means and axes. Should it?
+
 ## Using it
 
 - It opens on a made-up example. Press **Replay** to watch a cluster stretch into a fold, get upset by the far side of the ridge, and settle.
@@ -51,12 +55,12 @@ The tensor is worked out in whole millionths, so that rules about it can be prov
 |-|-|-|
 | Directions on either side of north average to north. | Two layers of one dip that lean equally to either side of north average to a tensor with no lean to east or west. | The mean that's read from it is 000°, for every dip from 1° and every lean up to 44°. |
 | A vertical layer is the same from either side. | Both ways of writing it have exactly the same pole. | It gets the same point and the same verdict. |
-| Each outcrop carries equal weight. | Each reading is gathered once, under its own outcrop. Measuring one layer many times is the same as once, and taking all of an outcrop's readings again leaves the area's tensor unchanged. One of n outcrops can move an entry of the tensor by at most 2/n, give or take rounding. | Names that differ only in case or spaces are one outcrop. Neither repeats nor order change the verdict or its margin. |
+| Each outcrop carries equal weight. | Each reading is gathered once, under its own outcrop. Measuring one layer many times is the same as once, and taking all of an outcrop's readings again leaves the area's tensor unchanged. One of n outcrops can move an entry of the tensor by at most 2/n, give or take rounding. | Names that differ only in case or spaces are one outcrop. Neither repeating all of an outcrop's readings nor the order of the outcrops changes the verdict or its margin. |
 | No fold axis is given for a single tight cluster. | If no two readings differ by more than 20°, the verdict is never a fold. Three or more outcrops whose poles are tight are always a cluster. | The whole-number measure of that angle matches trigonometry. Real folds are found, with their axes. |
 | Nothing is called settled too soon. | It takes three days with new outcrops, through which every answer agreed with the latest. Three days with new outcrops have to follow the last day that didn't fit. | Measuring that agreement, counting the new outcrops, finding the strays and the days that didn't fit, and that a steady answer does settle. |
 | An area is deleted only after a yes. | The code that deletes an area runs only after the question has been accepted. | It deletes just that area's readings. |
 
-All the rest is only tested: the margin, against simulated surveys; reading forms and files; saving; and everything that the page shows. The page tests read back the examples' figures and lines, and compare them with answers that were worked out by a different method.
+All the rest is only tested: both margins, against simulated surveys; reading forms and files; saving; and everything that the page shows. The page tests read back the examples' figures and lines, and compare them with answers that were worked out by a different method.
 
 ## The code
 
