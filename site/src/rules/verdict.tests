@@ -32,6 +32,53 @@ test "two limbs are a fold once they differ by 30°" {
   expect judge(outcrops_of([(15, 90), (15, 90), (15, 270), (15, 270)])) is :fold(_)
 }
 
+// Two limbs that dip by `along` in opposite directions, and two that dip by `across` between them.
+fn cross(along: Int, across: Int) -> List<Outcrop> {
+  outcrops_of([(along, 35), (along, 215), (across, 125), (across, 305)])
+}
+
+fn kind_of_cross(along: Int, across: Int) -> Kind { judge(cross(along, across)).kind() }
+
+// The figures in the comments were worked out separately.
+test kind_of_cross {
+  20, 0  => :cluster  // Two poles are typically 19.4° apart.
+  21, 0  => :fold     // They're 20.3° apart.
+  30, 11 => :fold     // K is 0.999.
+  30, 12 => :cluster  // K is 1.095.
+  70, 21 => :fold     // They're 14.7° off the arc.
+  75, 75 => :fold     // They're exactly 15° off it.
+  70, 22 => :scatter  // They're 15.4° off it.
+  30, 30 => :cluster  // They're exactly 30° off the mean.
+  31, 30 => :scatter  // They're 30.5° off it.
+}
+
+// README.md's table, which shares no code with the page. A cross is symmetric, so its eigenvalues
+// can be written down.
+fn kind_by_the_table(along: Int, across: Int) -> Kind {
+  (a, b) = (F64(along).to_radians(), F64(across).to_radians())
+  shares = [a.sin().pow(2.0), b.sin().pow(2.0), a.cos().pow(2.0) + b.cos().pow(2.0)]
+  [least, middle, most] = shares.map(it => it / 2.0).sorted() else panic("there are three")
+  k = (most / middle).ln() / (middle / least).ln()
+
+  // The allowance keeps this model's own rounding from moving a tie past its limit.
+  off_the_arc = least.sqrt().asin().to_degrees() - 1e-9
+  off_the_mean = most.sqrt().acos().to_degrees() - 1e-9
+  apart = (least * least + middle * middle + most * most).sqrt().acos().to_degrees()
+
+  if apart <= 20.0 { return :cluster }
+  if k < 1.0 and off_the_arc <= 15.0 { return :fold }
+  if k >= 1.0 and off_the_mean <= 30.0 { return :cluster }
+  :scatter
+}
+
+test "every cross of four limbs gets the verdict that README.md's table gives" {
+  for along in 0..=90 {
+    for across in 0..=along {
+      expect kind_of_cross(along, across) == kind_by_the_table(along, across)
+    }
+  }
+}
+
 test "the axis of any fold is found to within a degree" (line: Line) {
   axis = vector.toward(F64(line.trend), F64(line.plunge))
   outcrops =
@@ -91,6 +138,17 @@ test "a fold's margin covers the truth 95 times in 100, and half of it doesn't" 
   misses = misses_in(400, each(6, 12, 30), vector.toward(40.0, 20.0), is_folded: true)
   expect misses.count(miss => miss <= 1.0) >= 380
   expect misses.count(miss => miss <= 0.5) < 380
+}
+
+// The first two fit their arc exactly, so their margins come from a compass's own error.
+test "a fold's margin is as it was worked out separately" {
+  (outcrops, expected) = each(
+    (cross(40, 0), 18.38),
+    (cross(40, 0) + cross(40, 0), 5.70),
+    (cross(60, 10), 42.32),
+    (cross(60, 10) + cross(60, 10) + cross(60, 10), 10.72),
+  )
+  expect judge(outcrops) is :fold(found) and found.margin.is_near(expected, 0.01)
 }
 
 // A margin that's too wide covers the truth too often. In 2,000 surveys, chance moves the count of
