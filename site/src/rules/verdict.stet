@@ -38,6 +38,7 @@ fn with_pole(whole: Fabric) -> Average {
 pub fn judge(outcrops: [Outcrop]) -> Verdict {
   claim (result is :too_few) == (outcrops.size < 3)
   claim if outcrops.size >= 3 and fabric.of_area(outcrops).is_tight() { result is :cluster(_) }
+  claim if outcrops.size >= 3 { is_read_from(result, fabric.of_area(outcrops)) }
 
   // Nobody is sent looking for a fold in layers that are all much the same.
   claim if are_all_within_20_degrees(outcrops) { result is not :fold(_) }
@@ -57,6 +58,10 @@ pub fn judge_averages(outcrops: [Average]) -> Verdict {
     result is :cluster(_)
   }
 
+  claim if outcrops.size >= 3 {
+    is_read_from(result, fabric.average(outcrops.map(it => it.fabric)))
+  }
+
   if outcrops.size < least_outcrops { return :too_few }
   whole = fabric.average(outcrops.map(it => it.fabric))
   found = shape_of(whole)
@@ -74,6 +79,20 @@ pub fn judge_averages(outcrops: [Average]) -> Verdict {
   } else {
     :scatter
   }
+}
+
+// README.md's table. It has its own copy of each limit, so that a slip in the code's is noticed.
+spec fn is_read_from(answer: Verdict, whole: Fabric) -> Bool {
+  Shape { most, middle, least } = shape_of(whole)
+  is_k_under_1 = middle.share * middle.share > most.share * least.share
+  is_mean = answer is :cluster(mean) and identical(mean.direction, most.direction)
+  is_axis = answer is :fold(axis) and identical(axis.direction, least.direction)
+
+  // That's the squared cosine of 20°, less the allowance for rounding.
+  if fabric.agreement(whole, whole) >= 882_964 * 1_000_000 { return is_mean }
+  if is_k_under_1 and lean(least.share) <= 15.0 { return is_axis }
+  if not is_k_under_1 and lean(middle.share + least.share) <= 30.0 { return is_mean }
+  answer is :scatter
 }
 
 // Whether Woodcock's K, which is ln(most / middle) / ln(middle / least), is less than 1.
