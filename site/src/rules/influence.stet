@@ -1,8 +1,9 @@
 // How well each outcrop fits the answer, and how much the answer leans on it.
 import ./fabric { Outcrop }
+import ./fabric_proofs { are_all_within_20_degrees }
 import ./layer { Layer }
 import ./vector { pole_of, whole }
-import ./verdict { Average, Verdict, average_of, judge_averages }
+import ./verdict { Average, Verdict, average_of, averages_judge_alike, judge, judge_averages }
 
 // An outcrop is a stray if it's this many degrees off the mean or the arc, or more.
 pub const stray_degrees = 31
@@ -11,13 +12,31 @@ pub const stray_degrees = 31
 pub data Influence { outcrop: Outcrop, mean: Layer, misfit: F64?, without: Verdict }
 
 pub fn influences_of(outcrops: [Outcrop]) -> List<Influence> {
+  claim result.map(it => it.outcrop) == outcrops
+  claim every i, row in result { identical(row.misfit, misfit(outcrops[i], judge(outcrops))) }
+
+  // Leaving an outcrop out is the same as never having measured it. So layers that are all much the
+  // same aren't a fold, however odd the one that's left out.
+  claim every i, row in result {
+    identical(row.without, judge(outcrops.without(i)))
+      and if are_all_within_20_degrees(outcrops.without(i)) { row.without is not :fold(_) }
+  }
+
   averages = outcrops.map(average_of)
   answer = judge_averages(averages)
-  List.filled_by(outcrops.size, i => Influence {
-    outcrop: outcrops[i],
-    mean: averages[i].pole.as_layer(),
-    misfit: misfit(outcrops[i], answer),
-    without: judge_averages(all_but(averages, i)),
+  proof averages_judge_alike(outcrops, averages)
+
+  List.filled_by(outcrops.size, i => {
+    others = all_but(averages, i)
+    without = judge_averages(others)
+    proof averages_judge_alike(outcrops.without(i), others)
+
+    Influence {
+      outcrop: outcrops[i],
+      mean: averages[i].pole.as_layer(),
+      misfit: misfit(outcrops[i], answer),
+      without,
+    }
   })
 }
 

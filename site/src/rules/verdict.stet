@@ -81,6 +81,14 @@ pub fn judge_averages(outcrops: [Average]) -> Verdict {
   }
 }
 
+// A caller that keeps the averages, to save time, still gets all that `judge` claims.
+pub proof fn averages_judge_alike(outcrops: [Outcrop], averages: [Average]) {
+  require identical(averages, outcrops.map(average_of))
+  claim identical(judge_averages(averages), judge(outcrops))
+
+  prove identical(averages, fabric.of_each(outcrops).map(with_pole))
+}
+
 // README.md's table. It has its own copy of each limit, so that a slip in the code's is noticed.
 spec fn is_read_from(answer: Verdict, whole: Fabric) -> Bool {
   Shape { most, middle, least } = shape_of(whole)
