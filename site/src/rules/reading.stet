@@ -10,7 +10,14 @@ Reading is Json
 
 // Names that differ only in case or spacing are one place. Otherwise a slip in typing would give an
 // outcrop a second vote.
-pub fn key_of(name: Str) -> Text { unicode.name_key(name).replace(" ", "") }
+pub fn key_of(name: Str) -> Text {
+  var key = ""
+  for letter in unicode.name_key(name).chars {
+    if not letter.is_space() { key.push_char(letter) }
+  }
+
+  key
+}
 
 pub fn Reading.place(self) -> Text { key_of(@outcrop) }
 

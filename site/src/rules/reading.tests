@@ -10,3 +10,14 @@ test "an outcrop is the same however its name is typed, and keeps its first spel
   expect found.map(outcrop => outcrop.name) == ["Gully 2", "Gully 3"]
   expect found[0].layers.map(it => it.dip) == [10, 30, 40]
 }
+
+// A name that's pasted can have a no-break space, and one typed in Japanese a wide one.
+test "a space of any kind doesn't give an outcrop a second vote" {
+  space = each("\t", "\u{a0}", "\u{2009}", "\u{202f}", "\u{3000}")
+  expect by_outcrop([taken(1, "Gully 2", 10, 0), taken(2, "Gully{space}2", 30, 0)]).size == 1
+}
+
+test "names that differ in anything else are different outcrops" {
+  other = each("Gully 1", "Gully 2a", "Gully 2.", "Gully-2", "Gülly 2", "2 Gully")
+  expect by_outcrop([taken(1, "Gully 2", 10, 0), taken(2, other, 30, 0)]).size == 2
+}
