@@ -22,23 +22,28 @@ pub fn key_of(name: Str) -> Text {
 pub fn Reading.place(self) -> Text { key_of(@outcrop) }
 
 // The outcrops, each under the key of its name.
-pub fn by_outcrop(readings: [Reading]) -> Map<Text, Outcrop> {
+pub fn by_outcrop(readings: List<Reading>) -> Map<Text, Outcrop> {
   // Every reading counts once, at its own outcrop and at no other.
   claim every place: Text { layers_in(result, place) == layers_at(readings, place) }
+  claim identical(result.values(), outcrops_in(readings))
 
   var outcrops = Map<Text, Outcrop>()
-  for i, reading in readings {
-    invariant every place: Text {
-      layers_in(outcrops, place) == layers_at(readings[..i], place)
-    }
+  for i in 0..readings.size {
+    invariant is_gathered(outcrops, readings[..i])
 
-    gather(edit outcrops, reading)
+    gather(edit outcrops, readings, i)
   }
 
+  proof gathered_in_order(outcrops, readings)
   outcrops
 }
 
-pub fn gather(edit outcrops: Map<Text, Outcrop>, reading: Reading) {
+// Adds the reading at `at`, once all those before it have been gathered.
+pub fn gather(edit outcrops: Map<Text, Outcrop>, readings: [Reading], at: Int) {
+  proved require 0 <= at < readings.size, is_gathered(outcrops, readings[..at])
+  claim is_gathered(outcrops, readings[..at + 1])
+
+  reading = readings[at]
   place = reading.place()
   if edit outcrops.get(place) is some(known) {
     known.layers.push(reading.layer)
@@ -47,10 +52,63 @@ pub fn gather(edit outcrops: Map<Text, Outcrop>, reading: Reading) {
   }
 }
 
+// What gathering has to give: an outcrop for each place, in the order of their first visits.
+pub spec fn outcrops_in(readings: [Reading]) -> [Outcrop] {
+  require readings.size <= Size.max_items()
+
+  places_in(readings).map(place => outcrop_at(readings, place))
+}
+
+pub spec fn places_in(readings: [Reading]) -> [Text] {
+  claim result.size <= readings.size
+  claim every place: Text { result.has(place) == (readings_at(readings, place).size > 0) }
+
+  last = readings.last() else return []
+  earlier = places_in(readings[..readings.size - 1])
+  if earlier.has(last.place()) { earlier } else { earlier + [last.place()] }
+}
+
+pub spec fn outcrop_at(readings: [Reading], place: Text) -> Outcrop {
+  require readings.size <= Size.max_items(), readings_at(readings, place).size > 0
+
+  Outcrop { name: readings_at(readings, place)[0].outcrop, layers: layers_at(readings, place) }
+}
+
+pub spec fn readings_at(readings: [Reading], place: Text) -> [Reading] {
+  readings.filter(reading => reading.place() == place)
+}
+
+pub spec fn layers_at(readings: [Reading], place: Text) -> [Layer] {
+  readings_at(readings, place).map(reading => reading.layer)
+}
+
 spec fn layers_in(outcrops: Map<Text, Outcrop>, place: Text) -> [Layer] {
   if outcrops.get(place) is some(outcrop) { outcrop.layers } else { [] }
 }
 
-spec fn layers_at(readings: [Reading], place: Text) -> [Layer] {
-  readings.filter(reading => reading.place() == place).map(reading => reading.layer)
+pub spec fn is_gathered(outcrops: Map<Text, Outcrop>, readings: [Reading]) -> Bool {
+  outcrops.keys() == places_in(readings) and every place: Text {
+    layers_in(outcrops, place) == layers_at(readings, place)
+      and outcrops.get(place)?.name == readings_at(readings, place).first()?.outcrop
+  }
+}
+
+pub proof fn gathered_in_order(outcrops: Map<Text, Outcrop>, readings: [Reading]) {
+  require readings.size <= Size.max_items(), is_gathered(outcrops, readings)
+  claim identical(outcrops.values(), outcrops_in(readings))
+}
+
+pub proof fn gathering_invents_no_layer(readings: [Reading]) {
+  require readings.size <= Size.max_items()
+  claim every outcrop in outcrops_in(readings) {
+    every measured in outcrop.layers {
+      any reading in readings { reading.layer == measured }
+    }
+  }
+
+  prove every place: Text {
+    every measured in layers_at(readings, place) {
+      any reading in readings { reading.layer == measured }
+    }
+  }
 }

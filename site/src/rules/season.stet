@@ -2,8 +2,12 @@
 import time { Date }
 import ./fabric { Outcrop }
 import ./influence { is_stray }
-import ./reading { Reading, gather }
-import ./verdict { Average, Verdict, average_of, judge, judge_averages }
+import ./reading { Reading, gather, gathered_in_order, is_gathered, outcrops_in }
+import ./season_proofs {
+  are_nights_before, day_goes_on, every_day_has_its_night, is_in_order, is_morning_of, is_true_to,
+  night_ends_day, sums_up,
+}
+import ./verdict { Average, Verdict, average_of, averages_judge_alike, judge_averages }
 
 // An answer is steady if it moves by no more than this many degrees.
 pub const steady_degrees = 3.0
@@ -31,41 +35,73 @@ pub type Standing =
   | settled(days: Int)
 
 pub fn nights_of(readings: [Reading]) -> List<Night> {
-  var by_day = Map<Date, List<Reading>>()
-  for taken in readings.sorted_by(it => it.day) { by_day.get_or_insert(taken.day, []).push(taken) }
+  // Each day that has a reading has just one night, and they're in order.
+  claim every i in 1..result.size { result[i - 1].day < result[i].day }
+  claim every taken in readings { result.any(night => night.day == taken.day) }
 
-  var nights = List<Night>(), outcrops = Map<Text, Outcrop>()
+  // Each night is judged on every reading up to then, gathered once, and on no other.
+  claim every night in result { is_true_to(night, by_day(readings)) }
+
+  log = by_day(readings)
+  var nights = List<Night>(), outcrops = Map<Text, Outcrop>(), morning = 0
   var known = List<Outcrop>(), averages = List<Average>()
-  for day, batch in by_day {
+  for at, taken in log {
+    invariant is_gathered(outcrops, log[..at])
+    invariant is_morning_of(log, morning, at) and are_nights_before(nights, log, morning)
+    invariant known.size == outcrops_in(log[..morning]).size
     invariant identical(averages, known.map(average_of))
 
-    for taken in batch { gather(edit outcrops, taken) }
+    gather(edit outcrops, log, at)
+    proof day_goes_on(log, morning, at)
+    if at + 1 < log.size and log[at + 1].day == taken.day { continue }
 
-    // A Map keeps its order, so the day's new outcrops come last.
     so_far = outcrops.values()
-    new_ground = so_far[known.size..]
+    averages = refreshed(averages, known, so_far)
+    tonight = night_of(taken.day, at + 1 - morning, so_far, known.size, averages)
+    proof gathered_in_order(outcrops, log[..at + 1])
+    proof night_ends_day(nights, tonight, log, morning, at)
 
-    // Finding a mean pole is slow, so an outcrop that hasn't changed keeps last night's average.
-    averages = List.filled_by(so_far.size, i => {
-      if i < known.size and known[i] == so_far[i] { averages[i] } else { average_of(so_far[i]) }
-    })
-
-    // That shortcut changes nothing, so all that `judge` claims holds of each night.
-    answer = judge_averages(averages)
-    prove identical(answer, judge(so_far))
-
-    nights.push(Night {
-      day,
-      readings: batch.size,
-      new_outcrops: new_ground.size,
-      verdict: answer,
-      fits: not new_ground.any(outcrop => is_stray(outcrop, answer)),
-    })
-
+    nights.push(tonight)
     known = so_far
+    morning = at + 1
   }
 
+  proof every_day_has_its_night(nights, log, readings, morning)
   nights
+}
+
+pub fn by_day(readings: [Reading]) -> List<Reading> {
+  claim is_permutation(result, readings) and is_in_order(result)
+
+  readings.sorted_by(it => it.day)
+}
+
+// Finding a mean pole is slow, so an outcrop that hasn't changed keeps last night's average.
+fn refreshed(averages: [Average], known: [Outcrop], so_far: [Outcrop]) -> List<Average> {
+  proved require identical(averages, known.map(average_of))
+  claim identical(result, so_far.map(average_of))
+
+  List.filled_by(so_far.size, i => {
+    if i < known.size and known[i] == so_far[i] { averages[i] } else { average_of(so_far[i]) }
+  })
+}
+
+// Outcrops are in the order of their first visits, so the day's new ones follow the `known` ones.
+fn night_of(day: Date, readings: Int, so_far: [Outcrop], known: Int, averages: [Average]) -> Night {
+  proved require identical(averages, so_far.map(average_of))
+  claim result.day == day and result.readings == readings and sums_up(result, so_far, known)
+
+  new_ground = so_far[known..]
+  answer = judge_averages(averages)
+  proof averages_judge_alike(so_far, averages)
+
+  Night {
+    day,
+    readings,
+    new_outcrops: new_ground.size,
+    verdict: answer,
+    fits: not new_ground.any(outcrop => is_stray(outcrop, answer)),
+  }
 }
 
 // This is to a tenth of a degree, as it's shown, so that the words always agree with the figures.

@@ -70,7 +70,7 @@ test "each night is judged on the readings up to then, in whatever order they we
       day,
       readings: readings.count(it => it.day == day),
       new_outcrops: after.size - before.size,
-      verdict: judge(after.values()),
+      verdict: verdict.judge(after.values()),
       fits: not table_shows_new_stray(readings, day),
     }
   })

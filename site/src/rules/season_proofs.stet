@@ -1,0 +1,141 @@
+// What it means for a night to be true to the log, and the lemmas that `nights_of` uses to show it.
+import time { Date }
+import ./fabric { Outcrop, agreement, of_layer, within_20_degrees }
+import ./fabric_proofs { are_all_within_20_degrees }
+import ./influence { is_stray }
+import ./reading { Reading, outcrops_in }
+import ./season { Night }
+import ./verdict { judge }
+
+pub spec fn is_true_to(night: Night, log: [Reading]) -> Bool {
+  opaque
+
+  require log.size <= Size.max_items()
+
+  (earlier, so_far) = (before(log, night.day), up_to(log, night.day))
+  night.readings == so_far.size - earlier.size
+    and night.readings > 0
+    and sums_up(night, outcrops_in(so_far), outcrops_in(earlier).size)
+}
+
+// The first `known` of the outcrops had been measured before this day.
+pub spec fn sums_up(night: Night, outcrops: [Outcrop], known: Int) -> Bool {
+  opaque
+
+  require outcrops.size <= Size.max_items()
+
+  0 <= known <= outcrops.size
+    and night.new_outcrops == outcrops.size - known
+    and night.fits == not outcrops[known..].any(outcrop => is_stray(outcrop, night.verdict))
+    and if judge(outcrops) returns answer { identical(night.verdict, answer) }
+}
+
+// On no night is anyone sent looking for a fold in readings that are all much the same.
+pub proof fn close_readings_are_never_a_fold(night: Night, log: [Reading]) {
+  require log.size <= Size.max_items(), is_true_to(night, log)
+
+  spec so_far = up_to(log, night.day)
+
+  require every a in so_far {
+    every b in so_far {
+      agreement(of_layer(a.layer), of_layer(b.layer)) >= within_20_degrees
+    }
+  }
+
+  claim if judge(outcrops_in(so_far)) returns _ { night.verdict is not :fold(_) }
+
+  reading.gathering_invents_no_layer(so_far)
+  prove are_all_within_20_degrees(outcrops_in(so_far))
+}
+
+spec fn before(log: [Reading], day: Date) -> [Reading] { log.filter(it => it.day < day) }
+
+spec fn up_to(log: [Reading], day: Date) -> [Reading] { log.filter(it => it.day <= day) }
+
+pub spec fn is_in_order(log: [Reading]) -> Bool {
+  every j in 0..log.size {
+    every i in 0..j { log[i].day <= log[j].day }
+  }
+}
+
+// Whether the day of the reading at `at` begins at `morning`. Past the end, they're the same.
+pub spec fn is_morning_of(log: [Reading], morning: Int, at: Int) -> Bool {
+  if not (0 <= morning <= at < log.size) { return morning == at and at == log.size }
+  log[morning].day == log[at].day and (morning == 0 or log[morning - 1].day < log[at].day)
+}
+
+// Whether these are the nights of the readings before `morning`.
+pub spec fn are_nights_before(nights: [Night], log: [Reading], morning: Int) -> Bool {
+  opaque
+
+  require log.size <= Size.max_items()
+
+  0 <= morning <= log.size
+    and (every i in 1..nights.size { nights[i - 1].day < nights[i].day })
+    and (every i in 0..morning { nights.any(night => night.day == log[i].day) })
+    and every night in nights {
+      morning > 0 and night.day <= log[morning - 1].day and is_true_to(night, log)
+    }
+}
+
+pub proof fn day_goes_on(log: [Reading], morning: Int, at: Int) {
+  require is_in_order(log), at < log.size, is_morning_of(log, morning, at)
+  claim if at + 1 < log.size and log[at + 1].day == log[at].day {
+    is_morning_of(log, morning, at + 1)
+  } else {
+    is_morning_of(log, at + 1, at + 1)
+  }
+}
+
+pub proof fn night_ends_day(
+  nights: [Night],
+  tonight: Night,
+  log: [Reading],
+  morning: Int,
+  at: Int,
+) {
+  require log.size <= Size.max_items(), is_in_order(log), at < log.size
+  require is_morning_of(log, morning, at), is_morning_of(log, at + 1, at + 1)
+  require are_nights_before(nights, log, morning)
+  require tonight.day == log[at].day, tonight.readings == at + 1 - morning
+  require sums_up(tonight, outcrops_in(log[..at + 1]), outcrops_in(log[..morning]).size)
+  claim are_nights_before(nights + [tonight], log, at + 1)
+
+  day_is_a_run(log, morning, at)
+  prove is_true_to(tonight, log)
+}
+
+proof fn day_is_a_run(log: [Reading], morning: Int, at: Int) {
+  require is_in_order(log), at < log.size
+  require is_morning_of(log, morning, at), is_morning_of(log, at + 1, at + 1)
+  claim identical(before(log, log[at].day), log[..morning])
+  claim identical(up_to(log, log[at].day), log[..at + 1])
+
+  spec day = log[at].day
+  filter_is_prefix(log, it => it.day < day, morning)
+  filter_is_prefix(log, it => it.day <= day, at + 1)
+}
+
+proof fn filter_is_prefix(log: [Reading], keeps: fn(Reading) -> Bool, size: Int) {
+  require 0 <= size <= log.size, every i, taken in log { keeps(taken) == (i < size) }
+  claim identical(log.filter(keeps), log[..size])
+
+  filter_all(log[..size], keeps)
+  filter_none(log[size..], keeps)
+  filter_join(log[..size], log[size..], keeps)
+}
+
+pub proof fn every_day_has_its_night(
+  nights: [Night],
+  log: [Reading],
+  readings: [Reading],
+  morning: Int,
+) {
+  require log.size <= Size.max_items(), is_permutation(log, readings)
+  require morning == log.size, are_nights_before(nights, log, morning)
+  claim every i in 1..nights.size { nights[i - 1].day < nights[i].day }
+  claim every taken in readings { nights.any(night => night.day == taken.day) }
+  claim every night in nights { is_true_to(night, log) }
+
+  permutation_has_same_items(log, readings)
+}
