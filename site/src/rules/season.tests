@@ -59,9 +59,9 @@ test "a change of kind is an upset, even if the direction is the same" {
 }
 
 test "each night is judged on the readings up to then, in whatever order they were entered" (
-  lines: List<(Few, Few, Layer)>,
+  lines: List<Line>,
 ) {
-  readings = lines.map(((day, place, it)) => taken(day, "Stop {place}", it.dip, it.direction))
+  readings = readings_of(lines)
   days = june(1).through(june(6)).filter(day => readings.any(it => it.day == day))
   expected = days.map(day => {
     before = reading.by_outcrop(readings.filter(it => it.day < day))
@@ -132,4 +132,44 @@ test "just the days since new ground last contradicted the answer count toward s
       else => expect expected == 0
     }
   }
+}
+
+type Line = (Few, Few, Layer)
+
+fn readings_of(lines: [Line]) -> List<Reading> {
+  lines.map(((day, place, it)) => taken(day, "Stop {place}", it.dip, it.direction))
+}
+
+fn last_verdict(readings: [Reading]) -> Verdict? { nights_of(readings).last()?.verdict }
+
+test "taking all of an outcrop's readings again changes nothing, whenever they're logged" (
+  lines: List<Line>,
+  revisited: Few,
+  visits: List<Few>,
+) {
+  once = lines.filter(line => line.1 == revisited).reversed()
+  again = visits.flat_map(day => once.map(((_, place, it)) => (day, place, it)))
+  expect last_verdict(readings_of(again + lines)) == last_verdict(readings_of(lines))
+}
+
+test "nor does measuring an outcrop's one layer again, from either side if it's vertical" (
+  lines: List<Line>,
+  measured: Layer,
+  is_vertical: Bool,
+  visits: List<Few>,
+) {
+  dip = if is_vertical { 90 } else { measured.dip }
+  direction = layer.turn(measured.direction, if is_vertical { 180 } else { 0 })
+  readings = readings_of(lines) + [taken(3, "Wall", dip, measured.direction)]
+  again = visits.map(day => taken(day, "WALL", dip, direction))
+  expect last_verdict(readings + again) == last_verdict(readings)
+}
+
+// This is README.md's open question, and not a rule.
+test "repeating just one of an outcrop's differing readings moves its mean, and so the margin" {
+  readings = [
+    taken(1, "A", 30, 90), taken(1, "B", 30, 90), taken(1, "C", 30, 90), taken(1, "C", 40, 90),
+  ]
+  nights = nights_of(readings + [taken(2, "C", 30, 90)])
+  expect nights.map(night => night.verdict.estimate()?.margin.ceil()) == [some(5.0), some(3.0)]
 }

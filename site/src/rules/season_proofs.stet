@@ -42,15 +42,21 @@ pub proof fn close_readings_are_never_a_fold(night: Night, log: [Reading]) {
     }
   }
 
-  claim if judge(outcrops_in(so_far)) returns _ { night.verdict is not :fold(_) }
+  claim if is_judged(so_far) { night.verdict is not :fold(_) }
 
   reading.gathering_invents_no_layer(so_far)
   prove are_all_within_20_degrees(outcrops_in(so_far))
 }
 
+// The prover can't rule out that `judge` overflows or runs out of memory, so some claims leave that
+// out.
+pub spec fn is_judged(readings: [Reading]) -> Bool {
+  readings.size <= Size.max_items() and judge(outcrops_in(readings)) returns _
+}
+
 spec fn before(log: [Reading], day: Date) -> [Reading] { log.filter(it => it.day < day) }
 
-spec fn up_to(log: [Reading], day: Date) -> [Reading] { log.filter(it => it.day <= day) }
+pub spec fn up_to(log: [Reading], day: Date) -> [Reading] { log.filter(it => it.day <= day) }
 
 pub spec fn is_in_order(log: [Reading]) -> Bool {
   every j in 0..log.size {
