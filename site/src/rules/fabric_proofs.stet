@@ -35,6 +35,14 @@ pub proof fn no_outcrop_outvotes_the_rest(outcrops: [Outcrop], at: Int, remeasur
   one_part_has_one_share(parts, changed, at, of_outcrop(remeasured))
 }
 
+// No outcrop counts for more because of where it comes in the list.
+pub proof fn outcrops_are_interchangeable(outcrops: [Outcrop], reordered: [Outcrop]) {
+  require outcrops.size > 0, reordered.size > 0, is_permutation(reordered, outcrops)
+  claim of_area(reordered) == of_area(outcrops)
+
+  permutation_map(reordered, outcrops, of_outcrop)
+}
+
 // Two layers that lean equally to either side of north have no lean to the east or the west.
 pub proof fn leans_cancel_across_north(dip: Slope, offset: Bearing) {
   spec east = of_layer(Layer { dip, direction: offset })
@@ -170,7 +178,7 @@ proof fn change_is_shared(after: Int, before: Int, count: Int) {
   claim (after / count - before / count).abs() <= 2 * million / count + 2
 }
 
-proof fn fabrics_mirror_across_north(dip: Slope, offset: Bearing) {
+pub proof fn fabrics_mirror_across_north(dip: Slope, offset: Bearing) {
   spec east = of_layer(Layer { dip, direction: offset })
   spec west = of_layer(Layer { dip, direction: (360 - offset) % 360 })
   claim west == Fabric { ..east, ne: -east.ne, ed: -east.ed }

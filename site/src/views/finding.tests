@@ -119,3 +119,13 @@ test "a small cluster's margin is Fisher's" {
   expect shown(tab, ".tally") == "12 readings at 3 outcrops"
   expect shown(tab, ".finding dd") == expected
 }
+
+// The mean dip was worked out separately.
+test "outcrops that mirror each other across north have a mean to the north" {
+  tab = open_new_area()
+  add(tab, [
+    taken(1, "A", 30, 20), taken(1, "A", 36, 8), taken(1, "B", 50, 345), taken(2, "C", 40, 0),
+    taken(2, "D", 36, 352), taken(3, "E", 50, 15), taken(3, "D", 30, 340),
+  ])
+  expect shown(tab, ".finding dd").starts_with("40° → 000°")
+}
