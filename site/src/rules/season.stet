@@ -122,7 +122,16 @@ pub fn effect_of(nights: [Night], at: Int) -> Effect {
   if moved < upset_degrees { :shifted(moved) } else { :upset(moved) }
 }
 
-fn agree(a: Night, b: Night) -> Bool { movement(a, b) is some(moved) and moved <= steady_degrees }
+fn agree(a: Night, b: Night) -> Bool {
+  // The claims about settling rest on this, so it's held to a limit of its own.
+  claim result
+    == (a.verdict.kind() == b.verdict.kind()
+      and a.verdict.estimate() is some(from)
+      and b.verdict.estimate() is some(to)
+      and from.direction.angle_to(to.direction).round_to(1) <= 3.0)
+
+  movement(a, b) is some(moved) and moved <= steady_degrees
+}
 
 // The earliest night since which every answer has agreed with the latest. Each is compared with the
 // latest, and not with the next, so that a slow drift doesn't pass for rest.
@@ -159,6 +168,16 @@ pub fn standing_of(nights: [Night]) -> Standing {
   claim if result is :settled(_) {
     every i in 0..nights.size {
       nights[i].fits or nights[i + 1..].count(night => night.new_outcrops > 0) >= 3
+    }
+  }
+
+  // But once all that is so, it has settled.
+  claim every from in 0..nights.size {
+    if nights[from + 1..].count(night => night.new_outcrops > 0) >= 3
+        and (every i in from..nights.size - 1 {
+          agree(nights[i], nights[nights.size - 1]) and nights[i + 1].fits
+        }) {
+      result is :settled(_)
     }
   }
 

@@ -29,6 +29,12 @@ test "a slow drift never settles" {
   expect standing_after([40.0, 42.0, 44.0, 46.0, 48.0, 50.0]) == :settling(1)
 }
 
+test "every night of the three has to be within 3° of the latest, to a tenth of a degree" {
+  expect standing_after([39.96, 41.5, 43.0, 43.0]) == :settled(3)
+  expect standing_after([39.94, 41.5, 43.0, 43.0]) == :settling(2)
+  expect standing_after([43.0, 43.0, 39.9, 41.5, 43.0]) == :settling(1)
+}
+
 test "days at old outcrops don't settle anything" {
   revisits = List.filled(5, fold_night(40.0, new_outcrops: 0))
   expect standing_of([fold_night(40.0)] + revisits) == :untested
