@@ -1,12 +1,13 @@
 // Measuring the same layers again changes nothing, so it can't narrow a margin. The lemmas come
 // last.
 import time { Date }
-import ./fabric { Fabric, Outcrop, average, of_each, of_layer, of_outcrop }
+import ./fabric { Fabric, Outcrop, average, of_layer, of_outcrop }
 import ./layer { Layer }
 import ./reading { Reading, layers_at, outcrops_in, places_in }
 import ./season { Night }
 import ./season_proofs { is_in_order, is_judged, is_true_to, up_to }
 import ./verdict { judge }
+import ./verdict_proofs { only_averages_count }
 
 // Whether `again` has the layers of `before` in the same proportions, or has none. A vertical layer
 // is the same from either side.
@@ -103,13 +104,6 @@ proof fn later_days_come_last(log: [Reading], from: Date, to: Date) {
     later_days_come_last(log[1..], from, to)
     if log[0].day > from { filter_none(log[1..], it => it.day <= from) }
   }
-}
-
-proof fn only_averages_count(a: [Outcrop], b: [Outcrop]) {
-  require a.size == b.size, every i in 0..a.size { of_outcrop(a[i]) == of_outcrop(b[i]) }
-  claim identical(judge(a), judge(b))
-
-  prove identical(of_each(a), of_each(b))
 }
 
 proof fn standard_keeps_fabrics(layers: [Layer]) {
