@@ -4,7 +4,7 @@ import ./book
 import ./rules/influence { influences_of }
 import ./rules/reading { by_outcrop, key_of }
 import ./rules/season { nights_of }
-import ./rules/verdict { Verdict }
+import ./rules/verdict { Verdict, judge }
 
 // Each tab has its own area, so that one can't switch another's in the middle of an entry.
 var area_id: Text? = Storage.get(:local, "open area")
@@ -28,6 +28,12 @@ pub live day = @nights.last()?.day
 pub live answer = @nights.last()?.verdict else Verdict.too_few
 pub live influences = influences_of(@outcrops.values())
 pub live picked = if @picked_place is some(place) { @outcrops.get(place) } else { none }
+
+// The verdict comes from the nights, and the points and tables from the readings. Whichever night
+// is shown, they have to be about the same ground.
+tested claim @answer == judge(@outcrops.values())
+tested claim @nights.sum(night => night.readings) == @readings.size
+tested claim @nights.sum(night => night.new_outcrops) == @outcrops.size
 
 pub fn pick(outcrop: Str) { @picked_place = key_of(outcrop) }
 
