@@ -13,6 +13,9 @@ test "agreement is the squared cosine of the angle between two layers" (a: Layer
   expect (F64(agreement(of_layer(a), of_layer(b))) / 1e12).is_near(cosine * cosine, 2e-5)
 }
 
+// The claims about close layers share this limit with the code.
+expect (F64(within_20_degrees) / 1e12).sqrt().acos().to_degrees().is_near(20.0, 0.005)
+
 test "the limit for a tight cluster takes in 20°, and not 21°" {
   for dip in 0..70 {
     for direction in 0..360 by 7 {

@@ -32,3 +32,10 @@ test "a stray is one that shows as 31° or more off the mean or the arc" {
 test "with neither a cluster nor a fold, there are no strays" (outcrop: Outcrop) {
   expect not is_stray(outcrop, :too_few) and not is_stray(outcrop, :scatter)
 }
+
+test "a fold rests on an outcrop only if it would be a cluster without it" {
+  row = influences_of(outcrops_of([(30, 90)]))[0]
+  upright = verdict.Estimate { direction: vector.straight_down, margin: 5.0 }
+  without: Verdict = each(Verdict.too_few, :cluster(upright), :fold(upright), :scatter)
+  expect keystones([Influence { ..row, without }]).is_empty() == (without is not :cluster(_))
+}

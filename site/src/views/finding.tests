@@ -129,3 +129,69 @@ test "outcrops that mirror each other across north have a mean to the north" {
   ])
   expect shown(tab, ".finding dd").starts_with("40° → 000°")
 }
+
+// One outcrop for each (dip, direction), each with a name of its own.
+fn add_day(tab: BrowserTab, day: Int, angles: [(Int, Int)]) {
+  add(
+    tab,
+    List.filled_by(angles.size, i => taken(day, "Stop {day}.{i + 1}", angles[i].0, angles[i].1)),
+  )
+}
+
+test "a dome upsets a cluster, and is given no axis, mean or strays" {
+  tab = open_new_area()
+  add_day(tab, 1, [(40, 0), (40, 0), (40, 0)])
+  for day in 2..=4 { add_day(tab, day, [(40, 90), (40, 180), (40, 270)]) }
+  expect shown(tab, ".finding h2") == "No clear pattern"
+  expect shown(tab, ".explanation").contains("This may be a dome")
+  expect shown(tab, ".finding dd, .strays, .standing") == ""
+  expect tab.count(css(".net .marker, .net .arc, .sketch")) == 0
+  expect shown(tab, ".ribbon") == "Cluster | Unclear | Unclear | Unclear"
+  expect misfit_of(tab, "Stop 4.1") == "–" and shown(tab, "td:nth-child(5)") == "–"
+  tab.type("Day shown", "2")
+  expect shown(tab, ".standing strong") == "Upset"
+  expect shown(tab, ".standing p") == "This day's readings changed the verdict. Keep measuring."
+}
+
+// Three at 30° and three at 40° have a mean of 35°.
+test "an answer that moves by 5° is still moving, and is neither upset nor settled" {
+  tab = open_new_area()
+  add_day(tab, 1, List.filled(3, (30, 90)))
+  add_day(tab, 2, List.filled(3, (40, 90)))
+  expect shown(tab, ".standing strong") == "Still moving"
+  expect shown(tab, ".standing p")
+    == "This day's readings moved the answer by 5.0°. Keep measuring."
+  expect tab.count(css(".settled, .upset, .pip.done")) == 0
+}
+
+test "an answer doesn't look settled until the third day on new ground" {
+  tab = open_new_area()
+  for days in 0..=3 {
+    add_day(tab, days + 1, List.filled(3, (30, 90)))
+    expect tab.count(css(".pip.done")) == days
+    expect (tab.count(css(".standing.settled")) == 1) == (days == 3)
+  }
+}
+
+// Each of these is only just a fold, so it can't spare an outcrop from a limb that has no more than
+// the other.
+test "up to three outcrops that a fold rests on are named, and any more are counted" {
+  (west, east, apart, names) = each(
+    (2, 3, 31, "Stop 1.1 or Stop 1.2"),
+    (3, 4, 30, "Stop 1.1, Stop 1.2, or Stop 1.3"),
+    (2, 2, 30, "any one of 4 outcrops"),
+  )
+  tab = open_new_area()
+  add_day(tab, 1, List.filled(west, (15, 270)) + List.filled(east, (apart - 15, 90)))
+  expect shown(tab, ".caution")
+    == "Without {names}, this would be one cluster. Check those readings."
+}
+
+// These margins were worked out separately, as 19.97° and 20.42°.
+test "a fold is only a first guess once its margin is over 20°" {
+  (dip, margin, is_doubted) = each((36, "±20°", false), (35, "±21°", true))
+  tab = open_new_area()
+  add_day(tab, 1, [(dip, 90), (dip, 270), (0, 0), (0, 0)])
+  expect shown(tab, ".finding dd") == "0° → 000° {margin}"
+  expect shown(tab, ".caution").starts_with("The margin is wide") == is_doubted
+}

@@ -52,3 +52,18 @@ test "a picked layer's curve bows the way that it dips" {
   tab.click(css(".net .dot"))
   expect (tab.attribute(css(".net .layer"), "d") else "").contains("L141.4,")
 }
+
+test "on an earlier night, the table has only the outcrops and readings known by then" {
+  tab = open_tab("/")
+  tab.click("Outcrops")
+  tab.type("Day shown", "2")
+  expect shown(tab, "td:nth-child(1)") == "Camp Creek | The Ford | Alder Bank | Old Adit"
+  expect shown(tab, "td:nth-child(2)") == "3 | 1 | 2 | 6"
+}
+
+test "three outcrops can't spare one" {
+  tab = open_new_area()
+  for dip in [30, 33, 36] { log(tab, "Bank {dip}", dip, 90) }
+  tab.click("Outcrops")
+  expect shown(tab, "td:nth-child(5)") == "Too few outcrops | Too few outcrops | Too few outcrops"
+}
