@@ -75,4 +75,6 @@ pub fn not_yet_in(book: [Reading], incoming: [Reading]) -> List<Reading> {
   fresh
 }
 
-fn essence(taken: Reading) -> Reading { Reading { ..taken, outcrop: taken.place(), note: "" } }
+fn essence(taken: Reading) -> Reading {
+  Reading { ..taken, outcrop: taken.place(), layer: taken.layer.standard(), note: "" }
+}

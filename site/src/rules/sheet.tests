@@ -34,3 +34,7 @@ test "only what's new is taken from a sheet, though a real repeat is kept" {
   expect not_yet_in([first], [first, first, second]) == [first, second]
   expect not_yet_in([first], [Reading { ..first, outcrop: "CRAG", note: "Shale" }]) == []
 }
+
+test "a vertical layer is already in the book, whichever side the sheet has it from" {
+  expect not_yet_in([taken(1, "Wall", 90, 45)], [taken(1, "Wall", 90, 225)]) == []
+}
