@@ -60,3 +60,14 @@ test "deleting an area erases its readings, and no other area's" {
   expect tab.stored_file("readings/kestrel_ridge-0") is none
   expect shown(tab, ".tally") == "11 readings at 8 outcrops"
 }
+
+test "Undo doesn't bring back a reading whose area another tab has deleted" {
+  (first, second) = (open_tab("/"), open_tab("/"))
+  first.click("Delete 48° → 331° at Last Bluff")
+  second.click("This area")
+  second.click("Delete area")
+  second.click("Delete")
+  first.click("Undo")
+  first.reload()
+  expect first.stored_file("readings/kestrel_ridge-42") is none
+}
