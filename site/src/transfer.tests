@@ -39,3 +39,10 @@ test "an import into the wrong area can be undone" {
   tab.click("Undo")
   expect shown(tab, ".tally") == "43 readings at 19 outcrops"
 }
+
+test "a file that isn't UTF-8 adds nothing, and the page says so" {
+  tab = open_new_area()
+  import_file(tab, concat(["date,outcrop,dip,strike\n2026-06-01,Cr", [0xea], "te,30,10\n"]))
+  expect tab.is_visible("Nothing was imported. That file isn't UTF-8 text.")
+  expect shown(tab, ".tally") == "0 readings at 0 outcrops"
+}

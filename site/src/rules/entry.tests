@@ -16,7 +16,7 @@ test "a reading needs an outcrop, and a date that has come" {
   good = Entry { day: june(2), outcrop: " Crag ", dip: "35", bearing: "90" }
   expect good.reading(:dip_direction, june(2)) == taken(2, "Crag", 35, 90)
   expect good.reading(:dip_direction, june(1)) fails Mistake { field: :day, .. }
-  undated = Entry { ..good, day: each(none, Date.of(26, 6, 1)) }
+  undated = Entry { ..good, day: each(none, Date.of(26, 6, 1), Date.of(202, 6, 1)) }
   expect undated.reading(:dip_direction, june(2)) fails Mistake { field: :day, .. }
   unnamed = Entry { ..good, outcrop: " " }
   expect unnamed.reading(:dip_direction, june(2)) fails Mistake { field: :outcrop, .. }

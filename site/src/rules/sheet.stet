@@ -63,11 +63,27 @@ fn cell(row: csv.Reader, column: Str) -> Text { csv.unescape_formula(row.get(col
 // The incoming readings that aren't in the book yet, so that importing a file twice adds nothing.
 // A reading can really be taken twice, so each one in the book accounts for only one in the file.
 pub fn not_yet_in(book: [Reading], incoming: [Reading]) -> List<Reading> {
+  // The book ends up with each reading as often as it or the file had it, whichever is more.
+  claim every it: Reading {
+    copies(book, it) + copies(result, it) == max(copies(book, it), copies(incoming, it))
+  }
+
+  claim every taken in result { incoming.has(taken) }
+
   var unmatched = Map<Reading, Int>()
-  for known in book { unmatched.get_or_insert(essence(known), 0) += 1 }
+  for i, known in book {
+    invariant every it: Reading { (unmatched.get(it) else 0) == copies(book[..i], it) }
+
+    unmatched.get_or_insert(essence(known), 0) += 1
+  }
 
   var fresh = List<Reading>()
-  for arrival in incoming {
+  for i, arrival in incoming {
+    invariant every it: Reading {
+      (unmatched.get(it) else 0) == max(0, copies(book, it) - copies(incoming[..i], it))
+        and copies(fresh, it) == max(0, copies(incoming[..i], it) - copies(book, it))
+    }
+
     edit count = unmatched.get_or_insert(essence(arrival), 0)
     if count > 0 { count -= 1 } else { fresh.push(arrival) }
   }
@@ -78,3 +94,5 @@ pub fn not_yet_in(book: [Reading], incoming: [Reading]) -> List<Reading> {
 fn essence(taken: Reading) -> Reading {
   Reading { ..taken, outcrop: taken.place(), layer: taken.layer.standard(), note: "" }
 }
+
+spec fn copies(readings: [Reading], of: Reading) -> Int { readings.count(it => essence(it) == of) }

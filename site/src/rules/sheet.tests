@@ -38,3 +38,13 @@ test "only what's new is taken from a sheet, though a real repeat is kept" {
 test "a vertical layer is already in the book, whichever side the sheet has it from" {
   expect not_yet_in([taken(1, "Wall", 90, 45)], [taken(1, "Wall", 90, 225)]) == []
 }
+
+test "a reading is new if its day, outcrop, dip or direction is" {
+  other = each(
+    taken(2, "Crag", 30, 100),
+    taken(1, "Ford", 30, 100),
+    taken(1, "Crag", 31, 100),
+    taken(1, "Crag", 30, 280),
+  )
+  expect not_yet_in([taken(1, "Crag", 30, 100)], [other]) == [other]
+}
