@@ -39,8 +39,6 @@ pub proof fn no_outcrop_outvotes_the_rest(outcrops: [Outcrop], at: Int, remeasur
 pub proof fn outcrops_are_interchangeable(outcrops: [Outcrop], reordered: [Outcrop]) {
   require outcrops.size > 0, reordered.size > 0, is_permutation(reordered, outcrops)
   claim of_area(reordered) == of_area(outcrops)
-
-  permutation_map(reordered, outcrops, of_outcrop)
 }
 
 // Two layers that lean equally to either side of north have no lean to the east or the west.

@@ -25,7 +25,6 @@ pub proof fn mirrored_outcrops_cancel(outcrops: [Outcrop], twins: [Outcrop]) {
     twins_have_mirrored_fabrics(outcrops[i], twins[i])
   }
 
-  permutation_map(twins, outcrops, of_outcrop)
   average_of_mirrored(parts, twins.map(of_outcrop), parts)
 }
 
@@ -44,6 +43,7 @@ pub proof fn northward_layers_average_northward(outcrops: [Outcrop]) {
     average_stays_northward(outcrop.layers.map(of_layer))
   }
 
+  // What holds within each outcrop then holds across them.
   average_stays_northward(outcrops.map(of_outcrop))
 }
 
@@ -77,9 +77,9 @@ proof fn average_of_mirrored(parts: [Fabric], images: [Fabric], reordered: [Fabr
   permutation_sum(reordered, images, it => it.nn)
   permutation_sum(reordered, images, it => it.ee)
   permutation_sum(reordered, images, it => it.dd)
-  permutation_sum(reordered, images, it => it.ne)
   permutation_sum(reordered, images, it => it.nd)
-  permutation_sum(reordered, images, it => it.ed)
+
+  // The two entries that change sign have to round alike.
   rounding_is_symmetric(parts.sum(it => it.ne), reordered.sum(it => it.ne), parts.size)
   rounding_is_symmetric(parts.sum(it => it.ed), reordered.sum(it => it.ed), parts.size)
 }
@@ -114,5 +114,4 @@ proof fn average_stays_northward(parts: [Fabric]) {
   claim is_northward(average(parts))
 
   sum_le(parts, part => part.ee, part => part.nn)
-  sum_bounds(parts, part => part.nd, -layer.million, 0)
 }

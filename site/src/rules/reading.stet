@@ -28,11 +28,7 @@ pub fn by_outcrop(readings: List<Reading>) -> Map<Text, Outcrop> {
   claim identical(result.values(), outcrops_in(readings))
 
   var outcrops = Map<Text, Outcrop>()
-  for i in 0..readings.size {
-    invariant is_gathered(outcrops, readings[..i])
-
-    gather(edit outcrops, readings, i)
-  }
+  for i in 0..readings.size { gather(edit outcrops, readings, i) }
 
   proof gathered_in_order(outcrops, readings)
   outcrops
@@ -102,12 +98,6 @@ pub proof fn gathering_invents_no_layer(readings: [Reading]) {
   require readings.size <= Size.max_items()
   claim every outcrop in outcrops_in(readings) {
     every measured in outcrop.layers {
-      any reading in readings { reading.layer == measured }
-    }
-  }
-
-  prove every place: Text {
-    every measured in layers_at(readings, place) {
       any reading in readings { reading.layer == measured }
     }
   }

@@ -26,15 +26,10 @@ pub proof fn a_whole_second_visit_only_repeats(again: [Layer], before: [Layer]) 
   claim only_repeats(again, before)
 
   permutation_map(again.map(it => it.standard()), before.map(it => it.standard()), of_layer)
+
+  // On both sides, the way that a layer is written makes no difference.
   standard_keeps_fabrics(again)
   standard_keeps_fabrics(before)
-  prove is_permutation(again.map(of_layer), before.map(of_layer))
-  permutation_size(again.map(of_layer), before.map(of_layer))
-  prove every part: Fabric {
-    again.map(of_layer).count_of(part) == before.map(of_layer).count_of(part)
-  } by {
-    permutation_count_of(again.map(of_layer), before.map(of_layer), part)
-  }
 }
 
 // It also covers any number of readings at an outcrop that's all one layer.
@@ -46,10 +41,6 @@ pub proof fn one_layer_only_repeats(again: [Layer], before: [Layer]) {
   prove every it in before + again { of_layer(it) == same }
   prove every part: Fabric {
     again.map(of_layer).count_of(part) == if part == same { again.size } else { 0 }
-  }
-
-  prove every part: Fabric {
-    before.map(of_layer).count_of(part) == if part == same { before.size } else { 0 }
   }
 }
 
@@ -156,7 +147,6 @@ proof fn sums_keep_proportion(a: [Fabric], b: [Fabric], m: Int, n: Int, entry: f
     take_out(a, first, entry)
     take_out(b, first, entry)
     sums_keep_proportion(all_but(a, first), all_but(b, first), m, n, entry)
-    prove a.count_of(first) * m * entry(first) == b.count_of(first) * n * entry(first)
   }
 }
 

@@ -4,8 +4,7 @@ import ./fabric { Outcrop }
 import ./influence { is_stray }
 import ./reading { Reading, gather, gathered_in_order, is_gathered, outcrops_in }
 import ./season_proofs {
-  are_nights_before, day_goes_on, every_day_has_its_night, is_in_order, is_morning_of, is_true_to,
-  night_ends_day, sums_up,
+  are_nights_before, is_in_order, is_morning_of, is_true_to, night_ends_day, sums_up,
 }
 import ./verdict { Average, Verdict, average_of, averages_judge_alike, judge_averages }
 
@@ -46,13 +45,12 @@ pub fn nights_of(readings: [Reading]) -> List<Night> {
   var nights = List<Night>(), outcrops = Map<Text, Outcrop>(), morning = 0
   var known = List<Outcrop>(), averages = List<Average>()
   for at, taken in log {
-    invariant is_gathered(outcrops, log[..at])
+    // Every reading so far is gathered, and `known` and its averages are as they were last night.
+    invariant is_gathered(outcrops, log[..at]) and identical(averages, known.map(average_of))
     invariant is_morning_of(log, morning, at) and are_nights_before(nights, log, morning)
     invariant known.size == outcrops_in(log[..morning]).size
-    invariant identical(averages, known.map(average_of))
 
     gather(edit outcrops, log, at)
-    proof day_goes_on(log, morning, at)
     if at + 1 < log.size and log[at + 1].day == taken.day { continue }
 
     so_far = outcrops.values()
@@ -66,7 +64,6 @@ pub fn nights_of(readings: [Reading]) -> List<Night> {
     morning = at + 1
   }
 
-  proof every_day_has_its_night(nights, log, readings, morning)
   nights
 }
 

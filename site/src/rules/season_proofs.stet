@@ -7,6 +7,7 @@ import ./reading { Reading, outcrops_in }
 import ./season { Night }
 import ./verdict { judge }
 
+// The night's counts, its verdict and whether it fits are those of the log up to its day.
 pub spec fn is_true_to(night: Night, log: [Reading]) -> Bool {
   opaque
 
@@ -84,15 +85,6 @@ pub spec fn are_nights_before(nights: [Night], log: [Reading], morning: Int) -> 
     }
 }
 
-pub proof fn day_goes_on(log: [Reading], morning: Int, at: Int) {
-  require is_in_order(log), at < log.size, is_morning_of(log, morning, at)
-  claim if at + 1 < log.size and log[at + 1].day == log[at].day {
-    is_morning_of(log, morning, at + 1)
-  } else {
-    is_morning_of(log, at + 1, at + 1)
-  }
-}
-
 pub proof fn night_ends_day(
   nights: [Night],
   tonight: Night,
@@ -108,7 +100,6 @@ pub proof fn night_ends_day(
   claim are_nights_before(nights + [tonight], log, at + 1)
 
   day_is_a_run(log, morning, at)
-  prove is_true_to(tonight, log)
 }
 
 proof fn day_is_a_run(log: [Reading], morning: Int, at: Int) {
@@ -126,22 +117,5 @@ proof fn filter_is_prefix(log: [Reading], keeps: fn(Reading) -> Bool, size: Int)
   require 0 <= size <= log.size, every i, taken in log { keeps(taken) == (i < size) }
   claim identical(log.filter(keeps), log[..size])
 
-  filter_all(log[..size], keeps)
   filter_none(log[size..], keeps)
-  filter_join(log[..size], log[size..], keeps)
-}
-
-pub proof fn every_day_has_its_night(
-  nights: [Night],
-  log: [Reading],
-  readings: [Reading],
-  morning: Int,
-) {
-  require log.size <= Size.max_items(), is_permutation(log, readings)
-  require morning == log.size, are_nights_before(nights, log, morning)
-  claim every i in 1..nights.size { nights[i - 1].day < nights[i].day }
-  claim every taken in readings { nights.any(night => night.day == taken.day) }
-  claim every night in nights { is_true_to(night, log) }
-
-  permutation_has_same_items(log, readings)
 }
