@@ -33,7 +33,7 @@ Each layer is plotted as its pole, on a lower-hemisphere, equal-area net. The po
 | One cluster | K is 1 or more, and the poles are typically within 30° of their mean. |
 | No clear pattern | Otherwise. |
 
-An answer has **settled** once it has stayed within 3° of where it is now through three days that each added an outcrop. A day that moves it by 8° or more, or changes the verdict, **upsets** it.
+An answer has **settled** once it has stayed within 3° of where it is now through three days that each added an outcrop. A day that moves it by 8° or more, or changes the verdict, **upsets** it. Moves are measured to a tenth of a degree. A cluster or a fold that follows a night with neither is a first answer.
 
 On any night, an outcrop is a **stray** if that night's table of outcrops shows it 31° or more off the mean or the arc. With neither a cluster nor a fold, there are no strays. A day **doesn't fit** if an outcrop first measured that day is a stray that night.
 
@@ -49,22 +49,26 @@ A fold's 95% margin is approximate, and assumes a cylindrical fold and independe
 
 ## The rules that it keeps
 
-The tensor is worked out in whole millionths, so that rules about it can be proved. Finding its eigenvectors uses floats, and is only tested.
+The tensor is worked out in whole millionths, so that rules about it can be proved. Finding its eigenvectors uses floats, and is only tested. So are a layer's pole, and the whole-number measure of the angle between two layers, which are compared with trigonometry. The proofs are about calls that return, and don't rule out a panic.
 
 | Rule | Proved | Only tested |
 |-|-|-|
-| Directions on either side of north average to north. | Two layers of one dip that lean equally to either side of north average to a tensor with no lean to east or west. | The mean that's read from it is 000°, for every dip from 1° and every lean up to 44°. |
-| A vertical layer is the same from either side. | Both ways of writing it have exactly the same pole. | It gets the same point and the same verdict. |
-| Each outcrop carries equal weight. | Each reading is gathered once, under its own outcrop. Measuring one layer many times is the same as once, and taking all of an outcrop's readings again leaves the area's tensor unchanged. One of n outcrops can move an entry of the tensor by at most 2/n, give or take rounding. | Names that differ only in case or spaces are one outcrop. Neither repeating all of an outcrop's readings nor the order of the outcrops changes the verdict or its margin. |
-| No fold axis is given for a single tight cluster. | If no two readings differ by more than 20°, the verdict is never a fold. Three or more outcrops whose poles are tight are always a cluster. | The whole-number measure of that angle matches trigonometry. Real folds are found, with their axes. |
-| Nothing is called settled too soon. | It takes three days with new outcrops, through which every answer agreed with the latest. Three days with new outcrops have to follow the last day that didn't fit. | Measuring that agreement, counting the new outcrops, finding the strays and the days that didn't fit, and that a steady answer does settle. |
+| Directions on either side of north average to north. | If each outcrop has a twin whose readings mirror its own across north, the area's tensor has no lean to east or west. An outcrop may be its own twin. If every layer dips within 45° of north, the tensor doesn't lean south, and has no more weight east to west than north to south. | The mean that's read from it is 000°, for mirrored areas with leans up to 44°. A mirrored fold's axis trends 000°. |
+| A vertical layer is the same from either side. | Both ways of writing it have exactly the same pole, and give the same verdict and margin. | It gets the same point, and an import takes both for one reading. |
+| Each outcrop carries equal weight. | Each reading is gathered once, under its own outcrop, both for the tables and for each night's verdict. The verdict sees only each outcrop's average. The order of the outcrops doesn't change the area's tensor, and one of n can move an entry of it by at most 2/n, give or take rounding. | Names that differ only in case or spaces, of any kind, are one outcrop. The order of the outcrops doesn't change a margin. |
+| Measuring the same layer again never narrows a margin. | Two nights have exactly the same verdict and margin if the days between only brought repeats. That covers all of an outcrop's readings taken again, and an outcrop whose readings are all one layer. It leaves out the open question above. | The same holds of repeats that are logged under an earlier day. |
+| No fold axis is given for a single tight cluster. | If no two readings differ by more than 20°, the verdict is never a fold, on any night, or in the table's answer without an outcrop. Three or more outcrops whose poles are tight are always a cluster. | Real folds are found, with their axes. The plot and the sketch draw no axis for a cluster. |
+| The verdict is the one in the table above. | Given the tensor's eigenvalues and the angles that they stand for, it follows that table, and takes its mean or axis from that tensor. The answer without an outcrop is the verdict on the others. | 4,186 areas of four outcrops, on both sides of every threshold, get the verdict that a separate model gives. |
+| The trace shows the answer as it stood each night. | Each day with a reading has one night, in order. Its verdict and its counts of readings and new outcrops come from just the readings up to then. It doesn't fit just when one of its new outcrops is a stray. | Finding the strays. After every event in a page test, the verdict that's shown is checked against the outcrops that are shown. |
+| Nothing is called settled too soon. | It takes three days with new outcrops, through which every answer was of the same kind as the latest, and within 3° of it. Three days with new outcrops have to follow the last day that didn't fit. Once both are so, it does settle. | Measuring the angle between two answers, the number of days that's shown, and the other standings. |
+| An import skips only what the area already has. | It adds just enough that the area has each reading as often as it or the file had it, whichever is more. | Two readings are the same if their day, outcrop and layer are. Reading the file, and saving what's added. |
 | An area is deleted only after a yes. | The code that deletes an area runs only after the question has been accepted. | It deletes just that area's readings. |
 
-All the rest is only tested: both margins, against simulated surveys; reading forms and files; saving; and everything that the page shows. The page tests read back the examples' figures and lines, and compare them with answers that were worked out by a different method.
+All the rest is only tested: the size of both margins, against simulated surveys and worked cases; reading forms and files; saving; and everything that the page shows. The page tests read back the examples' figures and lines, and compare them with answers that were worked out by a different method.
 
 ## The code
 
-In site/src, `rules/` has the geology and `drawing/` has the geometry of the pictures. Neither has vars or views. `book.stet` is what's saved, `viewing.stet` is what's being looked at, `logging.stet` is what's being typed, and `views/` draws them.
+In site/src, `rules/` has the geology and `drawing/` has the geometry of the pictures. Neither has vars or views. Most claims stand on the functions that they're about, or are in `rules/*_proofs.stet`. `book.stet` is what's saved, `viewing.stet` is what's being looked at, `logging.stet` is what's being typed, and `views/` draws them.
 
 The page uses Stet's look, data tables, tabs, menus, dialogs, toasts, tooltips, combobox, file button and icons. It leaves out these parts:
 
