@@ -46,3 +46,14 @@ test "a file that isn't UTF-8 adds nothing, and the page says so" {
   expect tab.is_visible("Nothing was imported. That file isn't UTF-8 text.")
   expect shown(tab, ".tally") == "0 readings at 0 outcrops"
 }
+
+// Goat Ledge has two readings of one layer on one day, and only the first has a note.
+test "a backup brings back a deleted reading with its note, even if it has a twin" {
+  tab = open_tab("/")
+  tab.click("Export CSV")
+  tab.type(css(".ledger input[type=search]"), "uphill")
+  tab.click("Delete 21° → 089° at Goat Ledge")
+  import_file(tab, tab.downloads()[0].body)
+  tab.type(css(".ledger input[type=search]"), "Goat")
+  expect tab.texts(css("td:nth-child(6)")) == ["Dips are easing uphill", ""]
+}
