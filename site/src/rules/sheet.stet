@@ -68,6 +68,12 @@ pub fn not_yet_in(book: [Reading], incoming: [Reading]) -> List<Reading> {
     copies(book, it) + copies(result, it) == max(copies(book, it), copies(incoming, it))
   }
 
+  // Nor does it get a second copy of a note that it has, in place of one that it lacks.
+  claim every it: Reading, note: Text {
+    noted(book, it, note) + noted(result, it, note)
+      <= max(noted(book, it, note), noted(incoming, it, note))
+  }
+
   claim every taken in result { incoming.has(taken) }
 
   var unmatched = Map<Reading, Int>()
@@ -96,3 +102,7 @@ fn essence(taken: Reading) -> Reading {
 }
 
 spec fn copies(readings: [Reading], of: Reading) -> Int { readings.count(it => essence(it) == of) }
+
+spec fn noted(readings: [Reading], of: Reading, note: Text) -> Int {
+  readings.count(it => essence(it) == of and it.note == note)
+}

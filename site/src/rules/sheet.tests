@@ -48,3 +48,18 @@ test "a reading is new if its day, outcrop, dip or direction is" {
   )
   expect not_yet_in([taken(1, "Crag", 30, 100)], [other]) == [other]
 }
+
+type Few = Int where 1 <= it <= 3
+
+// There are so few dips and notes that most readings have a twin.
+test "a backup brings back just what has been deleted since" (lines: List<(Few, Few, Bool)>) {
+  var backup = List<Reading>(), kept = List<Reading>(), deleted = List<Reading>()
+  for (dip, note, is_deleted) in lines {
+    line = Reading { ..taken(1, "Crag", dip, 100), note: "Note {note}" }
+    backup.push(line)
+    if is_deleted { deleted.push(line) } else { kept.push(line) }
+  }
+
+  restored = not_yet_in(kept, backup).sorted_by(it => (it.layer.dip, it.note))
+  expect restored == deleted.sorted_by(it => (it.layer.dip, it.note))
+}
