@@ -106,3 +106,13 @@ test "a half-typed reading is carried to another area, but a finished one's outc
   tab.click("Kestrel Ridge")
   expect tab.value(field("Outcrop")) == ""
 }
+
+test "a half-typed dip direction stays one when another tab switches to strike" {
+  (first, second) = (open_tab("/"), open_tab("/"))
+  first.type(field("Outcrop"), "Crag")
+  first.type(field("Dip"), "40")
+  first.type(field("Dip direction"), "120")
+  second.click("By strike")
+  first.click("Add reading")
+  expect shown(first, ".receipt") == "Logged 40° → 120° at Crag."
+}
