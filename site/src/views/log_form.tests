@@ -1,5 +1,5 @@
 import test_tabs { css, open_tab, wait }
-import ../steps { field, log, open_new_area, position, shown }
+import ../steps { field, import_file, log, open_new_area, position, shown, start_area }
 
 with test_tabs
 
@@ -115,4 +115,41 @@ test "a half-typed dip direction stays one when another tab switches to strike" 
   second.click("By strike")
   first.click("Add reading")
   expect shown(first, ".receipt") == "Logged 40° → 120° at Crag."
+}
+
+type Errand =
+  | open_an_area
+  | start_an_area
+  | delete_that_area
+  | log_a_reading
+  | import_a_file
+  | switch_notation
+  | reload
+
+test "nothing that's done in another tab changes what a half-typed reading logs, or where" {
+  set_time_limit(120s)
+  first = open_new_area()
+  second = open_tab("/")
+  for i, errand in Errand.all {
+    first.type(field("Date"), "2026-06-01")
+    first.type(field("Outcrop"), "Crag {i}")
+    first.type(field("Dip"), "40")
+    first.type(css("#new-bearing"), "120")
+    first.type(field("Note"), "Shale")
+
+    match errand {
+      :open_an_area => second.click("North Quarry")
+      :start_an_area => start_area(second, "Moor")
+      :delete_that_area => for step in ["This area", "Delete area", "Delete"] { second.click(step) }
+      :log_a_reading => log(second, "Ford", 10, 20)
+      :import_a_file => import_file(second, "date,outcrop,dip,strike\n2026-06-02,Ford,30,10\n")
+      :switch_notation => second.click("By strike")
+      :reload => second.reload()
+    }
+
+    first.click("Add reading")
+    expect shown(first, ".area-bar [aria-selected=true]") == "Glen"
+    expect first.texts(css("td"))[..6]
+      == ["Jun 1, 2026", "Crag {i}", "40°", "120°", "030°", "Shale"]
+  }
 }
