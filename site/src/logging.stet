@@ -12,7 +12,9 @@ import ./rules/reading { Reading }
 const long_break = 6h
 
 live saved_notation = storage.slot("notation", Notation.dip_direction)
-pub live notation = @saved_notation.value
+
+// Each tab has its own, so that one can't give a new meaning to a bearing that's typed in another.
+pub var notation = @saved_notation.value
 
 pub var draft = Entry { day: today() }
 pub live is_begun = not (@draft.dip.is_blank() and @draft.bearing.is_blank())
@@ -20,7 +22,10 @@ pub live pending: Layer? = some(@draft.layer(@notation)) catch _ { none }
 
 pub fn today() -> Date { locale.local_date(Clock.now()) else time.date(Clock.now()) }
 
-pub fn use_notation(chosen: Notation) { @saved_notation.set(chosen) }
+pub fn use_notation(chosen: Notation) {
+  @notation = chosen
+  @saved_notation.set(chosen)
+}
 
 pub fn revise(typed: Entry) { @draft = typed }
 

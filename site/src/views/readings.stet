@@ -101,13 +101,11 @@ view Actions(logged: Logged, on.correct) {
 }
 
 view Correction(logged: Logged, on.close) {
-  // Another tab could change the notation, which would give the bearing here a new meaning.
-  var notation = logging.notation
   var typed = Entry.of(logged.reading, logging.notation)
   var mistake: Mistake? = none
 
   fn save() {
-    corrected = @typed.reading(@notation, logging.today()) catch found {
+    corrected = @typed.reading(logging.notation, logging.today()) catch found {
       Window.focus("old-{found.field.name}")
       @mistake = found
       return
@@ -123,7 +121,7 @@ view Correction(logged: Logged, on.close) {
       <EntryFields
         id="old"
         typed={@typed}
-        notation={@notation}
+        notation={logging.notation}
         mistake={@mistake}
         on.revise={
           @typed = value
