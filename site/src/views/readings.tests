@@ -63,3 +63,14 @@ test "a double click spares the row that moves up under the pointer" {
   expect tab.bounding_box("Delete 58° → 329° at Last Bluff") == clicked
   expect shown(tab, ".tally") == "42 readings at 19 outcrops"
 }
+
+test "correcting a reading's outcrop keeps the dip that another tab has corrected meanwhile" {
+  first = open_three_readings()
+  second = open_tab("/")
+  for tab in [first, second] { tab.click("Correct 27° → 000° at Crest") }
+  second.type(css("#old-dip"), "29")
+  second.click("Save")
+  first.type(css("#old-outcrop"), "Summit")
+  first.click("Save")
+  expect second.texts(css("td"))[..6] == ["Jun 1, 2026", "Summit", "29°", "000°", "270°", "Shale"]
+}
