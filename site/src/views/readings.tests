@@ -74,3 +74,57 @@ test "correcting a reading's outcrop keeps the dip that another tab has correcte
   first.click("Save")
   expect second.texts(css("td"))[..6] == ["Jun 1, 2026", "Summit", "29°", "000°", "270°", "Shale"]
 }
+
+fn correct_top_row(tab: BrowserTab) {
+  tab.click(css(`tbody tr:first-child [aria-label^="Correct"]`))
+}
+
+// Each value is one that the field hasn't had before.
+fn value_for(label: Str, round: Int) -> Text {
+  if label == "Date" { "2026-06-{round + 10}" } else { "{round + 50}" }
+}
+
+fn in_dialog(label: Str) -> Text {
+  match label {
+    "Date" => css("#old-day")
+    "Outcrop" => css("#old-outcrop")
+    "Dip" => css("#old-dip")
+    "Dip direction" => css("#old-bearing")
+    else => css("dialog [placeholder=Optional]")
+  }
+}
+
+test "whichever fields two tabs correct at once, both corrections are kept" {
+  set_time_limit(120s)
+  labels = ["Date", "Outcrop", "Dip", "Dip direction", "Note"]
+  first = open_three_readings()
+  second = open_tab("/")
+  for round, mine in labels {
+    for tab in [first, second] { correct_top_row(tab) }
+    for label in labels {
+      (if label == mine { first } else { second }).type(in_dialog(label), value_for(label, round))
+    }
+
+    for tab in [second, first] { tab.click("Save") }
+    cells = [
+      "Jun {round + 10}, 2026",
+      "{round + 50}",
+      "{round + 50}°",
+      "0{round + 50}°",
+      "{round + 320}°",
+      "{round + 50}",
+    ]
+    expect second.texts(css("td"))[..6] == cells
+  }
+}
+
+test "a correction outlasts another tab's Delete, and then its Undo" {
+  first = open_three_readings()
+  second = open_tab("/")
+  correct_top_row(first)
+  first.type(css("#old-dip"), "29")
+  second.click("Delete 27° → 000° at Crest")
+  first.click("Save")
+  second.click("Undo")
+  expect shown(first, "td:nth-child(3)") == "29° | 45° | 45°"
+}
