@@ -79,8 +79,20 @@ fn next_area_serial() -> Int { (@areas.last()?.serial else 0) + 1 }
 fn put_area(area: Area) { @saved_areas.set(area.id, area) }
 
 // Saves a reading, unless its area has been deleted meanwhile.
-pub fn put(logged: Logged) {
+fn put(logged: Logged) {
   if @saved_areas.all.has(logged.area_id) { @saved_readings.set(logged.id, logged) }
 }
 
 pub fn delete_reading(id: Str) { @saved_readings.remove(id) }
+
+// Another tab may have corrected the reading since it was opened, so only what was changed here is
+// saved. If it has been deleted, the correction brings it back.
+pub fn correct_reading(opened: Logged, corrected: Reading) {
+  current = (@saved_readings.all.get(opened.id) else opened).reading
+  put(Logged { ..opened, reading: current.with_changes(opened.reading, corrected) })
+}
+
+// Undoes a deletion, unless a correction has already brought the reading back.
+pub fn restore_reading(deleted: Logged) {
+  if not @saved_readings.all.has(deleted.id) { put(deleted) }
+}

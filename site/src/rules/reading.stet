@@ -21,6 +21,23 @@ pub fn key_of(name: Str) -> Text {
 
 pub fn Reading.place(self) -> Text { key_of(@outcrop) }
 
+// Takes just the fields that differ between `before` and `after`.
+pub fn Reading.with_changes(self, before: Reading, after: Reading) -> Reading {
+  Reading {
+    day: latest(@day, before.day, after.day),
+    outcrop: latest(@outcrop, before.outcrop, after.outcrop),
+    layer: Layer {
+      dip: latest(@layer.dip, before.layer.dip, after.layer.dip),
+      direction: latest(@layer.direction, before.layer.direction, after.layer.direction),
+    },
+    note: latest(@note, before.note, after.note),
+  }
+}
+
+fn latest<T: Equal + Copy>(current: T, before: T, after: T) -> T {
+  if after == before { current } else { after }
+}
+
 // The outcrops, each under the key of its name.
 pub fn by_outcrop(readings: List<Reading>) -> Map<Text, Outcrop> {
   // Every reading counts once, at its own outcrop and at no other.

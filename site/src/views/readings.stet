@@ -47,7 +47,9 @@ action delete(logged: Logged) {
   overlap if running
 
   book.delete_reading(logged.id)
-  if await toasts.show_with_button("Deleted {name_of(logged)}.", "Undo") { book.put(logged) }
+  if await toasts.show_with_button("Deleted {name_of(logged)}.", "Undo") {
+    book.restore_reading(logged)
+  }
 }
 
 pub view Readings() {
@@ -111,7 +113,7 @@ view Correction(logged: Logged, on.close) {
       return
     }
 
-    book.put(Logged { ..logged, reading: corrected })
+    book.correct_reading(logged, corrected)
     on.close()
   }
 
