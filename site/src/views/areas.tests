@@ -1,5 +1,5 @@
 import test_tabs { open_tab }
-import ../steps { open_new_area, shown, start_area }
+import ../steps { log, open_new_area, shown, start_area }
 
 with test_tabs
 
@@ -70,4 +70,15 @@ test "Undo doesn't bring back a reading whose area another tab has deleted" {
   first.click("Undo")
   first.reload()
   expect first.stored_file("readings/kestrel_ridge-42") is none
+}
+
+test "a yes to deleting an empty area doesn't delete what another tab has logged in it since" {
+  first = open_new_area()
+  second = open_tab("/")
+  first.click("This area")
+  first.click("Delete area")
+  expect shown(first, "dialog").contains("It has 0 readings.")
+  log(second, "Crag", 40, 120)
+  first.click("Delete")
+  expect shown(second, ".tally") == "1 reading at 1 outcrop"
 }
