@@ -1,5 +1,5 @@
-import test_tabs { open_tab }
-import ../steps { log, open_new_area, shown, start_area }
+import test_tabs { BrowserTab, css, open_tab }
+import ../steps { import_file, log, open_new_area, shown, start_area }
 
 with test_tabs
 
@@ -81,4 +81,46 @@ test "a yes to deleting an empty area doesn't delete what another tab has logged
   log(second, "Crag", 40, 120)
   first.click("Delete")
   expect shown(second, ".tally") == "1 reading at 1 outcrop"
+}
+
+fn ask_to_delete_in(tab: BrowserTab) {
+  tab.click("This area")
+  tab.click("Delete area")
+}
+
+type Change = correct | replace | undo | import_a_file
+
+test "an area isn't deleted while it has anything that's newer than the question" {
+  set_time_limit(120s)
+  first = open_new_area()
+  second = open_tab("/")
+  log(second, "Crag", 40, 120)
+  for change in Change.all {
+    ask_to_delete_in(first)
+    match change {
+      :correct => {
+        second.click("Correct 40° → 120° at Crag")
+        second.type(css("dialog [placeholder=Optional]"), "Shale")
+        second.click("Save")
+      }
+      :replace => {
+        second.click("Delete 40° → 120° at Crag")
+        log(second, "Ford", 30, 100)
+      }
+      :undo => second.click("Undo")
+      :import_a_file => import_file(second, "date,outcrop,dip,strike\n2026-06-01,Tarn,30,10\n")
+    }
+
+    rows = shown(second, "td")
+    first.click("Delete")
+    expect shown(second, "td") == rows
+    expect first.is_visible("Glen wasn't deleted, since another tab has changed its readings.")
+    first.click(css(".toast button"))
+  }
+
+  // With less to lose than she agreed to, her yes stands.
+  ask_to_delete_in(first)
+  second.click("Delete 30° → 100° at Ford")
+  first.click("Delete")
+  expect shown(second, ".area-bar [role=tab]") == "Kestrel Ridge | North Quarry"
 }
