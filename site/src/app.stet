@@ -15,7 +15,7 @@ import ./views/sketch { Sketch }
 import ./views/stereonet { Stereonet }
 import ./views/trace { Trace }
 
-claim before book.delete_area(_) { dialog.confirm returned true }
+claim before book.delete_area(_, _) { dialog.confirm returned true }
 
 view Page() {
   <div class="book">

@@ -54,14 +54,19 @@ pub fn add_area(name: Str) -> Text {
 
 pub fn rename_area(id: Str, name: Str) { @saved_areas.change(id, area => area.name = name) }
 
-pub fn delete_area(id: Str) {
-  for logged in @log.filter(it => it.area_id == id) { @saved_readings.remove(logged.id) }
+// Returns false, and deletes nothing, if the area has a reading that isn't among those agreed to.
+pub fn delete_area(id: Str, agreed: Set<Logged>) -> Bool {
+  doomed = logged_in(id)
+  if not doomed.all(it => agreed.has(it)) { return false }
+
+  for logged in doomed { @saved_readings.remove(logged.id) }
   @saved_areas.remove(id)
+  true
 }
 
-pub fn readings_in(area_id: Str) -> List<Reading> {
-  @log.filter(it => it.area_id == area_id).map(it => it.reading)
-}
+pub fn logged_in(area_id: Str) -> List<Logged> { @log.filter(it => it.area_id == area_id) }
+
+pub fn readings_in(area_id: Str) -> List<Reading> { logged_in(area_id).map(it => it.reading) }
 
 // Returns the new readings' ids.
 pub fn add_readings(area_id: Str, readings: [Reading]) -> ignorable List<Text> {

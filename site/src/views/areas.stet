@@ -5,6 +5,7 @@ import uploads
 import widgets/dialog
 import widgets/menus
 import widgets/tabs
+import widgets/toasts
 import ../book { Area }
 import ../transfer
 import ../viewing
@@ -18,15 +19,20 @@ pub fn start_new_area() { @naming = :new_area }
 action ask_to_delete(area: Area) {
   skip if running
 
-  readings = viewing.log.size.with_noun("reading", "readings")
-  detail = "It has {readings}. This can't be undone."
-  if await dialog.confirm(
+  at_stake = Set.of(book.logged_in(area.id))
+  is_agreed = await dialog.confirm(
     "Delete {area.name}?",
-    detail: detail,
+    detail: "It has {at_stake.size.with_noun("reading", "readings")}. This can't be undone.",
     accept: "Delete",
     is_destructive: true,
-  ) {
-    book.delete_area(area.id)
+  )
+
+  if is_agreed and not book.delete_area(area.id, at_stake) {
+    toasts.show(
+      "{area.name} wasn't deleted, since another tab has changed its readings.",
+      kind: :warning,
+      duration: 0s,
+    )
   }
 }
 
