@@ -153,3 +153,11 @@ test "nothing that's done in another tab changes what a half-typed reading logs,
       == ["Jun 1, 2026", "Crag {i}", "40°", "120°", "030°", "Shale"]
   }
 }
+
+test "the browser asks before a reload loses a half-typed reading" {
+  tab = open_tab("/")
+  tab.type(field("Dip"), "40")
+  tab.type(field("Note"), "Slickensides on the bedding, and pyrite in the joints")
+  tab.reload()
+  expect tab.browser_messages() == ["Leave site?"]
+}
