@@ -1,5 +1,5 @@
 // The examples' figures were worked out separately, by power iteration on floats.
-import test_tabs { css, open_tab }
+import test_tabs { css, open_tab, wait }
 import ./steps { field, log }
 
 with test_tabs
@@ -72,4 +72,23 @@ test "the arc, the margin and the trail are drawn from the axis" {
   expect arc.starts_with("M146.8,135.9L") and arc.contains("L-36.9,39.8L")
   expect margin.starts_with("M117.1,-106.2L")
   expect trail.starts_with("M93.9,-145.9L") and trail.ends_with("L107.3,-115.9")
+}
+
+test "the browser asks before leaving just when something that's been typed isn't saved" {
+  set_time_limit(120s)
+  tab = open_tab("/")
+  (form, is_correction) = each((".log-form", false), ("dialog", true))
+  for i, input in ["[id$=dip]", "[id$=bearing]", "[placeholder=Optional]"] {
+    if is_correction { tab.click("Correct 48° → 331° at Last Bluff") }
+    tab.type(css("{form} {input}"), "12")
+    tab.reload()
+    expect tab.browser_messages().size == i + 1
+  }
+
+  // The outcrop that's left in the form is no loss, and nor is a dialog that's untouched.
+  log(tab, "Crag", 30, 90)
+  wait(1s)
+  if is_correction { tab.click("Correct 30° → 090° at Crag") }
+  tab.reload()
+  expect tab.browser_messages().size == 3
 }
