@@ -1,6 +1,7 @@
 // The reading that's being typed. It's kept here, and not in the form, so that the plot can show
 // where it will land, and so that it outlasts a change of area.
 import locale
+import router
 import storage
 import time { Date }
 import ./book
@@ -40,6 +41,12 @@ pub fn log_in(area_id: Str) -> Reading fails Mistake {
   book.add_readings(area_id, [taken])
   @draft = Entry { day: taken.day, outcrop: taken.outcrop }
   taken
+}
+
+task guard_the_draft {
+  run while @is_begun or not @draft.note.is_blank()
+
+  await router.ask_before_leaving("Leave without adding this reading?")
 }
 
 // A page that's left open at camp mustn't put tomorrow's readings under today's date. But nor may

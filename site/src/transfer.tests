@@ -57,3 +57,10 @@ test "a backup brings back a deleted reading with its note, even if it has a twi
   tab.type(css(".ledger input[type=search]"), "Goat")
   expect tab.texts(css("td:nth-child(6)")) == ["Dips are easing uphill", ""]
 }
+
+test "an export doesn't count as leaving a half-typed reading" {
+  tab = open_tab("/")
+  tab.type(css("#new-dip"), "40")
+  tab.click("Export CSV")
+  expect tab.downloads().size == 1 and tab.browser_messages().is_empty()
+}

@@ -2,6 +2,7 @@
 import fields
 import icons { Icon }
 import locale
+import router
 import time { Date }
 import extra/data_table { DataTable }
 import widgets/dialog
@@ -105,6 +106,12 @@ view Actions(logged: Logged, on.correct) {
 view Correction(logged: Logged, on.close) {
   var typed = Entry.of(logged.reading, logging.notation)
   var mistake: Mistake? = none
+
+  task guard_the_correction {
+    run while @typed != Entry.of(logged.reading, logging.notation)
+
+    await router.ask_before_leaving("Leave without saving this correction?")
+  }
 
   fn save() {
     corrected = @typed.reading(logging.notation, logging.today()) catch found {
