@@ -18,7 +18,7 @@ test "a reading needs an outcrop, and a date that has come" {
   expect good.reading(:dip_direction, june(1)) fails Mistake { field: :day, .. }
   undated = Entry { ..good, day: each(none, Date.of(26, 6, 1), Date.of(202, 6, 1)) }
   expect undated.reading(:dip_direction, june(2)) fails Mistake { field: :day, .. }
-  unnamed = Entry { ..good, outcrop: " " }
+  unnamed = Entry { ..good, outcrop: each(" ", "\u{200b}") }
   expect unnamed.reading(:dip_direction, june(2)) fails Mistake { field: :outcrop, .. }
 }
 

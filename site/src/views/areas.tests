@@ -18,7 +18,9 @@ test "an area's name can't be blank or taken" {
   tab = open_tab("/")
   tab.click("New area")
   expect tab.is_disabled("Save")
-  tab.type("Name", "north quarry")
+  tab.type("Name", "\u{200b}")
+  expect tab.is_disabled("Save")
+  tab.type("Name", each("north quarry", "North  Quarry", "North Quarry\u{200b}"))
   tab.press("enter")
   expect tab.is_visible("Another area has that name.")
   tab.click("Cancel")
