@@ -3,7 +3,7 @@ import json { Json }
 import time { Date }
 import unicode
 import ./layer { Layer, Slope, turn }
-import ./reading { Reading }
+import ./reading { Reading, key_of }
 import ./vector { whole }
 
 // A strike follows the right-hand rule: face along it, and the layer dips to your right.
@@ -48,7 +48,7 @@ pub fn Entry.reading(self, notation: Notation, today: Date) -> Reading fails Mis
   }
 
   outcrop = unicode.trim(@outcrop)
-  if outcrop.is_empty() {
+  if key_of(outcrop).is_empty() {
     fail Mistake { field: :outcrop, message: "Name the outcrop." }
   }
 

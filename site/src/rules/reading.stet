@@ -8,12 +8,12 @@ import ./layer { Layer }
 pub data Reading { day: Date, outcrop: Text, layer: Layer, note: Text = "" }
 Reading is Json
 
-// Names that differ only in case or spacing are one place. Otherwise a slip in typing would give an
-// outcrop a second vote.
+// Names that differ only in case, spacing or characters that can't be seen are one place. Otherwise
+// a slip in typing or pasting would give an outcrop a second vote.
 pub fn key_of(name: Str) -> Text {
   var key = ""
   for letter in unicode.name_key(name).chars {
-    if not letter.is_space() { key.push_char(letter) }
+    if not (letter.is_space() or unicode.is_default_ignorable(letter)) { key.push_char(letter) }
   }
 
   key

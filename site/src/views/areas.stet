@@ -7,6 +7,7 @@ import widgets/menus
 import widgets/tabs
 import widgets/toasts
 import ../book { Area }
+import ../rules/reading { key_of }
 import ../transfer
 import ../viewing
 
@@ -88,9 +89,7 @@ pub view AreaDialog() {
 view NameForm(title: Str, area: Area?) {
   var typed: Text = area?.name else ""
   live name = unicode.trim(@typed)
-  live is_taken = book.areas.any(
-    other => other.id != area?.id and unicode.name_key(other.name) == unicode.name_key(@name)
-  )
+  live is_taken = book.areas.any(it => it.id != area?.id and key_of(it.name) == key_of(@name))
 
   fn save() {
     if area is some(known) {
@@ -111,7 +110,7 @@ view NameForm(title: Str, area: Area?) {
       }
       <footer>
         <button type="button" on.click={@naming = none}>"Cancel"</button>
-        <button class="primary" disabled={@name.is_empty() or @is_taken}>"Save"</button>
+        <button class="primary" disabled={key_of(@name).is_empty() or @is_taken}>"Save"</button>
       </footer>
     </form>
   </dialog.Dialog>
