@@ -161,3 +161,20 @@ test "the browser asks before a reload loses a half-typed reading" {
   tab.reload()
   expect tab.browser_messages() == ["Leave site?"]
 }
+
+test "the mean of three vertical layers is marked on their points, and not across the plot" {
+  tab = open_new_area()
+  for name in ["A", "B", "C"] { log(tab, name, 90, 90) }
+  expect position(tab, ".net .dot:last-of-type") == "-200,0"
+  expect tab.attribute(css(".marker"), "transform") == "translate(-200 0)"
+}
+
+test "a level axis is marked at the trend that the finding gives" {
+  tab = open_new_area()
+  for (dip, direction) in [(40, 45), (0, 0), (40, 225)] {
+    log(tab, "At {direction}", dip, direction)
+  }
+
+  expect shown(tab, ".finding dd").starts_with("0° → 135°")
+  expect tab.attribute(css(".marker"), "transform") == "translate(141.4 141.4)"
+}
