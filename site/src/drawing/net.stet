@@ -1,5 +1,6 @@
 // The circular plot: a lower hemisphere, equal-area (Schmidt) net, with north at the top.
 import ../rules/vector { Vector, straight_down }
+import ../rules/verdict { Verdict }
 
 pub const radius = 200.0
 
@@ -17,6 +18,9 @@ pub fn plot(line: Vector) -> Point {
   scale = radius / (1.0 + lower.down).sqrt()
   Point { x: (lower.east * scale).round_to(1), y: (-lower.north * scale).round_to(1) }
 }
+
+// Where a cluster's mean or a fold's axis is marked.
+pub fn line_to_mark(answer: Verdict) -> Vector? { answer.estimate()?.direction }
 
 // An SVG path through these lines. Where it leaves by one edge and comes back by the other, the pen
 // is lifted.

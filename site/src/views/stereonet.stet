@@ -92,8 +92,9 @@ view Answer(estimate: Estimate) {
   live kind = viewing.answer.kind()
   live trail = viewing.nights
     .filter(night => night.verdict.kind() == @kind)
-    .filter_map(night => night.verdict.estimate()?.direction)
-  live at = net.plot(estimate.direction)
+    .filter_map(night => net.line_to_mark(night.verdict))
+
+  at = net.plot(net.line_to_mark(viewing.answer) else return)
 
   <g class="answer kind-{@kind.name}">
     <path class="margin" d={net.ring(estimate.direction, estimate.margin)}/>
@@ -101,7 +102,7 @@ view Answer(estimate: Estimate) {
     for i, earlier in @trail.map(net.plot) key i {
       <circle class="earlier" cx={earlier.x} cy={earlier.y} r="2"/>
     }
-    <g class="marker" transform="translate({@at.x} {@at.y})"><Marker is_axis={@kind == :fold}/></g>
+    <g class="marker" transform="translate({at.x} {at.y})"><Marker is_axis={@kind == :fold}/></g>
   </g>
 }
 
