@@ -19,8 +19,18 @@ pub fn plot(line: Vector) -> Point {
   Point { x: (lower.east * scale).round_to(1), y: (-lower.north * scale).round_to(1) }
 }
 
-// Where a cluster's mean or a fold's axis is marked.
-pub fn line_to_mark(answer: Verdict) -> Vector? { answer.estimate()?.direction }
+// Where a cluster's mean or a fold's axis is marked. A level line has both ends on the rim, so this
+// picks the one that its figures stand for.
+pub fn line_to_mark(answer: Verdict) -> Vector? {
+  line = (try answer.estimate()).direction
+  written = line.as_line()
+  if written.plunge > 0 { return line }
+  if answer is :fold(_) {
+    vector.toward(F64(written.trend), 0.0)
+  } else {
+    vector.pole_of(line.as_layer())
+  }
+}
 
 // An SVG path through these lines. Where it leaves by one edge and comes back by the other, the pen
 // is lifted.
