@@ -128,3 +128,9 @@ test "a correction outlasts another tab's Delete, and then its Undo" {
   second.click("Undo")
   expect shown(first, "td:nth-child(3)") == "29° | 45° | 45°"
 }
+
+test "a reading is found by its dip direction as the table shows it" {
+  tab = open_three_readings()
+  tab.type(css(".ledger input[type=search]"), "060")
+  expect shown(tab, "td:nth-child(2)") == "East"
+}
