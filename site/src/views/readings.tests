@@ -134,3 +134,14 @@ test "a reading is found by its dip direction as the table shows it" {
   tab.type(css(".ledger input[type=search]"), "060")
   expect shown(tab, "td:nth-child(2)") == "East"
 }
+
+test "a reading is found by the text of any of its cells" {
+  tab = open_three_readings()
+  rows = tab.texts(css("td"))
+  for row in rows.chunks(7) {
+    for cell in row[..6] {
+      tab.type(css(".ledger input[type=search]"), cell)
+      expect tab.texts(css("td:nth-child(2)")).has(row[1])
+    }
+  }
+}
