@@ -15,6 +15,7 @@ import ../viewing
 import ../words
 import ./entry_fields { EntryFields }
 
+// The angles sort as numbers, and are searched as they're written, such as "060°".
 data Row {
   id: Text,
   day: Date,
@@ -22,6 +23,9 @@ data Row {
   dip: Slope,
   direction: Bearing,
   strike: Bearing,
+  dip_text: Text,
+  direction_text: Text,
+  strike_text: Text,
   note: Text,
 }
 
@@ -29,13 +33,17 @@ Row is fields.Fields
 
 fn row_of(logged: Logged) -> Row {
   it = logged.reading
+  strike = turn(it.layer.direction, -90)
   Row {
     id: logged.id,
     day: it.day,
     outcrop: it.outcrop,
     dip: it.layer.dip,
     direction: it.layer.direction,
-    strike: turn(it.layer.direction, -90),
+    strike,
+    dip_text: "{it.layer.dip}°",
+    direction_text: words.bearing(it.layer.direction),
+    strike_text: words.bearing(strike),
     note: it.note,
   }
 }
@@ -60,9 +68,9 @@ pub view Readings() {
   live columns = [
     data_table.column("day", "Date"),
     data_table.column("outcrop", "Outcrop"),
-    data_table.column("dip", "Dip"),
-    data_table.column("direction", "Dip direction"),
-    data_table.column("strike", "Strike", cell_class: "wide-only"),
+    data_table.column("dip", "Dip", also_shows: ["dip_text"]),
+    data_table.column("direction", "Dip direction", also_shows: ["direction_text"]),
+    data_table.column("strike", "Strike", cell_class: "wide-only", also_shows: ["strike_text"]),
     data_table.column("note", "Note", cell_class: "wrap"),
     data_table.actions_column("Actions", width: 96),
   ]
@@ -72,9 +80,9 @@ pub view Readings() {
     view cell(row, field) {
       match field {
         "day" => "{locale.date(row.day)}"
-        "dip" => "{row.dip}°"
-        "direction" => "{words.bearing(row.direction)}"
-        "strike" => "{words.bearing(row.strike)}"
+        "dip" => "{row.dip_text}"
+        "direction" => "{row.direction_text}"
+        "strike" => "{row.strike_text}"
         "actions" => if @shown.get(row.id) is some(logged) {
           <Actions logged={logged} on.correct={@correcting = logged}/>
         }
