@@ -9,9 +9,18 @@ It's a web page with no server, written in Stet. Stet's pages are experimental, 
     stet prove
     stet release        # writes the site to site/dist
 
-## An open question
+## Open questions
 
-Measuring the same layer again at an outcrop must never narrow a margin. That holds where the outcrop's readings are all one layer, or are all taken again. But where they differ, repeating just one of them moves the outcrop's mean toward it, and a margin can go either way. With two outcrops at 30° → 090°, and a third read as 30° and 40°, another 30° at the third takes ±5° to ±3°. A fold's margin does the same. Counting identical readings at an outcrop only once would stop that, but would change means and axes. Should it?
+The page follows its rules in each of these cases, and the first three could mislead a geologist. They're for the owner to decide before a release.
+
+1. **Should "Settled" stand on the day that the other limb turns up at a mixed or an old outcrop?** Take ten days of outcrops at about 40° → 090°. If a new outcrop is read twice as that and once as 40° → 270°, its readings average under 31° off, so it's "Settled through 10 days" and nothing is named. If 40° → 270° is found at an old outcrop, that's named as a stray, but it's still "Settled". Both would be caught if a day didn't fit whenever any one of its readings was 31° off. So would every slip of the pen.
+2. **Should a fold that rests on one outcrop settle?** Four outcrops at 40° → 090° and one slumped block at 40° → 270° are a fold. Three more days at 40° → 090° make it "Settled", at ±8°, under a caution that names the block. Settling could wait until the fold can spare any one outcrop.
+3. **Should identical readings at an outcrop count once?** The rule that repeats never narrow a margin leaves out repeating just one of an outcrop's differing readings. That can take ±5° to ±3°, and can change the verdict too. Three outcrops at 30° → 090°, and a fourth read as that and as 30° → 270°, are a fold. One more 30° → 090° at the fourth makes them a cluster. Counting it once would stop that, but would change means and axes.
+4. **Is a cluster or a fold that follows "No clear pattern" an upset?** It reads as a first answer, even if there was another before, and the trace shows "–" for that day in place of "new verdict".
+5. **Which names are one outcrop?** Spaces don't count, so "L 1 12" and "L 11 2" share a vote. Punctuation does, so "Devil's Gully" has two if it's typed with both kinds of apostrophe.
+6. **Should an import say what it left out?** It ignores other columns, even one called `notes`, and the file's note on a reading that the area already has.
+7. **When should the form's date catch up?** It does after six idle hours, unless a reading is half typed. So one digit that's left in Dip overnight puts all of the next evening's readings under the old date, unless she changes it. It could catch up once that reading has been added, but that would interrupt someone who's entering an earlier day.
+8. **Should readings be recovered if their area's saved entry is damaged?** They stay in storage, but can't be seen or exported, and the warning counts only the one entry.
 
 ## Using it
 
@@ -19,6 +28,8 @@ Measuring the same layer again at an outcrop must never narrow a margin. That ho
 - Press **New area**, and log each reading by outcrop, with its dip and either its dip direction or its right-hand-rule strike. Angles are kept to the nearest degree, and a future date is refused.
 - Pick a day in the trace to see the book as it stood that night. Click a point to pick out its outcrop, and drag the sketch to turn it.
 - The tables correct or delete a reading, and show what the answer would be without each outcrop.
+- The browser asks before a reload or a closed tab loses a half-typed reading or correction. A phone may not.
+- Each tab has its own area and notation. A correction saves only the fields that it changed, so it keeps another tab's. If both change the same field, the later one wins.
 - Readings are kept only in your browser, so use **Export CSV** for a backup. **Import CSV** takes the columns `date`, `outcrop`, `dip`, `dip direction` or `strike`, and optionally `note`. It skips readings that the area already has, and takes nothing from a file with a bad line.
 
 ## How it decides
@@ -55,14 +66,14 @@ The tensor is worked out in whole millionths, so that rules about it can be prov
 |-|-|-|
 | Directions on either side of north average to north. | If each outcrop has a twin whose readings mirror its own across north, the area's tensor has no lean to east or west. An outcrop may be its own twin. If every layer dips within 45° of north, the tensor doesn't lean south, and has no more weight east to west than north to south. | The mean that's read from it is 000°, for mirrored areas with leans up to 44°. A mirrored fold's axis trends 000°. |
 | A vertical layer is the same from either side. | Both ways of writing it have exactly the same pole, and give the same verdict and margin. | It gets the same point, and an import takes both for one reading. |
-| Each outcrop carries equal weight. | Each reading is gathered once, under its own outcrop, both for the tables and for each night's verdict. The verdict sees only each outcrop's average. The order of the outcrops doesn't change the area's tensor, and one of n can move an entry of it by at most 2/n, give or take rounding. | Names that differ only in case or spaces, of any kind, are one outcrop. The order of the outcrops doesn't change a margin. |
-| Measuring the same layer again never narrows a margin. | A night has exactly the verdict and margin of an earlier one, if all the readings since are repeats. That covers all of an outcrop's readings taken again, and an outcrop whose readings are all one layer. It leaves out the open question above. | The same holds of repeats that are logged under an earlier day. |
+| Each outcrop carries equal weight. | Each reading is gathered once, under its own outcrop, both for the tables and for each night's verdict. The verdict sees only each outcrop's average. The order of the outcrops doesn't change the area's tensor, and one of n can move an entry of it by at most 2/n, give or take rounding. | Names that differ only in case, spaces of any kind or characters that can't be seen are one outcrop. The order of the outcrops doesn't change a margin. |
+| Measuring the same layer again never narrows a margin. | A night has exactly the verdict and margin of an earlier one, if all the readings since are repeats. That covers all of an outcrop's readings taken again, and an outcrop whose readings are all one layer. It leaves out question 3 above. | The same holds of repeats that are logged under an earlier day. |
 | No fold axis is given for a single tight cluster. | If no two readings differ by more than 20°, the verdict is never a fold, on any night, or in the table's answer without an outcrop. Three or more outcrops whose poles are tight are always a cluster. | Real folds are found, with their axes. The plot and the sketch draw no axis for a cluster. |
 | The verdict is the one in the table above. | Given the tensor's eigenvalues and the angles that they stand for, it follows that table, and takes its mean or axis from that tensor. The answer without an outcrop is the verdict on the others. | 4,186 areas of four outcrops, on both sides of every threshold, get the verdict that a separate model gives. |
 | The trace shows the answer as it stood each night. | Each day with a reading has one night, in order. Its verdict and its counts of readings and new outcrops come from just the readings up to then. It doesn't fit just when one of its new outcrops is a stray. | Finding the strays. After every event in a page test, the verdict that's shown is checked against the outcrops that are shown. |
 | Nothing is called settled too soon. | It takes three days with new outcrops, through which every answer was of the same kind as the latest, and within 3° of it. Three days with new outcrops have to follow the last day that didn't fit. Once both are so, it does settle. | Measuring the angle between two answers, the number of days that's shown, and the other standings. |
-| An import skips only what the area already has. | It adds just enough that the area has each reading as often as it or the file had it, whichever is more. | Two readings are the same if their day, outcrop and layer are. Reading the file, and saving what's added. |
-| An area is deleted only after a yes. | The code that deletes an area runs only after the question has been accepted. | It deletes just that area's readings. |
+| An import skips only what the area already has. | It adds just enough that the area has each reading as often as it or the file had it, whichever is more. Among readings that differ only in their notes, it adds none whose note the area already has as often as the file does. | Two readings are the same if their day, outcrop and layer are. A backup brings back just what has been deleted since. Reading the file, and saving what's added. |
+| An area is deleted only after a yes. | `book.delete_area` runs only after a question has been accepted. | The question is about that area, and just its readings are deleted. Nothing is deleted if another tab has added or corrected one since the question was asked. |
 
 All the rest is only tested: the size of both margins, against simulated surveys and worked cases; reading forms and files; saving; and everything that the page shows. The page tests read back the examples' figures and lines, and compare them with answers that were worked out by a different method.
 
@@ -74,5 +85,5 @@ The page uses Stet's look, data tables, tabs, menus, dialogs, toasts, tooltips, 
 
 - extra/zoomable, since a stereonet is read as a whole, and its angles are only good to a degree or two.
 - extra/panes, since the page scrolls and its columns stack.
-- extra/undo, which is for a document that's one value. Readings are saved one by one, so that two tabs can't overwrite each other, and a toast undoes a deletion or an import.
+- extra/undo, which is for a document that's one value. Readings are saved one by one, so that two tabs can work at once, and a toast undoes a deletion or an import.
 - widgets/shortcuts, since Tab and Enter are all that logging needs.

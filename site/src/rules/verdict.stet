@@ -135,7 +135,7 @@ fn resultant_of(outcrops: [Average], mean: Vector) -> F64 {
 
 // A principal direction is least sure toward the one whose share is nearest its own. This is its
 // standard error that way, scaled by the F distribution with 2 and n - 2 degrees of freedom.
-// It counts outcrops and not readings, so measuring one again can't make the page surer.
+// It counts outcrops, and not readings.
 fn confidence_angle(larger: F64, smaller: F64, outcrop_count: Int) -> F64 {
   scale = F64(20).pow(2.0 / F64(outcrop_count - 2)) - 1.0
   (scale * larger * max(smaller, compass_error)).sqrt().atan2(larger - smaller).to_degrees()

@@ -32,7 +32,8 @@ fn text_of(topic: Topic) -> Text {
     :settling => """
       The answer has settled once it has stayed within 3° through 3 days that each added a new
       outcrop. It's upset by a day that moves it 8° or more, or changes the verdict. Ground that you
-      haven't walked can always do that.
+      haven't walked can always do that. After a night with no clear pattern, the next cluster or
+      fold is a first answer.
       """
     :strays => """
       An outcrop is a stray if that night's table of outcrops shows it 31° or more off the mean or
