@@ -116,6 +116,4 @@ proof fn day_is_a_run(log: [Reading], morning: Int, at: Int) {
 proof fn filter_is_prefix(log: [Reading], keeps: fn(Reading) -> Bool, size: Int) {
   require 0 <= size <= log.size, every i, taken in log { keeps(taken) == (i < size) }
   claim identical(log.filter(keeps), log[..size])
-
-  filter_none(log[size..], keeps)
 }
