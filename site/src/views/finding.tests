@@ -195,3 +195,54 @@ test "a fold is only a first guess once its margin is over 20°" {
   expect shown(tab, ".finding dd") == "0° → 000° {margin}"
   expect shown(tab, ".caution").starts_with("The margin is wide") == is_doubted
 }
+
+// S1 to S30, three a day from June 1 to 10, each read once as 40° → 090°.
+fn open_ridge() -> BrowserTab {
+  tab = open_new_area()
+  add(tab, List.filled_by(30, i => taken(i / 3 + 1, "S{i + 1}", 40, 90)))
+  tab
+}
+
+fn add_gully(tab: BrowserTab, dip: Int, direction: Int) {
+  add(tab, List.filled(2, taken(11, "Gully", 40, 90)) + [taken(11, "Gully", dip, direction)])
+}
+
+fn is_settled_through(tab: BrowserTab, days: Int) -> Bool {
+  shown(tab, ".standing strong") == "Settled"
+    and shown(tab, ".standing p").contains("through {days} days")
+}
+
+test "the other limb doesn't fit at a new outcrop that also has ordinary readings" {
+  tab = open_ridge()
+  expect is_settled_through(tab, 9)
+  add_gully(tab, 40, 270)
+  expect shown(tab, ".finding h2") == "One cluster"
+  expect shown(tab, ".finding dd") == "40° → 090° ±2°"
+  expect shown(tab, ".standing strong") == "New ground doesn't fit"
+  expect shown(tab, ".strays").starts_with("Gully is a stray") and marked_days(tab) == "Jun 11"
+
+  add_day(tab, 12, [(40, 90)])
+  expect shown(tab, ".standing strong") == "Settling"
+  for day in 13..=14 { add_day(tab, day, [(40, 90)]) }
+  expect is_settled_through(tab, 3) and shown(tab, ".strays").starts_with("Gully is a stray")
+}
+
+test "the other limb doesn't fit at an old outcrop, but going back to that stray does" {
+  tab = open_ridge()
+  add(tab, [taken(11, "S1", 40, 270)])
+  expect shown(tab, ".standing strong") == "New ground doesn't fit"
+  expect shown(tab, ".strays").starts_with("S1 is a stray")
+
+  for day in 12..=14 { add_day(tab, day, [(40, 90)]) }
+  add(tab, [taken(15, "S1", 40, 270)])
+  expect is_settled_through(tab, 3) and marked_days(tab) == "Jun 11"
+}
+
+test "one reading fits at 43.7° off, and not at 44.7°" {
+  (dip, is_far) = each((84, false), (85, true))
+  tab = open_ridge()
+  add_gully(tab, dip, 90)
+  expect is_settled_through(tab, 10) == not is_far
+  expect shown(tab, ".strays").starts_with("Gully is a stray") == is_far
+  expect marked_days(tab) == if is_far { "Jun 11" } else { "" }
+}
