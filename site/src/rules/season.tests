@@ -77,15 +77,17 @@ test "each night is judged on the readings up to then, in whatever order they we
       readings: readings.count(it => it.day == day),
       new_outcrops: after.size - before.size,
       verdict: verdict.judge(after.values()),
-      fits: not table_shows_new_stray(readings, day),
+      fits: not makes_a_stray(readings, day),
     }
   })
 
   expect nights_of(readings) == expected
 }
 
-// A stop in a day's walk. Only an odd one can be at a place that has been measured before.
-type Stop = more_of_the_same | odd(place: Few, found: Layer)
+// A stop in a day's walk. Only an odd one can be at a place that has been measured before. It may
+// be one of the first day's, and may have ordinary readings that dilute the odd one.
+type Stop = more_of_the_same | odd(place: Few, is_base: Bool, ordinary: UpToThree, found: Layer)
+type UpToThree = Int where 0 <= it <= 3
 type Walks = List<(Stop, Stop?)> where it.size <= 8
 
 // The first day has so many outcrops that a few odd ones hardly move the answer. The last three
@@ -97,33 +99,51 @@ fn season_with(walks: Walks, is_folded: Bool) -> List<Reading> {
 
   for i, (first, second) in walks + List.filled(3, (Stop.more_of_the_same, none)) {
     for stop in [some(first), second].filter_map(it => it) {
-      readings.push(match stop {
-        :more_of_the_same => taken(i + 2, "Same {readings.size}", 40, 90)
-        :odd(place, found) => taken(i + 2, "Odd {place}", found.dip, found.direction)
-      })
+      match stop {
+        :more_of_the_same => readings.push(taken(i + 2, "Same {readings.size}", 40, 90))
+        :odd(place, is_base, ordinary, found) => {
+          name = if is_base { "Base {place}" } else { "Odd {place}" }
+          readings.extend(List.filled(ordinary, taken(i + 2, name, 40, 90)))
+          readings.push(taken(i + 2, name, found.dip, found.direction))
+        }
+      }
     }
   }
 
   readings
 }
 
-// Whether that night's table of outcrops shows one that was first measured that day 31° or more
-// off.
-fn table_shows_new_stray(readings: [Reading], day: Date) -> Bool {
-  outcrops = reading.by_outcrop(readings.filter(it => it.day <= day))
-  influence.influences_of(outcrops.values()).any(row => {
-    is_new = not readings.any(it => it.day < day and it.outcrop == row.outcrop.name)
-    is_new and row.misfit?.to_fixed(0).to_int() is some(degrees) and degrees >= 31
+// The outcrops that the table shows 31° or more off, or that have a reading 45° or more off.
+fn strays_among(readings: [Reading]) -> List<Text> {
+  outcrops = reading.by_outcrop(readings).values()
+  answer = verdict.judge(outcrops)
+  estimate = answer.estimate() else return []
+  strays = influence.influences_of(outcrops).filter(row => {
+    is_far_on_average = row.misfit?.to_fixed(0).to_int() is some(degrees) and degrees >= 31
+    is_far_on_average or row.outcrop.layers.any(it => {
+      cosine = min(vector.pole_of(it).dot(estimate.direction).abs(), 1.0)
+      (if answer is :fold(_) { cosine.asin() } else { cosine.acos() }).to_degrees() >= 44.5
+    })
   })
+
+  strays.map(row => row.outcrop.name)
 }
 
-test "just the days since new ground last contradicted the answer count toward settling" (
+// Whether an outcrop that was measured that day is a stray that night, and wasn't the night before.
+fn makes_a_stray(readings: [Reading], day: Date) -> Bool {
+  before = strays_among(readings.filter(it => it.day < day))
+  after = strays_among(readings.filter(it => it.day <= day))
+  readings.any(it => it.day == day and after.has(it.outcrop) and not before.has(it.outcrop))
+}
+
+test "just the days since a measured outcrop last became a stray count toward settling" (
   walks: Walks,
   is_folded: Bool,
 ) {
   readings = season_with(walks, is_folded)
   nights = nights_of(readings)
-  fitted = nights.map(night => not table_shows_new_stray(readings, night.day))
+  fitted = nights.map(night => not makes_a_stray(readings, night.day))
+  expect nights.map(night => night.fits) == fitted
   for last, tonight in nights {
     var expected = 0
     for i in reverse 1..=last {

@@ -3,7 +3,7 @@ import time { Date }
 import ./fabric { Outcrop, agreement, of_layer, within_20_degrees }
 import ./fabric_proofs { are_all_within_20_degrees }
 import ./influence { is_stray }
-import ./reading { Reading, outcrops_in }
+import ./reading { Reading, outcrop_at, outcrops_in, places_in }
 import ./season { Night }
 import ./verdict { judge }
 
@@ -29,6 +29,29 @@ pub spec fn sums_up(night: Night, outcrops: [Outcrop], known: Int) -> Bool {
     and night.new_outcrops == outcrops.size - known
     and night.fits == not outcrops[known..].any(outcrop => is_stray(outcrop, night.verdict))
     and if judge(outcrops) returns answer { identical(night.verdict, answer) }
+}
+
+// A day fits unless an outcrop that was measured that day, new or old, became a stray. With the
+// claims on `standing_of`, nothing is settled until three days with new outcrops have followed.
+pub proof fn a_day_fits_unless_it_makes_a_stray(night: Night, log: [Reading]) {
+  require log.size <= Size.max_items(), is_in_order(log), is_true_to(night, log)
+
+  spec earlier = before(log, night.day)
+  spec so_far = up_to(log, night.day)
+
+  require is_judged(earlier), is_judged(so_far)
+  claim night.fits == not any taken in log {
+    taken.day == night.day
+      and is_stray_in(so_far, taken.place())
+      and not is_stray_in(earlier, taken.place())
+  }
+}
+
+spec fn is_stray_in(readings: [Reading], place: Text) -> Bool {
+  require readings.size <= Size.max_items()
+
+  places_in(readings).has(place)
+    and is_stray(outcrop_at(readings, place), judge(outcrops_in(readings)))
 }
 
 // On no night is anyone sent looking for a fold in readings that are all much the same.
