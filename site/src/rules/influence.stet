@@ -6,14 +6,21 @@ import ./vector { pole_of, whole }
 import ./verdict { Average, Verdict, average_of, averages_judge_alike, judge, judge_averages }
 
 // An outcrop is a stray if it's this many degrees off the mean or the arc, or more.
-pub const stray_degrees = 31
+pub table Straying | degrees: Int {
+  on_average       | 31
+  by_one_reading   | 45
+}
 
-// `misfit` is in degrees, and `without` is what the verdict would be if this outcrop were left out.
-pub data Influence { outcrop: Outcrop, mean: Layer, misfit: F64?, without: Verdict }
+// `misfit` and `farthest` are in degrees, and `without` is what the verdict would be if this
+// outcrop were left out.
+pub data Influence { outcrop: Outcrop, mean: Layer, misfit: F64?, farthest: F64?, without: Verdict }
 
 pub fn influences_of(outcrops: [Outcrop]) -> List<Influence> {
   claim result.map(it => it.outcrop) == outcrops
   claim every i, row in result { identical(row.misfit, misfit(outcrops[i], judge(outcrops))) }
+  claim every i, row in result {
+    identical(row.farthest, farthest(outcrops[i], judge(outcrops)))
+  }
 
   // Leaving an outcrop out is the same as never having measured it. So layers that are all much the
   // same aren't a fold, however odd the one that's left out.
@@ -35,6 +42,7 @@ pub fn influences_of(outcrops: [Outcrop]) -> List<Influence> {
       outcrop: outcrops[i],
       mean: averages[i].pole.as_layer(),
       misfit: misfit(outcrops[i], answer),
+      farthest: farthest(outcrops[i], answer),
       without,
     }
   })
@@ -48,12 +56,34 @@ fn all_but(averages: [Average], left_out: Int) -> List<Average> {
 fn misfit(outcrop: Outcrop, answer: Verdict) -> F64? {
   direction = (try answer.estimate()).direction
   angle = outcrop.layers.sum(it => pole_of(it).angle_to(direction)) / F64(outcrop.layers.size)
+  off_pattern(angle, answer)
+}
+
+// The same, for its farthest point alone, which its ordinary readings can't dilute.
+fn farthest(outcrop: Outcrop, answer: Verdict) -> F64? {
+  direction = (try answer.estimate()).direction
+  outcrop.layers.map(it => off_pattern(pole_of(it).angle_to(direction), answer)).max()
+}
+
+// `angle` is from the answer's direction, and a fold's arc is at right angles to that.
+fn off_pattern(angle: F64, answer: Verdict) -> F64 {
   if answer is :fold(_) { (90.0 - angle).abs() } else { angle }
 }
 
-// The misfit is rounded as the table of outcrops shows it, so that the two always agree.
+// The angle is rounded as the table of outcrops shows it, so that the two always agree.
+pub fn Straying.is_reached_by(self, angle: F64?) -> Bool {
+  angle is some(off) and whole(off) >= @degrees
+}
+
+// Why it's a stray, if it is one. Its average comes first, if both are far off.
+pub fn straying_of(outcrop: Outcrop, answer: Verdict) -> Straying? {
+  if Straying.on_average.is_reached_by(misfit(outcrop, answer)) { return :on_average }
+  if Straying.by_one_reading.is_reached_by(farthest(outcrop, answer)) { return :by_one_reading }
+  none
+}
+
 pub fn is_stray(outcrop: Outcrop, answer: Verdict) -> Bool {
-  misfit(outcrop, answer) is some(degrees) and whole(degrees) >= stray_degrees
+  straying_of(outcrop, answer) is not none
 }
 
 // One slumped block or slip of the pen can stretch a cluster into an arc. These are the outcrops

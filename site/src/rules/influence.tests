@@ -29,6 +29,20 @@ test "a stray is one that shows as 31° or more off the mean or the arc" {
   expect is_stray(off_the_arc, :fold(upright)) == expected
 }
 
+test "so is one with a reading 45° or more off, however many ordinary ones it has" {
+  upright = verdict.Estimate { direction: vector.straight_down, margin: 5.0 }
+  (far, expected) = each((44, none), (45, some(Straying.by_one_reading)))
+  off = List.filled(each(1, 50), 0) + [far, 0]
+  off_the_mean = Outcrop { name: "Crag", layers: off.map(dip => Layer { dip, direction: 0 }) }
+  off_the_arc = Outcrop {
+    name: "Crag",
+    layers: off.map(it => Layer { dip: 90 - it, direction: 0 }),
+  }
+
+  expect straying_of(off_the_mean, :cluster(upright)) == expected
+  expect straying_of(off_the_arc, :fold(upright)) == expected
+}
+
 test "with neither a cluster nor a fold, there are no strays" (outcrop: Outcrop) {
   expect not is_stray(outcrop, :too_few) and not is_stray(outcrop, :scatter)
 }

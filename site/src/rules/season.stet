@@ -4,7 +4,7 @@ import ./fabric { Outcrop }
 import ./influence { is_stray }
 import ./reading { Reading, gather, gathered_in_order, is_gathered, outcrops_in }
 import ./season_proofs {
-  are_nights_before, is_in_order, is_morning_of, is_true_to, night_ends_day, sums_up,
+  are_nights_before, is_answer_to, is_in_order, is_morning_of, is_true_to, night_ends_day, sums_up,
 }
 import ./verdict { Average, Verdict, average_of, averages_judge_alike, judge_averages }
 
@@ -18,7 +18,7 @@ pub const upset_degrees = 8.0
 pub const days_to_settle = 3
 
 // A day in the field. The verdict is on all that had been measured by that night. The day fits
-// unless one of its new outcrops is a stray by that verdict.
+// unless an outcrop that was measured that day has become a stray.
 pub data Night { key day: Date, readings: Int, new_outcrops: Int, verdict: Verdict, fits: Bool }
 
 // What one day's readings did to the answer.
@@ -43,22 +43,23 @@ pub fn nights_of(readings: [Reading]) -> List<Night> {
 
   log = by_day(readings)
   var nights = List<Night>(), outcrops = Map<Text, Outcrop>(), morning = 0
-  var known = List<Outcrop>(), averages = List<Average>()
+  var known = List<Outcrop>(), averages = List<Average>(), answer = Verdict.too_few
   for at, taken in log {
-    // Every reading so far is gathered, and `known` and its averages are as they were last night.
+    // Every reading so far is gathered, and `known`, its averages and its answer are last night's.
     invariant is_gathered(outcrops, log[..at]) and identical(averages, known.map(average_of))
     invariant is_morning_of(log, morning, at) and are_nights_before(nights, log, morning)
-    invariant known.size == outcrops_in(log[..morning]).size
+    invariant identical(known, outcrops_in(log[..morning])) and is_answer_to(answer, known)
 
     gather(edit outcrops, log, at)
     if at + 1 < log.size and log[at + 1].day == taken.day { continue }
 
     so_far = outcrops.values()
     averages = refreshed(averages, known, so_far)
-    tonight = night_of(taken.day, at + 1 - morning, so_far, known.size, averages)
+    tonight = night_of(taken.day, at + 1 - morning, so_far, averages, known, answer)
     proof gathered_in_order(outcrops, log[..at + 1])
     proof night_ends_day(nights, tonight, log, morning, at)
 
+    answer = tonight.verdict
     nights.push(tonight)
     known = so_far
     morning = at + 1
@@ -84,21 +85,29 @@ fn refreshed(averages: [Average], known: [Outcrop], so_far: [Outcrop]) -> List<A
 }
 
 // Outcrops are in the order of their first visits, so the day's new ones follow the `known` ones.
-fn night_of(day: Date, readings: Int, so_far: [Outcrop], known: Int, averages: [Average]) -> Night {
-  proved require identical(averages, so_far.map(average_of))
+fn night_of(
+  day: Date,
+  readings: Int,
+  so_far: [Outcrop],
+  averages: [Average],
+  known: [Outcrop],
+  last_answer: Verdict,
+) -> Night {
+  proved require identical(averages, so_far.map(average_of)), is_answer_to(last_answer, known)
+  claim is_answer_to(result.verdict, so_far)
   claim result.day == day and result.readings == readings and sums_up(result, so_far, known)
 
-  new_ground = so_far[known..]
+  new_ground = so_far[known.size..]
   answer = judge_averages(averages)
   proof averages_judge_alike(so_far, averages)
 
-  Night {
-    day,
-    readings,
-    new_outcrops: new_ground.size,
-    verdict: answer,
-    fits: not new_ground.any(outcrop => is_stray(outcrop, answer)),
+  has_new_stray = new_ground.any(outcrop => is_stray(outcrop, answer)) or any i, earlier in known {
+    so_far[i].layers.size > earlier.layers.size
+      and is_stray(so_far[i], answer)
+      and not is_stray(earlier, last_answer)
   }
+
+  Night { day, readings, new_outcrops: new_ground.size, verdict: answer, fits: not has_new_stray }
 }
 
 // This is to a tenth of a degree, as it's shown, so that the words always agree with the figures.

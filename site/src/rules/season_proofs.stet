@@ -1,11 +1,11 @@
-// What it means for a night to be true to the log, and the lemmas that `nights_of` uses to show it.
+// What it means for a night to be true to the log, and the lemmas that show it.
 import time { Date }
 import ./fabric { Outcrop, agreement, of_layer, within_20_degrees }
 import ./fabric_proofs { are_all_within_20_degrees }
 import ./influence { is_stray }
 import ./reading { Reading, outcrop_at, outcrops_in, places_in }
 import ./season { Night }
-import ./verdict { judge }
+import ./verdict { Verdict, judge }
 
 // The night's counts, its verdict and whether it fits are those of the log up to its day.
 pub spec fn is_true_to(night: Night, log: [Reading]) -> Bool {
@@ -16,19 +16,37 @@ pub spec fn is_true_to(night: Night, log: [Reading]) -> Bool {
   (earlier, so_far) = (before(log, night.day), up_to(log, night.day))
   night.readings == so_far.size - earlier.size
     and night.readings > 0
-    and sums_up(night, outcrops_in(so_far), outcrops_in(earlier).size)
+    and sums_up(night, outcrops_in(so_far), outcrops_in(earlier))
 }
 
-// The first `known` of the outcrops had been measured before this day.
-pub spec fn sums_up(night: Night, outcrops: [Outcrop], known: Int) -> Bool {
+// `known` has the first of the outcrops, as they were before this day.
+pub spec fn sums_up(night: Night, outcrops: [Outcrop], known: [Outcrop]) -> Bool {
   opaque
 
   require outcrops.size <= Size.max_items()
 
-  0 <= known <= outcrops.size
-    and night.new_outcrops == outcrops.size - known
-    and night.fits == not outcrops[known..].any(outcrop => is_stray(outcrop, night.verdict))
-    and if judge(outcrops) returns answer { identical(night.verdict, answer) }
+  known.size <= outcrops.size
+    and night.new_outcrops == outcrops.size - known.size
+    and is_answer_to(night.verdict, outcrops)
+    and if judge(outcrops) returns _ and judge(known) returns _ {
+      night.fits == not any i in 0..outcrops.size { becomes_a_stray(outcrops, known, i) }
+    }
+}
+
+spec fn becomes_a_stray(outcrops: [Outcrop], known: [Outcrop], i: Int) -> Bool {
+  opaque
+
+  require 0 <= i < outcrops.size <= Size.max_items(), known.size <= outcrops.size
+
+  is_stray(outcrops[i], judge(outcrops))
+    and (i >= known.size
+      or (outcrops[i].layers.size > known[i].layers.size and not is_stray(known[i], judge(known))))
+}
+
+pub spec fn is_answer_to(answer: Verdict, outcrops: [Outcrop]) -> Bool {
+  require outcrops.size <= Size.max_items()
+
+  if judge(outcrops) returns judged { identical(answer, judged) }
 }
 
 // A day fits unless an outcrop that was measured that day, new or old, became a stray. With the
@@ -40,11 +58,13 @@ pub proof fn a_day_fits_unless_it_makes_a_stray(night: Night, log: [Reading]) {
   spec so_far = up_to(log, night.day)
 
   require is_judged(earlier), is_judged(so_far)
-  claim night.fits == not any taken in log {
-    taken.day == night.day
-      and is_stray_in(so_far, taken.place())
-      and not is_stray_in(earlier, taken.place())
+
+  claim night.fits == not any place in places_in(during(log, night.day)) {
+    is_stray_in(so_far, place) and not is_stray_in(earlier, place)
   }
+
+  the_day_comes_last(log, night.day)
+  fitting_goes_by_place(night, earlier, during(log, night.day))
 }
 
 spec fn is_stray_in(readings: [Reading], place: Text) -> Bool {
@@ -79,6 +99,8 @@ pub spec fn is_judged(readings: [Reading]) -> Bool {
 }
 
 spec fn before(log: [Reading], day: Date) -> [Reading] { log.filter(it => it.day < day) }
+
+spec fn during(log: [Reading], day: Date) -> [Reading] { log.filter(it => it.day == day) }
 
 pub spec fn up_to(log: [Reading], day: Date) -> [Reading] { log.filter(it => it.day <= day) }
 
@@ -119,7 +141,7 @@ pub proof fn night_ends_day(
   require is_morning_of(log, morning, at), is_morning_of(log, at + 1, at + 1)
   require are_nights_before(nights, log, morning)
   require tonight.day == log[at].day, tonight.readings == at + 1 - morning
-  require sums_up(tonight, outcrops_in(log[..at + 1]), outcrops_in(log[..morning]).size)
+  require sums_up(tonight, outcrops_in(log[..at + 1]), outcrops_in(log[..morning]))
   claim are_nights_before(nights + [tonight], log, at + 1)
 
   day_is_a_run(log, morning, at)
@@ -139,4 +161,56 @@ proof fn day_is_a_run(log: [Reading], morning: Int, at: Int) {
 proof fn filter_is_prefix(log: [Reading], keeps: fn(Reading) -> Bool, size: Int) {
   require 0 <= size <= log.size, every i, taken in log { keeps(taken) == (i < size) }
   claim identical(log.filter(keeps), log[..size])
+}
+
+proof fn fitting_goes_by_place(night: Night, earlier: [Reading], fresh: [Reading]) {
+  require earlier.size + fresh.size <= Size.max_items()
+
+  spec so_far = earlier + fresh
+
+  require is_judged(earlier), is_judged(so_far)
+  require sums_up(night, outcrops_in(so_far), outcrops_in(earlier))
+
+  claim night.fits == not any place in places_in(fresh) {
+    is_stray_in(so_far, place) and not is_stray_in(earlier, place)
+  }
+
+  spec known = outcrops_in(earlier)
+  spec outcrops = outcrops_in(so_far)
+  spec places = places_in(so_far)
+  old_places_come_first(earlier, fresh)
+  prove every i, place in places {
+    becomes_a_stray(outcrops, known, i)
+      == (places_in(fresh).has(place)
+        and is_stray_in(so_far, place)
+        and not is_stray_in(earlier, place))
+  } by {
+    prove is_stray_in(so_far, place) == is_stray(outcrops[i], judge(outcrops))
+    prove is_stray_in(earlier, place) == (i < known.size and is_stray(known[i], judge(known)))
+    prove places_in(fresh).has(place)
+      == (i >= known.size or outcrops[i].layers.size > known[i].layers.size)
+  }
+
+  prove night.fits == not any i in 0..outcrops.size { becomes_a_stray(outcrops, known, i) }
+  prove every place in places_in(fresh) { places.has(place) }
+}
+
+proof fn old_places_come_first(earlier: [Reading], fresh: [Reading]) {
+  spec known = places_in(earlier)
+  claim known.size <= places_in(earlier + fresh).size
+  claim every i, place in places_in(earlier + fresh) {
+    if i < known.size { place == known[i] } else { not known.has(place) }
+  }
+
+  if fresh.size > 0 { old_places_come_first(earlier, fresh[..fresh.size - 1]) }
+}
+
+proof fn the_day_comes_last(log: [Reading], day: Date) {
+  require is_in_order(log)
+  claim identical(up_to(log, day), before(log, day) + during(log, day))
+
+  if log.size > 0 {
+    the_day_comes_last(log[1..], day)
+    if log[0].day >= day { filter_none(log[1..], it => it.day < day) }
+  }
 }

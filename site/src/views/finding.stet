@@ -1,6 +1,6 @@
 // The verdict, in figures and in words.
 import locale
-import ../rules/influence { is_stray, keystones, stray_degrees }
+import ../rules/influence { Straying, keystones, straying_of }
 import ../rules/season { Standing, days_to_settle, effect_of, standing_of, steady_degrees }
 import ../rules/verdict { Estimate, Verdict, least_outcrops }
 import ../viewing
@@ -71,17 +71,27 @@ fn caution(axis: Estimate) -> Text? {
 }
 
 view Strays() {
-  live names =
-    viewing.outcrops.values().filter(it => is_stray(it, viewing.answer)).map(it => it.name)
+  live sentences = Straying.all.filter_map(about_strays)
 
-  if @names.is_empty() { return }
+  if @sentences.is_empty() { return }
+  <p class="strays warning">"{@sentences.join(" ")} Check for a slip of the pen."</p>
+}
 
-  are_strays = if @names.size == 1 { "is a stray" } else { "are strays" }
-  pattern = if viewing.answer is :fold(_) { "arc" } else { "mean" }
+// Names the strays of one sort, if there are any.
+fn about_strays(sort: Straying) -> Text? {
+  outcrops = viewing.outcrops.values()
+  names = outcrops.filter(it => straying_of(it, viewing.answer) == sort).map(it => it.name)
+  if names.is_empty() { return none }
 
-  <p class="strays warning">
-    "{some_of(@names)} {are_strays}, {stray_degrees}° or more off the {pattern}."
-  </p>
+  are_strays = if names.size == 1 { "is a stray" } else { "are strays" }
+  far = "{sort.degrees}° or more off the {if viewing.answer is :fold(_) { "arc" } else { "mean" }}"
+  why = match sort {
+    :on_average => "{far} on average"
+    :by_one_reading if names.size == 1 => "with a reading {far}"
+    :by_one_reading => "each with a reading {far}"
+  }
+
+  "{some_of(names)} {are_strays}, {why}."
 }
 
 fn some_of(names: [Text]) -> Text {
@@ -126,7 +136,7 @@ fn progress(standing: Standing) -> Text {
         "This day's readings moved the answer by {degrees.to_fixed(1)}°. Keep measuring."
       else => "This day's readings changed the verdict. Keep measuring."
     }
-    :contradicted => "Some of this day's new ground is far off the answer. It may be a new limb, or just a slumped block. Measure more there."
+    :contradicted => "Some of what was measured this day is far off the answer. It may be a new limb, or just a slumped block. Measure more there."
     :settling(days) => "{held_for(days)} It takes {days_to_settle} to settle."
     :settled(days) => "{held_for(days)} More of the same ground is unlikely to change it."
   }

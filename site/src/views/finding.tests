@@ -6,6 +6,8 @@ import ../steps { import_file, open_new_area, shown }
 
 with test_tabs
 
+const advice = "Check for a slip of the pen."
+
 fn add(tab: BrowserTab, readings: [Reading]) { import_file(tab, sheet.write(readings)) }
 
 // Three new outcrops a day from June 1 to 10, which all dip about 40° to the east.
@@ -40,7 +42,8 @@ test "the day that the other limb turns up doesn't fit" {
   expect shown(tab, ".finding dd") == "39° → 090° ±6°"
   expect shown(tab, ".standing strong") == "New ground doesn't fit"
   expect shown(tab, ".standing p").ends_with("Measure more there.")
-  expect shown(tab, ".strays") == "W1 and W2 are strays, 31° or more off the mean."
+  expect shown(tab, ".strays")
+    == "W1 and W2 are strays, 31° or more off the mean on average. {advice}"
   expect marked_days(tab) == "Jun 11" and shown(tab, ".no-fit") == "doesn't fit"
   tab.type("Day shown", "10")
   expect shown(tab, ".finding dd") == "40° → 090° ±2°"
@@ -68,7 +71,7 @@ test "new ground that's off a fold's arc doesn't fit" {
   expect shown(tab, ".finding h2") == "A fold" and shown(tab, ".finding dd") == "20° → 043° ±13°"
   expect shown(tab, ".day[aria-pressed=true] .movement") == "2.3°"
   expect misfit_of(tab, "X") == "50°"
-  expect shown(tab, ".strays") == "X is a stray, 31° or more off the arc."
+  expect shown(tab, ".strays") == "X is a stray, 31° or more off the arc on average. {advice}"
   expect shown(tab, ".standing strong") == "New ground doesn't fit"
 }
 
@@ -91,7 +94,8 @@ test "three more days on new ground settle it again, and the strays are still na
     add(tab, [next])
     expect shown(tab, ".standing strong") == standing
     expect shown(tab, ".standing p").contains("through {days} on new ground")
-    expect shown(tab, ".strays") == "W1 and W2 are strays, 31° or more off the mean."
+    expect shown(tab, ".strays")
+      == "W1 and W2 are strays, 31° or more off the mean on average. {advice}"
     expect marked_days(tab) == "Jun 11"
   }
 }
@@ -100,7 +104,8 @@ test "three strays are named, and any more are counted" {
   (count, names) = each((3, "W1, W2, and W3"), (4, "W1, W2, W3, and 1 more"))
   tab = open_ten_days()
   add(tab, List.filled_by(count, i => taken(11, "W{i + 1}", 80, 90)))
-  expect shown(tab, ".strays") == "{names} are strays, 31° or more off the mean."
+  expect shown(tab, ".strays")
+    == "{names} are strays, 31° or more off the mean on average. {advice}"
 }
 
 test "a small cluster's margin is Fisher's" {
@@ -245,4 +250,26 @@ test "one reading fits at 43.7° off, and not at 44.7°" {
   expect is_settled_through(tab, 10) == not is_far
   expect shown(tab, ".strays").starts_with("Gully is a stray") == is_far
   expect marked_days(tab) == if is_far { "Jun 11" } else { "" }
+}
+
+test "each sort of stray is named in its own words, and neither crowds out the other" {
+  tab = open_ridge()
+  add_gully(tab, 40, 270)
+  expect shown(tab, ".strays")
+    == "Gully is a stray, with a reading 45° or more off the mean. {advice}"
+
+  add(tab, [taken(12, "S1", 40, 90), taken(12, "S1", 40, 270)])
+  add_day(tab, 12, List.filled(3, (80, 90)))
+  expect tab.texts(css(".strays")) == [
+    "Stop 12.1, Stop 12.2, and Stop 12.3 are strays, 31° or more off the mean on average. "
+      + "S1 and Gully are strays, each with a reading 45° or more off the mean. {advice}",
+  ]
+}
+
+test "an old outcrop doesn't fit if one new reading there is off a fold's arc" {
+  tab = open_tab("/")
+  add(tab, [taken(22, "Old Adit", 30, 223)])
+  expect shown(tab, ".strays")
+    == "Old Adit is a stray, with a reading 45° or more off the arc. {advice}"
+  expect shown(tab, ".standing strong") == "New ground doesn't fit" and marked_days(tab) == "Jun 22"
 }
