@@ -51,6 +51,7 @@ On any night, an outcrop is a **stray** if its readings average 31° or more off
 - Only days after the last one that didn't fit count toward settling. So if that day is followed only by visits to old outcrops, a steady answer reads "Not tested yet".
 - On such a night the standing is "New ground doesn't fit". "Upset", "Still moving" and a first answer's "Not tested yet" come first.
 - The finding names the strays of the night that's shown, even once it has settled again, and suggests checking for a slip of the pen. It names up to three of each sort, and counts the rest. One that's of both sorts is named for its average.
+- The table of outcrops gives each one's average and its farthest reading, and marks a figure that makes it a stray.
 - The dips can't tell a new limb from a slumped block, so neither can this rule, and strays keep their full weight.
 
 A cluster's margin is Fisher's α95: cos α = 1 − (n − R) / R × (20^(1/(n−1)) − 1). Here n counts outcrops, and R is the length of the sum of their mean poles, each of unit length and taken at the end nearer the cluster's mean. It's never under 2°, a compass's own error, nor over 90°. It assumes a round cluster, for which it covers the truth about 95 times in 100.

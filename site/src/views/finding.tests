@@ -59,6 +59,7 @@ test "new ground fits at 30° off in the table, and not at 31°" {
   tab = open_ten_days()
   add(tab, [taken(11, "X", dip, 90)])
   expect misfit_of(tab, "X") == off
+  expect shown(tab, "td .warning") == if off == "31°" { off } else { "" }
   expect shown(tab, ".strays").starts_with("X is a stray") == (off == "31°")
   expect shown(tab, ".standing strong") == standing and shown(tab, ".standing p").contains(words)
 }
@@ -153,6 +154,7 @@ test "a dome upsets a cluster, and is given no axis, mean or strays" {
   expect tab.count(css(".net .marker, .net .arc, .sketch")) == 0
   expect shown(tab, ".ribbon") == "Cluster | Unclear | Unclear | Unclear"
   expect misfit_of(tab, "Stop 4.1") == "–" and shown(tab, "td:nth-child(5)") == "–"
+  expect shown(tab, "td:nth-child(6)") == "–"
   tab.type("Day shown", "2")
   expect shown(tab, ".standing strong") == "Upset"
   expect shown(tab, ".standing p") == "This day's readings changed the verdict. Keep measuring."
@@ -250,6 +252,9 @@ test "one reading fits at 43.7° off, and not at 44.7°" {
   expect is_settled_through(tab, 10) == not is_far
   expect shown(tab, ".strays").starts_with("Gully is a stray") == is_far
   expect marked_days(tab) == if is_far { "Jun 11" } else { "" }
+  expect misfit_of(tab, "Gully") == "15°"
+  expect shown(tab, "td:nth-child(5)") == if is_far { "45°" } else { "44°" }
+  expect shown(tab, "td .warning") == if is_far { "45°" } else { "" }
 }
 
 test "each sort of stray is named in its own words, and neither crowds out the other" {

@@ -37,10 +37,11 @@ fn text_of(topic: Topic) -> Text {
       """
     :strays => """
       An outcrop is a stray if its readings average 31° or more off the mean or the arc, or if any
-      one of them is 45° or more off. A day doesn't fit if an outcrop measured that day, new or old,
-      is a stray that night and wasn't one the night before. Only days after the last such day count
-      toward settling. Check a stray for a slip of the pen. The dips can't tell a new limb from a
-      slumped block, so a stray keeps its full weight. Measure more there to find out which it is.
+      one of them is 45° or more off. The table of outcrops shows both figures. A day doesn't fit if
+      an outcrop measured that day, new or old, is a stray that night and wasn't one the night
+      before. Only days after the last such day count toward settling. Check a stray for a slip of
+      the pen. The dips can't tell a new limb from a slumped block, so a stray keeps its full
+      weight. Measure more there to find out which it is.
       """
     :keeping => """
       They're kept in this browser alone, to the nearest degree, so export a copy now and then. A

@@ -1,12 +1,22 @@
 // The table of outcrops, which shows how much the answer leans on each.
 import fields
 import extra/data_table { DataTable }
-import ../rules/influence { Influence }
+import ../rules/influence { Influence, Straying }
+import ../rules/vector { whole }
 import ../rules/verdict { Kind }
 import ../viewing
 import ../words
 
-data Row { name: Text, readings: Int, mean: Text, misfit: F64?, shift: F64?, without: Kind }
+data Row {
+  name: Text,
+  readings: Int,
+  mean: Text,
+  misfit: F64?,
+  farthest: F64?,
+  shift: F64?,
+  without: Kind,
+}
+
 Row is fields.Fields
 
 fn row_of(it: Influence) -> Row {
@@ -15,6 +25,7 @@ fn row_of(it: Influence) -> Row {
     readings: it.outcrop.layers.size,
     mean: words.layer_angles(it.mean),
     misfit: it.misfit,
+    farthest: it.farthest,
     shift: it.without.distance_to(viewing.answer),
     without: it.without.kind(),
   }
@@ -31,6 +42,7 @@ pub view Outcrops() {
       if @kind == :cluster { "Off the mean" } else { "Off the arc" },
       searchable: false,
     ),
+    data_table.column("farthest", "Farthest reading", searchable: false),
     data_table.column("shift", "Answer without it", searchable: false),
   ]
   live table = data_table.table(viewing.influences.map(row_of), row => row.name, @columns)
@@ -42,7 +54,8 @@ pub view Outcrops() {
     view cell(row, field) {
       match field {
         "name" => <button class="link" on.click={show_on_plot(row.name)}>{row.name}</button>
-        "misfit" => if row.misfit is some(degrees) { "{degrees.to_fixed(0)}°" } else { "–" }
+        "misfit" => <Offset angle={row.misfit} limit={:on_average}/>
+        "farthest" => <Offset angle={row.farthest} limit={:by_one_reading}/>
         "shift" => match row.shift {
           some(degrees) => "moves {degrees.to_fixed(1)}°"
           none if row.without == @kind => "–"
@@ -52,6 +65,15 @@ pub view Outcrops() {
       }
     }
   </DataTable>
+}
+
+// An angle off the mean or the arc, which stands out if it makes its outcrop a stray.
+view Offset(angle: F64?, limit: Straying) {
+  match angle {
+    some(off) if limit.is_reached_by(off) => <strong class="warning">"{whole(off)}°"</strong>
+    some(off) => "{whole(off)}°"
+    none => "–"
+  }
 }
 
 fn show_on_plot(name: Str) {

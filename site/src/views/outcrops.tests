@@ -12,10 +12,10 @@ test "each outcrop's mean, misfit and pull are listed" {
   log(tab, "High", 38, 90)
   tab.click("Outcrops")
   expect tab.texts(css("td")) == [
-    "Low", "2", "30° → 090°", "4°", "moves 1.3°",
-    "Middle", "1", "34° → 090°", "0°", "moves 0.0°",
-    "Twin", "1", "34° → 090°", "0°", "moves 0.0°",
-    "High", "1", "38° → 090°", "4°", "moves 1.3°",
+    "Low", "2", "30° → 090°", "4°", "6°", "moves 1.3°",
+    "Middle", "1", "34° → 090°", "0°", "0°", "moves 0.0°",
+    "Twin", "1", "34° → 090°", "0°", "0°", "moves 0.0°",
+    "High", "1", "38° → 090°", "4°", "4°", "moves 1.3°",
   ]
 }
 
@@ -65,5 +65,5 @@ test "three outcrops can't spare one" {
   tab = open_new_area()
   for dip in [30, 33, 36] { log(tab, "Bank {dip}", dip, 90) }
   tab.click("Outcrops")
-  expect shown(tab, "td:nth-child(5)") == "Too few outcrops | Too few outcrops | Too few outcrops"
+  expect shown(tab, "td:nth-child(6)") == "Too few outcrops | Too few outcrops | Too few outcrops"
 }
