@@ -278,3 +278,25 @@ test "an old outcrop doesn't fit if one new reading there is off a fold's arc" {
     == "Old Adit is a stray, with a reading 45° or more off the arc. {advice}"
   expect shown(tab, ".standing strong") == "New ground doesn't fit" and marked_days(tab) == "Jun 22"
 }
+
+test "a fold that rests on one slumped block doesn't settle until another outcrop bears it out" {
+  tab = open_new_area()
+  add_day(tab, 1, List.filled(4, (40, 90)))
+  add(tab, [taken(1, "Slump", 40, 270)])
+  expect shown(tab, ".standing strong") == "Not tested yet"
+  for day in 2..=4 {
+    add_day(tab, day, [(40, 90)])
+    expect shown(tab, ".finding h2") == "A fold"
+    expect shown(tab, ".caution").starts_with("Without Slump, this would be one cluster.")
+    expect shown(tab, ".standing strong") == "Rests on one outcrop"
+    expect shown(tab, ".standing p").ends_with("Look for that limb at another outcrop.")
+    expect tab.count(css(".settled, .pip.done")) == 0
+  }
+
+  expect shown(tab, ".finding dd") == "0° → 000° ±8°"
+  add_day(tab, 5, [(40, 270)])
+  expect is_settled_through(tab, 4)
+  expect shown(tab, ".finding dd") == "0° → 000° ±5°" and shown(tab, ".caution") == ""
+  tab.click(css(".date", text: "Jun 4"))
+  expect shown(tab, ".standing strong") == "Rests on one outcrop"
+}
