@@ -3,7 +3,7 @@ import time { Date }
 import ./book
 import ./rules/influence { influences_of }
 import ./rules/reading { by_outcrop, key_of }
-import ./rules/season { nights_of }
+import ./rules/season { nights_of, standing_of }
 import ./rules/verdict { Verdict, judge }
 
 // Each tab has its own area, so that one can't switch another's in the middle of an entry.
@@ -27,6 +27,8 @@ pub live outcrops = by_outcrop(@readings)
 pub live day = @nights.last()?.day
 pub live answer = @nights.last()?.verdict else Verdict.too_few
 pub live influences = influences_of(@outcrops.values())
+pub live keystones: List<Text> = if @answer is :fold(_) { influence.keystones(@influences) } else { [] }
+pub live standing = standing_of(@nights, @keystones)
 pub live picked = if @picked_place is some(place) { @outcrops.get(place) } else { none }
 
 // The verdict comes from the nights, and the points and tables from the readings. Whichever night
@@ -34,6 +36,9 @@ pub live picked = if @picked_place is some(place) { @outcrops.get(place) } else 
 tested claim @answer == judge(@outcrops.values())
 tested claim @nights.sum(night => night.readings) == @readings.size
 tested claim @nights.sum(night => night.new_outcrops) == @outcrops.size
+tested claim if @answer is :fold(_) and @standing is :settling(_) | :settled(_) {
+  @influences.all(it => it.without is not :cluster(_))
+}
 
 pub fn pick(outcrop: Str) { @picked_place = key_of(outcrop) }
 

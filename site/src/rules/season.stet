@@ -161,7 +161,8 @@ fn days_survived(nights: [Night]) -> Int {
   nights[since + 1..].count(night => night.new_outcrops > 0)
 }
 
-pub fn standing_of(nights: [Night]) -> Standing {
+// `keystones` are the outcrops that the last night's fold rests on, if it's a fold.
+pub fn standing_of(nights: [Night], keystones: [Text]) -> Standing {
   // Nobody is told to stop measuring unless three days on new ground left the answer alone.
   claim if result is :settled(_) {
     any from in 0..nights.size {

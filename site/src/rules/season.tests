@@ -12,7 +12,7 @@ fn fold_night(trend: F64, new_outcrops: Int = 1) -> Night {
   Night { day: june(1), readings: 1, new_outcrops, verdict: :fold(axis), fits: true }
 }
 
-fn standing_after(trends: [F64]) -> Standing { standing_of(trends.map(trend => fold_night(trend))) }
+fn standing_after(trends: [F64]) -> Standing { standing_of(trends.map(trend => fold_night(trend)), []) }
 
 expect standing_after([]) == :no_answer
 expect standing_after([40.0]) == :untested
@@ -37,31 +37,31 @@ test "every night of the three has to be within 3° of the latest, to a tenth of
 
 test "days at old outcrops don't settle anything" {
   revisits = List.filled(5, fold_night(40.0, new_outcrops: 0))
-  expect standing_of([fold_night(40.0)] + revisits) == :untested
+  expect standing_of([fold_night(40.0)] + revisits, []) == :untested
 }
 
 fn stray_night(trend: F64) -> Night { Night { ..fold_night(trend), fits: false } }
 
 test "a day that doesn't fit says so, unless it gave the first answer or moved it" {
-  expect standing_of([fold_night(40.0), stray_night(43.0)]) == :contradicted
-  expect standing_of([fold_night(40.0), stray_night(43.1)]) == :moving
-  expect standing_of([fold_night(40.0), stray_night(48.0)]) == :upset
-  expect standing_of([stray_night(40.0)]) == :untested
+  expect standing_of([fold_night(40.0), stray_night(43.0)], []) == :contradicted
+  expect standing_of([fold_night(40.0), stray_night(43.1)], []) == :moving
+  expect standing_of([fold_night(40.0), stray_night(48.0)], []) == :upset
+  expect standing_of([stray_night(40.0)], []) == :untested
 }
 
 test "settling starts again after the last day that didn't fit" {
   (good, bad) = (fold_night(40.0), stray_night(40.0))
   past = [good, bad, good, good, good, bad]
-  expect standing_of(past + [fold_night(40.0, new_outcrops: 0)]) == :untested
-  expect standing_of(past + [good, good]) == :settling(2)
-  expect standing_of(past + [good, good, good]) == :settled(3)
+  expect standing_of(past + [fold_night(40.0, new_outcrops: 0)], []) == :untested
+  expect standing_of(past + [good, good], []) == :settling(2)
+  expect standing_of(past + [good, good, good], []) == :settled(3)
 }
 
 test "a change of kind is an upset, even if the direction is the same" {
   fold = fold_night(40.0)
   same = fold.verdict.estimate() else panic("a fold has an axis")
   other = Night { ..fold, verdict: each(Verdict.cluster(same), Verdict.scatter) }
-  expect standing_of([fold, fold, fold, fold, other]) == :upset
+  expect standing_of([fold, fold, fold, fold, other], []) == :upset
 }
 
 test "each night is judged on the readings up to then, in whatever order they were entered" (
@@ -151,7 +151,7 @@ test "just the days since a measured outcrop last became a stray count toward se
       if nights[i].new_outcrops > 0 { expected += 1 }
     }
 
-    match standing_of(nights[..last + 1]) {
+    match standing_of(nights[..last + 1], []) {
       :settled(days) => expect days == expected and expected >= 3
       :settling(days) => expect days == expected and expected < 3
       :contradicted => expect not fitted[last]

@@ -2,9 +2,9 @@
 import time { Date }
 import ./fabric { Outcrop, agreement, of_layer, within_20_degrees }
 import ./fabric_proofs { are_all_within_20_degrees }
-import ./influence { is_stray }
+import ./influence { influences_of, is_stray, keystones }
 import ./reading { Reading, outcrop_at, outcrops_in, places_in }
-import ./season { Night }
+import ./season { Night, standing_of }
 import ./verdict { Verdict, judge }
 
 // The night's counts, its verdict and whether it fits are those of the log up to its day.
@@ -72,6 +72,14 @@ spec fn is_stray_in(readings: [Reading], place: Text) -> Bool {
 
   places_in(readings).has(place)
     and is_stray(outcrop_at(readings, place), judge(outcrops_in(readings)))
+}
+
+// Nobody is told to stop, or that she's on the way to it, over a fold that one slumped block made.
+pub proof fn a_settled_fold_can_spare_any_outcrop(nights: [Night], outcrops: [Outcrop]) {
+  require nights.size <= Size.max_items(), outcrops.size <= Size.max_items()
+  claim if standing_of(nights, keystones(influences_of(outcrops))) is :settling(_) | :settled(_) {
+    every i in 0..outcrops.size { judge(outcrops.without(i)) is not :cluster(_) }
+  }
 }
 
 // On no night is anyone sent looking for a fold in readings that are all much the same.

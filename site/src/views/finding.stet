@@ -1,7 +1,7 @@
 // The verdict, in figures and in words.
 import locale
-import ../rules/influence { Straying, keystones, straying_of }
-import ../rules/season { Standing, days_to_settle, effect_of, standing_of, steady_degrees }
+import ../rules/influence { Straying, straying_of }
+import ../rules/season { Standing, days_to_settle, effect_of, steady_degrees }
 import ../rules/verdict { Estimate, Verdict, least_outcrops }
 import ../viewing
 import ../words
@@ -52,7 +52,7 @@ view Figure(label: Str, angles: Str, estimate: Estimate) {
 
 // A reason to doubt the fold, if there is one.
 fn caution(axis: Estimate) -> Text? {
-  names = keystones(viewing.influences)
+  names = viewing.keystones
   if names.is_empty() {
     return if axis.margin > wide_margin {
       "The margin is wide, so take this as a first guess."
@@ -101,7 +101,7 @@ fn some_of(names: [Text]) -> Text {
 
 // Whether more readings are still changing the answer.
 view Progress() {
-  live standing = standing_of(viewing.nights)
+  live standing = viewing.standing
   live days = match @standing {
     :settling(count) | :settled(count) => count
     else => 0
