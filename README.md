@@ -13,7 +13,6 @@ It's a web page with no server, written in Stet. Stet's pages are experimental, 
 
 The page follows its rules in each of these cases, and the first three could mislead a geologist. They're for the owner to decide before a release.
 
-2. **Should a fold that rests on one outcrop settle?** Four outcrops at 40° → 090° and one slumped block at 40° → 270° are a fold. Three more days at 40° → 090° make it "Settled", at ±8°, under a caution that names the block. Settling could wait until the fold can spare any one outcrop.
 3. **Should identical readings at an outcrop count once?** The rule that repeats never narrow a margin leaves out repeating just one of an outcrop's differing readings. That can take ±5° to ±3°, and can change the verdict too. Three outcrops at 30° → 090°, and a fourth read as that and as 30° → 270°, are a fold. One more 30° → 090° at the fourth makes them a cluster. Counting it once would stop that, but would change means and axes.
 4. **Is a cluster or a fold that follows "No clear pattern" an upset?** It reads as a first answer, even if there was another before, and the trace shows "–" for that day in place of "new verdict".
 5. **Which names are one outcrop?** Spaces don't count, so "L 1 12" and "L 11 2" share a vote. Punctuation does, so "Devil's Gully" has two if it's typed with both kinds of apostrophe.
@@ -45,6 +44,8 @@ Each layer is plotted as its pole, on a lower-hemisphere, equal-area net. The po
 
 An answer has **settled** once it has stayed within 3° of where it is now through three days that each added an outcrop. A day that moves it by 8° or more, or changes the verdict, **upsets** it. Moves are measured to a tenth of a degree. A cluster or a fold that follows a night with neither is a first answer.
 
+While leaving out some one outcrop would make that night's fold one cluster, the standing is **Rests on one outcrop** wherever it would be "Settling" or "Settled". The other standings stay. Once the fold can spare any one outcrop, the days count as usual, including those already passed.
+
 On any night, an outcrop is a **stray** if its readings average 31° or more off the mean or the arc, or if any one of them is 45° or more off. Both are taken to the nearest degree. With neither a cluster nor a fold, there are no strays. A day **doesn't fit** if an outcrop measured that day, new or old, is a stray that night and wasn't one the night before. So going back to a known stray doesn't restart the count.
 
 - The trace marks such a day with the words "doesn't fit", and it stays marked whatever later days show.
@@ -71,7 +72,7 @@ The tensor is worked out in whole millionths, so that rules about it can be prov
 | No fold axis is given for a single tight cluster. | If no two readings differ by more than 20°, the verdict is never a fold, on any night, or in the table's answer without an outcrop. Three or more outcrops whose poles are tight are always a cluster. | Real folds are found, with their axes. The plot and the sketch draw no axis for a cluster. |
 | The verdict is the one in the table above. | Given the tensor's eigenvalues and the angles that they stand for, it follows that table, and takes its mean or axis from that tensor. The answer without an outcrop is the verdict on the others. | 4,186 areas of four outcrops, on both sides of every threshold, get the verdict that a separate model gives. |
 | The trace shows the answer as it stood each night. | Each day with a reading has one night, in order. Its verdict and its counts of readings and new outcrops come from just the readings up to then. It doesn't fit just when an outcrop measured that day is a stray that night, and wasn't one the night before. | Finding the strays, which is compared with a separate model on drawn seasons. After every event in a page test, the verdict that's shown is checked against the outcrops that are shown. |
-| Nothing is called settled too soon. | It takes three days with new outcrops, through which every answer was of the same kind as the latest, and within 3° of it. Three days with new outcrops have to follow the last day that didn't fit. Once both are so, it does settle. | Measuring the angle between two answers, the number of days that's shown, and the other standings. |
+| Nothing is called settled too soon. | It takes three days with new outcrops, through which every answer was of the same kind as the latest, and within 3° of it. Three days with new outcrops have to follow the last day that didn't fit. A fold is neither settled nor settling while leaving out one outcrop would make it a cluster. Once all three are met, it does settle. | Measuring the angle between two answers, the number of days that's shown, and the other standings. That the page asks this of the shown night's outcrops, and only for a fold. |
 | An import skips only what the area already has. | It adds just enough that the area has each reading as often as it or the file had it, whichever is more. Among readings that differ only in their notes, it adds none whose note the area already has as often as the file does. | Two readings are the same if their day, outcrop and layer are. A backup brings back just what has been deleted since. Reading the file, and saving what's added. |
 | An area is deleted only after a yes. | `book.delete_area` runs only after a question has been accepted. | The question is about that area, and just its readings are deleted. Nothing is deleted if another tab has added or corrected one since the question was asked. |
 

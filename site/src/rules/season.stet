@@ -30,6 +30,7 @@ pub type Standing =
   | upset
   | moving
   | contradicted
+  | resting_on_one
   | settling(days: Int)
   | settled(days: Int)
 
@@ -178,13 +179,16 @@ pub fn standing_of(nights: [Night], keystones: [Text]) -> Standing {
     }
   }
 
+  // Nor while a fold rests on one outcrop, and then it isn't even settling.
+  claim if result is :settling(_) | :settled(_) { keystones.is_empty() }
+
   // But once all that is so, it has settled.
   claim every from in 0..nights.size {
     if nights[from + 1..].count(night => night.new_outcrops > 0) >= 3
         and (every i in from..nights.size - 1 {
           agree(nights[i], nights[nights.size - 1]) and nights[i + 1].fits
         }) {
-      result is :settled(_)
+      if keystones.is_empty() { result is :settled(_) } else { result is :resting_on_one }
     }
   }
 
@@ -197,6 +201,7 @@ pub fn standing_of(nights: [Night], keystones: [Text]) -> Standing {
     :steady(_) if not nights[nights.size - 1].fits => :contradicted
     :steady(_) => match days_survived(nights) {
       0 => :untested
+      _ if not keystones.is_empty() => :resting_on_one
       days if days < days_to_settle => :settling(days)
       days => :settled(days)
     }

@@ -12,7 +12,9 @@ fn fold_night(trend: F64, new_outcrops: Int = 1) -> Night {
   Night { day: june(1), readings: 1, new_outcrops, verdict: :fold(axis), fits: true }
 }
 
-fn standing_after(trends: [F64]) -> Standing { standing_of(trends.map(trend => fold_night(trend)), []) }
+fn standing_after(trends: [F64]) -> Standing {
+  standing_of(trends.map(trend => fold_night(trend)), [])
+}
 
 expect standing_after([]) == :no_answer
 expect standing_after([40.0]) == :untested
@@ -55,6 +57,20 @@ test "settling starts again after the last day that didn't fit" {
   expect standing_of(past + [fold_night(40.0, new_outcrops: 0)], []) == :untested
   expect standing_of(past + [good, good], []) == :settling(2)
   expect standing_of(past + [good, good, good], []) == :settled(3)
+}
+
+test "a fold that rests on one outcrop is neither settling nor settled, and other standings stay" (
+  days: List<(Few, Bool, Bool)>,
+) {
+  trends = [40.0, 40.0, 40.0, 40.0, 45.0, 60.0]
+  nights = days.map(((move, is_new, fits)) => {
+    Night { ..fold_night(trends[move - 1], new_outcrops: if is_new { 1 } else { 0 }), fits }
+  })
+
+  expect standing_of(nights, ["Slump"]) == match standing_of(nights, []) {
+    :settling(_) | :settled(_) => :resting_on_one
+    other => other
+  }
 }
 
 test "a change of kind is an upset, even if the direction is the same" {

@@ -77,7 +77,8 @@ spec fn is_stray_in(readings: [Reading], place: Text) -> Bool {
 // Nobody is told to stop, or that she's on the way to it, over a fold that one slumped block made.
 pub proof fn a_settled_fold_can_spare_any_outcrop(nights: [Night], outcrops: [Outcrop]) {
   require nights.size <= Size.max_items(), outcrops.size <= Size.max_items()
-  claim if standing_of(nights, keystones(influences_of(outcrops))) is :settling(_) | :settled(_) {
+  claim if influences_of(outcrops) returns rows
+    and standing_of(nights, keystones(rows)) is :settling(_) | :settled(_) {
     every i in 0..outcrops.size { judge(outcrops.without(i)) is not :cluster(_) }
   }
 }

@@ -111,7 +111,7 @@ view Progress() {
   <div
     class="standing"
     class.settled={@standing is :settled(_)}
-    class.upset={@standing is :upset | :contradicted}
+    class.upset={@standing is :upset | :contradicted | :resting_on_one}
   >
     <strong>{headline(@standing)}</strong>
     for day in 0..days_to_settle { <span class="pip" class.done={day < @days}></span> }
@@ -124,6 +124,7 @@ table headline(standing: Standing) -> Str {
   :upset                  => "Upset"
   :moving                 => "Still moving"
   :contradicted           => "New ground doesn't fit"
+  :resting_on_one         => "Rests on one outcrop"
   :settling(_)            => "Settling"
   :settled(_)             => "Settled"
 }
@@ -137,6 +138,8 @@ fn progress(standing: Standing) -> Text {
       else => "This day's readings changed the verdict. Keep measuring."
     }
     :contradicted => "Some of what was measured this day is far off the answer. It may be a new limb, or just a slumped block. Measure more there."
+    :resting_on_one =>
+      "One limb of this fold may be just a slumped block. Look for that limb at another outcrop."
     :settling(days) => "{held_for(days)} It takes {days_to_settle} to settle."
     :settled(days) => "{held_for(days)} More of the same ground is unlikely to change it."
   }

@@ -33,7 +33,8 @@ fn text_of(topic: Topic) -> Text {
       The answer has settled once it has stayed within 3° through 3 days that each added a new
       outcrop. It's upset by a day that moves it 8° or more, or changes the verdict. Ground that you
       haven't walked can always do that. After a night with no clear pattern, the next cluster or
-      fold is a first answer.
+      fold is a first answer. A fold doesn't settle while leaving out some one outcrop would make it
+      one cluster. Look for that limb at another outcrop, and the days already passed still count.
       """
     :strays => """
       An outcrop is a stray if its readings average 31° or more off the mean or the arc, or if any

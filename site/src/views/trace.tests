@@ -23,6 +23,7 @@ test "the trace shows a cluster becoming a fold, which is upset and then settles
   expect tab.attribute(css(".day:nth-of-type(6) .slope circle"), "cy")?.to_float()?.round() == 36.0
 }
 
+// On the fifth night, the poles would be within 20° of each other without The Saddle.
 test "each night has its own standing" {
   tab = open_tab("/")
   var standings = List<Text>()
@@ -32,8 +33,18 @@ test "each night has its own standing" {
   }
 
   expect standings == [
-    "", "Not tested yet", "Settling", "Upset", "Settling", "Settling", "Upset", "Settling",
-    "Settling", "Settling", "Settled", "Settled",
+    "",
+    "Not tested yet",
+    "Settling",
+    "Upset",
+    "Rests on one outcrop",
+    "Settling",
+    "Upset",
+    "Settling",
+    "Settling",
+    "Settling",
+    "Settled",
+    "Settled",
   ]
   expect shown(tab, ".standing p")
     == "It has stayed within 3° through 4 days on new ground. More of the same ground is unlikely to change it."
