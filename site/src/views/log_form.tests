@@ -1,4 +1,4 @@
-import test_tabs { css, open_tab, wait }
+import test_tabs { BrowserTab, css, open_tab, wait }
 import ../steps { field, import_file, log, open_new_area, position, shown, start_area }
 
 with test_tabs
@@ -177,4 +177,34 @@ test "a level axis is marked at the trend that the finding gives" {
 
   expect shown(tab, ".finding dd").starts_with("0° → 135°")
   expect tab.attribute(css(".marker"), "transform") == "translate(141.4 141.4)"
+}
+
+const not_today = "This isn't today's date."
+
+// The clock starts at 09:00 on March 1, 2027.
+fn open_with_a_digit_left_overnight() -> BrowserTab {
+  tab = open_new_area()
+  tab.type(field("Dip"), "4")
+  expect not tab.is_visible(not_today)
+  wait(20h)
+  expect tab.value(field("Dip")) == "4" and tab.value(field("Date")) == "2027-03-01"
+  expect tab.is_visible(not_today)
+  tab
+}
+
+test "a digit left overnight keeps its date, with a warning, but the next reading is today's" {
+  tab = open_with_a_digit_left_overnight()
+  log(tab, "Crag", 40, 90)
+  expect tab.value(field("Date")) == "2027-03-02" and not tab.is_visible(not_today)
+  expect tab.value(field("Outcrop")) == "Crag"
+  log(tab, "Ford", 40, 90)
+  expect shown(tab, "td:nth-child(1)") == "Mar 2, 2027 | Mar 1, 2027"
+}
+
+test "a date that she sets after the break stays" {
+  tab = open_with_a_digit_left_overnight()
+  tab.type(field("Date"), "2027-02-27")
+  log(tab, "Crag", 40, 90)
+  log(tab, "Ford", 40, 90)
+  expect shown(tab, "td:nth-child(1)") == "Feb 27, 2027 | Feb 27, 2027"
 }
