@@ -1,4 +1,6 @@
 import test_tabs { BrowserTab, css, open_tab, wait }
+import time { Date }
+import ../rules/helpers { june }
 import ../steps { field, import_file, log, open_new_area, position, shown, start_area }
 
 with test_tabs
@@ -208,3 +210,49 @@ test "a date that she sets after the break stays" {
   log(tab, "Ford", 40, 90)
   expect shown(tab, "td:nth-child(1)") == "Feb 27, 2027 | Feb 27, 2027"
 }
+
+type Move = begin | clear | add | set_date | type_note | pause | long_break
+type Moves = List<Move> where it.size <= 7
+
+// Each run begins a reading at 14:00, so that midnight can come during a pause or a break.
+test "only the reading that was half typed keeps a date from before a break, and it says so" (
+  moves: Moves,
+) {
+  set_time_limit(120s)
+  tab = open_new_area()
+  wait(5h)
+  var hours = 14, last_used = 14, day = march(1), is_begun = false, is_from_before = false
+  for i, move in [Move.begin] + moves + [Move.add] {
+    match move {
+      :begin => tab.type(field("Dip"), "{i + 1}")
+      :clear if is_begun => tab.type(field("Dip"), "")
+      :clear => continue
+      :add => {
+        log(tab, "Crag {i}", 40, 90)
+        tab.click("Export CSV")
+        expect tab.downloads().last()?.text().contains("{day},Crag {i},") == true
+      }
+      :set_date => {
+        (day, is_from_before) = (june(i + 1), false)
+        tab.type(field("Date"), "{day}")
+      }
+      :type_note => tab.type(field("Note"), "Note {i}")
+      :pause | :long_break => {
+        gap = if move == :pause { 5 } else { 7 }
+        wait(1h * gap + 10s)
+        hours += gap
+      }
+    }
+
+    today = march(1 + hours / 24)
+    if move is :begin | :clear | :add { is_begun = move == :begin }
+    if move is not (:pause | :long_break) { last_used = hours }
+    if hours - last_used >= 6 { is_from_before = true }
+    if is_from_before and not is_begun { (day, is_from_before) = (today, false) }
+
+    expect tab.value(field("Date")) == "{day}"
+    expect tab.is_visible(not_today) == (is_from_before and day != today)
+  }
+}
+
+fn march(day: Int) -> Date { Date { year: 2027, month: 3, day } }
