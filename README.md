@@ -17,13 +17,13 @@ The page follows its rules in each of these cases, and the first three could mis
 4. **Is a cluster or a fold that follows "No clear pattern" an upset?** It reads as a first answer, even if there was another before, and the trace shows "–" for that day in place of "new verdict".
 5. **Which names are one outcrop?** Spaces don't count, so "L 1 12" and "L 11 2" share a vote. Punctuation does, so "Devil's Gully" has two if it's typed with both kinds of apostrophe.
 6. **Should an import say what it left out?** It ignores other columns, even one called `notes`, and the file's note on a reading that the area already has.
-7. **When should the form's date catch up?** It does after six idle hours, unless a reading is half typed. So one digit that's left in Dip overnight puts all of the next evening's readings under the old date, unless she changes it. It could catch up once that reading has been added, but that would interrupt someone who's entering an earlier day.
 8. **Should readings be recovered if their area's saved entry is damaged?** They stay in storage, but can't be seen or exported, and the warning counts only the one entry.
 
 ## Using it
 
 - It opens on a made-up example. Press **Replay** to watch a cluster stretch into a fold, get upset by the far side of the ridge, and settle.
 - Press **New area**, and log each reading by outcrop, with its dip and either its dip direction or its right-hand-rule strike. Angles are kept to the nearest degree, and a future date is refused.
+- After six idle hours, the form's date becomes today's. A half-typed reading, which is one with something in either angle, keeps its date, and the form says so if that isn't today's. Once that reading is added, or both its angles are emptied, the date becomes today's. If she has changed the date herself since the break, it stays, and the warning goes.
 - Pick a day in the trace to see the book as it stood that night. Click a point to pick out its outcrop, and drag the sketch to turn it.
 - The tables correct or delete a reading, and show what the answer would be without each outcrop.
 - The browser asks before a reload or a closed tab loses a half-typed reading or correction. A phone may not.
@@ -73,6 +73,7 @@ The tensor is worked out in whole millionths, so that rules about it can be prov
 | The verdict is the one in the table above. | Given the tensor's eigenvalues and the angles that they stand for, it follows that table, and takes its mean or axis from that tensor. The answer without an outcrop is the verdict on the others. | 4,186 areas of four outcrops, on both sides of every threshold, get the verdict that a separate model gives. |
 | The trace shows the answer as it stood each night. | Each day with a reading has one night, in order. Its verdict and its counts of readings and new outcrops come from just the readings up to then. It doesn't fit just when an outcrop measured that day is a stray that night, and wasn't one the night before. | Finding the strays, which is compared with a separate model on drawn seasons. After every event in a page test, the verdict that's shown is checked against the outcrops that are shown. |
 | Nothing is called settled too soon. | It takes three days with new outcrops, through which every answer was of the same kind as the latest, and within 3° of it. Three days with new outcrops have to follow the last day that didn't fit. A fold is neither settled nor settling while leaving out one outcrop would make it a cluster. Once all three are met, it does settle. | Measuring the angle between two answers, the number of days that's shown, and the other standings. That the page asks this of the shown night's outcrops, and only for a fold. |
+| Only a half-typed reading keeps a date from before a break. | Six hours after the draft was last changed, its date becomes today's. If a reading is half typed, it stays as it is, and its date is marked as stale if that isn't today's. The date then becomes today's once its angles are emptied, unless she has changed it. | That the page looks at the clock, shows the warning, and saves each reading under the date that's shown. |
 | An import skips only what the area already has. | It adds just enough that the area has each reading as often as it or the file had it, whichever is more. Among readings that differ only in their notes, it adds none whose note the area already has as often as the file does. | Two readings are the same if their day, outcrop and layer are. A backup brings back just what has been deleted since. Reading the file, and saving what's added. |
 | An area is deleted only after a yes. | `book.delete_area` runs only after a question has been accepted. | The question is about that area, and just its readings are deleted. Nothing is deleted if another tab has added or corrected one since the question was asked. |
 

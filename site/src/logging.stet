@@ -8,17 +8,21 @@ import ./book
 import ./rules/entry { Entry, Mistake, Notation }
 import ./rules/layer { Layer }
 import ./rules/reading { Reading }
-
-// After a gap this long, it's another evening's work.
-const long_break = 6h
+import ./rules/typing { Typing }
 
 live saved_notation = storage.slot("notation", Notation.dip_direction)
 
 // Each tab has its own, so that one can't give a new meaning to a bearing that's typed in another.
 pub var notation = @saved_notation.value
 
-pub var draft = Entry { day: today() }
-pub live is_begun = not (@draft.dip.is_blank() and @draft.bearing.is_blank())
+var form = Typing(Clock.now(), today())
+
+// How often the date has caught up while she was away.
+pub var fresh_starts = 0
+
+pub live draft = @form.entry
+pub live is_begun = @draft.is_begun()
+pub live is_date_stale = @form.is_date_stale()
 pub live pending: Layer? = some(@draft.layer(@notation)) catch _ { none }
 
 pub fn today() -> Date { locale.local_date(Clock.now()) else time.date(Clock.now()) }
@@ -28,18 +32,15 @@ pub fn use_notation(chosen: Notation) {
   @saved_notation.set(chosen)
 }
 
-pub fn revise(typed: Entry) { @draft = typed }
+pub fn revise(typed: Entry) { @form.revise(typed, Clock.now(), today()) }
 
-// The last area's outcrop is no use in another, unless a reading at it has been begun.
-pub fn leave_outcrop() {
-  if not @is_begun { @draft.outcrop = "" }
-}
+pub fn leave_outcrop() { @form.leave_outcrop() }
 
 // The date and the outcrop stay, since the next reading often shares them.
 pub fn log_in(area_id: Str) -> Reading fails Mistake {
   taken = @draft.reading(@notation, today())
   book.add_readings(area_id, [taken])
-  @draft = Entry { day: taken.day, outcrop: taken.outcrop }
+  revise(Entry { day: taken.day, outcrop: taken.outcrop })
   taken
 }
 
@@ -49,17 +50,11 @@ task guard_the_draft {
   await router.ask_before_leaving("Leave without adding this reading?")
 }
 
-// A page that's left open at camp mustn't put tomorrow's readings under today's date. But nor may
-// the date change at midnight under someone who's still typing.
 task start_each_evening_afresh {
-  run while not @is_begun
-  restart on @draft
-
-  last_used = Clock.now()
   loop {
     await sleep(5s)
-    if Clock.now() - last_used >= long_break and @draft.day != today() {
-      @draft = Entry { day: today(), note: @draft.note }
-    }
+    day = @draft.day
+    @form.catch_up(Clock.now(), today())
+    if @draft.day != day { @fresh_starts += 1 }
   }
 }

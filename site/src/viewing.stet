@@ -27,7 +27,13 @@ pub live outcrops = by_outcrop(@readings)
 pub live day = @nights.last()?.day
 pub live answer = @nights.last()?.verdict else Verdict.too_few
 pub live influences = influences_of(@outcrops.values())
-pub live keystones: List<Text> = if @answer is :fold(_) { influence.keystones(@influences) } else { [] }
+
+pub live keystones: List<Text> = if @answer is :fold(_) {
+  influence.keystones(@influences)
+} else {
+  []
+}
+
 pub live standing = standing_of(@nights, @keystones)
 pub live picked = if @picked_place is some(place) { @outcrops.get(place) } else { none }
 
@@ -36,6 +42,7 @@ pub live picked = if @picked_place is some(place) { @outcrops.get(place) } else 
 tested claim @answer == judge(@outcrops.values())
 tested claim @nights.sum(night => night.readings) == @readings.size
 tested claim @nights.sum(night => night.new_outcrops) == @outcrops.size
+
 tested claim if @answer is :fold(_) and @standing is :settling(_) | :settled(_) {
   @influences.all(it => it.without is not :cluster(_))
 }

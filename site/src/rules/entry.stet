@@ -35,6 +35,8 @@ pub fn Entry.of(reading: Reading, notation: Notation) -> Entry {
   }
 }
 
+pub fn Entry.is_begun(self) -> Bool { not (@dip.is_blank() and @bearing.is_blank()) }
+
 pub fn Entry.reading(self, notation: Notation, today: Date) -> Reading fails Mistake {
   day = @day else fail Mistake { field: :day, message: "Give the date, such as {today}." }
 

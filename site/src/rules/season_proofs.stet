@@ -78,7 +78,7 @@ spec fn is_stray_in(readings: [Reading], place: Text) -> Bool {
 pub proof fn a_settled_fold_can_spare_any_outcrop(nights: [Night], outcrops: [Outcrop]) {
   require nights.size <= Size.max_items(), outcrops.size <= Size.max_items()
   claim if influences_of(outcrops) returns rows
-    and standing_of(nights, keystones(rows)) is :settling(_) | :settled(_) {
+      and standing_of(nights, keystones(rows)) is :settling(_) | :settled(_) {
     every i in 0..outcrops.size { judge(outcrops.without(i)) is not :cluster(_) }
   }
 }

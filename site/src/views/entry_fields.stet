@@ -7,28 +7,37 @@ import ../viewing
 
 live outcrop_names = by_outcrop(viewing.all_readings).values().map(outcrop => outcrop.name)
 
-// Each field's id is `id` and then the field's name, as in "new-dip".
+// Each field's id is `id` and then the field's name, as in "new-dip". A date field that has the
+// focus keeps what was typed in it, so change `date_key` to have it show another date.
 pub view EntryFields(
   id: HtmlName,
   typed: Entry,
   notation: Notation,
   mistake: Mistake?,
+  is_date_stale: Bool = false,
+  date_key: Int = 0,
   on.revise: Entry,
 ) {
   live suggestions = @outcrop_names.filter(name => text_search.contains(name, typed.outcrop))
 
   fn is_wrong(field: Field) -> Bool { mistake?.field == field }
 
-  <label>
-    "Date"
-    <input
-      id="{id}-day"
-      type="date"
-      value={typed.day}
-      aria-invalid={is_wrong(:day)}
-      on.input={on.revise(Entry { ..typed, day: value })}
-    />
-  </label>
+  <div class="date-field">
+    <label>
+      "Date"
+      <input
+        id="{id}-day"
+        key={date_key}
+        type="date"
+        value={typed.day}
+        aria-invalid={is_wrong(:day)}
+        on.input={on.revise(Entry { ..typed, day: value })}
+      />
+    </label>
+    if is_date_stale {
+      <p class="warning" role="alert">"This isn't today's date."</p>
+    }
+  </div>
   <label>
     "Outcrop"
     <combobox.Combobox

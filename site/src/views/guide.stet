@@ -8,6 +8,7 @@ table Topic | title: Str {
   weights   | "One outcrop, one vote"
   settling  | "When to stop"
   strays    | "Ground that doesn't fit"
+  dates     | "The form's date"
   keeping   | "Your readings"
 }
 
@@ -43,6 +44,11 @@ fn text_of(topic: Topic) -> Text {
       before. Only days after the last such day count toward settling. Check a stray for a slip of
       the pen. The dips can't tell a new limb from a slumped block, so a stray keeps its full
       weight. Measure more there to find out which it is.
+      """
+    :dates => """
+      After six idle hours, the form's date becomes today's. A half-typed reading keeps its own, and
+      the form says so if that isn't today's. The date catches up once that reading is added or
+      cleared, unless you've set it yourself since the break.
       """
     :keeping => """
       They're kept in this browser alone, to the nearest degree, so export a copy now and then. A

@@ -34,6 +34,8 @@ pub view LogForm(area: Area) {
       typed={logging.draft}
       notation={logging.notation}
       mistake={@mistake}
+      date_key={logging.fresh_starts}
+      is_date_stale={logging.is_date_stale}
       on.revise={
         logging.revise(value)
         @mistake = none

@@ -1,6 +1,4 @@
 import test_tabs { BrowserTab, css, open_tab, wait }
-import time { Date }
-import ../rules/helpers { june }
 import ../steps { field, import_file, log, open_new_area, position, shown, start_area }
 
 with test_tabs
@@ -86,11 +84,17 @@ test "known outcrops are suggested" {
 }
 
 test "the date catches up after a long break, unless a reading is half typed" {
+  set_time_limit(120s)
   tab = open_new_area()
   today = tab.value(field("Date"))
   tab.type(field("Date"), "2026-06-01")
   tab.type(field("Dip"), "35")
   wait(6h + 1m)
+  expect tab.value(field("Date")) == "2026-06-01"
+  log(tab, "Crag", 35, 120)
+  expect tab.value(field("Date")) == today
+
+  tab.type(field("Date"), "2026-06-01")
   log(tab, "Crag", 35, 120)
   wait(1h)
   expect tab.value(field("Date")) == "2026-06-01"
@@ -195,6 +199,7 @@ fn open_with_a_digit_left_overnight() -> BrowserTab {
 }
 
 test "a digit left overnight keeps its date, with a warning, but the next reading is today's" {
+  set_time_limit(120s)
   tab = open_with_a_digit_left_overnight()
   log(tab, "Crag", 40, 90)
   expect tab.value(field("Date")) == "2027-03-02" and not tab.is_visible(not_today)
@@ -204,6 +209,7 @@ test "a digit left overnight keeps its date, with a warning, but the next readin
 }
 
 test "a date that she sets after the break stays" {
+  set_time_limit(120s)
   tab = open_with_a_digit_left_overnight()
   tab.type(field("Date"), "2027-02-27")
   log(tab, "Crag", 40, 90)
@@ -211,48 +217,39 @@ test "a date that she sets after the break stays" {
   expect shown(tab, "td:nth-child(1)") == "Feb 27, 2027 | Feb 27, 2027"
 }
 
-type Move = begin | clear | add | set_date | type_note | pause | long_break
-type Moves = List<Move> where it.size <= 7
-
-// Each run begins a reading at 14:00, so that midnight can come during a pause or a break.
-test "only the reading that was half typed keeps a date from before a break, and it says so" (
-  moves: Moves,
-) {
+test "clearing the reading that was left overnight brings the date up to today" {
   set_time_limit(120s)
-  tab = open_new_area()
-  wait(5h)
-  var hours = 14, last_used = 14, day = march(1), is_begun = false, is_from_before = false
-  for i, move in [Move.begin] + moves + [Move.add] {
-    match move {
-      :begin => tab.type(field("Dip"), "{i + 1}")
-      :clear if is_begun => tab.type(field("Dip"), "")
-      :clear => continue
-      :add => {
-        log(tab, "Crag {i}", 40, 90)
-        tab.click("Export CSV")
-        expect tab.downloads().last()?.text().contains("{day},Crag {i},") == true
-      }
-      :set_date => {
-        (day, is_from_before) = (june(i + 1), false)
-        tab.type(field("Date"), "{day}")
-      }
-      :type_note => tab.type(field("Note"), "Note {i}")
-      :pause | :long_break => {
-        gap = if move == :pause { 5 } else { 7 }
-        wait(1h * gap + 10s)
-        hours += gap
-      }
-    }
-
-    today = march(1 + hours / 24)
-    if move is :begin | :clear | :add { is_begun = move == :begin }
-    if move is not (:pause | :long_break) { last_used = hours }
-    if hours - last_used >= 6 { is_from_before = true }
-    if is_from_before and not is_begun { (day, is_from_before) = (today, false) }
-
-    expect tab.value(field("Date")) == "{day}"
-    expect tab.is_visible(not_today) == (is_from_before and day != today)
-  }
+  tab = open_with_a_digit_left_overnight()
+  tab.type(field("Dip"), "")
+  expect tab.value(field("Date")) == "2027-03-02" and not tab.is_visible(not_today)
 }
 
-fn march(day: Int) -> Date { Date { year: 2027, month: 3, day } }
+test "typing the old date in again counts as setting it" {
+  set_time_limit(120s)
+  tab = open_with_a_digit_left_overnight()
+  tab.type(field("Date"), "")
+  tab.type(field("Date"), "2027-03-01")
+  log(tab, "Crag", 40, 90)
+  expect tab.value(field("Date")) == "2027-03-01" and not tab.is_visible(not_today)
+}
+
+// The page looks at the clock every five seconds, and this break ends between two looks.
+test "a break counts even if she types before the page has noticed it" {
+  set_time_limit(120s)
+  (left, date) = each(("4", "2027-03-01"), ("", "2027-03-02"))
+  tab = open_new_area()
+  wait(10h + 1s)
+  tab.type(field("Note"), "Shale")
+  tab.type(field("Dip"), left)
+  wait(6h + 1s)
+  tab.type(field("Dip"), "40")
+  expect tab.value(field("Date")) == date and tab.is_visible(not_today) == (left == "4")
+}
+
+test "the date that's shown catches up even if the focus was left in it" {
+  tab = open_new_area()
+  tab.type(field("Outcrop"), "Crag")
+  tab.type(field("Date"), "2026-06-03")
+  wait(6h + 1m)
+  expect tab.value(field("Date")) == "2027-03-01"
+}

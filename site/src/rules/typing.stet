@@ -1,0 +1,72 @@
+// The reading that's being typed, and when its date catches up. A page that's left open at camp
+// mustn't put tomorrow's readings under today's date. But nor may the date change at midnight under
+// someone who's still typing, or under a half-typed reading.
+import time { Date }
+import ./entry { Entry }
+
+// After a gap this long, it's another evening's work.
+const long_break = 6h
+
+// It's left over if it was begun before a long break, and she hasn't set its date since.
+pub type Typing { pub readonly entry: Entry, last_used: Moment, today: Date, is_left_over: Bool }
+  // Only a half-typed reading can keep a date from before a break.
+  claim if @is_left_over { @entry.is_begun() }
+
+pub fn Typing.new(now: Moment, today: Date) -> Typing {
+  Typing { entry: Entry { day: today }, last_used: now, today, is_left_over: false }
+}
+
+pub fn Typing.is_date_stale(self) -> Bool { @is_left_over and @entry.day != @today }
+
+pub fn Typing.catch_up(edit self, now: Moment, today: Date) {
+  // After a break, the date is today's or the form says that it isn't.
+  claim if now - old @last_used >= 6h { @entry.day == today or @is_date_stale() }
+  claim if now - old @last_used < 6h or (old @entry).is_begun() { @entry == old @entry }
+
+  @today = today
+  if now - @last_used < long_break { return }
+
+  if @entry.is_begun() {
+    @is_left_over = true
+  } else if @entry.day != today {
+    @entry = Entry { day: today, note: @entry.note }
+  }
+}
+
+// Adding a reading is a revision too, which empties its angles.
+pub fn Typing.revise(edit self, typed: Entry, now: Moment, today: Date) {
+  spec is_after_break = old @is_left_over or now - old @last_used >= 6h
+  spec is_same_reading = (old @entry).is_begun() and typed.is_begun()
+
+  // A date that she sets stays. Otherwise a break makes it today's, except for that one reading.
+  claim if is_after_break and typed.day == old @entry.day {
+    @entry == Entry { ..typed, day: if is_same_reading { typed.day } else { today } }
+      and @is_date_stale() == (@entry.day != today)
+  } else {
+    @entry == typed and not @is_left_over
+  }
+
+  is_date_set = typed.day != @entry.day
+
+  // She may type before the page has looked at the clock, as when a laptop has just woken.
+  @catch_up(now, today)
+  day = if is_date_set {
+    typed.day
+  } else if @is_left_over and not typed.is_begun() {
+    today
+  } else {
+    @entry.day
+  }
+
+  self = Typing {
+    entry: Entry { ..typed, day },
+    last_used: now,
+    today,
+    is_left_over: @is_left_over and typed.is_begun() and not is_date_set,
+  }
+}
+
+// The last area's outcrop is no use in another, unless a reading at it has been begun.
+pub fn Typing.leave_outcrop(edit self) {
+  if not @entry.is_begun() { @entry.outcrop = "" }
+}
