@@ -64,3 +64,13 @@ test "an export doesn't count as leaving a half-typed reading" {
   tab.click("Export CSV")
   expect tab.downloads().size == 1 and tab.browser_messages().is_empty()
 }
+
+test "an import tells names apart as the book does" {
+  tab = open_new_area()
+  start = "date,outcrop,dip,strike\n2026-06-01,"
+  for name in ["L 1 12", "Devil's Gully", "L 11 2", "Devil’s Gully"] {
+    import_file(tab, "{start}{name},30,10\n")
+  }
+
+  expect shown(tab, "td:nth-child(2)") == "L 11 2 | Devil's Gully | L 1 12"
+}

@@ -27,6 +27,16 @@ test "an area's name can't be blank or taken" {
   expect shown(tab, ".area-bar [role=tab]") == "Kestrel Ridge | North Quarry"
 }
 
+test "areas' names are told apart as outcrops' are" {
+  tab = open_tab("/")
+  start_area(tab, "Devil's 1 12")
+  tab.click("New area")
+  tab.type("Name", "Devil’s 1  12")
+  expect tab.is_disabled("Save")
+  tab.type("Name", "Devil's 11 2")
+  expect not tab.is_disabled("Save")
+}
+
 test "deleting asks first, and the examples come back only when they're asked for" {
   tab = open_tab("/")
   for (answer, left) in [

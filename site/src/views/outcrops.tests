@@ -67,3 +67,22 @@ test "three outcrops can't spare one" {
   tab.click("Outcrops")
   expect shown(tab, "td:nth-child(6)") == "Too few outcrops | Too few outcrops | Too few outcrops"
 }
+
+test "a gap between digits tells outcrops apart, and the kind of apostrophe doesn't" {
+  tab = open_new_area()
+  for (name, tally) in [
+    ("L 1 12", "1 reading at 1 outcrop"),
+    ("l1  12", "2 readings at 1 outcrop"),
+    ("L 11 2", "3 readings at 2 outcrops"),
+    ("Devil's Gully", "4 readings at 3 outcrops"),
+    ("Devil’s Gully", "5 readings at 3 outcrops"),
+    ("Stop 7", "6 readings at 4 outcrops"),
+    ("stop7", "7 readings at 4 outcrops"),
+  ] {
+    log(tab, name, 40, 90)
+    expect shown(tab, ".tally") == tally
+  }
+
+  tab.reload()
+  expect shown(tab, ".tally") == "7 readings at 4 outcrops"
+}
