@@ -15,7 +15,6 @@ The page follows its rules in each of these cases, and the first three could mis
 
 3. **Should identical readings at an outcrop count once?** The rule that repeats never narrow a margin leaves out repeating just one of an outcrop's differing readings. That can take ±5° to ±3°, and can change the verdict too. Three outcrops at 30° → 090°, and a fourth read as that and as 30° → 270°, are a fold. One more 30° → 090° at the fourth makes them a cluster. Counting it once would stop that, but would change means and axes.
 4. **Is a cluster or a fold that follows "No clear pattern" an upset?** It reads as a first answer, even if there was another before, and the trace shows "–" for that day in place of "new verdict".
-5. **Which names are one outcrop?** Spaces don't count, so "L 1 12" and "L 11 2" share a vote. Punctuation does, so "Devil's Gully" has two if it's typed with both kinds of apostrophe.
 6. **Should an import say what it left out?** It ignores other columns, even one called `notes`, and the file's note on a reading that the area already has.
 8. **Should readings be recovered if their area's saved entry is damaged?** They stay in storage, but can't be seen or exported, and the warning counts only the one entry.
 
@@ -23,6 +22,7 @@ The page follows its rules in each of these cases, and the first three could mis
 
 - It opens on a made-up example. Press **Replay** to watch a cluster stretch into a fold, get upset by the far side of the ridge, and settle.
 - Press **New area**, and log each reading by outcrop, with its dip and either its dip direction or its right-hand-rule strike. Angles are kept to the nearest degree, and a future date is refused.
+- Names that differ only in case, spaces, the kind of apostrophe (' ‘ ’) or characters that can't be seen are one outcrop. But a gap between two digits counts, however wide it is, so "L 1 12" isn't "L 11 2". That goes for saved books, imports and areas' names too. Two saved areas whose names have come to match both stay.
 - After six idle hours, the form's date becomes today's. A half-typed reading, which is one with something in either angle, keeps its date, and the form says so if that isn't today's. Once that reading is added, or both its angles are emptied, the date becomes today's. If she has changed the date herself since the break, it stays, and the warning goes.
 - Pick a day in the trace to see the book as it stood that night. Click a point to pick out its outcrop, and drag the sketch to turn it.
 - The tables correct or delete a reading, and show what the answer would be without each outcrop.
@@ -67,7 +67,7 @@ The tensor is worked out in whole millionths, so that rules about it can be prov
 |-|-|-|
 | Directions on either side of north average to north. | If each outcrop has a twin whose readings mirror its own across north, the area's tensor has no lean to east or west. An outcrop may be its own twin. If every layer dips within 45° of north, the tensor doesn't lean south, and has no more weight east to west than north to south. | The mean that's read from it is 000°, for mirrored areas with leans up to 44°. A mirrored fold's axis trends 000°. |
 | A vertical layer is the same from either side. | Both ways of writing it have exactly the same pole, and give the same verdict and margin. | It gets the same point, and an import takes both for one reading. |
-| Each outcrop carries equal weight. | Each reading is gathered once, under its own outcrop, both for the tables and for each night's verdict. The verdict sees only each outcrop's average. The order of the outcrops doesn't change the area's tensor, and one of n can move an entry of it by at most 2/n, give or take rounding. | Names that differ only in case, spaces of any kind or characters that can't be seen are one outcrop. The order of the outcrops doesn't change a margin. |
+| Each outcrop carries equal weight. | Each reading is gathered once, under its own outcrop, both for the tables and for each night's verdict. The verdict sees only each outcrop's average. The order of the outcrops doesn't change the area's tensor, and one of n can move an entry of it by at most 2/n, give or take rounding. | Which names are one outcrop. The order of the outcrops doesn't change a margin. |
 | Measuring the same layer again never narrows a margin. | A night has exactly the verdict and margin of an earlier one, if all the readings since are repeats. That covers all of an outcrop's readings taken again, and an outcrop whose readings are all one layer. It leaves out question 3 above. | The same holds of repeats that are logged under an earlier day. |
 | No fold axis is given for a single tight cluster. | If no two readings differ by more than 20°, the verdict is never a fold, on any night, or in the table's answer without an outcrop. Three or more outcrops whose poles are tight are always a cluster. | Real folds are found, with their axes. The plot and the sketch draw no axis for a cluster. |
 | The verdict is the one in the table above. | Given the tensor's eigenvalues and the angles that they stand for, it follows that table, and takes its mean or axis from that tensor. The answer without an outcrop is the verdict on the others. | 4,186 areas of four outcrops, on both sides of every threshold, get the verdict that a separate model gives. |

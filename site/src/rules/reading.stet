@@ -8,12 +8,20 @@ import ./layer { Layer }
 pub data Reading { day: Date, outcrop: Text, layer: Layer, note: Text = "" }
 Reading is Json
 
-// Names that differ only in case, spacing or characters that can't be seen are one place. Otherwise
-// a slip in typing or pasting would give an outcrop a second vote.
+// Names that differ only in case, spacing, the kind of apostrophe or characters that can't be seen
+// are one place. Otherwise a slip in typing or pasting would give an outcrop a second vote. But a
+// gap between two digits counts, since "L 1 12" isn't "L 11 2".
 pub fn key_of(name: Str) -> Text {
-  var key = ""
+  var key = "", follows_digit = false, follows_gap = false
   for letter in unicode.name_key(name).chars {
-    if not (letter.is_space() or unicode.is_default_ignorable(letter)) { key.push_char(letter) }
+    if letter.is_space() {
+      follows_gap = true
+    } else if not unicode.is_default_ignorable(letter) {
+      is_digit = unicode.is_digit(letter)
+      if follows_digit and follows_gap and is_digit { key.push(' ') }
+      key.push_char(if letter is '‘' | '’' { '\'' } else { letter })
+      (follows_digit, follows_gap) = (is_digit, false)
+    }
   }
 
   key
