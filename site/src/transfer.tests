@@ -74,3 +74,17 @@ test "an import tells names apart as the book does" {
 
   expect shown(tab, "td:nth-child(2)") == "L 11 2 | Devil's Gully | L 1 12"
 }
+
+test "a column of notes is read, and the message names the column that's left out" {
+  tab = open_new_area()
+  start = "date,outcrop,dip,dip direction,notes,lithology\n2026-06-01,A,40,90"
+  import_file(tab, "{start},slumped?,shale\n")
+  expect shown(tab, "td:nth-child(6)") == "slumped?"
+  expect tab.is_visible("Added 1 reading to Glen. The column “lithology” was left out.")
+
+  import_file(tab, "{start},in place,shale\n")
+  expect shown(tab, "td:nth-child(6)") == "slumped?"
+  expect tab.is_visible(
+    "Added 0 readings to Glen. It already had 1. The column “lithology” was left out."
+  )
+}
