@@ -88,3 +88,27 @@ test "a column of notes is read, and the message names the column that's left ou
     "Added 0 readings to Glen. It already had 1. The column “lithology” was left out."
   )
 }
+
+// Every combination of these follows the four columns that a file needs.
+const other_headings: List<Text> = ["Note", " NOTES", "strike", "Rock_Type", " "]
+
+test "each column of a file is read, or named as it's headed, unless its heading is blank" {
+  set_time_limit(120s)
+  tab = open_new_area()
+  for choice in 0..1 << other_headings.size {
+    var headings = List<Text>()
+    for i, heading in other_headings {
+      if (choice >> i) % 2 == 1 { headings.push(heading) }
+    }
+
+    header = ["date,outcrop,dip,dip direction"] + headings
+    row = ["2026-06-01,Crag {choice},40,90"] + headings.map(it => "From {it.trim()}")
+    import_file(tab, "{header.join(",")}\n{row.join(",")}\n")
+
+    source = headings.first_where(it => it == "Note" or it == " NOTES")
+    expect tab.texts(css("td"))[5] == (source.map(it => "From {it.trim()}") else "")
+    named = shown(tab, ".toast").split_text("“").list()[1..].map(it => Text(it.cut_text("”").0))
+    expect named == headings.filter(it => it != source and it != " ").map(it => Text(it.trim()))
+    tab.click("Undo")
+  }
+}
