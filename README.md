@@ -15,7 +15,6 @@ The page follows its rules in each of these cases, and the first three could mis
 
 3. **Should identical readings at an outcrop count once?** The rule that repeats never narrow a margin leaves out repeating just one of an outcrop's differing readings. That can take ±5° to ±3°, and can change the verdict too. Three outcrops at 30° → 090°, and a fourth read as that and as 30° → 270°, are a fold. One more 30° → 090° at the fourth makes them a cluster. Counting it once would stop that, but would change means and axes.
 4. **Is a cluster or a fold that follows "No clear pattern" an upset?** It reads as a first answer, even if there was another before, and the trace shows "–" for that day in place of "new verdict".
-6. **Should an import say what it left out?** It ignores other columns, even one called `notes`, and the file's note on a reading that the area already has.
 8. **Should readings be recovered if their area's saved entry is damaged?** They stay in storage, but can't be seen or exported, and the warning counts only the one entry.
 
 ## Using it
@@ -28,7 +27,7 @@ The page follows its rules in each of these cases, and the first three could mis
 - The tables correct or delete a reading, and show what the answer would be without each outcrop.
 - The browser asks before a reload or a closed tab loses a half-typed reading or correction. A phone may not.
 - Each tab has its own area and notation. A correction saves only the fields that it changed, so it keeps another tab's. If both change the same field, the later one wins.
-- Readings are kept only in your browser, so use **Export CSV** for a backup. **Import CSV** takes the columns `date`, `outcrop`, `dip`, `dip direction` or `strike`, and optionally `note`. It skips readings that the area already has, and takes nothing from a file with a bad line.
+- Readings are kept only in your browser, so use **Export CSV** for a backup. **Import CSV** takes the columns `date`, `outcrop`, `dip`, `dip direction` or `strike`, and optionally `note`. It reads `notes` as `note`, unless the file has both. Its message names each other column that it left out, except one with a blank heading. That includes `strike` in a file that has `dip direction` too. It skips readings that the area already has, which keep their own notes, and takes nothing from a file with a bad line.
 
 ## How it decides
 

@@ -18,5 +18,5 @@ pub fn Example.readings(self) -> List<Reading> {
   }
 
   end_of_season = Date { year: 2026, month: 6, day: 30 }
-  sheet.read(text, end_of_season) catch _ { panic("an example can't be read") }
+  sheet.read(text, end_of_season).readings catch _ { panic("an example can't be read") }
 }

@@ -2,7 +2,10 @@
 import csv
 import time { Date }
 import ./entry { Entry, Notation }
-import ./reading { Reading }
+import ./reading { Reading, key_of }
+
+// `left_out` has the headings of the columns that weren't read, unless they're blank.
+pub data Contents { readings: List<Reading>, left_out: List<Text> }
 
 pub data Unreadable { message: Text }
 
@@ -18,17 +21,23 @@ pub fn write(readings: [Reading]) -> Text {
 }
 
 // One bad line fails the whole file, so that nothing is left out unnoticed.
-pub fn read(text: Str, today: Date) -> List<Reading> fails Unreadable {
+pub fn read(text: Str, today: Date) -> Contents fails Unreadable {
   read_rows(text, today) catch csv.ParseError(error) {
     fail Unreadable { message: "Line {error.line}: {error.kind.message()}." }
   }
 }
 
-fn read_rows(text: Str, today: Date) -> List<Reading> {
+fn read_rows(text: Str, today: Date) -> Contents {
   // Only the header is a safe guide, since names and notes can have any punctuation in them.
   (header, _) = text.trim().cut('\n')
   var rows = csv.named_reader(text, csv.guess_separator(header))
-  rows.rename_columns(name => name.trim().lower_ascii().replace("_", " "))
+  headings = copy rows.names
+  has_note = headings.any(heading => column_of(heading) == "note")
+  rows.rename_columns(heading => {
+    column = column_of(heading)
+    if column == "notes" and not has_note { "note" } else { column }
+  })
+
   notation = notation_of(rows.names) else fail Unreadable {
     message: "The first line has to name these columns: date, outcrop, dip, and dip direction or strike.",
   }
@@ -40,8 +49,16 @@ fn read_rows(text: Str, today: Date) -> List<Reading> {
     })
   }
 
-  readings
+  used: List<Text> = ["date", "outcrop", "dip", notation.label.lower_ascii(), "note"]
+  var left_out = List<Text>()
+  for i, heading in headings {
+    if not (used.has(rows.names[i]) or key_of(heading).is_empty()) { left_out.push(heading.trim()) }
+  }
+
+  Contents { readings, left_out }
 }
+
+fn column_of(heading: Str) -> Text { heading.trim().lower_ascii().replace("_", " ") }
 
 fn notation_of(columns: [Text]) -> Notation? {
   if not (columns.has("date") and columns.has("outcrop") and columns.has("dip")) { return none }

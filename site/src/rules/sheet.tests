@@ -7,17 +7,18 @@ test "what's written is read back" (lines: List<(Text, Layer, Text)>) {
     Reading { day: june(1), outcrop: unicode.trim("{name}1"), layer, note: unicode.trim(note) }
   })
 
-  expect read(write(readings), june(1)) == readings
+  expect read(write(readings), june(1)) == Contents { readings, left_out: [] }
 }
 
 test "tabs in a name aren't taken for the separator" {
   readings = [taken(1, "a\t\n\t\n\t1", 0, 0)]
-  expect read(write(readings), june(1)) == readings
+  expect read(write(readings), june(1)) == Contents { readings, left_out: [] }
 }
 
 test "a sheet may have strikes, semicolons, and its columns in any order" {
   text = "Strike;Dip;Rock;Outcrop;Date\n300;34,6;shale;Crag;2026-06-02\n"
-  expect read(text, june(9)) == [taken(2, "Crag", 35, 30)]
+  expect read(text, june(9))
+    == Contents { readings: [taken(2, "Crag", 35, 30)], left_out: ["Rock"] }
 }
 
 test "a bad sheet is refused, with the line that's wrong" {

@@ -55,7 +55,8 @@ fn text_of(topic: Topic) -> Text {
       They're kept in this browser alone, to the nearest degree, so export a copy now and then. A
       CSV file to import needs the columns date (as 2026-06-21), outcrop, dip, and either dip
       direction or strike. A strike follows the right-hand rule: face along it, and the layer dips
-      to your right.
+      to your right. A column called note or notes is read too, and the page names any others that
+      it left out.
       """
   }
 }
