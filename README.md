@@ -9,14 +9,6 @@ It's a web page with no server, written in Stet. Stet's pages are experimental, 
     stet prove
     stet release        # writes the site to site/dist
 
-## Open questions
-
-The page follows its rules in each of these cases, and the first three could mislead a geologist. They're for the owner to decide before a release.
-
-3. **Should identical readings at an outcrop count once?** The rule that repeats never narrow a margin leaves out repeating just one of an outcrop's differing readings. That can take ±5° to ±3°, and can change the verdict too. Three outcrops at 30° → 090°, and a fourth read as that and as 30° → 270°, are a fold. One more 30° → 090° at the fourth makes them a cluster. Counting it once would stop that, but would change means and axes.
-4. **Is a cluster or a fold that follows "No clear pattern" an upset?** It reads as a first answer, even if there was another before, and the trace shows "–" for that day in place of "new verdict".
-8. **Should readings be recovered if their area's saved entry is damaged?** They stay in storage, but can't be seen or exported, and the warning counts only the one entry.
-
 ## Using it
 
 - It opens on a made-up example. Press **Replay** to watch a cluster stretch into a fold, get upset by the far side of the ridge, and settle.
@@ -28,10 +20,11 @@ The page follows its rules in each of these cases, and the first three could mis
 - The browser asks before a reload or a closed tab loses a half-typed reading or correction. A phone may not.
 - Each tab has its own area and notation. A correction saves only the fields that it changed, so it keeps another tab's. If both change the same field, the later one wins.
 - Readings are kept only in your browser, so use **Export CSV** for a backup. **Import CSV** takes the columns `date`, `outcrop`, `dip`, `dip direction` or `strike`, and optionally `note`. It reads `notes` as `note`, unless the file has both. Its message names each other column that it left out, except one with a blank heading. That includes `strike` in a file that has `dip direction` too. It skips readings that the area already has, which keep their own notes, and takes nothing from a file with a bad line.
+- If an area's saved entry is damaged, its readings aren't recovered. They can't be seen or exported, and the page's warning counts only that one entry.
 
 ## How it decides
 
-Each layer is plotted as its pole, on a lower-hemisphere, equal-area net. The poles are averaged into an orientation tensor, first within each outcrop and then across outcrops. Its first eigenvector is a cluster's mean, and its last is a fold's axis. The brief gives no thresholds, so these are the page's own, and the first row that fits wins.
+Each layer is plotted as its pole, on a lower-hemisphere, equal-area net. The poles are averaged into an orientation tensor, first within each outcrop and then across outcrops. Every reading counts in its outcrop's mean, identical or not, so repeating one of an outcrop's differing readings can change a margin or a verdict. The tensor's first eigenvector is a cluster's mean, and its last is a fold's axis. The brief gives no thresholds, so these are the page's own, and the first row that fits wins.
 
 | Verdict | When |
 |-|-|
@@ -41,7 +34,7 @@ Each layer is plotted as its pole, on a lower-hemisphere, equal-area net. The po
 | One cluster | K is 1 or more, and the poles are typically within 30° of their mean. |
 | No clear pattern | Otherwise. |
 
-An answer has **settled** once it has stayed within 3° of where it is now through three days that each added an outcrop. A day that moves it by 8° or more, or changes the verdict, **upsets** it. Moves are measured to a tenth of a degree. A cluster or a fold that follows a night with neither is a first answer.
+An answer has **settled** once it has stayed within 3° of where it is now through three days that each added an outcrop. A day that moves it by 8° or more, or changes the verdict, **upsets** it. Moves are measured to a tenth of a degree. A cluster or a fold that follows "No clear pattern" or "Too few outcrops" is a first answer, even if there was another before.
 
 While leaving out some one outcrop would make that night's fold one cluster, the standing is **Rests on one outcrop** wherever it would be "Settling" or "Settled". The other standings stay. Once the fold can spare any one outcrop, the days count as usual, including those already passed.
 
@@ -67,7 +60,7 @@ The tensor is worked out in whole millionths, so that rules about it can be prov
 | Directions on either side of north average to north. | If each outcrop has a twin whose readings mirror its own across north, the area's tensor has no lean to east or west. An outcrop may be its own twin. If every layer dips within 45° of north, the tensor doesn't lean south, and has no more weight east to west than north to south. | The mean that's read from it is 000°, for mirrored areas with leans up to 44°. A mirrored fold's axis trends 000°. |
 | A vertical layer is the same from either side. | Both ways of writing it have exactly the same pole, and give the same verdict and margin. | It gets the same point, and an import takes both for one reading. |
 | Each outcrop carries equal weight. | Each reading is gathered once, under its own outcrop, both for the tables and for each night's verdict. The verdict sees only each outcrop's average. The order of the outcrops doesn't change the area's tensor, and one of n can move an entry of it by at most 2/n, give or take rounding. | Which names are one outcrop. The order of the outcrops doesn't change a margin. |
-| Measuring the same layer again never narrows a margin. | A night has exactly the verdict and margin of an earlier one, if all the readings since are repeats. That covers all of an outcrop's readings taken again, and an outcrop whose readings are all one layer. It leaves out question 3 above. | The same holds of repeats that are logged under an earlier day. |
+| Measuring the same layer again never narrows a margin. | A night has exactly the verdict and margin of an earlier one, if all the readings since are repeats. That covers all of an outcrop's readings taken again, and an outcrop whose readings are all one layer. It leaves out repeating just one of an outcrop's differing readings. | The same holds of repeats that are logged under an earlier day. |
 | No fold axis is given for a single tight cluster. | If no two readings differ by more than 20°, the verdict is never a fold, on any night, or in the table's answer without an outcrop. Three or more outcrops whose poles are tight are always a cluster. | Real folds are found, with their axes. The plot and the sketch draw no axis for a cluster. |
 | The verdict is the one in the table above. | Given the tensor's eigenvalues and the angles that they stand for, it follows that table, and takes its mean or axis from that tensor. The answer without an outcrop is the verdict on the others. | 4,186 areas of four outcrops, on both sides of every threshold, get the verdict that a separate model gives. |
 | The trace shows the answer as it stood each night. | Each day with a reading has one night, in order. Its verdict and its counts of readings and new outcrops come from just the readings up to then. It doesn't fit just when an outcrop measured that day is a stray that night, and wasn't one the night before. | Finding the strays, which is compared with a separate model on drawn seasons. After every event in a page test, the verdict that's shown is checked against the outcrops that are shown. |

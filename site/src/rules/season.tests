@@ -80,6 +80,12 @@ test "a change of kind is an upset, even if the direction is the same" {
   expect standing_of([fold, fold, fold, fold, other], []) == :upset
 }
 
+test "an answer that follows no clear pattern is a first answer" {
+  fold = fold_night(40.0)
+  nights = [fold, Night { ..fold, verdict: :scatter }, fold]
+  expect effect_of(nights, 2) == :first_answer and standing_of(nights, []) == :untested
+}
+
 test "each night is judged on the readings up to then, in whatever order they were entered" (
   lines: List<Line>,
 ) {
@@ -207,7 +213,7 @@ test "nor does measuring an outcrop's one layer again, from either side if it's 
   expect last_verdict(readings + again) == last_verdict(readings)
 }
 
-// This is README.md's open question, and not a rule.
+// Every reading counts in its outcrop's mean, identical or not.
 test "repeating just one of an outcrop's differing readings moves its mean, and so the margin" {
   readings = [
     taken(1, "A", 30, 90), taken(1, "B", 30, 90), taken(1, "C", 30, 90), taken(1, "C", 40, 90),

@@ -29,7 +29,8 @@ fn text_of(topic: Topic) -> Text {
       Ten readings at an easy roadside count as much as one on a far ridge. That's why the points
       from a well-measured outcrop are smaller. Click a point to see the rest of its outcrop. If a
       fold is exposed in one cliff, give each place on it a name of its own. Capitals, the kind of
-      apostrophe and spaces make no difference to a name, except for a gap between two digits.
+      apostrophe and spaces make no difference to a name, except for a gap between two digits. Every
+      reading counts in its own outcrop's mean, even one that's the same as another.
       """
     :settling => """
       The answer has settled once it has stayed within 3° through 3 days that each added a new
