@@ -89,5 +89,7 @@ pub fn is_stray(outcrop: Outcrop, answer: Verdict) -> Bool {
 // One slumped block or slip of the pen can stretch a cluster into an arc. These are the outcrops
 // without any one of which there would be just a cluster.
 pub fn keystones(influences: [Influence]) -> List<Text> {
+  claim result.is_empty() == every row in influences { row.without is not :cluster(_) }
+
   influences.filter(it => it.without is :cluster(_)).map(it => it.outcrop.name)
 }

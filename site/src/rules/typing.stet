@@ -23,6 +23,10 @@ pub fn Typing.catch_up(edit self, now: Moment, today: Date) {
   claim if now - old @last_used >= 6h { @entry.day == today or @is_date_stale() }
   claim if now - old @last_used < 6h or (old @entry).is_begun() { @entry == old @entry }
 
+  // Looking at the clock neither ends a break nor forgets one.
+  claim @last_used == old @last_used
+  claim @is_left_over == ((old @entry).is_begun() and (old @is_left_over or now - @last_used >= 6h))
+
   @today = today
   if now - @last_used < long_break { return }
 
@@ -45,6 +49,8 @@ pub fn Typing.revise(edit self, typed: Entry, now: Moment, today: Date) {
   } else {
     @entry == typed and not @is_left_over
   }
+
+  claim @last_used == now
 
   is_date_set = typed.day != @entry.day
 
