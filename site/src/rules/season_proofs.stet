@@ -194,14 +194,12 @@ proof fn fitting_goes_by_place(night: Night, earlier: [Reading], fresh: [Reading
         and is_stray_in(so_far, place)
         and not is_stray_in(earlier, place))
   } by {
-    prove is_stray_in(so_far, place) == is_stray(outcrops[i], judge(outcrops))
     prove is_stray_in(earlier, place) == (i < known.size and is_stray(known[i], judge(known)))
     prove places_in(fresh).has(place)
       == (i >= known.size or outcrops[i].layers.size > known[i].layers.size)
   }
 
   prove night.fits == not any i in 0..outcrops.size { becomes_a_stray(outcrops, known, i) }
-  prove every place in places_in(fresh) { places.has(place) }
 }
 
 proof fn old_places_come_first(earlier: [Reading], fresh: [Reading]) {
