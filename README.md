@@ -40,7 +40,8 @@ While leaving out some one outcrop would make that night's fold one cluster, the
 
 On any night, an outcrop is a **stray** if its readings average 31° or more off the mean or the arc, or if any one of them is 45° or more off. Both are taken to the nearest degree. With neither a cluster nor a fold, there are no strays. A day **doesn't fit** if an outcrop measured that day, new or old, is a stray that night and wasn't one the night before. So going back to a known stray doesn't restart the count.
 
-- The trace marks such a day with the words "doesn't fit", and it stays marked whatever later days show.
+- An outcrop can also become a stray because the answer has moved, on a day when it wasn't measured. It's named, but doesn't stop that day from fitting.
+- The trace marks a day that doesn't fit with the words "doesn't fit", and it stays marked whatever later days show.
 - Only days after the last one that didn't fit count toward settling. So if that day is followed only by visits to old outcrops, a steady answer reads "Not tested yet".
 - On such a night the standing is "New ground doesn't fit". "Upset", "Still moving" and a first answer's "Not tested yet" come first.
 - The finding names the strays of the night that's shown, even once it has settled again, and suggests checking for a slip of the pen. It names up to three of each sort, and counts the rest. One that's of both sorts is named for its average.
@@ -65,7 +66,7 @@ The tensor is worked out in whole millionths, so that rules about it can be prov
 | The verdict is the one in the table above. | Given the tensor's eigenvalues and the angles that they stand for, it follows that table, and takes its mean or axis from that tensor. The answer without an outcrop is the verdict on the others. | 4,186 areas of four outcrops, on both sides of every threshold, get the verdict that a separate model gives. |
 | The trace shows the answer as it stood each night. | Each day with a reading has one night, in order. Its verdict and its counts of readings and new outcrops come from just the readings up to then. It doesn't fit just when an outcrop measured that day is a stray that night, and wasn't one the night before. | Finding the strays, which is compared with a separate model on drawn seasons. After every event in a page test, the verdict that's shown is checked against the outcrops that are shown. |
 | Nothing is called settled too soon. | It takes three days with new outcrops, through which every answer was of the same kind as the latest, and within 3° of it. Three days with new outcrops have to follow the last day that didn't fit. A fold is neither settled nor settling while leaving out one outcrop would make it a cluster. Once all three are met, it does settle. | Measuring the angle between two answers, the number of days that's shown, and the other standings. That the page asks this of the shown night's outcrops, and only for a fold. |
-| Only a half-typed reading keeps a date from before a break. | Six hours after the draft was last changed, its date becomes today's. If a reading is half typed, it stays as it is, and its date is marked as stale if that isn't today's. The date then becomes today's once its angles are emptied, unless she has changed it. | That the page looks at the clock, shows the warning, and saves each reading under the date that's shown. |
+| Only a half-typed reading keeps a date from before a break. | Once nothing has been typed or added for six hours, the form's date becomes today's. A half-typed reading stays as it is, and is due a warning if its date isn't today's. The date becomes today's once its angles are emptied, unless she has changed it. | That the page looks at the clock, shows the warning, and saves each reading under the date that's shown. |
 | An import skips only what the area already has. | It adds just enough that the area has each reading as often as it or the file had it, whichever is more. Among readings that differ only in their notes, it adds none whose note the area already has as often as the file does. | Two readings are the same if their day, outcrop and layer are. A backup brings back just what has been deleted since. Reading the file, and saving what's added. |
 | An area is deleted only after a yes. | `book.delete_area` runs only after a question has been accepted. | The question is about that area, and just its readings are deleted. Nothing is deleted if another tab has added or corrected one since the question was asked. |
 
