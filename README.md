@@ -1,6 +1,6 @@
 # Rock Tilt Field Book
 
-A geologist's daily log of rock layer angles. Each reading becomes a point on a stereonet. The page says whether an area's points form one cluster or the arc of a fold, estimates the fold's axis, and traces day by day whether new ground is still changing that answer.
+A geologist's daily log of rock layer angles. Each reading becomes a point on a stereonet. The page says whether an area's points form one cluster or the arc of a fold, estimates the fold's axis, and traces day by day whether new ground is still changing that answer. Outcrops that have positions go on a map, which shows where the fold's hinge is, and whether it's an arch or a trough.
 
 It's a web page with no server, written in Stet. Stet's pages are experimental, and this one has been tried only in Chromium.
 
@@ -19,8 +19,33 @@ It's a web page with no server, written in Stet. Stet's pages are experimental, 
 - The tables correct or delete a reading, and show what the answer would be without each outcrop.
 - The browser asks before a reload or a closed tab loses a half-typed reading or correction. A phone may not.
 - Each tab has its own area and notation. A correction saves only the fields that it changed, so it keeps another tab's. If both change the same field, the later one wins.
-- Readings are kept only in your browser, so use **Export CSV** for a backup. **Import CSV** takes the columns `date`, `outcrop`, `dip`, `dip direction` or `strike`, and optionally `note`. It reads `notes` as `note`, unless the file has both. Its message names each other column that it left out, except one with a blank heading. That includes `strike` in a file that has `dip direction` too. It skips readings that the area already has, which keep their own notes, and takes nothing from a file with a bad line.
+- Readings are kept only in your browser, so use **Export CSV** for a backup. **Import CSV** takes the columns `date`, `outcrop`, `dip`, `dip direction` or `strike`, and optionally `note`, `easting` and `northing`. It reads `notes` as `note`, unless the file has both. Its message names each other column that it left out, except one with a blank heading. That includes `strike` in a file that has `dip direction` too. It skips readings that the area already has, which keep their own notes, and takes nothing from a file with a bad line.
 - If an area's saved entry is damaged, its readings aren't recovered. They can't be seen or exported, and the page's warning counts only that one entry.
+
+## Positions and the map
+
+An outcrop may have one position in its area, which holds on every night. It's an easting and a northing, each rounded to whole metres and within ±99,999,999. Half a position is refused. Positions never change a verdict, mean, axis, margin or standing.
+
+- The form takes a position with a reading, and shows a known outcrop's. Typing another moves the outcrop, and leaving it blank changes nothing.
+- A position that's typed belongs to the outcrop and the area that the form had then. It's set aside while the form has any other, even if she's only mending the name. One that's typed before any name goes with the name that she then gives.
+- Commas that group digits in threes are thousands, so "500,000" is 500000. Any other comma is a decimal mark, and so is every comma in a file whose columns are split by semicolons.
+- The table of outcrops shows, sets and clears a position.
+- A position is deleted with its outcrop's last reading, and Undo brings it back, unless the outcrop has been given another since. Correcting that reading's outcrop takes the position along, unless the other outcrop has one.
+- An export has an outcrop's position on each of its lines. On import, a bad position is a bad line. An outcrop without a position gets the file's first for it, even from a skipped reading, and no outcrop is moved. The message counts the outcrops placed, and those that any line puts somewhere other than where they end up. Undo takes back what was placed, except a position that she has changed since.
+- A book that was saved before there were positions opens with none, and so do the examples in it.
+
+The map shows the chosen night, with north up and one scale both ways. Each placed outcrop has a strike-and-dip symbol for its mean layer, those measured that day stand out, and the unplaced ones are counted. Strays are marked on the map and the net, and picking an outcrop on either picks it on both.
+
+**Hinges** are sought only for a fold that plunges under 60°. The axis, each mean layer and each apparent dip are taken to the nearest degree.
+
+1. Look along the axis's trend. A placed outcrop dips left or right if its mean layer's apparent dip, square to the trend, is 10° to 80°. The others are left out, as are vertical layers and strays.
+2. They're ordered by distance across the trend. Each that's under 1 m across from one dipping the other way is left out.
+3. Then, all at once, each that has no neighbour dipping its way is left out. It may be a slump.
+4. Between remaining neighbours that dip opposite ways lies a hinge: an arch if they dip apart, and a trough if together.
+
+The map draws each hinge along the trend, midway between the two, and shades the gap. The finding lists the first three from the left, and counts the rest. For a fold without one, it says what's lacking. With exactly one hinge the sketch shows that kind, and otherwise it offers both.
+
+**The limits.** The ground is taken as level, and grid north as the compass's north. Latitude and longitude aren't read, so give metres on a grid. An overturned or leaning fold may show no hinge, or too many.
 
 ## How it decides
 
@@ -50,7 +75,7 @@ On any night, an outcrop is a **stray** if its readings average 31° or more off
 
 A cluster's margin is Fisher's α95: cos α = 1 − (n − R) / R × (20^(1/(n−1)) − 1). Here n counts outcrops, and R is the length of the sum of their mean poles, each of unit length and taken at the end nearer the cluster's mean. It's never under 2°, a compass's own error, nor over 90°. It assumes a round cluster, for which it covers the truth about 95 times in 100.
 
-A fold's 95% margin is approximate, and assumes a cylindrical fold and independent outcrops. Both margins are rounded up. Dips alone can't tell an arch from a trough, so the sketch offers both, and is only an illustration.
+A fold's 95% margin is approximate, and assumes a cylindrical fold and independent outcrops. Both margins are rounded up. Dips alone can't tell an arch from a trough, which takes positions. The sketch is only an illustration.
 
 ## The rules that it keeps
 
