@@ -55,8 +55,8 @@ h2 { font-family: var(--font-heading); font-size: 1.3rem; }
 .receipt { min-height: 1lh; overflow-wrap: anywhere; }
 .example-note { padding-top: 0.7rem; border-top: 1px solid var(--border); }
 .log-form .date-field p { margin-top: 0.3rem; font-weight: 600; }
-.angles { display: grid; grid-template-columns: 1fr 1fr; gap: 0.7rem; }
-.angles input { width: 100%; min-width: 0; }
+.angles, .coordinates { display: grid; grid-template-columns: 1fr 1fr; gap: 0.7rem; }
+.angles input, .coordinates input { width: 100%; min-width: 0; }
 
 .ledger { padding: 0.4rem 1.1rem 1rem; }
 .ledger [role="tabpanel"] { margin-top: 0.8rem; }

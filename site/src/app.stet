@@ -15,7 +15,7 @@ import ./views/sketch { Sketch }
 import ./views/stereonet { Stereonet }
 import ./views/trace { Trace }
 
-claim before book.delete_area(_, _) { dialog.confirm returned true }
+claim before book.delete_area(_, _, _) { dialog.confirm returned true }
 
 view Page() {
   <div class="book">
@@ -70,7 +70,7 @@ view Spread(area: Area) {
     <LogForm area={area}/>
     if not viewing.log.is_empty() {
       <Trace/>
-      <Ledger/>
+      <Ledger area={area}/>
     }
   </main>
 }

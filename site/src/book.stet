@@ -1,8 +1,9 @@
-// The areas and their readings, which are saved in the browser.
+// The areas, their readings and their outcrops' positions, which are saved in the browser.
 import json { Json }
 import page
 import storage
 import ./examples/examples { Example }
+import ./rules/position { Position, Positions }
 import ./rules/reading { Reading }
 
 // `serial` keeps areas and readings in the order in which they were added.
@@ -12,12 +13,21 @@ Area is Json
 pub data Logged { key id: Text, serial: Int, area_id: Text, reading: Reading }
 Logged is Json
 
+// `place` is the key of the outcrop's name, so a change to `key_of` has to bring these along.
+data Placed { area_id: Text, place: Text, position: Position }
+Placed is Json
+
 live saved_areas = storage.records<Area>("areas")
 live saved_readings = storage.records<Logged>("readings")
+live saved_positions = storage.records<Placed>("positions")
 live has_had_examples = storage.slot("has had examples", false)
 
-pub live is_loading = @saved_areas.is_loading or @saved_readings.is_loading
-pub live unreadable_count = @saved_areas.unreadable.size + @saved_readings.unreadable.size
+pub live is_loading =
+  @saved_areas.is_loading or @saved_readings.is_loading or @saved_positions.is_loading
+
+pub live unreadable_count =
+  @saved_areas.unreadable.size + @saved_readings.unreadable.size + @saved_positions.unreadable.size
+
 pub live areas = @saved_areas.all.values().sorted_by(area => area.serial)
 pub live log = @saved_readings.all.values().sorted_by(it => (it.reading.day, it.serial))
 
@@ -54,14 +64,19 @@ pub fn add_area(name: Str) -> Text {
 
 pub fn rename_area(id: Str, name: Str) { @saved_areas.change(id, area => area.name = name) }
 
-// Returns false, and deletes nothing, if the area has a reading that isn't among those agreed to.
-pub fn delete_area(id: Str, agreed: Set<Logged>) -> Bool {
+pub type Holding = readings | positions
+
+// If the area holds anything that isn't among what was agreed to, this says what, and deletes
+// nothing.
+pub fn delete_area(id: Str, agreed: Set<Logged>, agreed_positions: Positions) -> Holding? {
   doomed = logged_in(id)
-  if not doomed.all(it => agreed.has(it)) { return false }
+  if not doomed.all(it => agreed.has(it)) { return :readings }
+  if positions_in(id).any((place, at) => agreed_positions.get(place) != at) { return :positions }
 
   for logged in doomed { @saved_readings.remove(logged.id) }
+  for placed in placed_in(id) { unplace(id, placed.place) }
   @saved_areas.remove(id)
-  true
+  none
 }
 
 pub fn logged_in(area_id: Str) -> List<Logged> { @log.filter(it => it.area_id == area_id) }
@@ -101,3 +116,34 @@ pub fn correct_reading(opened: Logged, corrected: Reading) {
 pub fn restore_reading(deleted: Logged) {
   if not @saved_readings.all.has(deleted.id) { put(deleted) }
 }
+
+// An outcrop with no readings has no position, even if one is saved, as when its reading is
+// damaged.
+pub fn positions_in(area_id: Str) -> Positions {
+  visited = places_in(area_id)
+  Map.of(placed_in(area_id).filter(it => visited.has(it.place)), it => (it.place, it.position))
+}
+
+// Leaves out any outcrop that has no readings, which another tab may have deleted meanwhile.
+pub fn set_positions(area_id: Str, positions: Positions) {
+  visited = places_in(area_id)
+  for place, at in positions {
+    if not visited.has(place) { continue }
+    @saved_positions.set(position_id(area_id, place), Placed { area_id, place, position: at })
+  }
+}
+
+pub fn set_position(area_id: Str, place: Str, at: Position) {
+  set_positions(area_id, Map.of_pairs([(Text(place), at)]))
+}
+
+pub fn unplace(area_id: Str, place: Str) { @saved_positions.remove(position_id(area_id, place)) }
+
+fn places_in(area_id: Str) -> Set<Text> { Set.of(readings_in(area_id).map(it => it.place())) }
+
+fn placed_in(area_id: Str) -> List<Placed> {
+  @saved_positions.all.values().filter(it => it.area_id == area_id)
+}
+
+// An outcrop has one id, so two tabs can't give it two positions.
+fn position_id(area_id: Str, place: Str) -> Text { "{area_id} {place}" }

@@ -33,3 +33,23 @@ pub fn import_file(tab: BrowserTab, bytes: [u8]) {
 pub fn position(tab: BrowserTab, circle: Str) -> Text {
   ["cx", "cy"].map(name => tab.attribute(css(circle), name) else "?").join(",")
 }
+
+pub fn open_position(tab: BrowserTab, outcrop: Str) {
+  tab.click("Outcrops")
+  tab.click(css("[aria-label$='the position of {outcrop}']"))
+}
+
+pub fn place(tab: BrowserTab, outcrop: Str, easting: Str, northing: Str) {
+  open_position(tab, outcrop)
+  tab.type(css("#outcrop-easting"), easting)
+  tab.type(css("#outcrop-northing"), northing)
+  tab.click("Save")
+}
+
+// As the table of outcrops shows them, where an unplaced one reads "Set".
+pub fn positions(tab: BrowserTab) -> Text {
+  tab.click("Outcrops")
+  listed = shown(tab, "td:nth-child(7)")
+  tab.click(role(:tab, "Readings"))
+  listed
+}

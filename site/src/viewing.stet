@@ -2,6 +2,7 @@
 import time { Date }
 import ./book
 import ./rules/influence { influences_of }
+import ./rules/position { Positions }
 import ./rules/reading { by_outcrop, key_of }
 import ./rules/season { nights_of, standing_of }
 import ./rules/verdict { Verdict, judge }
@@ -18,6 +19,7 @@ pub live area = book.areas.first_where(it => it.id == @area_id) else book.areas.
 pub live log = book.log.filter(it => it.area_id == @area?.id)
 pub live all_readings = @log.map(it => it.reading)
 pub live all_nights = nights_of(@all_readings)
+pub live positions = if @area is some(open) { book.positions_in(open.id) } else { Positions() }
 
 // These are as they stood on the night that's shown.
 pub live nights = @all_nights.filter(night => night.day <= (@cutoff else night.day))

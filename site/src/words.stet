@@ -2,6 +2,7 @@
 import locale
 import time { Date }
 import ./rules/layer { Bearing, Layer }
+import ./rules/position { Position }
 import ./rules/vector { Line }
 import ./rules/verdict { Estimate, Kind }
 
@@ -16,6 +17,8 @@ pub fn bearing(degrees: Bearing) -> Text { "{degrees.zero_pad(3)}°" }
 pub fn layer_angles(it: Layer) -> Text { "{it.dip}° → {bearing(it.direction)}" }
 
 pub fn line_angles(it: Line) -> Text { "{it.plunge}° → {bearing(it.trend)}" }
+
+pub fn coordinates(at: Position) -> Text { "({at.easting}, {at.northing})" }
 
 // A margin is rounded up, so that it never looks surer than it is.
 pub fn margin(estimate: Estimate) -> Text { "±{estimate.margin.ceil().to_fixed(0)}°" }

@@ -3,6 +3,7 @@ import json { Json }
 import time { Date }
 import unicode
 import ./layer { Layer, Slope, turn }
+import ./position { Metres, Position, farthest_metres }
 import ./reading { Reading, key_of }
 import ./vector { whole }
 
@@ -22,7 +23,9 @@ pub data Entry {
   note: Text = "",
 }
 
-pub type Field = day | outcrop | dip | bearing
+pub data Coordinates { easting: Text = "", northing: Text = "" }
+
+pub type Field = day | outcrop | dip | bearing | easting | northing
 pub data Mistake { field: Field, message: Text }
 
 pub fn Entry.of(reading: Reading, notation: Notation) -> Entry {
@@ -73,4 +76,38 @@ fn degrees(typed: Str, most: F64) -> Int? {
   text = typed.trim().replace(",", ".")
   number = try (text.strip_suffix("°") else text[..]).to_float()
   if 0.0 <= number <= most { whole(number) } else { none }
+}
+
+pub fn Coordinates.of(known: Position?) -> Coordinates {
+  at = known else return Coordinates {}
+  Coordinates { easting: "{at.easting}", northing: "{at.northing}" }
+}
+
+pub fn Coordinates.is_blank(self) -> Bool { @easting.is_blank() and @northing.is_blank() }
+
+pub fn Coordinates.position(self) -> Position? fails Mistake {
+  if @is_blank() { return none }
+  Position { easting: metres(@easting, :easting), northing: metres(@northing, :northing) }
+}
+
+// Reads a distance such as "-350", "1200,4" or "6,200,000", to the nearest metre.
+fn metres(typed: Str, field: Field) -> Metres fails Mistake {
+  if typed.is_blank() {
+    fail Mistake { field, message: "Give the {field.name} too, or leave both blank." }
+  }
+
+  signed = unicode.trim(typed).replace("−", "-")
+  text = signed.replace(",", if is_grouped_in_threes(signed) { "" } else { "." })
+  nearest(text) else fail Mistake {
+    field,
+    message: "The {field.name} is a number of metres, within ±{farthest_metres.with_commas()}.",
+  }
+}
+
+fn nearest(text: Str) -> Metres? { Metres.of(try (try text.to_float()).round().to_int()) }
+
+fn is_grouped_in_threes(number: Str) -> Bool {
+  groups = number.cut('.').0.split(',').list()
+  leading = groups[0].to_int() else return false
+  leading is -999..=-1 | 1..=999 and groups[1..].all(group => group.size == 3)
 }

@@ -21,6 +21,7 @@ action ask_to_delete(area: Area) {
   skip if running
 
   at_stake = Set.of(book.logged_in(area.id))
+  positions = book.positions_in(area.id)
   is_agreed = await dialog.confirm(
     "Delete {area.name}?",
     detail: "It has {at_stake.size.with_noun("reading", "readings")}. This can't be undone.",
@@ -28,9 +29,9 @@ action ask_to_delete(area: Area) {
     is_destructive: true,
   )
 
-  if is_agreed and not book.delete_area(area.id, at_stake) {
+  if is_agreed and book.delete_area(area.id, at_stake, positions) is some(newer) {
     toasts.show(
-      "{area.name} wasn't deleted, since another tab has changed its readings.",
+      "{area.name} wasn't deleted, since another tab has changed its {newer.name}.",
       kind: :warning,
       duration: 0s,
     )

@@ -1,5 +1,5 @@
 import test_tabs { BrowserTab, css, open_tab }
-import ../steps { import_file, log, open_new_area, shown, start_area }
+import ../steps { import_file, log, open_new_area, place, shown, start_area }
 
 with test_tabs
 
@@ -135,4 +135,22 @@ test "an area isn't deleted while it has anything that's newer than the question
   second.click("Delete 30° → 100° at Ford")
   first.click("Delete")
   expect shown(second, ".area-bar [role=tab]") == "Kestrel Ridge | North Quarry"
+}
+
+test "an area isn't deleted if another tab has placed an outcrop since the question" {
+  set_time_limit(120s)
+  first = open_new_area()
+  second = open_tab("/")
+  log(second, "Crag", 40, 120)
+  ask_to_delete_in(first)
+  place(second, "Crag", "1", "2")
+  first.click("Delete")
+  expect first.is_visible("Glen wasn't deleted, since another tab has changed its positions.")
+
+  saved = "positions/{first.stored(:local, "open area") else ""} crag"
+  expect first.stored_file(saved) is not none
+  ask_to_delete_in(first)
+  first.click("Delete")
+  first.reload()
+  expect first.stored_file(saved) is none
 }

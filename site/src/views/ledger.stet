@@ -1,5 +1,6 @@
 // The two tables under the trace.
 import widgets/tabs
+import ../book { Area }
 import ./outcrops { Outcrops }
 import ./readings { Readings }
 
@@ -8,7 +9,7 @@ table Listing | label: Str {
   outcrops    | "Outcrops"
 }
 
-pub view Ledger() {
+pub view Ledger(area: Area) {
   var open = Listing.readings
 
   <section class="ledger card" aria-label="Log">
@@ -24,7 +25,7 @@ pub view Ledger() {
     <tabs.Panel id="ledger">
       match @open {
         :readings => <Readings/>
-        :outcrops => <Outcrops/>
+        :outcrops => <Outcrops area={area}/>
       }
     </tabs.Panel>
   </section>

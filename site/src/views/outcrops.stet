@@ -1,11 +1,17 @@
-// The table of outcrops, which shows how much the answer leans on each.
+// The table of outcrops, which shows how much the answer leans on each, and where it is.
 import fields
+import router
 import extra/data_table { DataTable }
+import widgets/dialog
+import ../book { Area }
+import ../rules/entry { Coordinates, Mistake }
 import ../rules/influence { Influence, Straying }
+import ../rules/reading { key_of }
 import ../rules/vector { whole }
 import ../rules/verdict { Kind }
 import ../viewing
 import ../words
+import ./position_fields { PositionFields }
 
 data Row {
   name: Text,
@@ -15,6 +21,7 @@ data Row {
   farthest: F64?,
   shift: F64?,
   without: Kind,
+  position: Text?,
 }
 
 Row is fields.Fields
@@ -28,10 +35,13 @@ fn row_of(it: Influence) -> Row {
     farthest: it.farthest,
     shift: it.without.distance_to(viewing.answer),
     without: it.without.kind(),
+    position: viewing.positions.get(key_of(it.outcrop.name)).map(at => words.coordinates(at)),
   }
 }
 
-pub view Outcrops() {
+pub view Outcrops(area: Area) {
+  var placing: Text? = none
+
   live kind = viewing.answer.kind()
   live columns = [
     data_table.column("name", "Outcrop"),
@@ -44,6 +54,7 @@ pub view Outcrops() {
     ),
     data_table.column("farthest", "Farthest reading", searchable: false),
     data_table.column("shift", "Answer without it", searchable: false),
+    data_table.column("position", "Position"),
   ]
   live table = data_table.table(viewing.influences.map(row_of), row => row.name, @columns)
 
@@ -61,10 +72,71 @@ pub view Outcrops() {
           none if row.without == @kind => "–"
           none => <strong class="warning">{words.title(row.without)}</strong>
         }
+        "position" => <button
+          class="link"
+          aria-label="{row.position else "Set"}: the position of {row.name}"
+          on.click={@placing = row.name}
+        >
+          {row.position else "Set"}
+        </button>
         else => "{@table.cell_text(row, field)}"
       }
     }
   </DataTable>
+  if @placing is some(name) {
+    <PositionDialog area={area} name={name} key={name} on.close={@placing = none}/>
+  }
+}
+
+view PositionDialog(area: Area, name: Str, on.close) {
+  var opened = Coordinates.of(viewing.positions.get(key_of(name)))
+  var typed = @opened
+  var mistake: Mistake? = none
+
+  task guard_the_position {
+    run while @typed != @opened
+
+    await router.ask_before_leaving("Leave without saving this position?")
+  }
+
+  fn clear() {
+    book.unplace(area.id, key_of(name))
+    on.close()
+  }
+
+  fn save() {
+    // Another tab may have moved it since the dialog was opened.
+    if @typed == @opened { return on.close() }
+    given = @typed.position() catch found {
+      Window.focus("outcrop-{found.field.name}")
+      @mistake = found
+      return
+    }
+
+    book.set_position(area.id, key_of(name), given else return clear())
+    on.close()
+  }
+
+  <dialog.AlertDialog aria-label="Position of {name}" on.close={on.close()}>
+    <form on.submit={save()}>
+      <h2>"Position of {name}"</h2>
+      <PositionFields
+        id="outcrop"
+        typed={@typed}
+        mistake={@mistake}
+        on.revise={
+          @typed = value
+          @mistake = none
+        }
+      />
+      if @mistake is some(found) { <p class="danger" role="alert">{found.message}</p> }
+      <footer>
+        if not @opened.is_blank() { <button type="button" on.click={clear()}>"Clear"</button> }
+        <button type="button" on.click={on.close()}>"Cancel"</button>
+        <button class="primary">"Save"</button>
+      </footer>
+    </form>
+  </dialog.AlertDialog>
 }
 
 // An angle off the mean or the arc, which stands out if it makes its outcrop a stray.

@@ -1,5 +1,5 @@
 import test_tabs { css, open_tab }
-import ../steps { log, open_new_area, shown }
+import ../steps { log, open_new_area, open_position, place, positions, shown, start_area }
 
 with test_tabs
 
@@ -12,10 +12,10 @@ test "each outcrop's mean, misfit and pull are listed" {
   log(tab, "High", 38, 90)
   tab.click("Outcrops")
   expect tab.texts(css("td")) == [
-    "Low", "2", "30° → 090°", "4°", "6°", "moves 1.3°",
-    "Middle", "1", "34° → 090°", "0°", "0°", "moves 0.0°",
-    "Twin", "1", "34° → 090°", "0°", "0°", "moves 0.0°",
-    "High", "1", "38° → 090°", "4°", "4°", "moves 1.3°",
+    "Low", "2", "30° → 090°", "4°", "6°", "moves 1.3°", "Set",
+    "Middle", "1", "34° → 090°", "0°", "0°", "moves 0.0°", "Set",
+    "Twin", "1", "34° → 090°", "0°", "0°", "moves 0.0°", "Set",
+    "High", "1", "38° → 090°", "4°", "4°", "moves 1.3°", "Set",
   ]
 }
 
@@ -85,4 +85,68 @@ test "a gap between digits tells outcrops apart, and the kind of apostrophe does
 
   tab.reload()
   expect shown(tab, ".tally") == "7 readings at 4 outcrops"
+}
+
+test "the table sets, moves and clears a position, which holds on every night" {
+  set_time_limit(120s)
+  tab = open_new_area()
+  tab.type(css("#new-day"), "2026-06-01")
+  log(tab, "Crag", 30, 90)
+  tab.type(css("#new-day"), "2026-06-02")
+  log(tab, "Ford", 30, 90)
+  place(tab, "Crag", "1200.4", "-350")
+  tab.reload()
+  expect positions(tab) == "(1200, -350) | Set"
+
+  tab.type("Day shown", "1")
+  open_position(tab, "Crag")
+  expect tab.value(css("#outcrop-easting")) == "1200"
+  tab.type(css("#outcrop-northing"), "7")
+  tab.click("Save")
+  expect positions(tab) == "(1200, 7)"
+
+  open_position(tab, "Crag")
+  tab.click("Clear")
+  tab.reload()
+  expect positions(tab) == "Set | Set"
+}
+
+test "the table refuses half a position, and takes a blank one for none" {
+  set_time_limit(120s)
+  tab = open_new_area()
+  log(tab, "Crag", 30, 90)
+  place(tab, "Crag", "1", "2")
+  place(tab, "Crag", "5", "")
+  expect shown(tab, "dialog .danger") == "Give the northing too, or leave both blank."
+  expect tab.is_focused(css("#outcrop-northing"))
+  tab.click("Cancel")
+  expect positions(tab) == "(1, 2)"
+  place(tab, "Crag", "", "")
+  expect positions(tab) == "Set"
+}
+
+test "a position is saved whatever its outcrop is called, and only in its own area" {
+  set_time_limit(120s)
+  name = "../a/b%2F é 山"
+  tab = open_new_area()
+  log(tab, name, 30, 90)
+  place(tab, name, "1", "2")
+  start_area(tab, "Moor")
+  log(tab, name, 30, 90)
+  tab.reload()
+  expect positions(tab) == "Set"
+  tab.click("Glen")
+  expect positions(tab) == "(1, 2)"
+}
+
+test "two tabs can place outcrops at once, and saving an untouched position moves nothing" {
+  set_time_limit(120s)
+  first = open_new_area()
+  for name in ["Crag", "Ford"] { log(first, name, 30, 90) }
+  second = open_tab("/")
+  open_position(first, "Crag")
+  place(second, "Crag", "1", "2")
+  first.click("Save")
+  place(first, "Ford", "3", "4")
+  for tab in [first, second] { expect positions(tab) == "(1, 2) | (3, 4)" }
 }
