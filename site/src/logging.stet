@@ -7,6 +7,7 @@ import time { Date }
 import ./book
 import ./rules/entry { Entry, Mistake, Notation }
 import ./rules/layer { Layer }
+import ./rules/position { Position }
 import ./rules/reading { Reading }
 import ./rules/typing { Typing }
 
@@ -24,6 +25,7 @@ pub live draft = @form.entry
 pub live is_begun = @draft.is_begun()
 pub live is_date_stale = @form.is_date_stale()
 pub live pending: Layer? = some(@draft.layer(@notation)) catch _ { none }
+live has_typed_position = @draft.position is some(typed) and not typed.coordinates.is_blank()
 
 pub fn today() -> Date { locale.local_date(Clock.now()) else time.date(Clock.now()) }
 
@@ -36,16 +38,22 @@ pub fn revise(typed: Entry) { @form.revise(typed, Clock.now(), today()) }
 
 pub fn leave_outcrop() { @form.leave_outcrop() }
 
-// The date and the outcrop stay, since the next reading often shares them.
-pub fn log_in(area_id: Str) -> Reading fails Mistake {
+// Returns the reading, and its outcrop's position if that's new. The date and the outcrop stay,
+// since the next reading often shares them.
+pub fn log_in(area_id: Str) -> (Reading, Position?) fails Mistake {
   taken = @draft.reading(@notation, today())
+  known = book.positions_in(area_id)
+  given = @draft.coordinates(area_id, known).position()
+  new_position = if given == known.get(taken.place()) { none } else { given }
+
   book.add_readings(area_id, [taken])
+  if new_position is some(at) { book.set_position(area_id, taken.place(), at) }
   revise(Entry { day: taken.day, outcrop: taken.outcrop })
-  taken
+  (taken, new_position)
 }
 
 task guard_the_draft {
-  run while @is_begun or not @draft.note.is_blank()
+  run while @is_begun or not @draft.note.is_blank() or @has_typed_position
 
   await router.ask_before_leaving("Leave without adding this reading?")
 }

@@ -53,3 +53,18 @@ pub fn positions(tab: BrowserTab) -> Text {
   tab.click(role(:tab, "Readings"))
   listed
 }
+
+pub fn log_at(tab: BrowserTab, outcrop: Str, easting: Str, northing: Str) {
+  tab.type(field("Outcrop"), outcrop)
+  tab.type(css("#new-easting"), easting)
+  tab.type(css("#new-northing"), northing)
+  log(tab, outcrop, 40, 90)
+}
+
+// What the form's position fields hold once it has been given this outcrop.
+pub fn known_position(tab: BrowserTab, outcrop: Str) -> Text {
+  tab.type(field("Outcrop"), outcrop)
+  "{tab.value(css("#new-easting"))}, {tab.value(css("#new-northing"))}"
+}
+
+pub const unplaced = ", "

@@ -3,7 +3,7 @@ import json { Json }
 import time { Date }
 import unicode
 import ./layer { Layer, Slope, turn }
-import ./position { Metres, Position, farthest_metres }
+import ./position { Metres, Position, Positions, farthest_metres }
 import ./reading { Reading, key_of }
 import ./vector { whole }
 
@@ -21,7 +21,11 @@ pub data Entry {
   dip: Text = "",
   bearing: Text = "",
   note: Text = "",
+  position: TypedPosition? = none,
 }
+
+// A position that she has typed, and the outcrop that the form had when she did.
+pub data TypedPosition { area_id: Text, place: Text, coordinates: Coordinates }
 
 pub data Coordinates { easting: Text = "", northing: Text = "" }
 
@@ -76,6 +80,31 @@ fn degrees(typed: Str, most: F64) -> Int? {
   text = typed.trim().replace(",", ".")
   number = try (text.strip_suffix("°") else text[..]).to_float()
   if 0.0 <= number <= most { whole(number) } else { none }
+}
+
+// What the form's position fields hold. `positions` are those of the area that's open.
+pub fn Entry.coordinates(self, area_id: Str, positions: Positions) -> Coordinates {
+  // It's the outcrop's own position, or else one that wasn't typed for any other outcrop.
+  claim result == Coordinates.of(positions.get(key_of(@outcrop)))
+    or (@position is some(typed)
+      and result == typed.coordinates
+      and typed.area_id == area_id
+      and (typed.place == key_of(@outcrop) or typed.place == ""))
+
+  place = key_of(@outcrop)
+  match @position {
+    some(typed) if typed.area_id == area_id and (typed.place == place or typed.place == "") =>
+      typed.coordinates
+    else => Coordinates.of(positions.get(place))
+  }
+}
+
+pub fn Entry.with_coordinates(self, area_id: Str, coordinates: Coordinates) -> Entry {
+  place = key_of(@outcrop)
+
+  // Blank fields that have no outcrop mustn't hide the position of the one that she then names.
+  if place == "" and coordinates.is_blank() { return Entry { ..self, position: none } }
+  Entry { ..self, position: TypedPosition { area_id, place, coordinates } }
 }
 
 pub fn Coordinates.of(known: Position?) -> Coordinates {

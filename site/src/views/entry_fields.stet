@@ -8,7 +8,8 @@ import ../viewing
 live outcrop_names = by_outcrop(viewing.all_readings).values().map(outcrop => outcrop.name)
 
 // Each field's id is `id` and then the field's name, as in "new-dip". A date field that has the
-// focus keeps what was typed in it, so change `date_key` to have it show another date.
+// focus keeps what was typed in it, so change `date_key` to have it show another date. Any children
+// follow the note.
 pub view EntryFields(
   id: HtmlName,
   typed: Entry,
@@ -16,6 +17,7 @@ pub view EntryFields(
   mistake: Mistake?,
   is_date_stale: Bool = false,
   date_key: Int = 0,
+  children: view(),
   on.revise: Entry,
 ) {
   live suggestions = @outcrop_names.filter(name => text_search.contains(name, typed.outcrop))
@@ -78,6 +80,7 @@ pub view EntryFields(
       on.input={on.revise(Entry { ..typed, note: value })}
     />
   </label>
+  children()
   if mistake is some(found) { <p class="danger" role="alert">{found.message}</p> }
 }
 

@@ -1,10 +1,12 @@
 // The form for the evening's readings.
 import ../book { Area }
 import ../logging
-import ../rules/entry { Mistake, Notation }
+import ../rules/entry { Entry, Mistake, Notation }
+import ../viewing
 import ../words
 import ./areas
 import ./entry_fields { EntryFields }
+import ./position_fields { PositionFields }
 
 pub view LogForm(area: Area) {
   var mistake: Mistake? = none
@@ -12,10 +14,16 @@ pub view LogForm(area: Area) {
 
   task arrive { logging.leave_outcrop() }
 
+  fn revise(typed: Entry) {
+    logging.revise(typed)
+    @mistake = none
+    @receipt = ""
+  }
+
   fn submit() {
     // A second press finds the form just emptied, which is no mistake.
     if not @receipt.is_empty() { return }
-    taken = logging.log_in(area.id) catch found {
+    (taken, new_position) = logging.log_in(area.id) catch found {
       Window.focus("new-{found.field.name}")
       @mistake = found
       return
@@ -23,6 +31,7 @@ pub view LogForm(area: Area) {
 
     @mistake = none
     @receipt = "Logged {words.layer_angles(taken.layer)} at {taken.outcrop}."
+    if new_position is some(at) { @receipt += " It's now at {words.coordinates(at)}." }
     Window.focus("new-dip")
   }
 
@@ -36,12 +45,15 @@ pub view LogForm(area: Area) {
       mistake={@mistake}
       date_key={logging.fresh_starts}
       is_date_stale={logging.is_date_stale}
-      on.revise={
-        logging.revise(value)
-        @mistake = none
-        @receipt = ""
-      }
-    />
+      on.revise={revise(value)}
+    >
+      <PositionFields
+        id="new"
+        typed={logging.draft.coordinates(area.id, viewing.positions)}
+        mistake={@mistake}
+        on.revise={revise(logging.draft.with_coordinates(area.id, value))}
+      />
+    </EntryFields>
     <button class="primary">"Add reading"</button>
     <p class="receipt muted" role="status">
       if logging.pending is some(pending) { {words.about_layer(pending)} } else { {@receipt} }
