@@ -103,18 +103,53 @@ fn put(logged: Logged) {
   if @saved_areas.all.has(logged.area_id) { @saved_readings.set(logged.id, logged) }
 }
 
-pub fn delete_reading(id: Str) { @saved_readings.remove(id) }
+// An outcrop's position goes with its last reading.
+pub fn delete_readings(area_id: Str, ids: [Text]) {
+  placed = positions_in(area_id)
+  for id in ids { @saved_readings.remove(id) }
+  visited = places_in(area_id)
+  for place, _ in placed {
+    if not visited.has(place) { unplace(area_id, place) }
+  }
+}
+
+// What it takes to undo a deletion. `position` is where the reading's outcrop was.
+pub type Deletion { logged: Logged, position: Position?, was_last: Bool }
+
+pub fn delete_reading(logged: Logged) -> Deletion {
+  place = logged.reading.place()
+  position = positions_in(logged.area_id).get(place)
+  delete_readings(logged.area_id, [logged.id])
+  Deletion { logged, position, was_last: not places_in(logged.area_id).has(place) }
+}
 
 // Another tab may have corrected the reading since it was opened, so only what was changed here is
 // saved. If it has been deleted, the correction brings it back.
 pub fn correct_reading(opened: Logged, corrected: Reading) {
   current = (@saved_readings.all.get(opened.id) else opened).reading
-  put(Logged { ..opened, reading: current.with_changes(opened.reading, corrected) })
+  merged = current.with_changes(opened.reading, corrected)
+  placed = positions_in(opened.area_id)
+  put(Logged { ..opened, reading: merged })
+
+  // An outcrop's last reading takes its position along.
+  at = placed.get(current.place()) else return
+  if places_in(opened.area_id).has(current.place()) { return }
+  unplace(opened.area_id, current.place())
+  if not placed.has(merged.place()) { set_position(opened.area_id, merged.place(), at) }
 }
 
 // Undoes a deletion, unless a correction has already brought the reading back.
-pub fn restore_reading(deleted: Logged) {
-  if not @saved_readings.all.has(deleted.id) { put(deleted) }
+pub fn restore_reading(deletion: Deletion) {
+  Deletion { logged, position, was_last } = deletion
+
+  // If it wasn't the last, the position may have gone with one that was deleted after it.
+  is_position_due = was_last or not places_in(logged.area_id).has(logged.reading.place())
+  if not @saved_readings.all.has(logged.id) { put(logged) }
+
+  place = (@saved_readings.all.get(logged.id) else return).reading.place()
+  if is_position_due and position is some(at) and not positions_in(logged.area_id).has(place) {
+    set_position(logged.area_id, place, at)
+  }
 }
 
 // An outcrop with no readings has no position, even if one is saved, as when its reading is

@@ -23,9 +23,7 @@ pub action upload(file: File, area: Area) {
   skipped = if known == 0 { "" } else { " It already had {known}." }
   report = "{added}{skipped}{about_left_out(found.left_out)}"
   if ids.is_empty() { return toasts.show(report) }
-  if await toasts.show_with_button(report, "Undo") {
-    for id in ids { book.delete_reading(id) }
-  }
+  if await toasts.show_with_button(report, "Undo") { book.delete_readings(area.id, ids) }
 }
 
 fn about_left_out(headings: [Text]) -> Text {

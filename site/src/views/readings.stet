@@ -55,9 +55,9 @@ fn name_of(logged: Logged) -> Text {
 action delete(logged: Logged) {
   overlap if running
 
-  book.delete_reading(logged.id)
+  deletion = book.delete_reading(logged)
   if await toasts.show_with_button("Deleted {name_of(logged)}.", "Undo") {
-    book.restore_reading(logged)
+    book.restore_reading(deletion)
   }
 }
 
