@@ -3,7 +3,7 @@ import json { Json }
 import page
 import storage
 import ./examples/examples { Example }
-import ./rules/position { Position, Positions }
+import ./rules/position { Position, Positions, placing_of }
 import ./rules/reading { Reading }
 
 // `serial` keeps areas and readings in the order in which they were added.
@@ -49,9 +49,12 @@ pub fn add_examples() {
     }
 
     put_area(area)
-    for serial, taken in example.readings() {
+    contents = example.contents()
+    for serial, taken in contents.readings {
       put(Logged { id: "{area.id}-{serial}", serial, area_id: area.id, reading: taken })
     }
+
+    set_positions(area.id, placing_of(Positions(), contents.fixes).placed)
   }
 }
 
@@ -170,6 +173,13 @@ pub fn set_positions(area_id: Str, positions: Positions) {
 
 pub fn set_position(area_id: Str, place: Str, at: Position) {
   set_positions(area_id, Map.of_pairs([(Text(place), at)]))
+}
+
+// Undoes `set_positions`, except where an outcrop has been moved since.
+pub fn take_back_positions(area_id: Str, positions: Positions) {
+  for place, at in positions_in(area_id) {
+    if positions.get(place) == at { unplace(area_id, place) }
+  }
 }
 
 pub fn unplace(area_id: Str, place: Str) { @saved_positions.remove(position_id(area_id, place)) }

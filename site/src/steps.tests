@@ -68,3 +68,26 @@ pub fn known_position(tab: BrowserTab, outcrop: Str) -> Text {
 }
 
 pub const unplaced = ", "
+
+// Each line has a day of June, an outcrop, its dip and dip direction, and its easting and northing.
+pub fn import_lines(tab: BrowserTab, lines: [Text]) {
+  rows = lines.map(line => "2026-06-{line}\n").join("")
+  import_file(tab, "date,outcrop,dip,dip direction,easting,northing\n{rows}")
+}
+
+pub const glen: List<Text> = [
+  "01,A,40,270,0,0", "01,B,40,270,100,50", "01,C,40,90,300,0", "01,D,40,90,400,50",
+]
+
+// As an export has them.
+pub fn saved_positions(tab: BrowserTab) -> Text {
+  tab.click("Export CSV")
+  file = tab.downloads().last() else panic("nothing was exported")
+  var found = Map<Text, Text>()
+  for line in file.text().lines()[1..] {
+    cells = line.replace("\"", "").trim().split(',').list().map(cell => Text(cell))
+    if cells[5] != "" { found[cells[1].upper_ascii()] = "{cells[5]} {cells[6]}" }
+  }
+
+  found.map((name, at) => "{name} {at}").join(" | ")
+}

@@ -1,13 +1,15 @@
-// Moves an area's readings to and from a CSV file.
+// Moves an area's readings and positions to and from a CSV file.
 import browser
 import locale
 import widgets/toasts
 import ./book { Area }
 import ./logging
+import ./rules/position { Placing, placing_of }
 import ./rules/sheet
 
 pub fn download(area: Area) {
-  Files.download(File([sheet.write(book.readings_in(area.id))], "{area.name}.csv"))
+  text = sheet.write(book.readings_in(area.id), positions: book.positions_in(area.id))
+  Files.download(File([text], "{area.name}.csv"))
 }
 
 pub action upload(file: File, area: Area) {
@@ -16,14 +18,33 @@ pub action upload(file: File, area: Area) {
   text = await Files.read_text(file) else return refuse("That file isn't UTF-8 text.")
   found = sheet.read(text, logging.today()) catch problem { return refuse(problem.message) }
   fresh = sheet.not_yet_in(book.readings_in(area.id), found.readings)
+  placing = placing_of(book.positions_in(area.id), found.fixes)
   ids = book.add_readings(area.id, fresh)
+  book.set_positions(area.id, placing.placed)
 
   added = "Added {fresh.size.with_noun("reading", "readings")} to {area.name}."
   known = found.readings.size - fresh.size
   skipped = if known == 0 { "" } else { " It already had {known}." }
-  report = "{added}{skipped}{about_left_out(found.left_out)}"
-  if ids.is_empty() { return toasts.show(report) }
-  if await toasts.show_with_button(report, "Undo") { book.delete_readings(area.id, ids) }
+  report = "{added}{skipped}{about_placing(placing)}{about_left_out(found.left_out)}"
+  if ids.is_empty() and placing.placed.is_empty() { return toasts.show(report) }
+  if await toasts.show_with_button(report, "Undo") {
+    book.take_back_positions(area.id, placing.placed)
+    book.delete_readings(area.id, ids)
+  }
+}
+
+fn about_placing(placing: Placing) -> Text {
+  var said = ""
+  if not placing.placed.is_empty() {
+    said.add(" Placed {placing.placed.size.with_noun("outcrop", "outcrops")}.")
+  }
+
+  if not placing.elsewhere.is_empty() {
+    count = placing.elsewhere.size.with_noun("outcrop", "outcrops")
+    said.add(" The file also puts {count} elsewhere, but an import moves none.")
+  }
+
+  said
 }
 
 fn about_left_out(headings: [Text]) -> Text {

@@ -1,5 +1,7 @@
 import test_tabs { css, open_tab }
-import ./steps { import_file, open_new_area, shown, start_area }
+import ./steps {
+  glen, import_file, import_lines, log_at, open_new_area, saved_positions, shown, start_area,
+}
 
 with test_tabs
 
@@ -12,10 +14,12 @@ test "an exported area is imported whole, and only once" {
   start_area(tab, "Copy")
   import_file(tab, saved.body)
   import_file(tab, saved.body)
-  expect tab.is_visible("Added 43 readings to Copy.")
+  expect tab.is_visible("Added 43 readings to Copy. Placed 19 outcrops.")
   expect tab.is_visible("Added 0 readings to Copy. It already had 43.")
   expect shown(tab, ".tally") == "43 readings at 19 outcrops"
   expect shown(tab, ".finding dd") == "22° → 043° ±5°"
+  tab.click("Export CSV")
+  expect tab.downloads()[1].body == saved.body
 }
 
 test "an export has every reading, even while an earlier night is shown" {
@@ -111,4 +115,39 @@ test "each column of a file is read, or named as it's headed, unless its heading
     expect named == headings.filter(it => it != source and it != " ").map(it => Text(it.trim()))
     tab.click("Undo")
   }
+}
+
+test "an import places outcrops even from skipped readings, moves none, and can be undone" {
+  tab = open_new_area()
+  import_lines(tab, ["01,A,40,270,5,5", "01,B,40,270,,", "01,C,40,90,,", "01,D,40,90,,"])
+  import_lines(tab, glen[..3] + ["01,D,40,90,400,"])
+  expect tab.is_visible("Nothing was imported. Line 5: Give the northing too, or leave both blank.")
+  expect saved_positions(tab) == "A 5 5"
+
+  import_lines(tab, glen)
+  expect tab.is_visible(
+    "Added 0 readings to Glen. It already had 4. Placed 3 outcrops. "
+      + "The file also puts 1 outcrop elsewhere, but an import moves none."
+  )
+  expect saved_positions(tab) == "A 5 5 | B 100 50 | C 300 0 | D 400 50"
+
+  tab.click(css(".toast:first-of-type button", text: "Undo"))
+  expect saved_positions(tab) == "A 5 5" and shown(tab, ".tally") == "4 readings at 4 outcrops"
+}
+
+test "an outcrop gets the file's first position, and is counted once however many others it has" {
+  tab = open_new_area()
+  import_lines(tab, ["03,A,40,90,,", "02,a,41,90,1,2", "01,A,42,90,3,4", "01,A,43,90,5,6"])
+  expect shown(tab, ".toast").contains("Placed 1 outcrop. The file also puts 1 outcrop elsewhere")
+  expect saved_positions(tab) == "A 1 2"
+}
+
+test "undoing an import keeps a position that another tab has changed since" {
+  set_time_limit(120s)
+  first = open_new_area()
+  second = open_tab("/")
+  import_lines(first, glen)
+  log_at(second, "A", "7", "8")
+  first.click("Undo")
+  expect saved_positions(first) == "A 7 8"
 }

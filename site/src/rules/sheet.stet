@@ -1,19 +1,29 @@
-// Readings as a CSV file, for a backup or a spreadsheet.
+// Readings and positions as a CSV file, for a backup or a spreadsheet.
 import csv
 import time { Date }
-import ./entry { Entry, Notation }
+import ./entry { Coordinates, Entry, Notation }
+import ./position { Fix, Positions }
 import ./reading { Reading, key_of }
 
 // `left_out` has the headings of the columns that weren't read, unless they're blank.
-pub data Contents { readings: List<Reading>, left_out: List<Text> }
+pub data Contents { readings: List<Reading>, fixes: List<Fix> = [], left_out: List<Text> }
 
 pub data Unreadable { message: Text }
 
-pub fn write(readings: [Reading]) -> Text {
+pub fn write(readings: [Reading], positions: Positions = Positions()) -> Text {
   var sheet = csv.Writer.for_people(',', [:general, :words, :general, :general, :words])
-  sheet.write_row(["date", "outcrop", "dip", "dip direction", "note"])
+  sheet.write_row(["date", "outcrop", "dip", "dip direction", "note", "easting", "northing"])
   for it in readings {
-    sheet.write_row(["{it.day}", it.outcrop, "{it.layer.dip}", "{it.layer.direction}", it.note])
+    Coordinates { easting, northing } = Coordinates.of(positions.get(it.place()))
+    sheet.write_row([
+      "{it.day}",
+      it.outcrop,
+      "{it.layer.dip}",
+      "{it.layer.direction}",
+      it.note,
+      easting,
+      northing,
+    ])
   }
 
   // The mark at the start tells a spreadsheet that the file is in UTF-8.
@@ -30,7 +40,8 @@ pub fn read(text: Str, today: Date) -> Contents fails Unreadable {
 fn read_rows(text: Str, today: Date) -> Contents {
   // Only the header is a safe guide, since names and notes can have any punctuation in them.
   (header, _) = text.trim().cut('\n')
-  var rows = csv.named_reader(text, csv.guess_separator(header))
+  separator = csv.guess_separator(header)
+  var rows = csv.named_reader(text, separator)
   headings = copy rows.names
   has_note = headings.any(heading => column_of(heading) == "note")
   rows.rename_columns(heading => {
@@ -42,20 +53,28 @@ fn read_rows(text: Str, today: Date) -> Contents {
     message: "The first line has to name these columns: date, outcrop, dip, and dip direction or strike.",
   }
 
-  var readings = List<Reading>()
+  var readings = List<Reading>(), fixes = List<Fix>()
   while rows.next() {
-    readings.push(entry_in(rows, notation).reading(notation, today) catch mistake {
+    (taken, given) = (
+      entry_in(rows, notation).reading(notation, today),
+      coordinates_in(rows, separator).position(),
+    ) catch mistake {
       fail Unreadable { message: "Line {rows.line}: {mistake.message}" }
-    })
+    }
+
+    if given is some(at) { fixes.push(Fix { place: taken.place(), position: at }) }
+    readings.push(taken)
   }
 
-  used: List<Text> = ["date", "outcrop", "dip", notation.label.lower_ascii(), "note"]
+  used: List<Text> = [
+    "date", "outcrop", "dip", notation.label.lower_ascii(), "note", "easting", "northing",
+  ]
   var left_out = List<Text>()
   for i, heading in headings {
     if not (used.has(rows.names[i]) or key_of(heading).is_empty()) { left_out.push(heading.trim()) }
   }
 
-  Contents { readings, left_out }
+  Contents { readings, fixes, left_out }
 }
 
 fn column_of(heading: Str) -> Text { heading.trim().lower_ascii().replace("_", " ") }
@@ -72,6 +91,15 @@ fn entry_in(row: csv.Reader, notation: Notation) -> Entry {
     dip: cell(row, "dip"),
     bearing: cell(row, notation.label.lower_ascii()),
     note: cell(row, "note"),
+  }
+}
+
+// Semicolons come from places that write a decimal comma, where "123,456" isn't in thousands.
+fn coordinates_in(row: csv.Reader, separator: csv.Separator) -> Coordinates {
+  comma = if separator == ';' { "." } else { "," }
+  Coordinates {
+    easting: cell(row, "easting").replace(",", comma),
+    northing: cell(row, "northing").replace(",", comma),
   }
 }
 

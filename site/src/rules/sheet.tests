@@ -1,6 +1,7 @@
 import unicode
 import ./helpers { june, taken }
 import ./layer { Layer }
+import ./position { Placing, Position, placing_of }
 
 test "what's written is read back" (lines: List<(Text, Layer, Text)>) {
   readings = lines.map(((name, layer, note)) => {
@@ -63,4 +64,35 @@ test "a backup brings back just what has been deleted since" (lines: List<(Few, 
 
   restored = not_yet_in(kept, backup).sorted_by(it => (it.layer.dip, it.note))
   expect restored == deleted.sorted_by(it => (it.layer.dip, it.note))
+}
+
+test "an export gives an empty area every position" (lines: List<(Text, Few, Position?)>) {
+  var readings = List<Reading>(), positions = Positions()
+  for (name, times, given) in lines {
+    line = taken(1, unicode.trim("{name}1"), 30, 100)
+    readings.extend(List.filled(times, line))
+    if given is some(at) { positions[line.place()] = at }
+  }
+
+  placing = placing_of(Positions(), read(write(readings, positions: positions), june(1)).fixes)
+  expect placing == Placing { placed: positions, elsewhere: Set() }
+}
+
+test "a comma in a position marks thousands, unless the file has semicolons" {
+  (text, easting) = each(
+    ("date,outcrop,dip,strike,Easting,NORTHING\n2026-06-01,A,30,10,\"123,456\",-7", 123_456),
+    ("date;outcrop;dip;strike;easting;northing\n2026-06-01;A;30;10;123,456;-7", 123),
+  )
+  expect read(text, june(1)).fixes
+    == [Fix { place: "a", position: Position { easting, northing: -7 } }]
+  expect read(text, june(1)).left_out == []
+}
+
+test "half a position is a bad line, and latitude and longitude aren't read" {
+  expect read("date,outcrop,dip,strike,easting\n2026-06-01,A,30,10,5", june(1)) fails Unreadable {
+    message: "Line 2: Give the northing too, or leave both blank.",
+  }
+
+  found = read("date,outcrop,dip,strike,latitude,longitude\n2026-06-01,A,30,10,56.8,-5.1", june(1))
+  expect found.fixes == [] and found.left_out == ["latitude", "longitude"]
 }
