@@ -26,7 +26,7 @@ fn rounded_sine(degrees: Int) -> Int {
   (F64(degrees).to_radians().sin() * F64(million)).round().to_int_clamped(0, million)
 }
 
-fn sine(degrees: Bearing) -> Millionths {
+pub fn sine(degrees: Bearing) -> Millionths {
   match degrees {
     0..=90 => quarter_sines[degrees]
     91..=180 => quarter_sines[180 - degrees]
@@ -35,7 +35,7 @@ fn sine(degrees: Bearing) -> Millionths {
   }
 }
 
-fn cosine(degrees: Bearing) -> Millionths { sine(turn(degrees, 90)) }
+pub fn cosine(degrees: Bearing) -> Millionths { sine(turn(degrees, 90)) }
 
 pub fn turn(from: Bearing, clockwise: Int) -> Bearing { (from + clockwise).floor_mod(360) }
 

@@ -1,0 +1,149 @@
+// Where a fold turns over, and whether it's an arch or a trough. Left and right are as they're seen
+// when looking along the axis's trend.
+import ./layer { Bearing, Layer, cosine, million, sine }
+import ./position { Position }
+import ./vector { Line, whole }
+
+// No hinge is sought if the axis plunges this much, or more.
+pub const steep_plunge = 60
+
+// Outside these apparent dips, it's too easy to be wrong about which way a layer dips.
+pub const gentlest_dip = 10
+pub const steepest_dip = 80
+
+// Distances are in millionths of a metre, so that they're exact wherever the grid's origin is.
+const metre = million
+
+// An outcrop that has a position.
+pub data Site { name: Text, position: Position, mean: Layer, is_stray: Bool }
+
+pub type Side = left | right
+
+// A site that dips to one side. `across` is how far it is to the right of the first site.
+pub data Flank { name: Text, across: Int, dips: Side }
+
+pub type Bend = arch | trough
+
+pub data Hinge { kind: Bend, left: Flank, right: Flank }
+
+// Why a fold has no hinge. `too_few` has the numbers of sites that dip each way.
+pub type Lack = too_steep | no_positions | too_few(left: Int, right: Int) | too_close | no_pairs
+
+// They're in order from left to right.
+pub fn hinges_of(axis: Line, sites: [Site]) -> List<Hinge> {
+  claim axis.plunge < 60 or result.is_empty()
+
+  // Nobody drills on one outcrop's word. Two on each side dip apart for an arch, or together for a
+  // trough, and the sides are at least a metre apart.
+  claim every hinge in result {
+    is_borne_out(hinge, flanks_of(axis.trend, sites))
+      and hinge.right.across - hinge.left.across >= 1_000_000
+  }
+
+  if axis.plunge >= steep_plunge { return [] }
+  hinges_among(clear_cut(flanks_of(axis.trend, sites)))
+}
+
+spec fn is_borne_out(hinge: Hinge, flanks: [Flank]) -> Bool {
+  (on_left, on_right) = if hinge.kind == :arch {
+    (Side.left, Side.right)
+  } else {
+    (Side.right, Side.left)
+  }
+
+  flanks.count(it => it.dips == on_left and it.across <= hinge.left.across) >= 2
+    and flanks.count(it => it.dips == on_right and it.across >= hinge.right.across) >= 2
+}
+
+// This is for a fold whose sites give no hinge.
+pub fn lack_of(axis: Line, sites: [Site]) -> Lack {
+  if axis.plunge >= steep_plunge { return :too_steep }
+  if sites.is_empty() { return :no_positions }
+
+  flanks = flanks_of(axis.trend, sites)
+  (left, right) = tally(flanks)
+  if min(left, right) < 2 { return :too_few(left, right) }
+  clear = tally(clear_cut(flanks))
+  if min(clear.0, clear.1) < 2 { :too_close } else { :no_pairs }
+}
+
+fn tally(flanks: [Flank]) -> (Int, Int) {
+  (flanks.count(it => it.dips == :left), flanks.count(it => it.dips == :right))
+}
+
+// To the nearest metre.
+pub fn Hinge.gap(self) -> Int { (@right.across - @left.across + metre / 2) / metre }
+
+// Each site gives one flank at most, and a stray gives none.
+fn flanks_of(trend: Bearing, sites: [Site]) -> List<Flank> {
+  sites.filter_map(site => {
+    if site.is_stray { return none }
+    Flank {
+      name: site.name,
+      across: distance_across(trend, sites[0].position, site.position),
+      dips: try side_of(trend, site.mean),
+    }
+  })
+}
+
+fn distance_across(trend: Bearing, from: Position, to: Position) -> Int {
+  (to.easting - from.easting) * cosine(trend) - (to.northing - from.northing) * sine(trend)
+}
+
+fn side_of(trend: Bearing, mean: Layer) -> Side? {
+  // A vertical layer dips neither way, even if it's square to the trend and has no apparent dip.
+  if mean.dip == 90 { return none }
+
+  slope = F64(mean.dip).to_radians().tan() * F64(mean.direction - trend).to_radians().sin()
+  apparent = whole(slope.atan().to_degrees())
+  if not (gentlest_dip <= apparent.abs() <= steepest_dip) { return none }
+  if apparent < 0 { :left } else { :right }
+}
+
+// Puts them in order, without those that are too close to an opposite one to say which comes first.
+fn clear_cut(flanks: [Flank]) -> List<Flank> {
+  flanks.filter(it => not flanks.any(other => are_too_close(it, other))).sorted_by(it => it.across)
+}
+
+fn are_too_close(a: Flank, b: Flank) -> Bool {
+  a.dips != b.dips and (a.across - b.across).abs() < metre
+}
+
+fn hinges_among(row: [Flank]) -> List<Hinge> {
+  var hinges = List<Hinge>(), last: Int? = none
+  for i, flank in row {
+    // It may be a slump.
+    if not has_like_neighbour(row, i) { continue }
+
+    if last is some(before) and row[before].dips != flank.dips {
+      kind = if flank.dips == :right { Bend.arch } else { Bend.trough }
+      hinges.push(Hinge { kind, left: row[before], right: flank })
+    }
+
+    last = i
+  }
+
+  hinges
+}
+
+fn has_like_neighbour(row: [Flank], at: Int) -> Bool {
+  (at > 0 and row[at - 1].dips == row[at].dips)
+    or (at + 1 < row.size and row[at + 1].dips == row[at].dips)
+}
+
+pub proof fn origin_changes_no_hinge(
+  axis: Line,
+  sites: [Site],
+  moved: [Site],
+  east: Int,
+  north: Int,
+) {
+  require moved.size == sites.size
+  require every i, site in sites {
+    moved[i] == Site { ..site, position: moved[i].position }
+      and moved[i].position.easting == site.position.easting + east
+      and moved[i].position.northing == site.position.northing + north
+  }
+
+  claim hinges_of(axis, moved) == hinges_of(axis, sites)
+}

@@ -1,0 +1,156 @@
+import random
+import ./vector { toward }
+
+const north = Line { plunge: 0, trend: 0 }
+
+fn site(name: Str, easting: Int, northing: Int, dip: Int, direction: Int) -> Site {
+  Site {
+    name,
+    position: Position { easting, northing },
+    mean: Layer { dip, direction },
+    is_stray: false,
+  }
+}
+
+fn glen() -> List<Site> {
+  [
+    site("A", 0, 0, 40, 270), site("B", 100, 50, 40, 270), site("C", 300, 0, 40, 90),
+    site("D", 400, 50, 40, 90),
+  ]
+}
+
+fn found(axis: Line, sites: [Site]) -> Text {
+  hinges_of(axis, sites)
+    .map(it => "{it.kind.name} {it.left.name} {it.right.name} {it.gap()}")
+    .join(", ")
+}
+
+// One site every 10 m from west to east, which dips west for a "<" and east for a ">".
+fn traverse(dips: Str) -> List<Site> {
+  List.filled_by(dips.size, i => site("{i}", i * 10, 0, 40, if dips[i] == '<' { 270 } else { 90 }))
+}
+
+expect found(north, glen()) == "arch B C 200"
+expect found(Line { plunge: 59, trend: 180 }, glen()) == "arch C B 200"
+expect found(Line { plunge: 60, trend: 0 }, glen()) == ""
+expect found(north, traverse(">><<")) == "trough 1 2 10"
+expect found(north, traverse("<<>><<")) == "arch 1 2 10, trough 3 4 10"
+expect found(north, traverse(each("", "<<>", "<<><<", "<><>", "<><<><"))) == ""
+
+// Lone ones are left out all at once, so those on either side of one don't then make a pair.
+expect found(north, traverse("<<><>><")) == "arch 1 4 30"
+expect found(north, traverse("<<><><<")) == ""
+
+test "a site counts if it dips 10° to 80° across the trend, to the nearest degree" {
+  (dip, direction, counts) = each(
+    (10, 90, true),
+    (80, 90, true),
+    (9, 90, false),
+    (81, 90, false),
+    (0, 0, false),
+    (90, 90, false),
+    (90, 270, false),
+    (90, 0, false),
+    (90, 180, false),
+    (89, 180, false),
+    (45, 10, true),
+    (45, 9, false),
+    (81, 70, true),
+    (81, 72, false),
+  )
+  expect found(north, glen() + [site("G", 200, 0, dip, direction)])
+    == if counts { "arch B G 100" } else { "arch B C 200" }
+}
+
+test "a stray is left out" {
+  stray = Site { ..site("G", 200, 0, 40, 90), is_stray: true }
+  expect found(north, glen() + [stray]) == "arch B C 200"
+}
+
+test "opposite dips that are under a metre across are both left out" {
+  (easting, expected) = each((300, ""), (299, "arch G C 1"), (298, "arch G C 2"))
+  expect found(north, glen() + [site("G", easting, 900, 40, 270)]) == expected
+}
+
+test "the gap is measured square to the trend" {
+  sites = [
+    site("A", 0, 600, 40, 340), site("B", 500, 800, 40, 340), site("C", 300, 200, 40, 110),
+    site("D", 900, 500, 40, 110), site("E", 400, 500, 20, 45),
+  ]
+  expect found(Line { plunge: 20, trend: 45 }, sites) == "arch B C 283"
+}
+
+test "a hinge is found across the whole of the grid" {
+  far = 99_999_999
+  sites = [-far, 1 - far, far - 1, far].map(
+    at => site("{at}", at, -at, 40, if at < 0 { 270 } else { 90 })
+  )
+  expect hinges_of(north, sites).map(it => it.gap()) == [199_999_996]
+}
+
+expect lack_of(Line { plunge: 60, trend: 0 }, []) == :too_steep
+expect lack_of(north, []) == :no_positions
+expect lack_of(north, traverse("<<<>")) == :too_few(3, 1)
+expect lack_of(north, glen() + [site("G", 300, 900, 40, 270)]) == :too_close
+expect lack_of(north, traverse("<><>")) == :no_pairs
+
+// The ticket's four steps, in floats. Each site is (distance across, whether it dips right).
+fn modelled(trend: Bearing, sites: [Site]) -> List<(Bend, Int)> {
+  right = toward(F64(trend) + 90.0, 0.0)
+  var dipping = List<(F64, Bool)>()
+  for it in sites {
+    upward = toward(F64(it.mean.direction), F64(it.mean.dip) - 90.0)
+    apparent = upward.dot(right).atan2(-upward.down).to_degrees().round()
+    if it.is_stray or it.mean.dip == 90 or apparent.abs() < 10.0 or apparent.abs() > 80.0 {
+      continue
+    }
+
+    across = F64(it.position.easting) * right.east + F64(it.position.northing) * right.north
+    dipping.push((across, apparent > 0.0))
+  }
+
+  row = dipping
+    .sorted_by(it => it.0)
+    .filter(a => dipping.all(b => a.1 == b.1 or (a.0 - b.0).abs() > 1.0 - 1e-9))
+  var kept = List<(F64, Bool)>()
+  for i, it in row {
+    if [i - 1, i + 1].any(j => row.get(j)?.1 == it.1) { kept.push(it) }
+  }
+
+  var hinges = List<(Bend, Int)>()
+  for i in 1..kept.size {
+    gap = whole(kept[i].0 - kept[i - 1].0 + 1e-9)
+    if kept[i].1 and not kept[i - 1].1 { hinges.push((:arch, gap)) }
+    if kept[i - 1].1 and not kept[i].1 { hinges.push((:trough, gap)) }
+  }
+
+  hinges
+}
+
+// The ground is so small that ties and near misses are common.
+test "the hinges are those of a plain model, wherever the origin is" (
+  seed: u32,
+  trend: Bearing,
+  origin: Position,
+) {
+  var rng = random.new(seed)
+  for _ in 0..20 {
+    sites = List.filled_by(rng.below(12), i => Site {
+      ..site("{i}", rng.below(10), rng.below(10), rng.below(91), rng.below(360)),
+      is_stray: rng.below(10) == 0,
+    })
+
+    axis = Line { plunge: 20, trend }
+    expect hinges_of(axis, sites).map(it => (it.kind, it.gap())) == modelled(trend, sites)
+
+    moved = sites.map(it => Site {
+      ..it,
+      position: Position {
+        easting: it.position.easting + min(origin.easting, 99_999_990),
+        northing: it.position.northing + min(origin.northing, 99_999_990),
+      },
+    })
+
+    expect found(axis, moved) == found(axis, sites)
+  }
+}
