@@ -130,6 +130,7 @@ test "an import places outcrops even from skipped readings, moves none, and can 
       + "The file also puts 1 outcrop elsewhere, but an import moves none."
   )
   expect saved_positions(tab) == "A 5 5 | B 100 50 | C 300 0 | D 400 50"
+  expect shown(tab, ".hinges").starts_with("An arch lies between B and C")
 
   tab.click(css(".toast:first-of-type button", text: "Undo"))
   expect saved_positions(tab) == "A 5 5" and shown(tab, ".tally") == "4 readings at 4 outcrops"

@@ -1,10 +1,12 @@
 // What's being looked at, and all that follows from it.
 import time { Date }
 import ./book
-import ./rules/influence { influences_of }
+import ./rules/hinge { Hinge, Site, hinges_of }
+import ./rules/influence { influences_of, is_stray }
 import ./rules/position { Positions }
 import ./rules/reading { by_outcrop, key_of }
 import ./rules/season { nights_of, standing_of }
+import ./rules/vector { Line }
 import ./rules/verdict { Verdict, judge }
 
 // Each tab has its own area, so that one can't switch another's in the middle of an entry.
@@ -38,6 +40,23 @@ pub live keystones: List<Text> = if @answer is :fold(_) {
 
 pub live standing = standing_of(@nights, @keystones)
 pub live picked = if @picked_place is some(place) { @outcrops.get(place) } else { none }
+
+// These are the keys of their names.
+pub live strays = Set.of(@outcrops.filter((_, outcrop) => is_stray(outcrop, @answer)).keys())
+
+pub live sites = @influences.filter_map(it => {
+  place = key_of(it.outcrop.name)
+  Site {
+    name: it.outcrop.name,
+    position: try @positions.get(place),
+    mean: it.mean,
+    is_stray: @strays.has(place),
+  }
+})
+
+pub live unplaced_count = @outcrops.size - @sites.size
+pub live axis: Line? = if @answer is :fold(found) { found.direction.as_line() } else { none }
+pub live hinges: List<Hinge> = if @axis is some(line) { hinges_of(line, @sites) } else { [] }
 
 // The verdict comes from the nights, and the points and tables from the readings. Whichever night
 // is shown, they have to be about the same ground.

@@ -1,6 +1,7 @@
 // How the page writes angles, dates and verdicts.
 import locale
 import time { Date }
+import ./rules/hinge { Bend }
 import ./rules/layer { Bearing, Layer }
 import ./rules/position { Position }
 import ./rules/vector { Line }
@@ -10,7 +11,7 @@ const compass_points: List<Text> = [
   "north", "northeast", "east", "southeast", "south", "southwest", "west", "northwest",
 ]
 
-fn compass(toward: Bearing) -> Text { compass_points[(toward + 22) / 45 % 8] }
+pub fn compass(toward: Bearing) -> Text { compass_points[(toward + 22) / 45 % 8] }
 
 pub fn bearing(degrees: Bearing) -> Text { "{degrees.zero_pad(3)}°" }
 
@@ -30,6 +31,11 @@ pub table title(kind: Kind) -> Str {
   :cluster => "One cluster"
   :fold    => "A fold"
   :scatter => "No clear pattern"
+}
+
+pub table a_bend(kind: Bend) -> Str {
+  :arch   => "An arch"
+  :trough => "A trough"
 }
 
 pub fn about_axis(axis: Line) -> Text {

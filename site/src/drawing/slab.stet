@@ -19,9 +19,11 @@ pub fn tilted(pole: Vector) -> Slab {
   bent(strike, roll_of(pole, strike), roll_of(pole, strike))
 }
 
-// The same dips fit an arch and a trough. They just come in the opposite order.
-pub fn folded(axis: Vector, poles: [Vector], is_arch: Bool) -> Slab {
-  (from, to) = limbs(poles.map(pole => roll_of(pole, axis)))
+// The same dips fit an arch and a trough. They just come in the opposite order. A fold that's known
+// to be upright bends through the level, however steep its limbs are.
+pub fn folded(axis: Vector, poles: [Vector], is_arch: Bool, is_upright: Bool = false) -> Slab {
+  rolls = poles.map(pole => roll_of(pole, axis)).sorted()
+  (from, to) = if is_upright { (rolls[0], rolls[rolls.size - 1]) } else { limbs(rolls) }
   if is_arch { bent(axis, from, to) } else { bent(axis, to, from) }
 }
 

@@ -5,6 +5,7 @@ import ../rules/season { Standing, days_to_settle, effect_of, steady_degrees }
 import ../rules/verdict { Estimate, Verdict, least_outcrops }
 import ../viewing
 import ../words
+import ./hinges { Hinges }
 
 const wide_margin = 20.0
 const most_names = 3
@@ -38,6 +39,7 @@ pub view Finding() {
     if viewing.answer is :fold(axis) and caution(axis) is some(doubt) {
       <p class="caution warning">{doubt}</p>
     }
+    <Hinges/>
     <Strays/>
     <Progress/>
   </section>

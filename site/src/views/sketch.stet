@@ -1,16 +1,23 @@
 // A sketch of rock that would give these readings, which can be turned round.
 import ../drawing/camera { Camera }
 import ../drawing/slab { Slab }
+import ../rules/hinge { Bend }
 import ../rules/vector { Vector, pole_of, toward }
 import ../rules/verdict { Verdict }
 import ../viewing
+import ../words
 
 pub view Sketch() {
   var is_arch = true
 
+  live known: Bend? = if viewing.hinges is [only] { only.kind } else { none }
   live rock: Slab? = match viewing.answer {
-    :fold(axis) =>
-      slab.folded(axis.direction, viewing.readings.map(it => pole_of(it.layer)), @is_arch)
+    :fold(axis) => slab.folded(
+      axis.direction,
+      viewing.readings.map(it => pole_of(it.layer)),
+      if @known is some(kind) { kind == :arch } else { @is_arch },
+      is_upright: @known is not none,
+    )
     :cluster(mean) => slab.tilted(mean.direction)
     else => none
   }
@@ -20,7 +27,9 @@ pub view Sketch() {
   <figure class="sketch">
     <Turntable rock={shown} key="rock"/>
     <figcaption>
-      if viewing.answer is :fold(_) {
+      if @known is some(kind) {
+        <p>"{words.a_bend(kind)}, as the map shows."</p>
+      } else if viewing.answer is :fold(_) {
         <div class="segmented" role="group" aria-label="Draw it as">
           <button class="small" aria-pressed={@is_arch} on.click={@is_arch = true}>"Arch"</button>
           <button class="small" aria-pressed={not @is_arch} on.click={@is_arch = false}>

@@ -1,5 +1,5 @@
 import test_tabs { BrowserTab, css, open_tab }
-import ../steps { log, open_new_area }
+import ../steps { glen, import_lines, log, open_new_area, shown }
 
 with test_tabs
 
@@ -8,12 +8,34 @@ fn number(tab: BrowserTab, target: Str, attribute: Str) -> F64 {
 }
 
 test "a fold is sketched as an arch or a trough, and a cluster as neither" {
-  tab = open_tab("/")
+  tab = open_new_area()
+  for (dip, direction) in [(45, 60), (45, 300), (27, 0)] { log(tab, "{direction}", dip, direction) }
   crest = number(tab, css(".hinge"), "y1")
   tab.click("Trough")
   expect number(tab, css(".hinge"), "y1") > crest
   tab.click("North Quarry")
   expect tab.count(css(".hinge")) == 0 and not tab.is_visible("Trough")
+}
+
+// The hinge is above the middle of an arch, and below the middle of a trough.
+test "a fold with one hinge is sketched as that kind, however steep its limbs are" {
+  (dip, is_arch) = (each(40, 75), each(true, false))
+  (west, east) = if is_arch { (270, 90) } else { (90, 270) }
+  tab = open_new_area()
+  import_lines(
+    tab,
+    glen.map(
+      line => line
+        .replace("40,270", "{dip},W")
+        .replace("40,90", "{dip},{east}")
+        .replace("W", "{west}")
+    ),
+  )
+  expect shown(tab, ".sketch p").starts_with(if is_arch { "An arch," } else { "A trough," })
+  expect tab.count(css(".sketch button")) == 0
+
+  height = -(number(tab, css(".hinge"), "y1") + number(tab, css(".hinge"), "y2")) / 2.0
+  expect if is_arch { height > 10.0 } else { height < -10.0 }
 }
 
 test "the sketch's near side follows a drag, and stops when it's let go" {

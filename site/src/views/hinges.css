@@ -1,0 +1,2 @@
+p { margin: 0; overflow-wrap: anywhere; }
+strong { color: var(--kind); }

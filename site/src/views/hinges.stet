@@ -1,0 +1,44 @@
+// What the finding says of a fold's hinges.
+import ../rules/hinge { Hinge, gentlest_dip, lack_of, steep_plunge, steepest_dip }
+import ../rules/layer { turn }
+import ../rules/vector { Line }
+import ../viewing
+import ../words
+
+const most_hinges = 3
+
+pub view Hinges() {
+  live unlisted = viewing.hinges.size - most_hinges
+
+  axis = viewing.axis else return
+
+  <div class="hinges">
+    if viewing.hinges.is_empty() { <p>{what_is_lacking(axis)}</p> }
+    for i, it in viewing.hinges[..min(viewing.hinges.size, most_hinges)] key i {
+      <p><strong>{words.a_bend(it.kind)}</strong>" {whereabouts(it)}"</p>
+    }
+    if @unlisted > 0 {
+      <p>"The map has {@unlisted.with_noun("more hinge", "more hinges")}."</p>
+    }
+  </div>
+}
+
+fn whereabouts(it: Hinge) -> Text {
+  "lies between {it.left.name} and {it.right.name}, in a gap of {it.gap().with_commas()} m."
+}
+
+fn what_is_lacking(axis: Line) -> Text {
+  (to_left, to_right) = (words.compass(turn(axis.trend, -90)), words.compass(turn(axis.trend, 90)))
+  unplaced = match viewing.unplaced_count {
+    0 => ""
+    count => " {count.with_noun("outcrop has", "outcrops have")} no position."
+  }
+
+  match lack_of(axis, viewing.sites) {
+    :too_steep => "No hinge is sought, since that takes an axis that plunges under {steep_plunge}°."
+    :no_positions => "No hinge yet. Give the outcrops positions, to tell an arch from a trough."
+    :too_few(left, right) => "No hinge yet. It takes two placed outcrops that dip each way across the axis, by {gentlest_dip}° to {steepest_dip}°, and aren't strays. You have {left} to the {to_left} and {right} to the {to_right}.{unplaced}"
+    :too_close => "No hinge yet. Outcrops that dip opposite ways are under 1 m apart across the axis, and without them there aren't two on each side.{unplaced}"
+    :no_pairs => "No hinge yet. It takes two neighbours that dip {to_left}, and two that dip {to_right}. An outcrop with no such neighbour may be a slump.{unplaced}"
+  }
+}
