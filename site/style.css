@@ -39,7 +39,8 @@ h2 { font-family: var(--font-heading); font-size: 1.3rem; }
   align-items: start;
 }
 
-.trace, .ledger { grid-column: 1 / -1; }
+.trace { grid-column: 2 / -1; align-self: stretch; }
+.ledger { grid-column: 1 / -1; }
 .reckoning { display: flex; flex-direction: column; gap: 0.8rem; }
 
 .night-bar { display: grid; grid-template-columns: 6rem 1fr; align-items: center; gap: 0.9rem; }
@@ -68,6 +69,7 @@ h2 { font-family: var(--font-heading); font-size: 1.3rem; }
 @media (width < 70rem) {
   .spread { grid-template-columns: minmax(0, 1fr) minmax(0, 1fr); }
   .log-form { grid-column: 1 / -1; max-width: none; }
+  .map, .trace { grid-column: 1 / -1; }
 }
 
 @media (46rem <= width < 70rem) {

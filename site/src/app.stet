@@ -11,6 +11,7 @@ import ./views/guide { Guide }
 import ./views/ledger { Ledger }
 import ./views/log_form { LogForm }
 import ./views/night_bar { NightBar }
+import ./views/outcrop_map { OutcropMap }
 import ./views/sketch { Sketch }
 import ./views/stereonet { Stereonet }
 import ./views/trace { Trace }
@@ -69,6 +70,7 @@ view Spread(area: Area) {
     </div>
     <LogForm area={area}/>
     if not viewing.log.is_empty() {
+      <OutcropMap/>
       <Trace/>
       <Ledger area={area}/>
     }

@@ -46,5 +46,5 @@ figcaption {
   font-size: 0.8rem;
 }
 
-figcaption span { display: inline-flex; align-items: center; gap: 0.3rem; }
-figcaption svg { width: 1rem; }
+.key { display: inline-flex; align-items: center; gap: 0.3rem; }
+.key svg { width: 1rem; }

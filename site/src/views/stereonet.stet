@@ -134,6 +134,6 @@ view Legend() {
   </figcaption>
 }
 
-view Key(label: Str, children: view()) {
-  <span><svg viewBox="-10 -10 20 20" aria-hidden="true">children()</svg>{label}</span>
+pub view Key(label: Str, children: view()) {
+  <span class="key"><svg viewBox="-10 -10 20 20" aria-hidden="true">children()</svg>{label}</span>
 }

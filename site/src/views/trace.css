@@ -83,3 +83,10 @@ text { fill: var(--foreground); text-anchor: middle; }
   font-weight: 700;
   line-height: 1.2;
 }
+
+/* Beside the map, it has more height to spread over. */
+@media (width >= 70rem) {
+  .trace { margin-left: -0.75rem; }
+  .headings, .day { grid-template-rows: 34px 30px 100px 100px 62px 40px; }
+  svg { height: 52px; }
+}

@@ -1,0 +1,44 @@
+.map { min-width: 0; padding: 0.9rem 1.1rem; }
+
+header {
+  display: flex;
+  flex-wrap: wrap;
+  align-items: baseline;
+  gap: 0 1rem;
+  margin-bottom: 0.4rem;
+}
+
+h2, p, figure { margin: 0; }
+figure { max-width: 34rem; margin-inline: auto; }
+
+/* The scale bar and the zoom buttons have a strip of their own, so that they hide no outcrop. */
+.map-sheet { position: relative; padding-bottom: 3rem; }
+.lens { position: static; }
+.terrain { display: block; width: 100%; background: color-mix(in srgb, var(--page) 55%, var(--card)); }
+
+.north, .scale-bar { position: absolute; white-space: nowrap; }
+.north { bottom: 0.8rem; left: 0; font: 600 1rem var(--font-heading); }
+
+.scale-bar {
+  bottom: 1rem;
+  left: 2.6rem;
+  border-bottom: 3px solid var(--foreground);
+  font-size: 0.75rem;
+  text-align: center;
+}
+
+.site { cursor: pointer; }
+.spot { fill: transparent; }
+.fresh .spot { fill: var(--fresh); fill-opacity: 0.75; }
+.chosen .spot { stroke: var(--foreground); stroke-width: 1.2; }
+.faded { opacity: 0.3; }
+.strike { fill: none; stroke: var(--foreground); stroke-width: 1.5; stroke-linecap: round; }
+
+figcaption {
+  display: flex;
+  flex-wrap: wrap;
+  justify-content: center;
+  gap: 0.25rem 1rem;
+  color: var(--muted-foreground);
+  font-size: 0.8rem;
+}

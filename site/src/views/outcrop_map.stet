@@ -1,0 +1,117 @@
+// The map, with a strike-and-dip symbol for each outcrop that has a position.
+import extra/zoomable { Zoomable }
+import extra/zoomable/zoom { Zoom }
+import ../drawing/chart { Frame }
+import ../rules/hinge { Site }
+import ../rules/layer { Layer }
+import ../rules/reading { key_of }
+import ../viewing
+import ../words
+import ./stereonet { Key }
+
+// It suits the latest night, so that it keeps still during a replay.
+live frame = chart.frame_of(viewing.positions.values())
+
+live measured_that_day =
+  Set.of(viewing.readings.filter(it => it.day == viewing.day).map(it => it.place()))
+
+pub view OutcropMap() {
+  <section class="map card" aria-labelledby="map-title">
+    <header>
+      <h2 id="map-title">"Map"</h2>
+      <p class="unplaced muted">
+        if viewing.unplaced_count == 0 {
+          "Every outcrop is placed."
+        } else {
+          "{viewing.unplaced_count.with_noun("outcrop is", "outcrops are")} unplaced."
+        }
+      </p>
+    </header>
+    if viewing.positions.is_empty() {
+      <p class="empty">
+        "Give an outcrop an easting and a northing, in the form or the table of outcrops, and it appears here."
+      </p>
+    } else {
+      <figure><Sheet/><Legend/></figure>
+    }
+  </section>
+}
+
+view Sheet() {
+  var seen = Zoom.new()
+
+  live enlargement = @seen.scale
+
+  // The symbols are drawn smaller as the map is enlarged, so that zooming in parts them.
+  live size = chart.symbol_size(viewing.positions.size, @enlargement) / @enlargement
+
+  <div class="map-sheet">
+    <Zoomable class="lens" label="Map" zoom={edit @seen} most={@frame.most_zoom()}>
+      <svg
+        class="terrain"
+        viewBox="{-chart.width / 2.0} {-chart.height / 2.0} {chart.width} {chart.height}"
+        role="img"
+        aria-label="Map of {viewing.sites.size.with_noun("outcrop", "outcrops")}"
+      >
+        for site in viewing.sites key site.name { <Symbol site={site} size={@size}/> }
+      </svg>
+    </Zoomable>
+    <span class="north" role="img" aria-label="North is up">"↑ N"</span>
+    <ScaleBar enlargement={@enlargement}/>
+  </div>
+}
+
+view ScaleBar(enlargement: F64) {
+  live metres = @frame.bar_metres(enlargement)
+  live share = F64(@metres) * @frame.scale * enlargement / chart.width
+
+  <span class="scale-bar" style.width="{(@share * 100.0).round_to(2)}%">
+    if @metres < 1000 { "{@metres} m" } else { "{(@metres / 1000).with_commas()} km" }
+  </span>
+}
+
+// A click picks its outcrop. With the keyboard, that's done from the table of outcrops.
+view Symbol(site: Site, size: F64) {
+  live at = @frame.plot(site.position)
+  live is_fresh = @measured_that_day.has(key_of(site.name))
+  live is_picked = viewing.picked?.name == site.name
+
+  <g
+    class="site"
+    class.fresh={@is_fresh}
+    class.chosen={@is_picked}
+    class.faded={viewing.picked is not none and not @is_picked}
+    role="presentation"
+    transform="translate({@at.x} {@at.y}) scale({size / 10.0})"
+    on.click={if @is_picked { viewing.unpick() } else { viewing.pick(site.name) }}
+    data-tip="{site.name}, {words.coordinates(site.position)}: {words.layer_angles(site.mean)}"
+  >
+    <circle class="spot" r="10"/>
+    <Strike mean={site.mean}/>
+  </g>
+}
+
+// A line along the strike, with a tick down the dip. A vertical layer's tick goes both ways, and a
+// level one is a cross in a ring.
+view Strike(mean: Layer) {
+  match mean.dip {
+    0 => <path class="strike level" d="M-6,0H6M0,-6V6A6,6 0 0 1 0,-6A6,6 0 0 1 0,6"/>
+    90 => <path class="strike vertical" d="M-10,0H10M0,-4V4" transform="rotate({mean.direction})"/>
+    else => <path class="strike" d="M-10,0H10M0,0V-6" transform="rotate({mean.direction})"/>
+  }
+}
+
+view Legend() {
+  <figcaption>
+    <Key label="Strike and dip"><Strike mean={Layer { dip: 45, direction: 135 }}/></Key>
+    if viewing.sites.any(it => it.mean.dip == 0) {
+      <Key label="Level"><Strike mean={Layer { dip: 0, direction: 0 }}/></Key>
+    }
+    if viewing.sites.any(it => it.mean.dip == 90) {
+      <Key label="Vertical"><Strike mean={Layer { dip: 90, direction: 135 }}/></Key>
+    }
+    if viewing.day is some(day) {
+      <Key label={words.short_date(day)}><g class="fresh"><circle class="spot" r="8"/></g></Key>
+    }
+  </figcaption>
+}

@@ -1,0 +1,67 @@
+import test_tabs { BrowserTab, css, open_tab }
+import ../steps { glen, import_lines, open_new_area, shown }
+
+with test_tabs
+
+fn open_with(lines: [Text]) -> BrowserTab {
+  tab = open_new_area()
+  import_lines(tab, lines)
+  tab
+}
+
+fn symbol(outcrop: Str) -> Text { ".site[data-tip^='{outcrop},']" }
+
+fn transform(tab: BrowserTab, selector: Str) -> Text {
+  tab.attribute(css(selector), "transform") else ""
+}
+
+// The glen's 400 m take 340 of the map's 400 units, so a metre is 0.85.
+test "each outcrop is drawn where it is, with its tick down the dip, beside a true scale bar" {
+  tab = open_with(glen)
+  expect transform(tab, symbol("A")).starts_with("translate(-170 21.25)")
+  expect transform(tab, symbol("B")).starts_with("translate(-85 -21.25)")
+  expect transform(tab, "{symbol("A")} .strike") == "rotate(270)"
+  expect transform(tab, "{symbol("D")} .strike") == "rotate(90)"
+  expect shown(tab, ".scale-bar") == "100 m"
+  expect (tab.attribute(css(".scale-bar"), "style") else "").contains("21.25%")
+}
+
+test "a symbol is for the mean layer, and level and vertical layers have their own" {
+  tab = open_with([
+    "01,A,30,350,0,0", "01,A,30,10,,", "01,B,0,0,9,9", "01,C,90,225,0,9", "01,D,5,5,,",
+  ])
+  expect transform(tab, "{symbol("A")} .strike") == "rotate(0)"
+  expect tab.count(css(".site .level")) == 1 and tab.count(css("{symbol("B")} .level")) == 1
+  expect transform(tab, ".site .vertical") == "rotate(45)"
+  expect tab.count(css(".site")) == 3 and shown(tab, ".unplaced") == "1 outcrop is unplaced."
+}
+
+test "the map shows the chosen night, keeps still, and marks that day's outcrops" {
+  tab = open_with(
+    glen + ["02,E,40,270,700,0", "02,A,40,270,,", "03,F,40,270,800,0", "03,G,40,90,,"]
+  )
+  at_first = transform(tab, symbol("E"))
+  expect tab.count(css("{symbol("F")}.fresh")) == 1 and tab.count(css(".site.fresh")) == 1
+  tab.type("Day shown", "2")
+  expect tab.count(css(symbol("F"))) == 0 and transform(tab, symbol("E")) == at_first
+  expect tab.count(css(".site.fresh")) == 2 and tab.count(css("{symbol("A")}.fresh")) == 1
+  expect shown(tab, ".unplaced") == "Every outcrop is placed."
+}
+
+test "an area with no positions says how to give them" {
+  tab = open_with(["01,A,30,350,,", "01,B,30,10,,"])
+  expect shown(tab, ".unplaced") == "2 outcrops are unplaced."
+  expect shown(tab, ".map .empty").starts_with("Give an outcrop an easting")
+}
+
+test "picking an outcrop on the map or the net picks it on both" {
+  set_time_limit(120s)
+  tab = open_tab("/")
+  tab.click(css(symbol("Old Adit")))
+  expect tab.count(css(".net .dot:not(.faded)")) == 9 and tab.count(css(".site.faded")) == 18
+  tab.click(css(`.dot[data-tip^="The Saddle"]`))
+  expect tab.count(css("{symbol("The Saddle")}.chosen")) == 1
+    and tab.count(css(".site.faded")) == 18
+  tab.click(css(symbol("The Saddle")))
+  expect tab.count(css(".faded")) == 0
+}
