@@ -9,6 +9,7 @@
   --pencil: light-dark(#3d4b54, #b9c6cd);
   --fresh: #f2b229;
   --fold: light-dark(#b0472a, #f0906f);
+  --trough: light-dark(#3557a6, #93b1f5);
   --cluster: light-dark(#17727a, #62c4cb);
 }
 

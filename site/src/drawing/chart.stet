@@ -5,6 +5,9 @@ import ./net { Point }
 pub const width = 400.0
 pub const height = 310.0
 
+// A line this long from any outcrop runs off the map.
+pub const reach = width + height
+
 // This leaves room for the outermost symbols.
 const margin = 30.0
 

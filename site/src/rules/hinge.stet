@@ -74,6 +74,8 @@ fn tally(flanks: [Flank]) -> (Int, Int) {
 // To the nearest metre.
 pub fn Hinge.gap(self) -> Int { (@right.across - @left.across + metre / 2) / metre }
 
+pub fn Hinge.exact_gap(self) -> F64 { F64(@right.across - @left.across) / F64(metre) }
+
 // Each site gives one flank at most, and a stray gives none.
 fn flanks_of(trend: Bearing, sites: [Site]) -> List<Flank> {
   sites.filter_map(site => {

@@ -34,6 +34,12 @@ figure { max-width: 34rem; margin-inline: auto; }
 .faded { opacity: 0.3; }
 .strike { fill: none; stroke: var(--foreground); stroke-width: 1.5; stroke-linecap: round; }
 
+.arch { color: var(--fold); }
+.trough { color: var(--trough); }
+.gap { fill: currentColor; fill-opacity: 0.13; }
+.hinge-line { fill: currentColor; stroke: currentColor; pointer-events: none; }
+.arrows { stroke-width: 1.6; stroke-linejoin: round; }
+
 figcaption {
   display: flex;
   flex-wrap: wrap;

@@ -2,8 +2,8 @@
 import extra/zoomable { Zoomable }
 import extra/zoomable/zoom { Zoom }
 import ../drawing/chart { Frame }
-import ../rules/hinge { Site }
-import ../rules/layer { Layer }
+import ../rules/hinge { Bend, Hinge, Site }
+import ../rules/layer { Bearing, Layer }
 import ../rules/reading { key_of }
 import ../viewing
 import ../words
@@ -53,7 +53,15 @@ view Sheet() {
         role="img"
         aria-label="Map of {viewing.sites.size.with_noun("outcrop", "outcrops")}"
       >
+        if viewing.axis is some(axis) {
+          for i, it in viewing.hinges key i { <Gap hinge={it} trend={axis.trend}/> }
+        }
         for site in viewing.sites key site.name { <Symbol site={site} size={@size}/> }
+        if viewing.axis is some(axis) {
+          for i, it in viewing.hinges key i {
+            <HingeLine hinge={it} trend={axis.trend} enlargement={@enlargement}/>
+          }
+        }
       </svg>
     </Zoomable>
     <span class="north" role="img" aria-label="North is up">"↑ N"</span>
@@ -68,6 +76,42 @@ view ScaleBar(enlargement: F64) {
   <span class="scale-bar" style.width="{(@share * 100.0).round_to(2)}%">
     if @metres < 1000 { "{@metres} m" } else { "{(@metres / 1000).with_commas()} km" }
   </span>
+}
+
+// Puts the origin halfway between a hinge's two outcrops, with the trend running up from it.
+fn along(hinge: Hinge, trend: Bearing) -> Text {
+  [left, right] = [hinge.left, hinge.right].map(
+    it => @frame.plot(viewing.positions[key_of(it.name)])
+  ) else panic("there are two")
+  "translate({(left.x + right.x) / 2.0} {(left.y + right.y) / 2.0}) rotate({trend})"
+}
+
+view Gap(hinge: Hinge, trend: Bearing) {
+  live width = (hinge.exact_gap() * @frame.scale).round_to(4)
+
+  <rect
+    class="gap {hinge.kind.name}"
+    transform={along(hinge, trend)}
+    x={-@width / 2.0}
+    y={-chart.reach}
+    width={@width}
+    height={2.0 * chart.reach}
+  />
+}
+
+view HingeLine(hinge: Hinge, trend: Bearing, enlargement: F64) {
+  <g class="hinge-line {hinge.kind.name}" transform={along(hinge, trend)}>
+    <line y1={-chart.reach} y2={chart.reach} stroke-width={1.8 / enlargement}/>
+    <g transform="scale({1.0 / enlargement})"><Arrows kind={hinge.kind}/></g>
+  </g>
+}
+
+// They point down the dip: apart for an arch, and together for a trough.
+view Arrows(kind: Bend) {
+  match kind {
+    :arch => <path class="arrows" d="M-12,0H12M-18,0l7,-4v8ZM18,0l-7,-4v8Z"/>
+    :trough => <path class="arrows" d="M-18,0H-8M8,0H18M-2,0l-7,-4v8ZM2,0l7,-4v8Z"/>
+  }
 }
 
 // A click picks its outcrop. With the keyboard, that's done from the table of outcrops.
@@ -112,6 +156,16 @@ view Legend() {
     }
     if viewing.day is some(day) {
       <Key label={words.short_date(day)}><g class="fresh"><circle class="spot" r="8"/></g></Key>
+    }
+    for kind in Bend.all {
+      if viewing.hinges.any(it => it.kind == kind) {
+        <Key label={words.a_bend(kind)}>
+          <g class="hinge-line {kind.name}" transform="scale(0.55)">
+            <line y1="-18" y2="18" stroke-width="2.5"/>
+            <Arrows kind={kind}/>
+          </g>
+        </Key>
+      }
     }
   </figcaption>
 }

@@ -65,3 +65,52 @@ test "picking an outcrop on the map or the net picks it on both" {
   tab.click(css(symbol("The Saddle")))
   expect tab.count(css(".faded")) == 0
 }
+
+fn number(tab: BrowserTab, selector: Str, attribute: Str) -> F64 {
+  tab.attribute(css(selector), attribute)?.to_float() else panic("that isn't a number")
+}
+
+// Easting 200 is the middle of the map.
+test "the glen's hinge runs north to south at easting 200, with its gap shaded" {
+  (lines, kind, tip) = each(
+    (glen, "arch", "M-18,0l7"),
+    (
+      glen.map(line => line.replace(",270,", ",W,").replace(",90,", ",270,").replace("W", "90")),
+      "trough",
+      "M-2,0l-7",
+    ),
+  )
+  tab = open_with(lines)
+  for part in [".terrain .hinge-line.{kind}", ".gap.{kind}"] {
+    expect transform(tab, part) == "translate(0 0) rotate(0)"
+  }
+
+  expect number(tab, ".gap", "x") == -85.0 and number(tab, ".gap", "width") == 170.0
+  expect (tab.attribute(css(".terrain .arrows"), "d") else "").contains(tip)
+}
+
+test "a plunging fold's hinge runs along its trend, through the outcrop on its crest" {
+  tab = open_with([
+    "01,A,40,340,0,600", "01,B,40,340,500,800", "01,C,40,110,300,200", "01,D,40,110,900,500",
+    "01,E,20,45,400,500",
+  ])
+  (through, _) = transform(tab, symbol("E")).cut(')')
+  expect transform(tab, ".terrain .hinge-line") == "{through}) rotate(45)"
+}
+
+test "every hinge is drawn, though the finding lists only three" {
+  tab = open_with(List.filled_by(12, i => "01,S{i},40,{270 - i / 2 % 2 * 180},{i * 1000},0"))
+  expect tab.count(css(".terrain .hinge-line.arch")) == 3 and tab.count(css(".gap.arch")) == 3
+  expect tab.count(css(".terrain .hinge-line.trough")) == 2 and tab.count(css(".gap.trough")) == 2
+}
+
+test "a steep fold, a one-sided fold and a cluster each have a map, with no hinge" {
+  (west, east) = each(("70,320", "70,40"), ("80,90", "20,90"), ("10,270", "10,90"))
+  tab = open_with([
+    "01,A,{west},0,0",
+    "01,B,{west},100,50",
+    "01,C,{east},300,0",
+    "01,D,{east},400,50",
+  ])
+  expect tab.count(css(".site")) == 4 and tab.count(css(".hinge-line, .gap")) == 0
+}
