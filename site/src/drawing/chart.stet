@@ -1,4 +1,5 @@
 // The map's geometry. North is up, and (0, 0) is in the middle.
+import extra/zoomable/zoom { Zoom }
 import ../rules/position { Position }
 import ./net { Point }
 
@@ -43,6 +44,14 @@ pub fn Frame.plot(self, at: Position) -> Point {
 
 // There's no need to zoom in further than it takes to part two outcrops that are a metre apart.
 pub fn Frame.most_zoom(self) -> F64 { (40.0 / @scale).clamp(2.0, 512.0) }
+
+// Moves the view to a point, unless that's already in sight.
+pub fn showing(seen: Zoom, at: Point) -> Zoom {
+  (x, y) = (at.x / width + 0.5, at.y / height + 0.5)
+  half = 0.5 / seen.scale
+  if (x - seen.x).abs() <= half and (y - seen.y).abs() <= half { return seen }
+  Zoom.new(scale: seen.scale, x: x.clamp(half, 1.0 - half), y: y.clamp(half, 1.0 - half))
+}
 
 // The longest round number of metres that a scale bar has room for.
 pub fn Frame.bar_metres(self, zoom: F64) -> Int {

@@ -34,6 +34,24 @@ figure { max-width: 34rem; margin-inline: auto; }
 .faded { opacity: 0.3; }
 .strike { fill: none; stroke: var(--foreground); stroke-width: 1.5; stroke-linecap: round; }
 
+text {
+  fill: var(--foreground);
+  font-size: 9.5px;
+  text-anchor: middle;
+  dominant-baseline: central;
+  pointer-events: none;
+  paint-order: stroke;
+  stroke: color-mix(in srgb, var(--card) 70%, transparent);
+  stroke-width: 2;
+}
+
+.name { fill: var(--muted-foreground); }
+.whereabouts { margin-top: 0.3rem; font-size: 0.8rem; text-align: center; overflow-wrap: anywhere; }
+
+@media (width < 46rem) {
+  text { font-size: 11.5px; }
+}
+
 .arch { color: var(--fold); }
 .trough { color: var(--trough); }
 .gap { fill: currentColor; fill-opacity: 0.13; }

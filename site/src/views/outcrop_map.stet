@@ -2,6 +2,7 @@
 import extra/zoomable { Zoomable }
 import extra/zoomable/zoom { Zoom }
 import ../drawing/chart { Frame }
+import ../drawing/labels { labels_of }
 import ../rules/hinge { Bend, Hinge, Site }
 import ../rules/layer { Bearing, Layer }
 import ../rules/reading { key_of }
@@ -33,6 +34,7 @@ pub view OutcropMap() {
       </p>
     } else {
       <figure><Sheet/><Legend/></figure>
+      if viewing.picked is some(outcrop) { <Whereabouts name={outcrop.name}/> }
     }
   </section>
 }
@@ -42,8 +44,20 @@ view Sheet() {
 
   live enlargement = @seen.scale
 
+  // Finding room for the labels is slow, so it's done only when the zoom doubles or halves.
+  live step = F64(2).pow(@enlargement.log2().floor())
+  live seen_size = chart.symbol_size(viewing.positions.size, @step)
+  live labels = labels_of(viewing.sites, @frame, @step, @seen_size)
+
   // The symbols are drawn smaller as the map is enlarged, so that zooming in parts them.
-  live size = chart.symbol_size(viewing.positions.size, @enlargement) / @enlargement
+  live size = @seen_size / @enlargement
+
+  task keep_picked_in_sight {
+    restart on viewing.picked?.name
+
+    at = @frame.plot(viewing.positions.get(key_of(viewing.picked?.name else return)) else return)
+    @seen = chart.showing(@seen, at)
+  }
 
   <div class="map-sheet">
     <Zoomable class="lens" label="Map" zoom={edit @seen} most={@frame.most_zoom()}>
@@ -62,11 +76,33 @@ view Sheet() {
             <HingeLine hinge={it} trend={axis.trend} enlargement={@enlargement}/>
           }
         }
+        for i, label in @labels key i {
+          <text
+            class.name={label.is_name}
+            transform="translate({label.outcrop.x} {label.outcrop.y}) scale({1.0 / @enlargement})"
+            x={label.offset.x}
+            y={label.offset.y}
+          >
+            {label.text}
+          </text>
+        }
       </svg>
     </Zoomable>
     <span class="north" role="img" aria-label="North is up">"↑ N"</span>
     <ScaleBar enlargement={@enlargement}/>
   </div>
+}
+
+// A phone has no tooltips, and a crowded map has no room for names.
+view Whereabouts(name: Str) {
+  <p class="whereabouts">
+    if viewing.sites.first_where(it => it.name == name) is some(site) {
+      "{name} is at {words.coordinates(site.position)}, and its mean layer is {words.layer_angles(site.mean)}. "
+    } else {
+      "{name} has no position. "
+    }
+    <button class="link" on.click={viewing.unpick()}>"Unpick it"</button>
+  </p>
 }
 
 view ScaleBar(enlargement: F64) {

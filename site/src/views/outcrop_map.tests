@@ -1,4 +1,4 @@
-import test_tabs { BrowserTab, css, open_tab }
+import test_tabs { BrowserTab, css, open_tab, wait }
 import ../steps { glen, import_lines, open_new_area, shown }
 
 with test_tabs
@@ -113,4 +113,31 @@ test "a steep fold, a one-sided fold and a cluster each have a map, with no hing
     "01,D,{east},400,50",
   ])
   expect tab.count(css(".site")) == 4 and tab.count(css(".hinge-line, .gap")) == 0
+}
+
+test "dips and names are written beside the symbols" {
+  expect shown(open_with(glen), ".terrain text") == "40 | 40 | 40 | 40 | A | B | C | D"
+}
+
+test "on a phone, zooming in parts the symbols, keeps the scale true, and follows a pick" {
+  set_time_limit(120s)
+  tab = open_with(glen + ["01,E,30,90,,"])
+  tab.resize(360, 740)
+  expect not tab.overflows_horizontally(css("html"))
+  at_first = tab.bounding_box(css("{symbol("B")} .spot")).width
+  for _ in 0..2 { tab.click("Zoom in") }
+  wait(1s)
+
+  (a, b) =
+    (tab.bounding_box(css("{symbol("A")} .spot")), tab.bounding_box(css("{symbol("B")} .spot")))
+  expect shown(tab, ".scale-bar") == "20 m" and b.width.is_near(at_first, 0.5)
+  expect tab.bounding_box(css(".scale-bar")).width.is_near((b.x - a.x) / 5.0, 1.0)
+
+  tab.click("Outcrops")
+  tab.click(css("td button", text: "A"))
+  wait(1s)
+  expect tab.bounding_box(css("{symbol("A")} .spot")).overlaps(tab.bounding_box(css(".map-sheet")))
+  expect shown(tab, ".whereabouts").starts_with("A is at (0, 0), and its mean layer is 40° → 270°.")
+  tab.click(css("td button", text: "E"))
+  expect shown(tab, ".whereabouts").starts_with("E has no position.")
 }
