@@ -10,6 +10,7 @@
   --fresh: #f2b229;
   --fold: light-dark(#b0472a, #f0906f);
   --trough: light-dark(#3557a6, #93b1f5);
+  --stray: light-dark(#b3198c, #f48ad6);
   --cluster: light-dark(#17727a, #62c4cb);
 }
 

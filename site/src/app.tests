@@ -92,3 +92,11 @@ test "the browser asks before leaving just when something that's been typed isn'
   tab.reload()
   expect tab.browser_messages().size == 3
 }
+
+test "the arc, the axis and the mean are drawn over every point" {
+  tab = open_tab("/")
+  expect tab.count(css(".dot ~ .halo + .arc")) == 1 and tab.count(css(".dot ~ .answer .axis")) == 1
+  expect tab.count(css(".arc ~ .dot, .answer ~ .dot")) == 0
+  tab.click("North Quarry")
+  expect tab.count(css(".dot ~ .answer .halo + .mean")) == 1
+}

@@ -8,7 +8,7 @@ import ../rules/layer { Bearing, Layer }
 import ../rules/reading { key_of }
 import ../viewing
 import ../words
-import ./stereonet { Key }
+import ./stereonet { Key, StrayMark }
 
 // It suits the latest night, so that it keeps still during a replay.
 live frame = chart.frame_of(viewing.positions.values())
@@ -168,6 +168,7 @@ view Symbol(site: Site, size: F64) {
   >
     <circle class="spot" r="10"/>
     <Strike mean={site.mean}/>
+    if site.is_stray { <StrayMark scale={1.1}/> }
   </g>
 }
 
@@ -193,6 +194,7 @@ view Legend() {
     if viewing.day is some(day) {
       <Key label={words.short_date(day)}><g class="fresh"><circle class="spot" r="8"/></g></Key>
     }
+    if viewing.sites.any(it => it.is_stray) { <Key label="Stray"><StrayMark scale={0.65}/></Key> }
     for kind in Bend.all {
       if viewing.hinges.any(it => it.kind == kind) {
         <Key label={words.a_bend(kind)}>

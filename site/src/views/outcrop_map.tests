@@ -141,3 +141,11 @@ test "on a phone, zooming in parts the symbols, keeps the scale true, and follow
   tab.click(css("td button", text: "E"))
   expect shown(tab, ".whereabouts").starts_with("E has no position.")
 }
+
+test "a stray is marked on the net and the map, from the night that it becomes one" {
+  tab = open_with(glen + ["01,G,40,90,200,0", "01,G,40,90,,", "02,G,60,10,,"])
+  expect tab.count(css(".net .stray")) == 3
+  expect tab.count(css(".terrain .stray")) == 1 and tab.count(css("{symbol("G")} .stray")) == 1
+  tab.type("Day shown", "1")
+  expect tab.count(css(".stray")) == 0
+}

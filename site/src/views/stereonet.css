@@ -28,12 +28,18 @@ text {
   stroke-dasharray: 2 3;
 }
 
-.answer, .pending { pointer-events: none; }
+.stray { fill: none; stroke: var(--stray); stroke-width: 1.5; stroke-linejoin: round; }
+
+/* These are drawn over the points, edged in the paper's color, so that no crowd can hide them. */
+.answer, .pending, .stray, .halo, .arc { pointer-events: none; }
+.halo { fill: none; stroke: var(--card); stroke-width: 4; stroke-linecap: round; }
+.marker .halo { stroke-width: 6; }
+.key .halo { display: none; }
 .arc { fill: none; stroke: var(--fold); stroke-width: 2.2; stroke-linecap: round; }
 .margin { fill: none; stroke: var(--kind); stroke-width: 1.3; stroke-dasharray: 4 3; }
 .trail { fill: none; stroke: var(--kind); opacity: 0.7; }
 .earlier { fill: var(--card); stroke: var(--kind); }
-.axis { fill: var(--kind); stroke: var(--card); }
+.axis { fill: var(--kind); stroke: var(--card); stroke-width: 3; paint-order: stroke; }
 .mean { stroke: var(--kind); stroke-width: 2.5; stroke-linecap: round; }
 
 figcaption {

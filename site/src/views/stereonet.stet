@@ -17,14 +17,16 @@ pub view Stereonet() {
       aria-label="Plot of {viewing.readings.size.with_noun("reading", "readings")}"
     >
       <Paper/>
-      match viewing.answer {
-        :fold(axis) => <path class="arc" d={net.great_circle(axis.direction)}/>
-        else => {}
-      }
       for i, measured in (viewing.picked?.layers else []) key i {
         <path class="layer" d={net.great_circle(pole_of(measured))}/>
       }
       for i, taken in viewing.readings key i { <Dot taken={taken}/> }
+      <Strays/>
+      if viewing.answer is :fold(axis) {
+        arc = net.great_circle(axis.direction)
+        <path class="halo" d={arc}/>
+        <path class="arc" d={arc}/>
+      }
       if viewing.answer.estimate() is some(estimate) { <Answer estimate={estimate}/> }
       if logging.pending is some(pending) { <Pending layer={pending}/> }
     </svg>
@@ -77,6 +79,20 @@ view Dot(taken: Reading) {
   />
 }
 
+// Every point of a stray is marked, since it's the outcrop that strays.
+view Strays() {
+  for place in viewing.strays {
+    for i, measured in (viewing.outcrops.get(place)?.layers else []) key i {
+      at = net.plot(pole_of(measured))
+      <g transform="translate({at.x} {at.y})"><StrayMark/></g>
+    }
+  }
+}
+
+pub view StrayMark(scale: F64 = 1.0) {
+  <path class="stray" d="M0,-15L13,8H-13Z" transform="scale({scale})"/>
+}
+
 // Where the reading that's being typed will land.
 view Pending(layer: Layer) {
   live at = net.plot(pole_of(layer))
@@ -97,7 +113,9 @@ view Answer(estimate: Estimate) {
   at = net.plot(net.line_to_mark(viewing.answer) else return)
 
   <g class="answer kind-{@kind.name}">
-    <path class="margin" d={net.ring(estimate.direction, estimate.margin)}/>
+    ring = net.ring(estimate.direction, estimate.margin)
+    <path class="halo" d={ring}/>
+    <path class="margin" d={ring}/>
     <path class="trail" d={net.path(@trail)}/>
     for i, earlier in @trail.map(net.plot) key i {
       <circle class="earlier" cx={earlier.x} cy={earlier.y} r="2"/>
@@ -110,6 +128,7 @@ view Marker(is_axis: Bool) {
   if is_axis {
     <path class="axis" d="M0,-8L8,0L0,8L-8,0Z"/>
   } else {
+    <path class="halo" d="M0,-9V9M-9,0H9"/>
     <path class="mean" d="M0,-9V9M-9,0H9"/>
   }
 }
@@ -131,6 +150,7 @@ view Legend() {
     if @kind == :fold {
       <Key label="Best arc"><path class="arc" d="M-9,6Q-3,-6 9,-6"/></Key>
     }
+    if not viewing.strays.is_empty() { <Key label="Stray"><StrayMark scale={0.65}/></Key> }
   </figcaption>
 }
 
