@@ -66,6 +66,44 @@ h2 { font-family: var(--font-heading); font-size: 1.3rem; }
 .row-actions { display: inline-flex; gap: 0.25rem; }
 .row-actions button { margin-inline: 0; }
 
+/* Where the table turns its rows into cards, a reading takes two lines, and its note goes below. */
+@media (width <= 48rem) {
+  .readings tbody tr:has(.row-actions) {
+    display: grid;
+    grid-template:
+      "outcrop outcrop   outcrop actions"
+      "dip     direction day     actions"
+      "note    note      note    note" / auto auto minmax(0, 1fr) auto;
+    align-items: center;
+    gap: 0 0.3em;
+  }
+
+  .readings tr:has(.row-actions) td:not(.wide-only) {
+    display: block;
+    min-height: 0;
+    margin: 0;
+    padding: 0;
+    font-size: 0.875rem;
+  }
+
+  .readings tr:has(.row-actions) td::before { content: none; }
+  .readings td.reading-dip::after { content: " →"; }
+  .readings td.reading-dip { grid-area: dip; }
+  .readings td.reading-direction { grid-area: direction; width: 2.6em; }
+  .readings tr:has(.row-actions) td.wrap:empty { display: none; }
+  .readings td.wrap { grid-area: note; color: var(--muted-foreground); }
+  .readings td:has(.row-actions) { grid-area: actions; }
+
+  .readings td.reading-outcrop, .readings td.reading-day {
+    overflow: hidden;
+    text-overflow: ellipsis;
+    white-space: nowrap;
+  }
+
+  .readings td.reading-outcrop { grid-area: outcrop; font-weight: 600; }
+  .readings td.reading-day { grid-area: day; color: var(--muted-foreground); font-weight: 400; }
+}
+
 .guide h3 { margin: 0.6rem 0 0.2rem; }
 
 @media (width < 70rem) {

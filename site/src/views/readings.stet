@@ -66,17 +66,19 @@ pub view Readings() {
 
   live shown = Map.of(viewing.log_so_far, it => (it.id, it))
   live columns = [
-    data_table.column("day", "Date"),
-    data_table.column("outcrop", "Outcrop"),
-    data_table.column("dip", "Dip", also_shows: ["dip_text"]),
-    data_table.column("direction", "Dip direction", also_shows: ["direction_text"]),
+    data_table.column("day", "Date", cell_class: "reading-day"),
+    data_table.column("outcrop", "Outcrop", cell_class: "reading-outcrop"),
+    data_table.column("dip", "Dip", cell_class: "reading-dip", also_shows: ["dip_text"]),
+    data_table.column("direction", "Dip direction", cell_class: "reading-direction", also_shows: [
+      "direction_text",
+    ]),
     data_table.column("strike", "Strike", cell_class: "wide-only", also_shows: ["strike_text"]),
     data_table.column("note", "Note", cell_class: "wrap"),
     data_table.actions_column("Actions", width: 96),
   ]
   live table = data_table.table(viewing.log_so_far.reversed().map(row_of), row => row.id, @columns)
 
-  <DataTable table={@table} label="Readings">
+  <DataTable table={@table} label="Readings" class="readings">
     view cell(row, field) {
       match field {
         "day" => "{locale.date(row.day)}"

@@ -1,5 +1,5 @@
 import test_tabs { BrowserTab, css, open_tab }
-import ../steps { field, log, open_new_area, shown }
+import ../steps { field, import_file, log, open_new_area, shown }
 
 with test_tabs
 
@@ -143,5 +143,24 @@ test "a reading is found by the text of any of its cells" {
       tab.type(css(".ledger input[type=search]"), cell)
       expect tab.texts(css("td:nth-child(2)")).has(row[1])
     }
+  }
+}
+
+test "on a phone, a reading takes two lines, apart from its note" {
+  set_time_limit(120s)
+  tab = open_new_area()
+  import_file(
+    tab,
+    "date,outcrop,dip,strike,note\n2026-06-21,Crag,48,241,Shale\n2026-06-21,{"Long Spur ".repeat(9)},48,241,\n",
+  )
+  for width in [320, 390, 768] {
+    tab.resize(width, 800)
+    line = tab.bounding_box(css("tbody tr:first-child .reading-dip")).height
+    [plain, noted] = tab.bounding_boxes(css("tbody tr")) else panic("there are two rows")
+    cells = tab.bounding_boxes(css("tbody tr:first-child td:not(.wide-only, .wrap)"))
+    top = cells.map(it => it.y).min() else 0.0
+    expect line < 24.0 and cells.all(it => it.y + it.height <= top + 2.0 * line + 1.0)
+    expect noted.height.is_near(plain.height + line, 2.0) and tab.is_visible("Shale")
+    expect not tab.overflows_horizontally(css("html"))
   }
 }
