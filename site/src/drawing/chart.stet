@@ -1,5 +1,6 @@
 // The map's geometry. North is up, and (0, 0) is in the middle.
 import extra/zoomable/zoom { Zoom }
+import ../rules/layer { Bearing }
 import ../rules/position { Position }
 import ./net { Point }
 
@@ -51,6 +52,17 @@ pub fn showing(seen: Zoom, at: Point) -> Zoom {
   half = 0.5 / seen.scale
   if (x - seen.x).abs() <= half and (y - seen.y).abs() <= half { return seen }
   Zoom.new(scale: seen.scale, x: x.clamp(half, 1.0 - half), y: y.clamp(half, 1.0 - half))
+}
+
+// How far along a hinge from its middle to draw the arrows, so that they cover no outcrop.
+pub fn clear_spot(middle: Point, trend: Bearing, outcrops: [Point]) -> F64 {
+  bearing = F64(trend).to_radians()
+  [0.0, 30.0, -30.0, 60.0, -60.0].first_where(distance => {
+    (x, y) = (middle.x + distance * bearing.sin(), middle.y - distance * bearing.cos())
+    x.abs() <= width / 2.0 - margin
+      and y.abs() <= height / 2.0 - margin
+      and outcrops.all(it => (it.x - x).hypot(it.y - y) >= 28.0)
+  }) else 0.0
 }
 
 // The longest round number of metres that a scale bar has room for.

@@ -22,3 +22,9 @@ test "the scale bar is of a fair length at any zoom" (positions: List<Position>)
 expect symbol_size(19, 1.0) == 12.0
   and symbol_size(1000, 1.0) < 5.0
   and symbol_size(1000, 4.0) == 12.0
+
+test "a hinge's arrows move along it to miss an outcrop, but stay on the map" {
+  (middle, top) = (Point { x: 0.0, y: 0.0 }, Point { x: 0.0, y: -120.0 })
+  expect clear_spot(middle, 0, [top]) == 0.0 and clear_spot(middle, 45, [middle]) == 30.0
+  expect clear_spot(top, 0, [top]) == -30.0
+}

@@ -7,6 +7,9 @@ import ./net { Point }
 const letter_width = 6.0
 const line_height = 11.0
 
+// Beside smaller symbols than this, nobody could tell whose label is whose.
+const least_labelled_size = 8.0
+
 // `offset` is from the outcrop, and stays the same on the screen at any zoom.
 pub data Label { text: Text, outcrop: Point, offset: Point, is_name: Bool }
 
@@ -19,6 +22,8 @@ fn Patch.overlaps(self, other: Patch) -> Bool {
 
 // `size` is that of the symbols. The dips have first call on the room.
 pub fn labels_of(sites: [Site], frame: Frame, zoom: F64, size: F64) -> List<Label> {
+  if size < least_labelled_size { return [] }
+
   var taken = sites.map(site => {
     at = frame.plot(site.position)
     Patch { x: at.x * zoom, y: at.y * zoom, half_width: 0.65 * size, half_height: 0.65 * size }

@@ -48,7 +48,12 @@ text {
 .name { fill: var(--muted-foreground); }
 .whereabouts { margin-top: 0.3rem; font-size: 0.8rem; text-align: center; overflow-wrap: anywhere; }
 
+/* On a phone, it takes the screen's whole width. */
 @media (width < 46rem) {
+  .map { margin-inline: -1rem; padding-inline: 0; border-inline: 0; border-radius: 0; }
+  header, figcaption, .whereabouts { padding-inline: 1rem; }
+  .empty { margin-inline: 1rem; }
+  .north, .scale-bar { margin-left: 1rem; }
   text { font-size: 11.5px; }
 }
 

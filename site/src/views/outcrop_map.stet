@@ -3,6 +3,7 @@ import extra/zoomable { Zoomable }
 import extra/zoomable/zoom { Zoom }
 import ../drawing/chart { Frame }
 import ../drawing/labels { labels_of }
+import ../drawing/net { Point }
 import ../rules/hinge { Bend, Hinge, Site }
 import ../rules/layer { Bearing, Layer }
 import ../rules/reading { key_of }
@@ -12,6 +13,8 @@ import ./stereonet { Key, StrayMark }
 
 // It suits the latest night, so that it keeps still during a replay.
 live frame = chart.frame_of(viewing.positions.values())
+
+live points = viewing.sites.map(site => @frame.plot(site.position))
 
 live measured_that_day =
   Set.of(viewing.readings.filter(it => it.day == viewing.day).map(it => it.place()))
@@ -114,12 +117,16 @@ view ScaleBar(enlargement: F64) {
   </span>
 }
 
+fn middle_of(hinge: Hinge) -> Point {
+  left = @frame.plot(viewing.positions[key_of(hinge.left.name)])
+  right = @frame.plot(viewing.positions[key_of(hinge.right.name)])
+  Point { x: (left.x + right.x) / 2.0, y: (left.y + right.y) / 2.0 }
+}
+
 // Puts the origin halfway between a hinge's two outcrops, with the trend running up from it.
 fn along(hinge: Hinge, trend: Bearing) -> Text {
-  [left, right] = [hinge.left, hinge.right].map(
-    it => @frame.plot(viewing.positions[key_of(it.name)])
-  ) else panic("there are two")
-  "translate({(left.x + right.x) / 2.0} {(left.y + right.y) / 2.0}) rotate({trend})"
+  middle = middle_of(hinge)
+  "translate({middle.x} {middle.y}) rotate({trend})"
 }
 
 view Gap(hinge: Hinge, trend: Bearing) {
@@ -136,9 +143,11 @@ view Gap(hinge: Hinge, trend: Bearing) {
 }
 
 view HingeLine(hinge: Hinge, trend: Bearing, enlargement: F64) {
+  live shift = chart.clear_spot(middle_of(hinge), trend, @points)
+
   <g class="hinge-line {hinge.kind.name}" transform={along(hinge, trend)}>
     <line y1={-chart.reach} y2={chart.reach} stroke-width={1.8 / enlargement}/>
-    <g transform="scale({1.0 / enlargement})"><Arrows kind={hinge.kind}/></g>
+    <g transform="scale({1.0 / enlargement}) translate(0 {-@shift})"><Arrows kind={hinge.kind}/></g>
   </g>
 }
 

@@ -149,3 +149,31 @@ test "a stray is marked on the net and the map, from the night that it becomes o
   tab.type("Day shown", "1")
   expect tab.count(css(".stray")) == 0
 }
+
+// A wave 6 km long, with its arches at eastings 0 and 6,000, logged over 25 days. The outcrops are
+// 40 by 25, and every 171st is off the arc.
+fn thousand_outcrops() -> List<Text> {
+  List.filled_by(1000, i => {
+    (easting, northing) = (i % 40 * 225 - 1200 + i * 7 % 60, i / 40 * 270 + i * 37 % 200)
+    slope = (50.0 * (F64(easting) * 0.06).to_radians().sin()).round()
+    direction = (if slope < 0.0 { 270 } else { 90 }) + i * 13 % 21 - 10
+    layer = if i % 171 == 85 { "60,0" } else { "{slope.abs().to_fixed(0)},{direction}" }
+    "{(i / 40 + 1).zero_pad(2)},S{i},{layer},{easting + 500_000},{northing + 6_200_000}"
+  })
+}
+
+test "a map of 1,000 outcrops shows its hinges, and one can be picked on a phone" {
+  set_time_limit(300s)
+  tab = open_with(thousand_outcrops())
+  tab.resize(390, 800)
+  expect tab.count(css(".site")) == 1000 and tab.count(css(".terrain .stray")) == 6
+  expect shown(tab, ".hinges strong") == "An arch | A trough | An arch"
+  expect tab.count(css(".terrain text")) == 0
+
+  for _ in 0..3 { tab.click("Zoom in") }
+  wait(1s)
+  expect tab.bounding_box(css("{symbol("S500")} .spot")).width > 22.0
+  tab.click(css(symbol("S500")))
+  expect shown(tab, ".whereabouts").starts_with("S500 is at")
+  expect tab.is_visible(css(".terrain text", text: "S500"))
+}

@@ -13,7 +13,7 @@ pub view PositionFields(
       "Easting"
       <input
         id="{id}-easting"
-        placeholder="Optional, in m"
+        placeholder="Optional, m"
         autocomplete="off"
         value={typed.easting}
         aria-invalid={mistake?.field == :easting}
@@ -24,7 +24,7 @@ pub view PositionFields(
       "Northing"
       <input
         id="{id}-northing"
-        placeholder="Optional, in m"
+        placeholder="Optional, m"
         autocomplete="off"
         value={typed.northing}
         aria-invalid={mistake?.field == :northing}

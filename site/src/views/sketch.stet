@@ -36,7 +36,11 @@ pub view Sketch() {
             "Trough"
           </button>
         </div>
-        <p>"Both fit the dips. Only your map can tell which it is."</p>
+        if viewing.hinges.is_empty() {
+          <p>"Both fit the dips. Only your map can tell which it is."</p>
+        } else {
+          <p>"Both fit the dips, and the map has both."</p>
+        }
       } else {
         <p>"Rock that would give these dips."</p>
       }
