@@ -2,7 +2,7 @@
 // when looking along the axis's trend.
 import ./layer { Bearing, Layer, cosine, million, sine }
 import ./position { Position }
-import ./vector { Line, whole }
+import ./vector { Line }
 
 // No hinge is sought if the axis plunges this much, or more.
 pub const steep_plunge = 60
@@ -51,8 +51,22 @@ spec fn is_borne_out(hinge: Hinge, flanks: [Flank]) -> Bool {
     (Side.right, Side.left)
   }
 
-  flanks.count(it => it.dips == on_left and it.across <= hinge.left.across) >= 2
-    and flanks.count(it => it.dips == on_right and it.across >= hinge.right.across) >= 2
+  up_to(flanks, on_left, hinge.left.across) >= 2
+    and onward_from(flanks, on_right, hinge.right.across) >= 2
+}
+
+spec fn up_to(flanks: [Flank], side: Side, across: Int) -> Int {
+  flanks.count(it => it.dips == side and it.across <= across)
+}
+
+spec fn onward_from(flanks: [Flank], side: Side, across: Int) -> Int {
+  flanks.count(it => it.dips == side and it.across >= across)
+}
+
+spec fn is_in_order(row: [Flank]) -> Bool {
+  every later in 0..row.size {
+    every earlier in 0..later { row[earlier].across <= row[later].across }
+  }
 }
 
 // This is for a fold whose sites give no hinge.
@@ -76,16 +90,24 @@ pub fn Hinge.gap(self) -> Int { (@right.across - @left.across + metre / 2) / met
 
 pub fn Hinge.exact_gap(self) -> F64 { F64(@right.across - @left.across) / F64(metre) }
 
-// Each site gives one flank at most, and a stray gives none.
 fn flanks_of(trend: Bearing, sites: [Site]) -> List<Flank> {
-  sites.filter_map(site => {
-    if site.is_stray { return none }
-    Flank {
-      name: site.name,
-      across: distance_across(trend, sites[0].position, site.position),
-      dips: try side_of(trend, site.mean),
-    }
-  })
+  // Each site counts once, on the side that it dips to, and a stray doesn't count.
+  claim every side: Side {
+    result.count(it => it.dips == side)
+      == sites.count(site => not site.is_stray and side_of(trend, site.mean) == side)
+  }
+
+  flank_of_each(trend, sites).filter_map(it => it)
+}
+
+fn flank_of_each(trend: Bearing, sites: [Site]) -> List<Flank?> {
+  sites.map(site => flank_of(trend, sites[0].position, site))
+}
+
+fn flank_of(trend: Bearing, origin: Position, site: Site) -> Flank? {
+  if site.is_stray { return none }
+  across = distance_across(trend, origin, site.position)
+  Flank { name: site.name, across, dips: try side_of(trend, site.mean) }
 }
 
 fn distance_across(trend: Bearing, from: Position, to: Position) -> Int {
@@ -97,13 +119,23 @@ fn side_of(trend: Bearing, mean: Layer) -> Side? {
   if mean.dip == 90 { return none }
 
   slope = F64(mean.dip).to_radians().tan() * F64(mean.direction - trend).to_radians().sin()
-  apparent = whole(slope.atan().to_degrees())
-  if not (gentlest_dip <= apparent.abs() <= steepest_dip) { return none }
-  if apparent < 0 { :left } else { :right }
+  apparent = slope.atan().to_degrees().round()
+  if not (F64(gentlest_dip) <= apparent.abs() <= F64(steepest_dip)) { return none }
+  if apparent < 0.0 { :left } else { :right }
 }
 
 // Puts them in order, without those that are too close to an opposite one to say which comes first.
 fn clear_cut(flanks: [Flank]) -> List<Flank> {
+  claim is_in_order(result)
+  claim every a in result {
+    every b in result { not are_too_close(a, b) }
+  }
+
+  claim every side: Side, at: Int {
+    up_to(result, side, at) <= up_to(flanks, side, at)
+      and onward_from(result, side, at) <= onward_from(flanks, side, at)
+  }
+
   flanks.filter(it => not flanks.any(other => are_too_close(it, other))).sorted_by(it => it.across)
 }
 
@@ -112,13 +144,25 @@ fn are_too_close(a: Flank, b: Flank) -> Bool {
 }
 
 fn hinges_among(row: [Flank]) -> List<Hinge> {
+  proved require is_in_order(row)
+  claim every hinge in result { is_hinge_of(hinge, row) }
+
   var hinges = List<Hinge>(), last: Int? = none
   for i, flank in row {
+    invariant every hinge in hinges { is_hinge_of(hinge, row) }
+    invariant if last is some(before) {
+      0 <= before < i
+        and has_like_neighbour(row, before)
+        and every skipped in before + 1..i { not has_like_neighbour(row, skipped) }
+    }
+
     // It may be a slump.
     if not has_like_neighbour(row, i) { continue }
 
     if last is some(before) and row[before].dips != flank.dips {
       kind = if flank.dips == :right { Bend.arch } else { Bend.trough }
+      proof pair_counts_twice(row, before - 1)
+      proof pair_counts_twice(row, i)
       hinges.push(Hinge { kind, left: row[before], right: flank })
     }
 
@@ -126,6 +170,23 @@ fn hinges_among(row: [Flank]) -> List<Hinge> {
   }
 
   hinges
+}
+
+spec fn is_hinge_of(hinge: Hinge, row: [Flank]) -> Bool {
+  is_borne_out(hinge, row)
+    and row.has(hinge.left)
+    and row.has(hinge.right)
+    and hinge.left.dips != hinge.right.dips
+    and hinge.left.across <= hinge.right.across
+}
+
+proof fn pair_counts_twice(row: [Flank], first: Int) {
+  require 0 <= first < row.size - 1, row[first].dips == row[first + 1].dips
+  require row[first].across <= row[first + 1].across
+  claim up_to(row, row[first].dips, row[first + 1].across) >= 2
+  claim onward_from(row, row[first].dips, row[first].across) >= 2
+
+  prove row == row[..first] + [row[first], row[first + 1]] + row[first + 2..]
 }
 
 fn has_like_neighbour(row: [Flank], at: Int) -> Bool {
@@ -140,7 +201,7 @@ pub proof fn origin_changes_no_hinge(
   east: Int,
   north: Int,
 ) {
-  require moved.size == sites.size
+  require moved.size == sites.size, sites.size <= Size.max_items()
   require every i, site in sites {
     moved[i] == Site { ..site, position: moved[i].position }
       and moved[i].position.easting == site.position.easting + east
@@ -148,4 +209,11 @@ pub proof fn origin_changes_no_hinge(
   }
 
   claim hinges_of(axis, moved) == hinges_of(axis, sites)
+
+  prove every i, site in sites {
+    flank_of(axis.trend, moved[0].position, moved[i])
+      == flank_of(axis.trend, sites[0].position, site)
+  }
+
+  prove identical(flank_of_each(axis.trend, moved), flank_of_each(axis.trend, sites))
 }

@@ -1,5 +1,5 @@
 import random
-import ./vector { toward }
+import ./vector { toward, whole }
 
 const north = Line { plunge: 0, trend: 0 }
 
