@@ -28,6 +28,7 @@ test "the guide opens and closes" {
   tab.click("How it works")
   expect tab.is_visible("One outcrop, one vote")
   expect tab.has_text(css(".guide"), "31° or more off the mean")
+  expect tab.is_visible("Reading the map")
   tab.press("escape")
   expect not tab.is_visible("One outcrop, one vote")
 }
@@ -99,4 +100,27 @@ test "the arc, the axis and the mean are drawn over every point" {
   expect tab.count(css(".arc ~ .dot, .answer ~ .dot")) == 0
   tab.click("North Quarry")
   expect tab.count(css(".dot ~ .answer .halo + .mean")) == 1
+}
+
+test "a book that was saved before there were positions opens with none" {
+  tab = open_tab("/")
+  tab.store_file("areas/old", `{"id":"old","serial":3,"name":"Old","is_example":false}`)
+  tab.store_file(
+    "readings/one",
+    `{"id":"one","serial":60,"area_id":"old","reading":{"day":"2026-06-01","outcrop":"Cairn","layer":{"dip":30,"direction":90},"note":""}}`,
+  )
+  tab.reload()
+  tab.click("Old")
+  expect tab.texts(css(".tally, .unplaced")) == ["1 reading at 1 outcrop", "1 outcrop is unplaced."]
+}
+
+test "both examples are placed, and a damaged position is left out with a warning" {
+  tab = open_tab("/")
+  expect tab.count(css(".site")) == 19
+  tab.click("North Quarry")
+  expect tab.count(css(".site")) == 8
+  tab.store_file("positions/north_quarry gate", "smudged")
+  tab.reload()
+  expect tab.is_visible("What's shown leaves out 1 saved entry that couldn't be read.")
+  expect tab.count(css(".site")) == 7
 }

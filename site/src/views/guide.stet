@@ -8,6 +8,9 @@ table Topic | title: Str {
   weights   | "One outcrop, one vote"
   settling  | "When to stop"
   strays    | "Ground that doesn't fit"
+  positions | "Placing an outcrop"
+  map       | "Reading the map"
+  hinges    | "An arch, or a trough"
   dates     | "The form's date"
   keeping   | "Your readings"
 }
@@ -47,6 +50,25 @@ fn text_of(topic: Topic) -> Text {
       the pen. The dips can't tell a new limb from a slumped block, so a stray keeps its full
       weight. Measure more there to find out which it is.
       """
+    :positions => """
+      Give an easting and a northing in metres, with a reading or in the table of outcrops. Any grid
+      will do, but not latitude and longitude. An outcrop has one position, on every night, and it
+      goes with the outcrop's last reading. In the form, a blank position changes nothing.
+      """
+    :map => """
+      North is up. Each placed outcrop's mean layer is a line along its strike, with a tick and a
+      figure down the dip. A vertical layer's tick goes both ways, and a level one is a cross in a
+      ring. The day's outcrops are yellow, and a triangle marks a stray, here and on the plot. Click
+      an outcrop to pick it on both. Zoom in to part a crowd, and to see its dips and names.
+      """
+    :hinges => """
+      A hinge is drawn along the axis where two neighbours that dip one way give way to two that dip
+      the other. The arrows point apart for an arch, and together for a trough. It could be anywhere
+      in the shaded gap. An outcrop counts if it dips 10° to 80° across the axis, isn't a stray, and
+      is at least 1 m across from any that dips the other way. No hinge is sought if the axis
+      plunges 60° or more. The ground is taken as level, and grid north as your compass's. An
+      overturned or leaning fold may show no hinge, or too many.
+      """
     :dates => """
       After six idle hours, the form's date becomes today's. A half-typed reading keeps its own, and
       the form says so if that isn't today's. The date catches up once that reading is added or
@@ -56,8 +78,8 @@ fn text_of(topic: Topic) -> Text {
       They're kept in this browser alone, to the nearest degree, so export a copy now and then. A
       CSV file to import needs the columns date (as 2026-06-21), outcrop, dip, and either dip
       direction or strike. A strike follows the right-hand rule: face along it, and the layer dips
-      to your right. A column called note or notes is read too, and the page names any others that
-      it left out.
+      to your right. Columns called easting, northing, and note or notes are read too, and the page
+      names any others that it left out. An import places outcrops, but never moves one.
       """
   }
 }
