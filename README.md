@@ -17,7 +17,7 @@ It's a web page with no server, written in Stet. Stet's pages are experimental, 
 - After six idle hours, the form's date becomes today's. A half-typed reading, which is one with something in either angle, keeps its date, and the form says so if that isn't today's. Once that reading is added, or both its angles are emptied, the date becomes today's. If she has changed the date herself since the break, it stays, and the warning goes.
 - Pick a day in the trace to see the book as it stood that night. Click a point to pick out its outcrop, and drag the sketch to turn it.
 - The tables correct or delete a reading, and show what the answer would be without each outcrop.
-- The browser asks before a reload or a closed tab loses a half-typed reading or correction. A phone may not.
+- The browser asks before a reload or a closed tab loses a half-typed reading, correction or position. A phone may not.
 - Each tab has its own area and notation. A correction saves only the fields that it changed, so it keeps another tab's. If both change the same field, the later one wins.
 - Readings are kept only in your browser, so use **Export CSV** for a backup. **Import CSV** takes the columns `date`, `outcrop`, `dip`, `dip direction` or `strike`, and optionally `note`, `easting` and `northing`. It reads `notes` as `note`, unless the file has both. Its message names each other column that it left out, except one with a blank heading. That includes `strike` in a file that has `dip direction` too. It skips readings that the area already has, which keep their own notes, and takes nothing from a file with a bad line.
 - If an area's saved entry is damaged, its readings aren't recovered. They can't be seen or exported, and the page's warning counts only that one entry.
@@ -27,14 +27,14 @@ It's a web page with no server, written in Stet. Stet's pages are experimental, 
 An outcrop may have one position in its area, which holds on every night. It's an easting and a northing, each rounded to whole metres and within ±99,999,999. Half a position is refused. Positions never change a verdict, mean, axis, margin or standing.
 
 - The form takes a position with a reading, and shows a known outcrop's. Typing another moves the outcrop, and leaving it blank changes nothing.
-- A position that's typed belongs to the outcrop and the area that the form had then. It's set aside while the form has any other, even if she's only mending the name. One that's typed before any name goes with the name that she then gives.
+- A position that's typed in the form belongs to the outcrop and the area that it had then. It's set aside while the form has any other, even if she's only mending the name. One that's typed before any name goes with the name that she then gives.
 - Commas that group digits in threes are thousands, so "500,000" is 500000. Any other comma is a decimal mark, and so is every comma in a file whose columns are split by semicolons.
-- The table of outcrops shows, sets and clears a position.
+- The table of outcrops shows, sets and clears a position. There, saving a blank one clears it.
 - A position is deleted with its outcrop's last reading, and Undo brings it back, unless the outcrop has been given another since. Correcting that reading's outcrop takes the position along, unless the other outcrop has one.
 - An export has an outcrop's position on each of its lines. On import, a bad position is a bad line. An outcrop without a position gets the file's first for it, even from a skipped reading, and no outcrop is moved. The message counts the outcrops placed, and those that any line puts somewhere other than where they end up. Undo takes back what was placed, except a position that she has changed since.
 - A book that was saved before there were positions opens with none, and so do the examples in it.
 
-The map shows the chosen night, with north up and one scale both ways. Each placed outcrop has a strike-and-dip symbol for its mean layer, those measured that day stand out, and the unplaced ones are counted. Strays are marked on the map and the net, and picking an outcrop on either picks it on both.
+The map shows the chosen night, with north up and one scale both ways. Each placed outcrop has a strike-and-dip symbol for its mean layer, those measured that day stand out, and the unplaced ones are counted. Strays are marked on the map and the net, and picking an outcrop on either picks it on both. Dips and names are written where there's room, and zooming in makes more. The map is framed for the latest night, so that it keeps still during a replay.
 
 **Hinges** are sought only for a fold that plunges under 60°. The axis, each mean layer and each apparent dip are taken to the nearest degree.
 
@@ -93,7 +93,12 @@ The tensor is worked out in whole millionths, so that rules about it can be prov
 | Nothing is called settled too soon. | It takes three days with new outcrops, through which every answer was of the same kind as the latest, and within 3° of it. Three days with new outcrops have to follow the last day that didn't fit. A fold is neither settled nor settling while leaving out one outcrop would make it a cluster. Once all three are met, it does settle. | Measuring the angle between two answers, the number of days that's shown, and the other standings. That the page asks this of the shown night's outcrops, and only for a fold. |
 | Only a half-typed reading keeps a date from before a break. | Once nothing has been typed or added for six hours, the form's date becomes today's. A half-typed reading stays as it is, and is due a warning if its date isn't today's. The date becomes today's once its angles are emptied, unless she has changed it. | That the page looks at the clock, shows the warning, and saves each reading under the date that's shown. |
 | An import skips only what the area already has. | It adds just enough that the area has each reading as often as it or the file had it, whichever is more. Among readings that differ only in their notes, it adds none whose note the area already has as often as the file does. | Two readings are the same if their day, outcrop and layer are. A backup brings back just what has been deleted since. Reading the file, and saving what's added. |
-| An area is deleted only after a yes. | `book.delete_area` runs only after a question has been accepted. | The question is about that area, and just its readings are deleted. Nothing is deleted if another tab has added or corrected one since the question was asked. |
+| A hinge has two outcrops on each side that dip as its kind says. | Of the placed outcrops that it's given, each counts once and strays don't count. Every hinge has at least two on each side that dip apart for an arch, or together for a trough, and its own two are at least 1 m across. There's none if the axis plunges 60° or more. | That no hinge is missed, which way a layer dips, and the size of the gap. Those are compared with a separate model on drawn ground. That the page gives it each of the night's outcrops once, with its mean layer. |
+| Moving the grid's origin changes no hinge. | Adding the same amounts to every easting and northing gives exactly the same hinges and gaps. | Where the map draws them. |
+| Positions never change a verdict, mean, axis, margin or standing. | Nothing is claimed. The code that works those out is never given a position. | Kestrel Ridge has the same figures, standing and trace without its positions. |
+| An import never moves an outcrop. | It places just the unplaced outcrops that the file has a position for, each at the first. It counts as elsewhere just those that some line puts away from where they end up. | Reading the file, saving and Undo. An export gives an empty area every position. |
+| A position never carries over to another outcrop. | The form's fields hold the named outcrop's position, or one that was typed in that area under that name or under none. | That what's typed is kept under the name that the form had, and that a reading saves what the fields hold. Deleting, Undo and corrections. |
+| An area is deleted only after a yes. | `book.delete_area` runs only after a question has been accepted. | The question is about that area, and just its readings and positions are deleted. Nothing is deleted if another tab has added or corrected one of them since the question was asked. |
 
 All the rest is only tested: the size of both margins, against simulated surveys and worked cases; reading forms and files; saving; and everything that the page shows. The page tests read back the examples' figures and lines, and compare them with answers that were worked out by a different method.
 
@@ -101,9 +106,10 @@ All the rest is only tested: the size of both margins, against simulated surveys
 
 In site/src, `rules/` has the geology and `drawing/` has the geometry of the pictures. Neither has vars or views. Most claims stand on the functions that they're about, or are in `rules/*_proofs.stet`. `book.stet` is what's saved, `viewing.stet` is what's being looked at, `logging.stet` is what's being typed, and `views/` draws them.
 
-The page uses Stet's look, data tables, tabs, menus, dialogs, toasts, tooltips, combobox, file button and icons. It leaves out these parts:
+The page uses Stet's look, data tables, tabs, menus, dialogs, toasts, tooltips, combobox, file button and icons, and extra/zoomable for the map. It leaves out these parts:
 
-- extra/zoomable, since a stereonet is read as a whole, and its angles are only good to a degree or two.
+- extra/zoomable for the stereonet, since that's read as a whole, and its angles are only good to a degree or two.
+- extra/data_table/grid, which edits one cell at a time, where half a position has to be refused. The table opens a dialog instead.
 - extra/panes, since the page scrolls and its columns stack.
 - extra/undo, which is for a document that's one value. Readings are saved one by one, so that two tabs can work at once, and a toast undoes a deletion or an import.
 - widgets/shortcuts, since Tab and Enter are all that logging needs.
