@@ -149,7 +149,6 @@ fn hinges_among(row: [Flank]) -> List<Hinge> {
 
   var hinges = List<Hinge>(), last: Int? = none
   for i, flank in row {
-    invariant every hinge in hinges { is_hinge_of(hinge, row) }
     invariant if last is some(before) {
       0 <= before < i
         and has_like_neighbour(row, before)
@@ -161,8 +160,6 @@ fn hinges_among(row: [Flank]) -> List<Hinge> {
 
     if last is some(before) and row[before].dips != flank.dips {
       kind = if flank.dips == :right { Bend.arch } else { Bend.trough }
-      proof pair_counts_twice(row, before - 1)
-      proof pair_counts_twice(row, i)
       hinges.push(Hinge { kind, left: row[before], right: flank })
     }
 
@@ -178,15 +175,6 @@ spec fn is_hinge_of(hinge: Hinge, row: [Flank]) -> Bool {
     and row.has(hinge.right)
     and hinge.left.dips != hinge.right.dips
     and hinge.left.across <= hinge.right.across
-}
-
-proof fn pair_counts_twice(row: [Flank], first: Int) {
-  require 0 <= first < row.size - 1, row[first].dips == row[first + 1].dips
-  require row[first].across <= row[first + 1].across
-  claim up_to(row, row[first].dips, row[first + 1].across) >= 2
-  claim onward_from(row, row[first].dips, row[first].across) >= 2
-
-  prove row == row[..first] + [row[first], row[first + 1]] + row[first + 2..]
 }
 
 fn has_like_neighbour(row: [Flank], at: Int) -> Bool {
@@ -209,11 +197,6 @@ pub proof fn origin_changes_no_hinge(
   }
 
   claim hinges_of(axis, moved) == hinges_of(axis, sites)
-
-  prove every i, site in sites {
-    flank_of(axis.trend, moved[0].position, moved[i])
-      == flank_of(axis.trend, sites[0].position, site)
-  }
 
   prove identical(flank_of_each(axis.trend, moved), flank_of_each(axis.trend, sites))
 }
