@@ -72,13 +72,11 @@ view Sheet() {
       >
         if viewing.axis is some(axis) {
           for i, it in viewing.hinges key i { <Gap hinge={it} trend={axis.trend}/> }
-        }
-        for site in viewing.sites key site.name { <Symbol site={site} size={@size}/> }
-        if viewing.axis is some(axis) {
           for i, it in viewing.hinges key i {
             <HingeLine hinge={it} trend={axis.trend} enlargement={@enlargement}/>
           }
         }
+        for site in viewing.sites key site.name { <Symbol site={site} size={@size}/> }
         for i, label in @labels key i {
           <text
             class.name={label.is_name}

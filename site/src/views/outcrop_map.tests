@@ -59,6 +59,7 @@ test "picking an outcrop on the map or the net picks it on both" {
   tab = open_tab("/")
   tab.click(css(symbol("Old Adit")))
   expect tab.count(css(".net .dot:not(.faded)")) == 9 and tab.count(css(".site.faded")) == 18
+  expect tab.count(css(".net .ring")) == 9
   tab.click(css(`.dot[data-tip^="The Saddle"]`))
   expect tab.count(css("{symbol("The Saddle")}.chosen")) == 1
     and tab.count(css(".site.faded")) == 18

@@ -19,6 +19,7 @@ text {
 .net .dot { cursor: pointer; transition: opacity 0.2s, fill 0.4s; }
 .faded { opacity: 0.2; }
 .layer { fill: none; stroke: var(--pencil); stroke-width: 0.8; }
+.ring { fill: none; stroke: var(--foreground); stroke-width: 1.2; pointer-events: none; }
 .picked { margin: 0.3rem 0 0; font-size: 0.8rem; text-align: center; }
 
 .pending {

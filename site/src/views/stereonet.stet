@@ -22,6 +22,7 @@ pub view Stereonet() {
       }
       for i, taken in viewing.readings key i { <Dot taken={taken}/> }
       <Strays/>
+      <PickedRings/>
       if viewing.answer is :fold(axis) {
         arc = net.great_circle(axis.direction)
         <path class="halo" d={arc}/>
@@ -77,6 +78,21 @@ view Dot(taken: Reading) {
     r={net.dot_radius(outcrop.layers.size)}
     data-tip="{outcrop.name}, {words.short_date(taken.day)}: {words.layer_angles(taken.layer)}"
   />
+}
+
+// In a crowd, the picked points may be under any number of faded ones.
+view PickedRings() {
+  <g>
+    for i, measured in (viewing.picked?.layers else []) key i {
+      at = net.plot(pole_of(measured))
+      <circle
+        class="ring"
+        cx={at.x}
+        cy={at.y}
+        r={net.dot_radius(viewing.picked?.layers.size else 1) + 1.5}
+      />
+    }
+  </g>
 }
 
 // Every point of a stray is marked, since it's the outcrop that strays.
