@@ -65,6 +65,7 @@ test "an outcrop in the gap narrows it only if it dips clearly one way" {
     import_lines(tab, lines.split(' ').list().map(line => "01,G,{line}"))
     expect shown(tab, ".tally").ends_with("5 outcrops") and hinges(tab).starts_with(expected)
     tab.click(css(".toast:first-of-type button", text: "Undo"))
+    expect shown(tab, ".tally") == "4 readings at 4 outcrops"
   }
 }
 

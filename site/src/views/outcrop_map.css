@@ -30,7 +30,9 @@ figure { max-width: 34rem; margin-inline: auto; }
 .site { cursor: pointer; }
 .spot { fill: transparent; }
 .fresh .spot { fill: var(--fresh); fill-opacity: 0.75; }
-.chosen .spot { stroke: var(--foreground); stroke-width: 1.2; }
+
+/* It's dashed, so that it isn't taken for a level layer's ring. */
+.chosen .spot { stroke: var(--pencil); stroke-dasharray: 2 2; }
 .faded { opacity: 0.3; }
 .strike { fill: none; stroke: var(--foreground); stroke-width: 1.5; stroke-linecap: round; }
 

@@ -36,7 +36,7 @@ test "picking an outcrop picks out its points, and draws its layers" {
   tab.click("Outcrops")
   tab.click("Old Adit")
   expect tab.count(css(".net .dot:not(.faded)")) == 9 and tab.count(css(".net .layer")) == 9
-  tab.click("Show all")
+  tab.click(css("#plot button", text: "Show all"))
   expect tab.count(css(".net .faded")) == 0
   tab.click(css(`.dot[data-tip^="The Saddle"]`))
   expect tab.count(css(".net .faded")) == 42
