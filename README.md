@@ -77,6 +77,17 @@ A cluster's margin is Fisher's α95: cos α = 1 − (n − R) / R × (20^(1/(n�
 
 A fold's 95% margin is approximate, and assumes a cylindrical fold and independent outcrops. Both margins are rounded up. Dips alone can't tell an arch from a trough, which takes positions. The sketch is only an illustration.
 
+## That day alone
+
+Late in a season, one day can hardly move the answer. So the trace also gives each day's own axis, as plunge → trend in whole degrees. **It's a rough figure with no margin.** It's fitted as a night's axis is, but to only the readings dated that day, at old outcrops and new, and whatever the night's verdict. Two outcrops are enough, and then it's the line where their layers meet.
+
+- The row shows "–" for a day with one outcrop, or whose poles are typically more than 15° off their own arc.
+- It also shows "–" if the day's poles are tight, as the table above defines that. So two layers have to differ by about 29°. **The ticket for this row doesn't list that case,** but the brief gives no fold axis for a single tight cluster, and that rule wins. Layers that are much the same meet wherever the compass's error puts them.
+- Any other day has an axis, even if its poles or the night's would be called a cluster. It means least when the day's poles are spread evenly round their mean.
+- If the night before, which is the trace's previous column, was a fold, the row gives the angle between the two axes, such as "9° off". It's measured before they're rounded, and taken to the nearest degree. From 20°, as shown, it's a warning, in bold and with a warning sign.
+- The net marks the shown day's own axis with an open yellow square, which frames the night's axis where the two agree.
+- Adding, correcting or deleting another day's reading never moves a day's own axis, though it can change the angle. A day's own axis never changes a verdict, a night's axis, a margin, a standing or a hinge.
+
 ## The rules that it keeps
 
 The tensor is worked out in whole millionths, so that rules about it can be proved. Finding its eigenvectors uses floats, and is only tested. So are a layer's pole, and the whole-number measure of the angle between two layers, which are compared with trigonometry. The proofs are about calls that return, and don't rule out a panic.
