@@ -8,7 +8,7 @@ import ./vector { Vector }
 pub const least_outcrops = 3
 
 // How far poles may typically lie from an arc, or from the middle of a loose cluster, in degrees.
-const widest_arc = 15.0
+pub const widest_arc = 15.0
 const widest_cluster = 30.0
 
 // A compass is good to about 2°, so a closer fit than that is luck. This is its squared sine.
