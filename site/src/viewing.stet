@@ -1,6 +1,7 @@
 // What's being looked at, and all that follows from it.
 import time { Date }
 import ./book
+import ./rules/day_alone { days_alone }
 import ./rules/hinge { Hinge, Site, hinges_of }
 import ./rules/influence { influences_of, is_stray }
 import ./rules/position { Positions }
@@ -21,6 +22,7 @@ pub live area = book.areas.first_where(it => it.id == @area_id) else book.areas.
 pub live log = book.log.filter(it => it.area_id == @area?.id)
 pub live all_readings = @log.map(it => it.reading)
 pub live all_nights = nights_of(@all_readings)
+pub live all_days_alone = days_alone(@all_readings, @all_nights)
 pub live positions = if @area is some(open) { book.positions_in(open.id) } else { Positions() }
 
 // These are as they stood on the night that's shown.

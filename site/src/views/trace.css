@@ -16,7 +16,7 @@ h2, p { margin: 0; }
 
 .headings, .day {
   display: grid;
-  grid-template: 24px 22px 52px 52px 46px 26px / 100%;
+  grid-template: 24px 22px 52px 52px 46px 76px 26px / 100%;
   align-items: center;
   gap: 0;
 }
@@ -75,10 +75,37 @@ text { fill: var(--foreground); text-anchor: middle; }
 .movement.upset { color: var(--warning); font-weight: 700; }
 .bar { width: 1.4rem; border-radius: 2px 2px 0 0; background: var(--pencil); }
 .upset .bar { background: var(--warning-mark); }
-.ground { grid-row: 6; color: var(--muted-foreground); }
+
+.alone { display: grid; grid-row: 6; place-items: center; line-height: 1.2; }
+
+/* In a narrow column the axis takes two lines, and its tile keeps it apart from the next day's. */
+.tile {
+  position: relative;
+  align-content: center;
+  height: 56px;
+  margin-inline: 1px;
+  border: 1px solid var(--border);
+  border-radius: 6px;
+}
+
+.off { color: var(--muted-foreground); white-space: nowrap; }
+.far { border: 2px solid var(--warning); }
+.far .off { color: var(--warning); font-weight: 700; }
+
+.sign {
+  position: absolute;
+  bottom: -16px;
+  display: grid;
+  padding: 2px;
+  border-radius: 50%;
+  background: var(--warning);
+  color: var(--card);
+}
+
+.ground { grid-row: 7; color: var(--muted-foreground); }
 
 .no-fit {
-  grid-row: 7;
+  grid-row: 8;
   color: var(--warning);
   font-weight: 700;
   line-height: 1.2;
@@ -87,6 +114,6 @@ text { fill: var(--foreground); text-anchor: middle; }
 /* Beside the map, it has more height to spread over. */
 @media (width >= 70rem) {
   .trace { margin-left: -0.75rem; }
-  .headings, .day { grid-template-rows: 34px 30px 100px 100px 62px 40px; }
+  .headings, .day { grid-template-rows: 34px 30px 100px 100px 62px 76px 30px; }
   svg { height: 52px; }
 }

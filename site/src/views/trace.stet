@@ -1,5 +1,7 @@
 // The day-by-day trace, which has a column for each day in the field.
+import icons { Icon }
 import ../drawing/lanes { Mark }
+import ../rules/day_alone { DayAlone }
 import ../rules/season { Effect, Night, effect_of }
 import ../rules/verdict { Kind }
 import ../viewing
@@ -39,6 +41,7 @@ pub view Trace() {
             if @follows_axis { "Axis plunge" } else { "Mean dip" }
           </span>
           <span>"Moved by"</span>
+          <span>"That day alone"</span>
           <span>"New outcrops"</span>
         </div>
         for i, night in viewing.all_nights {
@@ -47,6 +50,7 @@ pub view Trace() {
             effect={effect_of(viewing.all_nights, i)}
             mark={@marks[i]}
             next={@marks.get(i + 1) else none}
+            alone={viewing.all_days_alone[i]}
           />
         }
       </div>
@@ -54,7 +58,7 @@ pub view Trace() {
   </section>
 }
 
-view Day(night: Night, effect: Effect, mark: Mark?, next: Mark?) {
+view Day(night: Night, effect: Effect, mark: Mark?, next: Mark?, alone: DayAlone?) {
   <button
     class="day plain kind-{night.verdict.kind().name}"
     class.to-come={viewing.day is some(shown) and night.day > shown}
@@ -78,6 +82,7 @@ view Day(night: Night, effect: Effect, mark: Mark?, next: Mark?) {
       />
     }
     <Movement effect={effect}/>
+    if alone is some(found) { <Alone found={found}/> } else { <span class="alone">"–"</span> }
     <span class="ground">
       if night.new_outcrops == 0 { "none" } else { "+{night.new_outcrops}" }
     </span>
@@ -107,6 +112,16 @@ view Movement(effect: Effect) {
         "{degrees.to_fixed(1)}°"
         <span class="bar" style.height="{min(1.0 + degrees * 2.0, 26.0)}px"></span>
       }
+    }
+  </span>
+}
+
+view Alone(found: DayAlone) {
+  <span class="alone tile" class.far={found.is_far_off()}>
+    <span>{words.line_angles(found.axis.as_line())}</span>
+    if found.degrees_off is some(degrees) { <span class="off">"{degrees}° off"</span> }
+    if found.is_far_off() {
+      <span class="sign" role="img" aria-label="Warning"><Icon name={icons.triangle_alert}/></span>
     }
   </span>
 }
