@@ -32,6 +32,7 @@ pub live readings = @log_so_far.map(it => it.reading)
 pub live outcrops = by_outcrop(@readings)
 pub live day = @nights.last()?.day
 pub live answer = @nights.last()?.verdict else Verdict.too_few
+pub live own_axis = (@all_days_alone[..@nights.size].last() else none)?.axis
 pub live influences = influences_of(@outcrops.values())
 
 pub live keystones: List<Text> = if @answer is :fold(_) {

@@ -23,13 +23,13 @@ pub fn plot(line: Vector) -> Point {
 // picks the one that its figures stand for.
 pub fn line_to_mark(answer: Verdict) -> Vector? {
   line = (try answer.estimate()).direction
-  written = line.as_line()
-  if written.plunge > 0 { return line }
-  if answer is :fold(_) {
-    vector.toward(F64(written.trend), 0.0)
-  } else {
-    vector.pole_of(line.as_layer())
-  }
+  if answer is :fold(_) { return axis_to_mark(line) }
+  if line.as_line().plunge > 0 { line } else { vector.pole_of(line.as_layer()) }
+}
+
+pub fn axis_to_mark(axis: Vector) -> Vector {
+  written = axis.as_line()
+  if written.plunge > 0 { axis } else { vector.toward(F64(written.trend), 0.0) }
 }
 
 // An SVG path through these lines. Where it leaves by one edge and comes back by the other, the pen

@@ -27,6 +27,10 @@ fn alone(tab: BrowserTab, day: Int) -> Text {
   parts.join(", ") + if is_warned { ", warning" } else { "" }
 }
 
+fn marked_at(tab: BrowserTab, mark: Str) -> Text? { tab.attribute(css(".net {mark}"), "transform") }
+
+fn has_key(tab: BrowserTab) -> Bool { tab.texts(css("#plot .key")).has("That day alone") }
+
 fn correct(tab: BrowserTab, reading: Str, direction: Int) {
   tab.click("Correct {reading}")
   tab.type(css("#old-bearing"), "{direction}")
@@ -40,6 +44,7 @@ test "every day of the ridge has its axis, and an angle once the night before wa
     == List.filled(2, Text("31° → 045°")) + List.filled(8, Text("31° → 045°, 0° off"))
   tab.type("Day shown", "1")
   expect shown(tab, ".finding h2") == "Too few outcrops"
+  expect tab.count(css(".net .own-axis")) == 1 and tab.count(css(".net .axis")) == 0
 }
 
 test "a day on a second fold is a warning, though the answer stays settled" {
@@ -47,6 +52,21 @@ test "a day on a second fold is a warning, though the answer stays settled" {
   expect shown(tab, ".finding dd").starts_with("31° → 047°")
   expect shown(tab, ".standing strong") == "Settled"
   expect alone(tab, 11) == "31° → 075°, 26° off, warning"
+}
+
+// The places on the net were worked out separately.
+test "the net marks the shown day's axis as well as the night's, and never over it" {
+  tab = open_with(ridge() + second_fold)
+  expect marked_at(tab, ".own-axis") == "translate(135 -36.2)" and has_key(tab)
+  expect tab.count(css(".net .own-axis ~ .answer .axis")) == 1
+  tab.click(css(".date", text: "Jun 10"))
+  expect marked_at(tab, ".own-axis") == "translate(98.8 -98.8)"
+  expect marked_at(tab, ".marker") == "translate(98.8 -98.8)"
+}
+
+test "a level axis is marked at the end that its figures name" {
+  tab = open_with(["01,A,40,60,,", "01,B,40,240,,"])
+  expect alone(tab, 1) == "0° → 150°" and marked_at(tab, ".own-axis") == "translate(100 173.2)"
 }
 
 test "at old outcrops, only that day's readings count" {
@@ -80,6 +100,7 @@ test "there's no axis for one outcrop, for poles far off their arc, or for a tig
   )
   tab = open_with(ridge() + day)
   expect alone(tab, 11) == "–"
+  expect tab.count(css(".own-axis")) == 0 and not has_key(tab)
 }
 
 test "each day keeps its axis with no clear pattern, and when the other day is deleted" {

@@ -32,7 +32,7 @@ text {
 .stray { fill: none; stroke: var(--stray); stroke-width: 1.5; stroke-linejoin: round; }
 
 /* These are drawn over the points, edged in the paper's color, so that no crowd can hide them. */
-.answer, .pending, .stray, .halo, .arc { pointer-events: none; }
+.answer, .own-axis, .pending, .stray, .halo, .arc { pointer-events: none; }
 .halo { fill: none; stroke: var(--card); stroke-width: 4; stroke-linecap: round; }
 .marker .halo { stroke-width: 6; }
 .key .halo { display: none; }
@@ -41,6 +41,7 @@ text {
 .trail { fill: none; stroke: var(--kind); opacity: 0.7; }
 .earlier { fill: var(--card); stroke: var(--kind); }
 .axis { fill: var(--kind); stroke: var(--card); stroke-width: 3; paint-order: stroke; }
+.frame { fill: var(--fresh); stroke: var(--foreground); stroke-width: 1.4; paint-order: stroke; }
 .mean { stroke: var(--kind); stroke-width: 2.5; stroke-linecap: round; }
 
 figcaption {

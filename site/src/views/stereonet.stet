@@ -28,6 +28,10 @@ pub view Stereonet() {
         <path class="halo" d={arc}/>
         <path class="arc" d={arc}/>
       }
+      if viewing.own_axis is some(axis) {
+        at = net.plot(net.axis_to_mark(axis))
+        <g class="own-axis" transform="translate({at.x} {at.y})"><OwnAxisMark/></g>
+      }
       if viewing.answer.estimate() is some(estimate) { <Answer estimate={estimate}/> }
       if logging.pending is some(pending) { <Pending layer={pending}/> }
     </svg>
@@ -149,6 +153,11 @@ view Marker(is_axis: Bool) {
   }
 }
 
+// It's open, and wider than the night's axis, so that both show where they agree.
+view OwnAxisMark(scale: F64 = 1.0) {
+  <path class="frame" d="M-14,-14H14V14H-14ZM-11,-11V11H11V-11Z" transform="scale({scale})"/>
+}
+
 view Legend() {
   live kind = viewing.answer.kind()
 
@@ -166,6 +175,7 @@ view Legend() {
     if @kind == :fold {
       <Key label="Best arc"><path class="arc" d="M-9,6Q-3,-6 9,-6"/></Key>
     }
+    if viewing.own_axis is not none { <Key label="That day alone"><OwnAxisMark scale={0.65}/></Key> }
     if not viewing.strays.is_empty() { <Key label="Stray"><StrayMark scale={0.65}/></Key> }
   </figcaption>
 }
