@@ -7,6 +7,7 @@ table Topic | title: Str {
   patterns  | "A cluster, or an arc"
   weights   | "One outcrop, one vote"
   settling  | "When to stop"
+  alone     | "That day alone"
   strays    | "Ground that doesn't fit"
   positions | "Placing an outcrop"
   map       | "Reading the map"
@@ -41,6 +42,15 @@ fn text_of(topic: Topic) -> Text {
       haven't walked can always do that. After a night with no clear pattern, the next cluster or
       fold is a first answer. A fold doesn't settle while leaving out some one outcrop would make it
       one cluster. Look for that limb at another outcrop, and the days already passed still count.
+      """
+    :alone => """
+      Late in a season, one day can hardly move the answer, even on a second fold. So the trace also
+      gives the axis of just that day's readings, as plunge → trend, and the plot marks it with an
+      open yellow square. It's a rough figure with no margin, and changes no answer. Two outcrops
+      are enough. There's a dash for one outcrop, for points typically more than 15° off their own
+      arc, or for a tight cluster, such as two layers under about 29° apart. If the night before was
+      a fold, the row says how far off that axis the day's is. From 20° it has a warning sign, so
+      check the readings, and look for a second fold.
       """
     :strays => """
       An outcrop is a stray if its readings average 31° or more off the mean or the arc, or if any
