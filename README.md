@@ -15,7 +15,7 @@ It's a web page with no server, written in Stet. Stet's pages are experimental, 
 - Press **New area**, and log each reading by outcrop, with its dip and either its dip direction or its right-hand-rule strike. Angles are kept to the nearest degree, and a future date is refused.
 - Names that differ only in case, spaces, the kind of apostrophe (' ‘ ’) or characters that can't be seen are one outcrop. But a gap between two digits counts, however wide it is, so "L 1 12" isn't "L 11 2". That goes for saved books, imports and areas' names too. Two saved areas whose names have come to match both stay.
 - After six idle hours, the form's date becomes today's. A half-typed reading, which is one with something in either angle, keeps its date, and the form says so if that isn't today's. Once that reading is added, or both its angles are emptied, the date becomes today's. If she has changed the date herself since the break, it stays, and the warning goes.
-- Pick a day in the trace to see the book as it stood that night. Click a point to pick out its outcrop, and drag the sketch to turn it.
+- Pick a day in the trace to see the book as it stood that night. The trace also gives the axis of [that day alone](#that-day-alone). Click a point to pick out its outcrop, and drag the sketch to turn it.
 - The tables correct or delete a reading, and show what the answer would be without each outcrop.
 - The browser asks before a reload or a closed tab loses a half-typed reading, correction or position. A phone may not.
 - Each tab has its own area and notation. A correction saves only the fields that it changed, so it keeps another tab's. If both change the same field, the later one wins.
@@ -98,9 +98,11 @@ The tensor is worked out in whole millionths, so that rules about it can be prov
 | A vertical layer is the same from either side. | Both ways of writing it have exactly the same pole, and give the same verdict and margin. | It gets the same point, and an import takes both for one reading. |
 | Each outcrop carries equal weight. | Each reading is gathered once, under its own outcrop, both for the tables and for each night's verdict. The verdict sees only each outcrop's average. The order of the outcrops doesn't change the area's tensor, and one of n can move an entry of it by at most 2/n, give or take rounding. | Which names are one outcrop. The order of the outcrops doesn't change a margin. |
 | Measuring the same layer again never narrows a margin. | A night has exactly the verdict and margin of an earlier one, if all the readings since are repeats. That covers all of an outcrop's readings taken again, and an outcrop whose readings are all one layer. It leaves out repeating just one of an outcrop's differing readings. | The same holds of repeats that are logged under an earlier day. |
-| No fold axis is given for a single tight cluster. | If no two readings differ by more than 20°, the verdict is never a fold, on any night, or in the table's answer without an outcrop. Three or more outcrops whose poles are tight are always a cluster. | Real folds are found, with their axes. The plot and the sketch draw no axis for a cluster. |
+| No fold axis is given for a single tight cluster. | If no two readings differ by more than 20°, the verdict is never a fold, on any night, or in the table's answer without an outcrop. Three or more outcrops whose poles are tight are always a cluster. A day has no axis of its own if its poles are tight, or no two of its readings differ by more than 20°. | Real folds are found, with their axes. The plot and the sketch draw no night's axis for a cluster. |
 | The verdict is the one in the table above. | Given the tensor's eigenvalues and the angles that they stand for, it follows that table, and takes its mean or axis from that tensor. The answer without an outcrop is the verdict on the others. | 4,186 areas of four outcrops, on both sides of every threshold, get the verdict that a separate model gives. |
 | The trace shows the answer as it stood each night. | Each day with a reading has one night, in order. Its verdict and its counts of readings and new outcrops come from just the readings up to then. It doesn't fit just when an outcrop measured that day is a stray that night, and wasn't one the night before. | Finding the strays, which is compared with a separate model on drawn seasons. After every event in a page test, the verdict that's shown is checked against the outcrops that are shown. |
+| Another day's reading never moves a day's own axis. | Each day's axis comes from all the readings dated that day, and from no other. Given their tensor's eigenvalues and the angles that they stand for, it has one just when the rules above say so, and takes it from that tensor. It has an angle just when the night before was a fold. | The size of that angle, and the warning. Two layers give the line where they meet. The order of the readings makes no difference. That the trace and the net show the right day's. |
+| A day's own axis never changes a verdict, a night's axis, a margin, a standing or a hinge. | Nothing is claimed. The code that works those out is never given a day's own axis. | A day that's 26° off leaves a settled answer settled. |
 | Nothing is called settled too soon. | It takes three days with new outcrops, through which every answer was of the same kind as the latest, and within 3° of it. Three days with new outcrops have to follow the last day that didn't fit. A fold is neither settled nor settling while leaving out one outcrop would make it a cluster. Once all three are met, it does settle. | Measuring the angle between two answers, the number of days that's shown, and the other standings. That the page asks this of the shown night's outcrops, and only for a fold. |
 | Only a half-typed reading keeps a date from before a break. | Once nothing has been typed or added for six hours, the form's date becomes today's. A half-typed reading stays as it is, and is due a warning if its date isn't today's. The date becomes today's once its angles are emptied, unless she has changed it. | That the page looks at the clock, shows the warning, and saves each reading under the date that's shown. |
 | An import skips only what the area already has. | It adds just enough that the area has each reading as often as it or the file had it, whichever is more. Among readings that differ only in their notes, it adds none whose note the area already has as often as the file does. | Two readings are the same if their day, outcrop and layer are. A backup brings back just what has been deleted since. Reading the file, and saving what's added. |

@@ -109,7 +109,7 @@ pub spec fn is_judged(readings: [Reading]) -> Bool {
 
 spec fn before(log: [Reading], day: Date) -> [Reading] { log.filter(it => it.day < day) }
 
-spec fn during(log: [Reading], day: Date) -> [Reading] { log.filter(it => it.day == day) }
+pub spec fn during(log: [Reading], day: Date) -> [Reading] { log.filter(it => it.day == day) }
 
 pub spec fn up_to(log: [Reading], day: Date) -> [Reading] { log.filter(it => it.day <= day) }
 
