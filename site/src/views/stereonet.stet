@@ -175,7 +175,9 @@ view Legend() {
     if @kind == :fold {
       <Key label="Best arc"><path class="arc" d="M-9,6Q-3,-6 9,-6"/></Key>
     }
-    if viewing.own_axis is not none { <Key label="That day alone"><OwnAxisMark scale={0.65}/></Key> }
+    if viewing.own_axis is not none {
+      <Key label="That day alone"><OwnAxisMark scale={0.65}/></Key>
+    }
     if not viewing.strays.is_empty() { <Key label="Stray"><StrayMark scale={0.65}/></Key> }
   </figcaption>
 }
