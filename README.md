@@ -90,30 +90,34 @@ Late in a season, one day can hardly move the answer. So the trace also gives ea
 
 ## The rules that it keeps
 
-The tensor is worked out in whole millionths, so that rules about it can be proved. Finding its eigenvectors uses floats, and is only tested. So are a layer's pole, and the whole-number measure of the angle between two layers, which are compared with trigonometry. The proofs are about calls that return, and don't rule out a panic.
+Each rule is proved only as far as its row says. These gaps are common to them all:
+
+- **The trigonometry is only tested.** The proofs are about the tensor, which is the average of the poles, in whole numbers. They don't cover working out a pole or the angle between two directions, nor reading a mean, an axis or a spread from the tensor.
+- **So is the page round the rules.** That's reading what's typed or imported, telling which names are one outcrop, saving, giving each rule the right readings, and showing its answer.
+- The proofs don't rule out that a calculation stops with an error.
 
 | Rule | Proved | Only tested |
 |-|-|-|
-| Directions on either side of north average to north. | If each outcrop has a twin whose readings mirror its own across north, the area's tensor has no lean to east or west. An outcrop may be its own twin. If every layer dips within 45° of north, the tensor doesn't lean south, and has no more weight east to west than north to south. | The mean that's read from it is 000°, for mirrored areas with leans up to 44°. A mirrored fold's axis trends 000°. |
-| A vertical layer is the same from either side. | Both ways of writing it have exactly the same pole, and give the same verdict and margin. | It gets the same point, and an import takes both for one reading. |
-| Each outcrop carries equal weight. | Each reading is gathered once, under its own outcrop, both for the tables and for each night's verdict. The verdict sees only each outcrop's average. The order of the outcrops doesn't change the area's tensor, and one of n can move an entry of it by at most 2/n, give or take rounding. | Which names are one outcrop. The order of the outcrops doesn't change a margin. |
-| Measuring the same layer again never narrows a margin. | A night has exactly the verdict and margin of an earlier one, if all the readings since are repeats. That covers all of an outcrop's readings taken again, and an outcrop whose readings are all one layer. It leaves out repeating just one of an outcrop's differing readings. | The same holds of repeats that are logged under an earlier day. |
-| No fold axis is given for a single tight cluster. | If no two readings differ by more than 20°, the verdict is never a fold, on any night, or in the table's answer without an outcrop. Three or more outcrops whose poles are tight are always a cluster. A day has no axis of its own if its poles are tight, or no two of its readings differ by more than 20°. | Real folds are found, with their axes. The plot and the sketch draw no night's axis for a cluster. |
-| The verdict is the one in the table above. | Given the tensor's eigenvalues and the angles that they stand for, it follows that table, and takes its mean or axis from that tensor. The answer without an outcrop is the verdict on the others. | 4,186 areas of four outcrops, on both sides of every threshold, get the verdict that a separate model gives. |
-| The trace shows the answer as it stood each night. | Each day with a reading has one night, in order. Its verdict and its counts of readings and new outcrops come from just the readings up to then. It doesn't fit just when an outcrop measured that day is a stray that night, and wasn't one the night before. | Finding the strays, which is compared with a separate model on drawn seasons. After every event in a page test, the verdict that's shown is checked against the outcrops that are shown. |
-| Another day's reading never moves a day's own axis. | Each day's axis comes from all the readings dated that day, and from no other. Given their tensor's eigenvalues and the angles that they stand for, it has one just when the rules above say so, and takes it from that tensor. It has an angle just when the night before was a fold. | The size of that angle, and the warning. Two layers give the line where they meet. The order of the readings makes no difference. That the trace and the net show the right day's. |
-| A day's own axis never changes a verdict, a night's axis, a margin, a standing or a hinge. | Nothing is claimed. The code that works those out is never given a day's own axis. | A day that's 26° off leaves a settled answer settled. |
-| Nothing is called settled too soon. | It takes three days with new outcrops, through which every answer was of the same kind as the latest, and within 3° of it. Three days with new outcrops have to follow the last day that didn't fit. A fold is neither settled nor settling while leaving out one outcrop would make it a cluster. Once all three are met, it does settle. | Measuring the angle between two answers, the number of days that's shown, and the other standings. That the page asks this of the shown night's outcrops, and only for a fold. |
-| Only a half-typed reading keeps a date from before a break. | Once nothing has been typed or added for six hours, the form's date becomes today's. A half-typed reading stays as it is, and is due a warning if its date isn't today's. The date becomes today's once its angles are emptied, unless she has changed it. | That the page looks at the clock, shows the warning, and saves each reading under the date that's shown. |
-| An import skips only what the area already has. | It adds just enough that the area has each reading as often as it or the file had it, whichever is more. Among readings that differ only in their notes, it adds none whose note the area already has as often as the file does. | Two readings are the same if their day, outcrop and layer are. A backup brings back just what has been deleted since. Reading the file, and saving what's added. |
-| A hinge has two outcrops on each side that dip as its kind says. | Of the placed outcrops that it's given, each counts once and strays don't count. Every hinge has at least two on each side that dip apart for an arch, or together for a trough, and its own two are at least 1 m across. There's none if the axis plunges 60° or more. | That no hinge is missed, which way a layer dips, and the size of the gap. Those are compared with a separate model on drawn ground. That the page gives it each of the night's outcrops once, with its mean layer. |
+| Directions on either side of north average to north. | If an area's outcrops mirror each other across north, its tensor leans neither east nor west. If every layer dips toward a bearing within 45° of north, the tensor doesn't lean south, and has no more weight east to west than north to south. | The mean is 000° for mirrored layers up to 44° to either side. Farther out, steep layers can average to a vertical one. A mirrored fold's axis trends 000°. |
+| A vertical layer is the same from either side. | Both ways of writing it give exactly the same pole, verdict and margin. | It gets the same point, and an import takes both for one reading. |
+| Each outcrop carries equal weight. | Each reading counts once, at its own outcrop. The verdict sees only each outcrop's average, and not how many readings it has. The order of the outcrops doesn't change the tensor. | Their order doesn't change a margin. |
+| Repeating an outcrop's readings in full never narrows a margin. | The verdict and margin stay exactly the same if a later day takes all of an outcrop's readings again, or repeats the only layer that it has. Repeating just some of its differing readings can change both. | The same holds of repeats that are logged under an earlier day. |
+| No fold axis is given for a single tight cluster. | Three or more outcrops whose poles are tight are always a cluster. Readings that are all within 20° of each other are never a fold, on any night or with an outcrop left out. A day whose own readings are tight, or all within 20°, has no axis of its own. Another day can still have one while the area is a tight cluster. | Real folds are found, with their axes. |
+| The verdict follows the table in [How it decides](#how-it-decides). | It does, given the spreads that are read from the tensor. The answer without an outcrop is the verdict on the others. | 4,186 areas, on both sides of every threshold, get the verdict that a separate model gives. |
+| The trace shows the answer as it stood each night. | Each day with a reading has one night, in order. Its verdict and counts come from just the readings up to then. A day is marked "doesn't fit" just when an outcrop measured that day has become a stray. | Finding the strays. |
+| Another day's reading never moves a day's own axis. | A day's axis comes from all the readings dated that day, and from no other. It has one just when [the rules above](#that-day-alone) say so. It has an angle just when the night before was a fold. | The warning. Two layers give the line where they meet. The order of the readings makes no difference. |
+| A day's own axis never changes a verdict, a night's axis, a margin, a standing or a hinge. | Nothing. The code that works those out is never given a day's own axis. | A day that's 26° off leaves a settled answer settled. |
+| Nothing is called settled too soon. | An answer is settled just when three things hold. It has kept its verdict, within 3° of where it is now, through three days with new outcrops. Three such days have followed the last day that didn't fit. If it's a fold, leaving out any one outcrop wouldn't make it a cluster, and until that holds it isn't "Settling" either. | The number of days that's shown, and the other standings. |
+| Only a half-typed reading keeps a date from before a break. | After six hours with nothing typed or added, the form's date becomes today's. A half-typed reading keeps its date, and is marked for a warning if that isn't today's. Once its angles are emptied, the date becomes today's, unless she has changed it. | That the page looks at the clock, shows the warning, and saves each reading under the date that's shown. |
+| An import skips only what the area already has. | The area ends up with each reading as often as it or the file had it, whichever is more. Where readings differ only in their notes, it doesn't double a note in place of one that's missing. | Two readings are the same if their day, outcrop and layer are. So a backup brings back what has been deleted since, and also the old form of a reading whose day, outcrop or layer has been corrected. |
+| A hinge has two outcrops on each side that dip as its kind says. | It does, given where each outcrop lies across the trend, which way it dips, and whether it's a stray. Each counts once, and strays don't count. The two sides are at least 1 m apart. There's no hinge if the axis plunges 60° or more. | Working out where an outcrop lies and which way it dips. **So telling an arch from a trough is only tested,** as are the size of the gap and that no hinge is missed. |
 | Moving the grid's origin changes no hinge. | Adding the same amounts to every easting and northing gives exactly the same hinges and gaps. | Where the map draws them. |
-| Positions never change a verdict, mean, axis, margin or standing. | Nothing is claimed. The code that works those out is never given a position. | Kestrel Ridge has the same figures, standing and trace without its positions. |
-| An import never moves an outcrop. | It places just the unplaced outcrops that the file has a position for, each at the first. It counts as elsewhere just those that some line puts away from where they end up. | Reading the file, saving and Undo. An export gives an empty area every position. |
-| A position never carries over to another outcrop. | The form's fields hold the named outcrop's position, or one that was typed in that area under that name or under none. | That what's typed is kept under the name that the form had, and that a reading saves what the fields hold. Deleting, Undo and corrections. |
-| An area is deleted only after a yes. | `book.delete_area` runs only after a question has been accepted. | The question is about that area, and just its readings and positions are deleted. Nothing is deleted if another tab has added or corrected one of them since the question was asked. |
+| Positions never change a verdict, mean, axis, margin or standing. | Nothing. The code that works those out is never given a position. | Kestrel Ridge has the same figures, standing and trace without its positions. |
+| An import never moves an outcrop. | It places only unplaced outcrops, each at the file's first position for it. It counts just the outcrops that some line puts somewhere else. | Undo. An export gives an empty area every position. |
+| The form never gives one outcrop's position to another. | Its fields hold the named outcrop's position, or one that was typed in that area under that name. The exception is one that was typed before any name, which follows the name however often that's changed. | That what's typed is kept under the name that the form had, and that a reading saves what the fields hold. Deleting, Undo and corrections, where a position can pass to the corrected name. |
+| An area is deleted only after a yes. | The step that deletes an area runs only after a question has been answered yes. | The question is about that area, and just its readings and positions are deleted. Nothing is deleted if another tab has added or corrected one of them since the question was asked. |
 
-All the rest is only tested: the size of both margins, against simulated surveys and worked cases; reading forms and files; saving; and everything that the page shows. The page tests read back the examples' figures and lines, and compare them with answers that were worked out by a different method.
+All the rest is only tested, including the size of both margins, against simulated surveys and worked cases. The page tests read back the examples' figures and lines, and compare them with answers that were worked out by a different method. REVIEWS.md lists the known bugs.
 
 ## The code
 
