@@ -110,3 +110,76 @@ test "Kestrel Ridge has one arch, and without its positions all the rest is the 
   expect hinges(tab) == "No hinge yet. Give the outcrops positions, to tell an arch from a trough."
   expect shown(tab, figures) == placed
 }
+
+const advice = "To tell which, measure the two limbs straight across from each other."
+
+fn in_doubt(whereabouts: Str) -> Text {
+  "A hinge lies between {whereabouts}. It could be an arch or a trough. | {advice}"
+}
+
+// The east limb was measured this far along the fold from the west one.
+fn limbs_apart(northing: Int, b_direction: Int = 270) -> List<Text> {
+  [
+    "01,A,40,270,-20,0",
+    "01,B,40,{b_direction},-10,0",
+    "01,C,40,90,10,{northing}",
+    "01,D,40,90,20,{northing}",
+  ]
+}
+
+test "limbs that were measured far apart along the fold give a hinge of neither kind" {
+  (b_direction, axis, whereabouts) = each(
+    (270, "0° → 000° ±14°", "B and C, in a gap of 20 m"),
+    (277, "1° → 002° ±14°", "D and A, in a gap of 30 m"),
+  )
+  tab = open_with(limbs_apart(2000, b_direction: b_direction))
+  expect shown(tab, ".finding dd") == axis
+  expect hinges(tab) == in_doubt(whereabouts)
+
+  expect tab.count(css(".terrain .hinge-line")) == 1 and tab.count(css(".gap")) == 1
+  expect tab.count(css(".map .arch, .map .trough, .map .arrows")) == 0
+  expect shown(tab, ".map figcaption").ends_with("A hinge, kind in doubt")
+  expect shown(tab, ".sketch button") == "Arch | Trough"
+  expect shown(tab, ".sketch p").starts_with("Both fit the dips, and the map has a hinge in doubt.")
+}
+
+test "a hinge is in doubt up to the margin that's shown, and no farther" {
+  northing = each(120, -120, 110)
+  tab = open_with(limbs_apart(northing))
+  expect hinges(tab)
+    == if northing == 110 {
+      "An arch lies between B and C, in a gap of 20 m."
+    } else {
+      in_doubt("B and C, in a gap of 20 m")
+    }
+}
+
+test "it's the sides' averages that count, and not the two outcrops beside the hinge" {
+  tab = open_with([
+    "01,A,40,270,-400,2000", "01,B,40,270,-10,0", "01,C,40,90,10,2000", "01,D,40,90,400,0",
+  ])
+  expect hinges(tab) == "An arch lies between B and C, in a gap of 20 m."
+}
+
+test "each hinge has its own doubt, which is told even if the hinge isn't listed" {
+  // Of five pairs of outcrops, the last is far along the fold.
+  tab = open_with(
+    List.filled_by(10, i => "01,S{i},40,{270 - i / 2 % 2 * 180},{i * 10},{i / 8 * 9000}")
+  )
+  expect shown(tab, ".hinges strong") == "An arch | A trough | An arch"
+  expect hinges(tab).ends_with(
+    "The map has 1 more hinge, including 1 that could be an arch or a trough. | {advice}"
+  )
+  expect tab.count(css(".terrain .hinge-line")) == 4 and tab.count(css(".terrain .arrows")) == 3
+}
+
+test "no hinge of Kestrel Ridge is in doubt on any night" {
+  set_time_limit(120s)
+  tab = open_tab("/")
+  for night in 1..=tab.count(css(".day")) {
+    tab.type("Day shown", "{night}")
+    expect not hinges(tab).contains("could be")
+  }
+
+  expect hinges(tab) == "An arch lies between Juniper Knoll and Goat Ledge, in a gap of 280 m."
+}
