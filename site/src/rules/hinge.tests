@@ -1,4 +1,5 @@
 import random
+import ./layer { turn }
 import ./vector { toward, whole }
 
 const north = Line { plunge: 0, trend: 0 }
@@ -152,5 +153,36 @@ test "the hinges are those of a plain model, wherever the origin is" (
     })
 
     expect found(axis, moved) == found(axis, sites)
+  }
+}
+
+type Margin = Int where 1 <= it <= 40
+
+// The ground has just one hinge, which runs through the origin. Each limb was walked at its own
+// place along it, and the axis that was found may be anywhere within its margin of the true one.
+test "an arch is never called a trough, nor a trough an arch, while the margin holds the true axis" (
+  seed: u32,
+  true_trend: Bearing,
+  margin: Margin,
+  is_arch: Bool,
+) {
+  var rng = random.new(seed)
+  (ahead, right) = (toward(F64(true_trend), 0.0), toward(F64(true_trend) + 90.0, 0.0))
+  for _ in 0..20 {
+    var sites = List<Site>()
+    for side in [-1, 1] {
+      walked = rng.below(3000)
+      for i in 0..2 + rng.below(3) {
+        at = right.times(F64(side * (5 + rng.below(200))))
+          .plus(ahead.times(F64(walked + rng.below(300))))
+        direction = turn(true_trend, if is_arch { side * 90 } else { side * -90 })
+        sites.push(site("{side} {i}", whole(at.east), whole(at.north), 40, direction))
+      }
+    }
+
+    axis = Line { plunge: 0, trend: turn(true_trend, rng.below(2 * margin + 1) - margin) }
+    for it in hinges_of(axis, sites) {
+      expect it.kind != if is_arch { Bend.trough } else { Bend.arch }
+    }
   }
 }
