@@ -42,10 +42,13 @@ The map shows the chosen night, with north up and one scale both ways. Each plac
 2. They're ordered by distance across the trend. Each that's under 1 m across from one dipping the other way is left out.
 3. Then, all at once, each that has no neighbour dipping its way is left out. It may be a slump.
 4. Between remaining neighbours that dip opposite ways lies a hinge: an arch if they dip apart, and a trough if together.
+5. A hinge's two sides are the unbroken runs of remaining outcrops that dip the same way, to its left and its right. Take the line between the sides' average positions. If its acute angle to the trend, to the nearest degree, is no more than the axis's margin as shown, the hinge's kind is **in doubt**.
 
-The map draws each hinge along the trend, midway between the two, and shades the gap. The finding lists the first three from the left, and counts the rest. For a fold without one, it says what's lacking. With exactly one hinge the sketch shows that kind, and otherwise it offers both.
+The map draws each hinge along the trend, midway between the two, and shades the gap. The finding lists the first three from the left, and counts the rest. For a fold without one, it says what's lacking. With exactly one hinge, whose kind isn't in doubt, the sketch shows that kind, and otherwise it offers both.
 
-**The limits.** The ground is taken as level, and grid north as the compass's north. Latitude and longitude aren't read, so give metres on a grid. An overturned or leaning fold may show no hinge, or too many.
+A hinge in doubt is drawn dashed, with no arrows. The finding says that it could be an arch or a trough, even if it's only counted, and suggests measuring the two limbs straight across from each other.
+
+**The limits.** The ground is taken as level, and grid north as the compass's north. Latitude and longitude aren't read, so give metres on a grid. An overturned or leaning fold may show no hinge, or too many. The rule for doubt looks only at the sides' averages, and only at the kind. So a turn of the trend within the margin can still move a hinge, change its gap, or make one come or go. It also takes the axis's margin for the trend's, though a plunging axis's trend is less sure than that: about twice, near 60°.
 
 ## How it decides
 
@@ -110,8 +113,9 @@ Each rule is proved only as far as its row says. These gaps are common to them a
 | Nothing is called settled too soon. | An answer is settled just when three things hold. It has kept its verdict, within 3° of where it is now, through three days with new outcrops. Three such days have followed the last day that didn't fit. If it's a fold, leaving out any one outcrop wouldn't make it a cluster, and until that holds it isn't "Settling" either. | The number of days that's shown, and the other standings. |
 | Only a half-typed reading keeps a date from before a break. | After six hours with nothing typed or added, the form's date becomes today's. A half-typed reading keeps its date, and is marked for a warning if that isn't today's. Once its angles are emptied, the date becomes today's, unless she has changed it. | That the page looks at the clock, shows the warning, and saves each reading under the date that's shown. |
 | An import skips only what the area already has. | The area ends up with each reading as often as it or the file had it, whichever is more. Where readings differ only in their notes, it doesn't double a note in place of one that's missing. | Two readings are the same if their day, outcrop and layer are. So a backup brings back what has been deleted since, and also the old form of a reading whose day, outcrop or layer has been corrected. |
-| A hinge has two outcrops on each side that dip as its kind says. | It does, given where each outcrop lies across the trend, which way it dips, and whether it's a stray. Each counts once, and strays don't count. The two sides are at least 1 m apart. There's no hinge if the axis plunges 60° or more. | Working out where an outcrop lies and which way it dips. **So telling an arch from a trough is only tested,** as are the size of the gap and that no hinge is missed. |
-| Moving the grid's origin changes no hinge. | Adding the same amounts to every easting and northing gives exactly the same hinges and gaps. | Where the map draws them. |
+| A hinge has two outcrops on each side, which dip apart if it's called an arch, and together if a trough. | It does, given where each outcrop lies across the trend, which way it dips, and whether it's a stray. In doubt or not, its sides dip opposite ways. Each counts once, and strays don't count. The two sides are at least 1 m apart. There's no hinge if the axis plunges 60° or more. | Working out where an outcrop lies and which way it dips. **So telling an arch from a trough is only tested,** as are the size of the gap and that no hinge is missed. |
+| A hinge whose kind is in doubt is never shown as an arch or a trough. | A wider margin can take away a hinge's kind, but never swaps it, and never adds, removes or moves a hinge. | **Which hinges are in doubt,** against a separate model, and how they're shown. On made-up ground with one level hinge, no hinge gets the wrong kind while the margin holds the true axis. |
+| Moving the grid's origin changes no hinge. | Adding the same amounts to every easting and northing gives exactly the same hinges, gaps and doubts. | Where the map draws them. |
 | Positions never change a verdict, mean, axis, margin or standing. | Nothing. The code that works those out is never given a position. | Kestrel Ridge has the same figures, standing and trace without its positions. |
 | An import never moves an outcrop. | It places only unplaced outcrops, each at the file's first position for it. It counts just the outcrops that some line puts somewhere else. | Undo. An export gives an empty area every position. |
 | The form never gives one outcrop's position to another. | Its fields hold the named outcrop's position, or one that was typed in that area under that name. The exception is one that was typed before any name, which follows the name however often that's changed. | That what's typed is kept under the name that the form had, and that a reading saves what the fields hold. Deleting, Undo and corrections, where a position can pass to the corrected name. |

@@ -30,6 +30,7 @@ test "the guide opens and closes" {
   expect tab.has_text(css(".guide"), "31° or more off the mean")
   expect tab.is_visible("Reading the map")
   expect tab.has_text(css(".guide"), "a rough figure with no margin")
+  expect tab.has_text(css(".guide"), "the hinge could be either kind")
   tab.press("escape")
   expect not tab.is_visible("One outcrop, one vote")
 }

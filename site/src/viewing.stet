@@ -59,7 +59,14 @@ pub live sites = @influences.filter_map(it => {
 
 pub live unplaced_count = @outcrops.size - @sites.size
 pub live axis: Line? = if @answer is :fold(found) { found.direction.as_line() } else { none }
-pub live hinges: List<Hinge> = if @axis is some(line) { hinges_of(line, @sites) } else { [] }
+
+pub live hinges: List<Hinge> = if @answer is :fold(found) {
+  hinges_of(found.direction.as_line(), found.shown_margin(), @sites)
+} else {
+  []
+}
+
+pub live has_hinge_in_doubt = @hinges.any(it => it.kind is none)
 
 // The verdict comes from the nights, and the points and tables from the readings. Whichever night
 // is shown, they have to be about the same ground.

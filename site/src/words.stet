@@ -21,8 +21,7 @@ pub fn line_angles(it: Line) -> Text { "{it.plunge}° → {bearing(it.trend)}" }
 
 pub fn coordinates(at: Position) -> Text { "({at.easting}, {at.northing})" }
 
-// A margin is rounded up, so that it never looks surer than it is.
-pub fn margin(estimate: Estimate) -> Text { "±{estimate.margin.ceil().to_fixed(0)}°" }
+pub fn margin(estimate: Estimate) -> Text { "±{estimate.shown_margin()}°" }
 
 pub fn short_date(day: Date) -> Text { locale.date(day, :month_and_day) }
 

@@ -2,7 +2,7 @@
 // when looking along the axis's trend.
 import ./layer { Bearing, Layer, cosine, million, sine }
 import ./position { Position }
-import ./vector { Line }
+import ./vector { Line, whole }
 
 // No hinge is sought if the axis plunges this much, or more.
 pub const steep_plunge = 60
@@ -19,40 +19,55 @@ pub data Site { name: Text, position: Position, mean: Layer, is_stray: Bool }
 
 pub type Side = left | right
 
-// A site that dips to one side. `across` is how far it is to the right of the first site.
-pub data Flank { name: Text, across: Int, dips: Side }
+// A site that dips to one side. `across` is how far it is to the right of the first site, and
+// `along` is how far ahead of it.
+pub data Flank { name: Text, across: Int, along: Int, dips: Side }
 
 pub type Bend = arch | trough
 
-pub data Hinge { kind: Bend, left: Flank, right: Flank }
+// It has no kind if that's in doubt.
+pub data Hinge { kind: Bend?, left: Flank, right: Flank }
+
+// Two neighbours that dip opposite ways. `slant` is the acute angle between the trend and the line
+// that joins the average positions of their two sides, to the nearest degree.
+data Reversal { left: Flank, right: Flank, slant: Int }
 
 // Why a fold has no hinge. `too_few` has the numbers of sites that dip each way.
 pub type Lack = too_steep | no_positions | too_few(left: Int, right: Int) | too_close | no_pairs
 
-// They're in order from left to right.
-pub fn hinges_of(axis: Line, sites: [Site]) -> List<Hinge> {
+// They're in order from left to right. `margin` is the axis's, as it's shown.
+pub fn hinges_of(axis: Line, margin: Int, sites: [Site]) -> List<Hinge> {
   claim axis.plunge < 60 or result.is_empty()
 
-  // Nobody drills on one outcrop's word. Two on each side dip apart for an arch, or together for a
-  // trough, and the sides are at least a metre apart.
+  // Nobody drills on one outcrop's word. Two on one side dip one way and two on the other side the
+  // other, and the sides are at least a metre apart.
   claim every hinge in result {
-    is_borne_out(hinge, flanks_of(axis.trend, sites))
+    is_borne_out(hinge.left, hinge.right, flanks_of(axis.trend, sites))
       and hinge.right.across - hinge.left.across >= 1_000_000
   }
 
-  if axis.plunge >= steep_plunge { return [] }
-  hinges_among(clear_cut(flanks_of(axis.trend, sites)))
-}
-
-spec fn is_borne_out(hinge: Hinge, flanks: [Flank]) -> Bool {
-  (on_left, on_right) = if hinge.kind == :arch {
-    (Side.left, Side.right)
-  } else {
-    (Side.right, Side.left)
+  // They dip apart for an arch, and together for a trough.
+  claim every hinge in result {
+    hinge.kind is none
+      or hinge.kind == if hinge.left.dips == :left { Bend.arch } else { Bend.trough }
   }
 
-  up_to(flanks, on_left, hinge.left.across) >= 2
-    and onward_from(flanks, on_right, hinge.right.across) >= 2
+  if axis.plunge >= steep_plunge { return [] }
+  reversals_among(clear_cut(flanks_of(axis.trend, sites))).map(it => hinge_at(it, margin))
+}
+
+// If a trend within the margin could put the two sides the other way round, they might as well dip
+// together as apart.
+fn hinge_at(reversal: Reversal, margin: Int) -> Hinge {
+  Reversal { left, right, slant } = reversal
+  kind = if right.dips == :right { Bend.arch } else { Bend.trough }
+  Hinge { kind: if slant <= margin { none } else { kind }, left, right }
+}
+
+spec fn is_borne_out(left: Flank, right: Flank, flanks: [Flank]) -> Bool {
+  left.dips != right.dips
+    and up_to(flanks, left.dips, left.across) >= 2
+    and onward_from(flanks, right.dips, right.across) >= 2
 }
 
 spec fn up_to(flanks: [Flank], side: Side, across: Int) -> Int {
@@ -107,11 +122,16 @@ fn flank_of_each(trend: Bearing, sites: [Site]) -> List<Flank?> {
 fn flank_of(trend: Bearing, origin: Position, site: Site) -> Flank? {
   if site.is_stray { return none }
   across = distance_across(trend, origin, site.position)
-  Flank { name: site.name, across, dips: try side_of(trend, site.mean) }
+  along = distance_along(trend, origin, site.position)
+  Flank { name: site.name, across, along, dips: try side_of(trend, site.mean) }
 }
 
 fn distance_across(trend: Bearing, from: Position, to: Position) -> Int {
   (to.easting - from.easting) * cosine(trend) - (to.northing - from.northing) * sine(trend)
+}
+
+fn distance_along(trend: Bearing, from: Position, to: Position) -> Int {
+  (to.easting - from.easting) * sine(trend) + (to.northing - from.northing) * cosine(trend)
 }
 
 fn side_of(trend: Bearing, mean: Layer) -> Side? {
@@ -143,11 +163,11 @@ fn are_too_close(a: Flank, b: Flank) -> Bool {
   a.dips != b.dips and (a.across - b.across).abs() < metre
 }
 
-fn hinges_among(row: [Flank]) -> List<Hinge> {
+fn reversals_among(row: [Flank]) -> List<Reversal> {
   proved require is_in_order(row)
-  claim every hinge in result { is_hinge_of(hinge, row) }
+  claim every reversal in result { is_reversal_of(reversal, row) }
 
-  var hinges = List<Hinge>(), last: Int? = none
+  var reversals = List<Reversal>(), last: Int? = none
   for i, flank in row {
     invariant if last is some(before) {
       0 <= before < i
@@ -159,22 +179,46 @@ fn hinges_among(row: [Flank]) -> List<Hinge> {
     if not has_like_neighbour(row, i) { continue }
 
     if last is some(before) and row[before].dips != flank.dips {
-      kind = if flank.dips == :right { Bend.arch } else { Bend.trough }
-      hinges.push(Hinge { kind, left: row[before], right: flank })
+      reversals.push(Reversal { left: row[before], right: flank, slant: slant_of(row, before, i) })
     }
 
     last = i
   }
 
-  hinges
+  reversals
 }
 
-spec fn is_hinge_of(hinge: Hinge, row: [Flank]) -> Bool {
-  is_borne_out(hinge, row)
-    and row.has(hinge.left)
-    and row.has(hinge.right)
-    and hinge.left.dips != hinge.right.dips
-    and hinge.left.across <= hinge.right.across
+spec fn is_reversal_of(reversal: Reversal, row: [Flank]) -> Bool {
+  is_borne_out(reversal.left, reversal.right, row)
+    and row.has(reversal.left)
+    and row.has(reversal.right)
+    and reversal.left.across <= reversal.right.across
+}
+
+fn slant_of(row: [Flank], left: Int, right: Int) -> Int {
+  (from, to) = (run_from(row, left, -1), run_from(row, right, 1))
+  across = average(to, it => it.across) - average(from, it => it.across)
+  along = average(to, it => it.along) - average(from, it => it.along)
+  whole(across.atan2(along.abs()).to_degrees())
+}
+
+// One side of a hinge. A possible slump is neither part of the run nor a break in it.
+fn run_from(row: [Flank], start: Int, step: Int) -> List<Flank> {
+  var run = List<Flank>(), at = start
+  while row.get(at) is some(flank) {
+    if has_like_neighbour(row, at) {
+      if flank.dips != row[start].dips { break }
+      run.push(flank)
+    }
+
+    at += step
+  }
+
+  run
+}
+
+fn average(run: [Flank], distance: fn(Flank) -> Int) -> F64 {
+  run.sum(it => F64(distance(it))) / F64(run.size)
 }
 
 fn has_like_neighbour(row: [Flank], at: Int) -> Bool {
@@ -184,6 +228,7 @@ fn has_like_neighbour(row: [Flank], at: Int) -> Bool {
 
 pub proof fn origin_changes_no_hinge(
   axis: Line,
+  margin: Int,
   sites: [Site],
   moved: [Site],
   east: Int,
@@ -196,7 +241,17 @@ pub proof fn origin_changes_no_hinge(
       and moved[i].position.northing == site.position.northing + north
   }
 
-  claim hinges_of(axis, moved) == hinges_of(axis, sites)
+  claim hinges_of(axis, margin, moved) == hinges_of(axis, margin, sites)
 
   prove identical(flank_of_each(axis.trend, moved), flank_of_each(axis.trend, sites))
+}
+
+// A wider margin can put a hinge's kind in doubt, and changes nothing else.
+pub proof fn margin_moves_no_hinge(axis: Line, narrow: Int, wide: Int, sites: [Site]) {
+  require narrow <= wide
+  claim hinges_of(axis, wide, sites).size == hinges_of(axis, narrow, sites).size
+  claim every i, hinge in hinges_of(axis, narrow, sites) {
+    hinges_of(axis, wide, sites)[i] == hinge
+      or hinges_of(axis, wide, sites)[i] == Hinge { ..hinge, kind: none }
+  }
 }

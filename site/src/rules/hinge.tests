@@ -1,6 +1,6 @@
 import random
 import ./layer { turn }
-import ./vector { toward, whole }
+import ./vector { Vector, toward }
 
 const north = Line { plunge: 0, trend: 0 }
 
@@ -20,9 +20,9 @@ fn glen() -> List<Site> {
   ]
 }
 
-fn found(axis: Line, sites: [Site]) -> Text {
-  hinges_of(axis, sites)
-    .map(it => "{it.kind.name} {it.left.name} {it.right.name} {it.gap()}")
+fn found(axis: Line, sites: [Site], margin: Int = 0) -> Text {
+  hinges_of(axis, margin, sites)
+    .map(it => "{it.kind?.name else "either"} {it.left.name} {it.right.name} {it.gap()}")
     .join(", ")
 }
 
@@ -86,8 +86,24 @@ test "a hinge is found across the whole of the grid" {
   sites = [-far, 1 - far, far - 1, far].map(
     at => site("{at}", at, -at, 40, if at < 0 { 270 } else { 90 })
   )
-  expect hinges_of(north, sites).map(it => it.gap()) == [199_999_996]
+  expect hinges_of(north, 0, sites).map(it => it.gap()) == [199_999_996]
 }
+
+// It's a traverse in which one site has been moved north.
+fn with_one_moved(dips: Str, moved: Int, northing: Int) -> List<Site> {
+  var sites = traverse(dips)
+  sites[moved].position.northing = northing
+  sites
+}
+
+// The sides' averages are 20 m apart across the trend, and 20 m along it.
+expect found(north, with_one_moved("<<>>", 0, each(40, -40)), margin: 45) == "either 1 2 10"
+expect found(north, with_one_moved("<<>>", 0, each(40, -40)), margin: 44) == "arch 1 2 10"
+
+// A slump isn't part of a side, and doesn't end one. The next hinge does.
+expect found(north, with_one_moved("<<><<>>", 2, 9000), margin: 5) == "arch 4 5 10"
+expect found(north, with_one_moved("<<><<>>", 0, 9000), margin: 5) == "either 4 5 10"
+expect found(north, with_one_moved("<<>><<", 0, 9000), margin: 5) == "either 1 2 10, trough 3 4 10"
 
 expect lack_of(Line { plunge: 60, trend: 0 }, []) == :too_steep
 expect lack_of(north, []) == :no_positions
@@ -95,10 +111,11 @@ expect lack_of(north, traverse("<<<>")) == :too_few(3, 1)
 expect lack_of(north, glen() + [site("G", 300, 900, 40, 270)]) == :too_close
 expect lack_of(north, traverse("<><>")) == :no_pairs
 
-// The ticket's four steps, in floats. Each site is (distance across, whether it dips right).
-fn modelled(trend: Bearing, sites: [Site]) -> List<(Bend, Int)> {
+// README.md's five steps, in floats. Each site is (distance across, whether it dips right,
+// position).
+fn modelled(trend: Bearing, margin: Int, sites: [Site]) -> List<(Bend?, Int)> {
   right = toward(F64(trend) + 90.0, 0.0)
-  var dipping = List<(F64, Bool)>()
+  var dipping = List<(F64, Bool, Position)>()
   for it in sites {
     upward = toward(F64(it.mean.direction), F64(it.mean.dip) - 90.0)
     apparent = upward.dot(right).atan2(-upward.down).to_degrees().round()
@@ -107,25 +124,37 @@ fn modelled(trend: Bearing, sites: [Site]) -> List<(Bend, Int)> {
     }
 
     across = F64(it.position.easting) * right.east + F64(it.position.northing) * right.north
-    dipping.push((across, apparent > 0.0))
+    dipping.push((across, apparent > 0.0, it.position))
   }
 
   row = dipping
     .sorted_by(it => it.0)
     .filter(a => dipping.all(b => a.1 == b.1 or (a.0 - b.0).abs() > 1.0 - 1e-9))
-  var kept = List<(F64, Bool)>()
+  var runs = List<List<(F64, Bool, Position)>>()
   for i, it in row {
-    if [i - 1, i + 1].any(j => row.get(j)?.1 == it.1) { kept.push(it) }
+    if not [i - 1, i + 1].any(j => row.get(j)?.1 == it.1) { continue }
+    if runs.is_empty() or runs[runs.size - 1][0].1 != it.1 { runs.push([]) }
+    runs[runs.size - 1].push(it)
   }
 
-  var hinges = List<(Bend, Int)>()
-  for i in 1..kept.size {
-    gap = whole(kept[i].0 - kept[i - 1].0 + 1e-9)
-    if kept[i].1 and not kept[i - 1].1 { hinges.push((:arch, gap)) }
-    if kept[i - 1].1 and not kept[i].1 { hinges.push((:trough, gap)) }
+  var hinges = List<(Bend?, Int)>()
+  for i in 1..runs.size {
+    (before, after) = (runs[i - 1], runs[i])
+    gap = whole(after[0].0 - before[before.size - 1].0 + 1e-9)
+    line = middle(after.map(it => it.2)).plus(middle(before.map(it => it.2)).times(-1.0))
+    is_in_doubt = whole(line.angle_to(toward(F64(trend), 0.0))) <= margin
+    hinges.push((if is_in_doubt { none } else if after[0].1 { :arch } else { :trough }, gap))
   }
 
   hinges
+}
+
+fn middle(positions: [Position]) -> Vector {
+  Vector {
+    north: F64(positions.sum(it => it.northing)),
+    east: F64(positions.sum(it => it.easting)),
+    down: 0.0,
+  }.times(1.0 / F64(positions.size))
 }
 
 // The ground is so small that ties and near misses are common.
@@ -142,7 +171,9 @@ test "the hinges are those of a plain model, wherever the origin is" (
     })
 
     axis = Line { plunge: 20, trend }
-    expect hinges_of(axis, sites).map(it => (it.kind, it.gap())) == modelled(trend, sites)
+    margin = rng.below(91)
+    expect hinges_of(axis, margin, sites).map(it => (it.kind, it.gap()))
+      == modelled(trend, margin, sites)
 
     moved = sites.map(it => Site {
       ..it,
@@ -152,7 +183,7 @@ test "the hinges are those of a plain model, wherever the origin is" (
       },
     })
 
-    expect found(axis, moved) == found(axis, sites)
+    expect found(axis, moved, margin: margin) == found(axis, sites, margin: margin)
   }
 }
 
@@ -181,7 +212,7 @@ test "an arch is never called a trough, nor a trough an arch, while the margin h
     }
 
     axis = Line { plunge: 0, trend: turn(true_trend, rng.below(2 * margin + 1) - margin) }
-    for it in hinges_of(axis, sites) {
+    for it in hinges_of(axis, margin, sites) {
       expect it.kind != if is_arch { Bend.trough } else { Bend.arch }
     }
   }

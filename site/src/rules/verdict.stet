@@ -141,6 +141,9 @@ fn confidence_angle(larger: F64, smaller: F64, outcrop_count: Int) -> F64 {
   (scale * larger * max(smaller, compass_error)).sqrt().atan2(larger - smaller).to_degrees()
 }
 
+// It's rounded up, so that it never looks surer than it is.
+pub fn Estimate.shown_margin(self) -> Int { vector.whole(@margin.ceil()) }
+
 pub fn Verdict.kind(self) -> Kind {
   match self {
     :too_few => :too_few

@@ -12,6 +12,7 @@ table Topic | title: Str {
   positions | "Placing an outcrop"
   map       | "Reading the map"
   hinges    | "An arch, or a trough"
+  doubts    | "A hinge in doubt"
   dates     | "The form's date"
   keeping   | "Your readings"
 }
@@ -78,6 +79,13 @@ fn text_of(topic: Topic) -> Text {
       is at least 1 m across from any that dips the other way. No hinge is sought if the axis
       plunges 60° or more. The ground is taken as level, and grid north as your compass's. An
       overturned or leaning fold may show no hinge, or too many.
+      """
+    :doubts => """
+      If the two limbs were measured far apart along the fold, a small turn of the axis swaps their
+      sides, and an arch becomes a trough. So the page takes the line between the average positions
+      of a hinge's two sides. If that's within the axis's margin of its trend, the hinge could be
+      either kind. The map draws it dashed, with no arrows, and the sketch offers both. To tell
+      which it is, measure the two limbs straight across from each other.
       """
     :dates => """
       After six idle hours, the form's date becomes today's. A half-typed reading keeps its own, and

@@ -6,25 +6,38 @@ import ../viewing
 import ../words
 
 const most_hinges = 3
+const either_kind = "could be an arch or a trough"
 
 pub view Hinges() {
-  live unlisted = viewing.hinges.size - most_hinges
-
   axis = viewing.axis else return
 
   <div class="hinges">
     if viewing.hinges.is_empty() { <p>{what_is_lacking(axis)}</p> }
     for i, it in viewing.hinges[..min(viewing.hinges.size, most_hinges)] key i {
-      <p><strong>{words.a_bend(it.kind)}</strong>" {whereabouts(it)}"</p>
+      if it.kind is some(kind) {
+        <p><strong>{words.a_bend(kind)}</strong>" {whereabouts(it)}"</p>
+      } else {
+        <p><strong>"A hinge"</strong>" {whereabouts(it)} It {either_kind}."</p>
+      }
     }
-    if @unlisted > 0 {
-      <p>"The map has {@unlisted.with_noun("more hinge", "more hinges")}."</p>
+    if viewing.hinges.size > most_hinges { <p>{about_unlisted(viewing.hinges[most_hinges..])}</p> }
+    if viewing.has_hinge_in_doubt {
+      <p class="warning">"To tell which, measure the two limbs straight across from each other."</p>
     }
   </div>
 }
 
 fn whereabouts(it: Hinge) -> Text {
   "lies between {it.left.name} and {it.right.name}, in a gap of {it.gap().with_commas()} m."
+}
+
+fn about_unlisted(hinges: [Hinge]) -> Text {
+  doubts = match hinges.count(it => it.kind is none) {
+    0 => ""
+    count => ", including {count} that {either_kind}"
+  }
+
+  "The map has {hinges.size.with_noun("more hinge", "more hinges")}{doubts}."
 }
 
 fn what_is_lacking(axis: Line) -> Text {

@@ -61,6 +61,7 @@ text {
 
 .arch { color: var(--fold); }
 .trough { color: var(--trough); }
+.in-doubt { color: var(--pencil); }
 .gap { fill: currentColor; fill-opacity: 0.13; }
 .hinge-line { fill: currentColor; stroke: currentColor; pointer-events: none; }
 .arrows { stroke-width: 1.6; stroke-linejoin: round; }

@@ -127,11 +127,17 @@ fn along(hinge: Hinge, trend: Bearing) -> Text {
   "translate({middle.x} {middle.y}) rotate({trend})"
 }
 
+table class_of(kind: Bend?) -> Literal {
+  some(:arch) => "arch"
+  some(:trough) => "trough"
+  none => "in-doubt"
+}
+
 view Gap(hinge: Hinge, trend: Bearing) {
   live width = (hinge.exact_gap() * @frame.scale).round_to(4)
 
   <rect
-    class="gap {hinge.kind.name}"
+    class="gap {class_of(hinge.kind)}"
     transform={along(hinge, trend)}
     x={-@width / 2.0}
     y={-chart.reach}
@@ -143,9 +149,16 @@ view Gap(hinge: Hinge, trend: Bearing) {
 view HingeLine(hinge: Hinge, trend: Bearing, enlargement: F64) {
   live shift = chart.clear_spot(middle_of(hinge), trend, @points)
 
-  <g class="hinge-line {hinge.kind.name}" transform={along(hinge, trend)}>
-    <line y1={-chart.reach} y2={chart.reach} stroke-width={1.8 / enlargement}/>
-    <g transform="scale({1.0 / enlargement}) translate(0 {-@shift})"><Arrows kind={hinge.kind}/></g>
+  <g class="hinge-line {class_of(hinge.kind)}" transform={along(hinge, trend)}>
+    <line
+      y1={-chart.reach}
+      y2={chart.reach}
+      stroke-width={1.8 / enlargement}
+      stroke-dasharray={if hinge.kind is none { some(6.0 / enlargement) } else { none }}
+    />
+    if hinge.kind is some(kind) {
+      <g transform="scale({1.0 / enlargement}) translate(0 {-@shift})"><Arrows kind={kind}/></g>
+    }
   </g>
 }
 
@@ -211,6 +224,11 @@ view Legend() {
           </g>
         </Key>
       }
+    }
+    if viewing.has_hinge_in_doubt {
+      <Key label="A hinge, kind in doubt">
+        <line class="hinge-line in-doubt" y1="-10" y2="10" stroke-width="1.5" stroke-dasharray="4"/>
+      </Key>
     }
   </figcaption>
 }

@@ -16,7 +16,7 @@ pub view Sketch() {
       axis.direction,
       viewing.readings.map(it => pole_of(it.layer)),
       if @known is some(kind) { kind == :arch } else { @is_arch },
-      is_upright: @known is not none,
+      is_upright: viewing.hinges.size == 1,
     )
     :cluster(mean) => slab.tilted(mean.direction)
     else => none
@@ -38,6 +38,8 @@ pub view Sketch() {
         </div>
         if viewing.hinges.is_empty() {
           <p>"Both fit the dips. Only your map can tell which it is."</p>
+        } else if viewing.has_hinge_in_doubt {
+          <p>"Both fit the dips, and the map has a hinge in doubt."</p>
         } else {
           <p>"Both fit the dips, and the map has both."</p>
         }
