@@ -152,3 +152,16 @@ test "undoing an import keeps a position that another tab has changed since" {
   first.click("Undo")
   expect saved_positions(first) == "A 7 8"
 }
+
+test "eastings with points for thousands import nothing, and without them give the arch" {
+  tab = open_new_area()
+  west: List<Text> = [`01,A,40,270,"800,5",0`, `01,B,40,270,"900,5",0`]
+  import_lines(tab, west + [`01,C,40,90,"1.100,5",0`, `01,D,40,90,"1.200,5",0`])
+  expect shown(tab, ".tally") == "0 readings at 0 outcrops"
+  expect tab.is_visible(
+    "Nothing was imported. Line 4: Write the easting with no point before a comma, as in 1100,5 or 1100.5."
+  )
+
+  import_lines(tab, west + [`01,C,40,90,"1100,5",0`, `01,D,40,90,"1200,5",0`])
+  expect shown(tab, ".hinges p") == "An arch lies between B and C, in a gap of 200 m."
+}

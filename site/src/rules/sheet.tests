@@ -96,3 +96,34 @@ test "half a position is a bad line, and latitude and longitude aren't read" {
   found = read("date,outcrop,dip,strike,latitude,longitude\n2026-06-01,A,30,10,56.8,-5.1", june(1))
   expect found.fixes == [] and found.left_out == ["latitude", "longitude"]
 }
+
+// The easting that's read from a file of one line.
+fn easting_in(separator: Str, easting: Str) -> Int {
+  text = "date|outcrop|dip|strike|easting|northing\n2026-06-01|A|30|10|\"{easting}\"|0"
+  read(text.replace("|", separator), june(1)).fixes[0].position.easting
+}
+
+test "with semicolons, a point that could be marking thousands is a bad line" {
+  expect easting_in(
+    ";",
+    each("1.100", "-1.100", "+12.000", " −999.999 ", "1.100,5"),
+  ) fails Unreadable { .. }
+  expect easting_in(";", "-1.100") fails Unreadable {
+    message: "Line 2: The easting's point could be marking thousands. Write -1100 if it is, or -1,100 if it's a decimal mark.",
+  }
+}
+
+test easting_in {
+  ";", "1100.5"     => 1101
+  ";", "512345.678" => 512_346
+  ";", "1100.500"   => 1101
+  ";", "0.125"      => 0
+  ";", "-01.125"    => -1
+  ";", ".125"       => 0
+  ";", "1.10"       => 1
+  ";", "1.1000"     => 1
+  ";", "1.1e2"      => 110
+  ";", "123,456"    => 123
+  ",", "1.100"      => 1
+  "\t", "1.100"     => 1
+}

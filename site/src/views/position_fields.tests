@@ -1,5 +1,7 @@
 import test_tabs { css, open_tab }
-import ../steps { field, known_position, log, log_at, open_new_area, shown, start_area, unplaced }
+import ../steps {
+  field, known_position, log, log_at, open_new_area, place, positions, shown, start_area, unplaced,
+}
 
 with test_tabs
 
@@ -99,4 +101,23 @@ test "the browser asks before a reload loses a position that's typed, but not on
   tab.type(css("#new-easting"), "5")
   tab.reload()
   expect tab.browser_messages() == ["Leave site?"]
+}
+
+test "the form and the table refuse a point before a comma, and read other numbers" {
+  set_time_limit(120s)
+  tab = open_new_area()
+  in_table = each(false, true)
+  log_at(tab, "Crag", "7", "8")
+  for typed in ["1.100,5", "512.345,6", "12.3,4,5"] {
+    if in_table { place(tab, "Crag", "0", typed) } else { log_at(tab, "Crag", "0", typed) }
+    expect shown(tab, "form [role=alert]")
+      == "Write the northing with no point before a comma, as in 1100,5 or 1100.5."
+    if in_table { tab.click("Cancel") }
+    expect positions(tab) == "(7, 8)"
+  }
+
+  for (typed, metres) in [("1,100.5", 1101), ("500,000", 500_000), ("1.100", 1)] {
+    if in_table { place(tab, "Crag", typed, "0") } else { log_at(tab, "Crag", typed, "0") }
+    expect positions(tab) == "({metres}, 0)"
+  }
 }
