@@ -127,3 +127,41 @@ test easting_in {
   ",", "1.100"      => 1
   "\t", "1.100"     => 1
 }
+
+type Digits = Int where 0 <= it <= 9_999_999
+type Decimals = Int where 0 <= it <= 4
+
+// The marks are for thousands and for decimals, as some country writes them.
+test "however a distance is written, it's read as it was meant or refused" (
+  digits: Digits,
+  decimals: Decimals,
+  is_negative: Bool,
+) {
+  for (thousands, decimal) in [
+    ("", "."), ("", ","), (",", "."), (".", ","), (" ", ","), ("'", "."),
+  ] {
+    for metres in [digits, digits / 100, digits / 10_000] {
+      fraction = if decimals == 0 { "" } else { decimal + "2".repeat(decimals) }
+      written = "{if is_negative { "-" } else { "" }}{metres.with_commas().replace(",", thousands)}{fraction}"
+      is_one_group = 1000 <= metres <= 999_999 and decimals == 0
+      has_group_of_decimals = 1 <= metres <= 999 and decimals == 3
+
+      for separator in [",", "\t", ";"] {
+        // These could be meant either way, and README.md says which way they're taken.
+        is_ambiguous = if separator == ";" {
+          is_one_group and thousands == ","
+        } else {
+          (is_one_group and thousands == ".") or (has_group_of_decimals and decimal == ",")
+        }
+
+        if is_ambiguous { continue }
+        easting = some(easting_in(separator, written)) catch _ { none }
+        if easting is some(found) {
+          expect (written, found) == (written, if is_negative { -metres } else { metres })
+        } else {
+          expect thousands != "" or (separator == ";" and has_group_of_decimals and decimal == ".")
+        }
+      }
+    }
+  }
+}
