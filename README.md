@@ -29,6 +29,7 @@ An outcrop may have one position in its area, which holds on every night. It's a
 - The form takes a position with a reading, and shows a known outcrop's. Typing another moves the outcrop, and leaving it blank changes nothing.
 - A position that's typed in the form belongs to the outcrop and the area that it had then. It's set aside while the form has any other, even if she's only mending the name. One that's typed before any name goes with the name that she then gives.
 - Commas that group digits in threes are thousands, so "500,000" is 500000. Any other comma is a decimal mark, and so is every comma in a file whose columns are split by semicolons.
+- A point is never read as marking thousands. A number with a point before a comma, such as "1.100,5", is refused wherever it's typed or imported. A file with semicolons also can't have one whose point could be marking thousands: after any sign, one to three digits that don't begin with 0, a point, and exactly three digits. The message says how to write it. **Anywhere else "1.100" is still 1 m,** since nothing tells that it means 1100.
 - The table of outcrops shows, sets and clears a position. There, saving a blank one clears it.
 - A position is deleted with its outcrop's last reading, and Undo brings it back, unless the outcrop has been given another since. Correcting that reading's outcrop takes the position along, unless the other outcrop has one.
 - An export has an outcrop's position on each of its lines. On import, a bad position is a bad line. An outcrop without a position gets the file's first for it, even from a skipped reading, and no outcrop is moved. The message counts the outcrops placed, and those that any line puts somewhere other than where they end up. Undo takes back what was placed, except a position that she has changed since.

@@ -114,19 +114,39 @@ pub fn Coordinates.of(known: Position?) -> Coordinates {
 
 pub fn Coordinates.is_blank(self) -> Bool { @easting.is_blank() and @northing.is_blank() }
 
-pub fn Coordinates.position(self) -> Position? fails Mistake {
+// Where a comma is known to be the decimal mark, "123,456" isn't in thousands, and "1.100" may be.
+pub fn Coordinates.position(self, has_decimal_comma: Bool = false) -> Position? fails Mistake {
   if @is_blank() { return none }
-  Position { easting: metres(@easting, :easting), northing: metres(@northing, :northing) }
+  Position {
+    easting: metres(@easting, :easting, has_decimal_comma),
+    northing: metres(@northing, :northing, has_decimal_comma),
+  }
 }
 
 // Reads a distance such as "-350", "1200,4" or "6,200,000", to the nearest metre.
-fn metres(typed: Str, field: Field) -> Metres fails Mistake {
+fn metres(typed: Str, field: Field, has_decimal_comma: Bool) -> Metres fails Mistake {
   if typed.is_blank() {
     fail Mistake { field, message: "Give the {field.name} too, or leave both blank." }
   }
 
   signed = unicode.trim(typed).replace("−", "-")
-  text = signed.replace(",", if is_grouped_in_threes(signed) { "" } else { "." })
+  if signed.cut('.').1 is some(decimals) and decimals.has(',') {
+    fail Mistake {
+      field,
+      message: "Write the {field.name} with no point before a comma, as in 1100,5 or 1100.5.",
+    }
+  }
+
+  if has_decimal_comma and could_point_mark_thousands(signed) {
+    (in_thousands, as_decimal) = (signed.replace(".", ""), signed.replace(".", ","))
+    fail Mistake {
+      field,
+      message: "The {field.name}'s point could be marking thousands. Write {in_thousands} if it is, or {as_decimal} if it's a decimal mark.",
+    }
+  }
+
+  are_commas_thousands = not has_decimal_comma and is_grouped_in_threes(signed)
+  text = signed.replace(",", if are_commas_thousands { "" } else { "." })
   nearest(text) else fail Mistake {
     field,
     message: "The {field.name} is a number of metres, within ±{farthest_metres.with_commas()}.",
@@ -139,4 +159,13 @@ fn is_grouped_in_threes(number: Str) -> Bool {
   groups = number.cut('.').0.split(',').list()
   leading = groups[0].to_int() else return false
   leading is -999..=-1 | 1..=999 and groups[1..].all(group => group.size == 3)
+}
+
+fn could_point_mark_thousands(number: Str) -> Bool {
+  unsigned = number.strip_prefix("-") else number.strip_prefix("+") else number
+  (leading, some(group)) = unsigned.cut('.') else return false
+  leading.size <= 3
+    and group.size == 3
+    and not leading.starts_with("0")
+    and [leading, group].all(part => part.parse_digits(10) is not none)
 }

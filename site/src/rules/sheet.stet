@@ -41,6 +41,9 @@ fn read_rows(text: Str, today: Date) -> Contents {
   // Only the header is a safe guide, since names and notes can have any punctuation in them.
   (header, _) = text.trim().cut('\n')
   separator = csv.guess_separator(header)
+
+  // Semicolons come from places that write a decimal comma.
+  has_decimal_comma = separator == ';'
   var rows = csv.named_reader(text, separator)
   headings = copy rows.names
   has_note = headings.any(heading => column_of(heading) == "note")
@@ -57,7 +60,7 @@ fn read_rows(text: Str, today: Date) -> Contents {
   while rows.next() {
     (taken, given) = (
       entry_in(rows, notation).reading(notation, today),
-      coordinates_in(rows, separator).position(),
+      coordinates_in(rows).position(has_decimal_comma: has_decimal_comma),
     ) catch mistake {
       fail Unreadable { message: "Line {rows.line}: {mistake.message}" }
     }
@@ -94,13 +97,8 @@ fn entry_in(row: csv.Reader, notation: Notation) -> Entry {
   }
 }
 
-// Semicolons come from places that write a decimal comma, where "123,456" isn't in thousands.
-fn coordinates_in(row: csv.Reader, separator: csv.Separator) -> Coordinates {
-  comma = if separator == ';' { "." } else { "," }
-  Coordinates {
-    easting: cell(row, "easting").replace(",", comma),
-    northing: cell(row, "northing").replace(",", comma),
-  }
+fn coordinates_in(row: csv.Reader) -> Coordinates {
+  Coordinates { easting: cell(row, "easting"), northing: cell(row, "northing") }
 }
 
 fn cell(row: csv.Reader, column: Str) -> Text { csv.unescape_formula(row.get(column) else "") }
