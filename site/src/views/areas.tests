@@ -51,6 +51,7 @@ test "deleting asks first, and the examples come back only when they're asked fo
   }
 
   tab.reload()
+  expect tab.is_visible("A blank book")
   tab.click("Bring back the examples")
   expect shown(tab, ".tally") == "43 readings at 19 outcrops"
 }
@@ -153,4 +154,14 @@ test "an area isn't deleted if another tab has placed an outcrop since the quest
   first.click("Delete")
   first.reload()
   expect first.stored_file(saved) is none
+}
+
+test "a book whose areas are all damaged isn't called blank, and the examples don't replace it" {
+  tab = open_tab("/")
+  for id in ["kestrel_ridge", "north_quarry"] { tab.store_file("areas/{id}", "smudged") }
+  tab.store(:local, "has had examples", each(some("true"), none))
+  tab.reload()
+  expect shown(tab, "main h2") == "No area could be read"
+  expect shown(tab, "main button") == "Start an area"
+  expect tab.stored_file("areas/kestrel_ridge")?.text() == "smudged"
 }
