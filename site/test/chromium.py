@@ -147,6 +147,23 @@ class Tab:
         }}""")
         self.call("Input.insertText", text=text)
 
+    def log(self, outcrop):
+        for field, text in [("outcrop", outcrop), ("dip", "40"), ("bearing", "90")]:
+            self.type(f"#new-{field}", text)
+        self.click("Add reading")
+        self.wait_for(f"Logged 40° → 090° at {outcrop}.")
+
+    def download(self, label):
+        """Presses a button, and gives the text of the file that it offers."""
+        self.browser.call("Browser.setDownloadBehavior", behavior="deny")
+        self.run("""{
+          const make = URL.createObjectURL
+          URL.createObjectURL = file => make(window.offered = file)
+        }""")
+        self.click(label)
+        self.wait_until("!!window.offered")
+        return self.run("offered.text()")
+
     def reload(self):
         self.wait_until_saved()
         self.run("window.isOld = true; location.reload()")
