@@ -20,7 +20,8 @@ It's a web page with no server, written in Stet. Stet's pages are experimental, 
 - The browser asks before a reload or a closed tab loses a half-typed reading, correction or position. A phone may not.
 - Each tab has its own area and notation. A correction saves only the fields that it changed, so it keeps another tab's. If both change the same field, the later one wins.
 - Readings are kept only in your browser, so use **Export CSV** for a backup. **Import CSV** takes the columns `date`, `outcrop`, `dip`, `dip direction` or `strike`, and optionally `note`, `easting` and `northing`. It reads `notes` as `note`, unless the file has both. Its message names each other column that it left out, except one with a blank heading. That includes `strike` in a file that has `dip direction` too. It skips readings that the area already has, which keep their own notes, and takes nothing from a file with a bad line.
-- If an area's saved entry is damaged, its readings aren't recovered. They can't be seen or exported, and the page's warning counts only that one entry.
+- If an area's saved entry is damaged, its readings aren't recovered. They can't be seen or exported, and the page's warning counts only that one entry. A book whose only areas are damaged isn't called blank, and doesn't offer the examples, which could replace them.
+- If the browser refuses to read any part of the book, the page says so in place of the book, and offers to reload. Nothing can be changed until it has been read. The same goes if it's another tab's save that can't be read, and changes that this tab hasn't been able to save can then still be exported.
 
 ## Positions and the map
 
@@ -120,6 +121,7 @@ Each rule is proved only as far as its row says. These gaps are common to them a
 | Positions never change a verdict, mean, axis, margin or standing. | Nothing. The code that works those out is never given a position. | Kestrel Ridge has the same figures, standing and trace without its positions. |
 | An import never moves an outcrop. | It places only unplaced outcrops, each at the file's first position for it. It counts just the outcrops that some line puts somewhere else. | Undo. An export gives an empty area every position. |
 | The form never gives one outcrop's position to another. | Its fields hold the named outcrop's position, or one that was typed in that area under that name. The exception is one that was typed before any name, which follows the name however often that's changed. | That what's typed is kept under the name that the form had, and that a reading saves what the fields hold. Deleting, Undo and corrections, where a position can pass to the corrected name. |
+| A book that couldn't be read is never called blank, or written over. | Nothing. Each function that writes to the book checks on every call that it has been read. | With any of its parts refused, pressing all that the page offers writes nothing. |
 | An area is deleted only after a yes. | The step that deletes an area runs only after a question has been answered yes. | The question is about that area, and just its readings and positions are deleted. Nothing is deleted if another tab has added or corrected one of them since the question was asked. |
 
 All the rest is only tested, including the size of both margins, against simulated surveys and worked cases. The page tests read back the examples' figures and lines, and compare them with answers that were worked out by a different method. REVIEWS.md lists the known bugs.

@@ -5,7 +5,7 @@ import widgets/toasts
 import widgets/tooltips
 import ./book { Area }
 import ./viewing
-import ./views/areas { AreaBar, AreaDialog, NoAreas }
+import ./views/areas { AreaBar, AreaDialog, NoAreas, UnreadBook }
 import ./views/finding { Finding }
 import ./views/guide { Guide }
 import ./views/ledger { Ledger }
@@ -28,17 +28,26 @@ view Page() {
     }
     if book.is_loading {
       <p class="muted">"Opening the book…"</p>
-    } else if viewing.area is some(area) {
-      <AreaBar area={area}/>
-      <tabs.Panel id="areas"><Spread area={area} key={area.id}/></tabs.Panel>
+    } else if book.is_read {
+      <OpenBook/>
     } else {
-      <NoAreas/>
+      <UnreadBook/>
     }
-    <AreaDialog/>
-    <dialog.ConfirmDialog/>
-    <toasts.ToastList/>
     <tooltips.Tooltips/>
   </div>
+}
+
+// All that can change the book is in here, including a question that's open and a toast's Undo.
+view OpenBook() {
+  if viewing.area is some(area) {
+    <AreaBar area={area}/>
+    <tabs.Panel id="areas"><Spread area={area} key={area.id}/></tabs.Panel>
+  } else {
+    <NoAreas/>
+  }
+  <AreaDialog/>
+  <dialog.ConfirmDialog/>
+  <toasts.ToastList/>
 }
 
 view Masthead() {
@@ -51,7 +60,7 @@ view Masthead() {
       </p>
     </hgroup>
     <Guide/>
-    <button aria-label="New area" on.click={areas.start_new_area()}>
+    <button aria-label="New area" disabled={not book.is_read} on.click={areas.start_new_area()}>
       <Icon name={icons.plus}/><span class="wide-only">"New area"</span>
     </button>
   </header>

@@ -25,16 +25,31 @@ live has_had_examples = storage.slot("has had examples", false)
 pub live is_loading =
   @saved_areas.is_loading or @saved_readings.is_loading or @saved_positions.is_loading
 
+// It's false if the browser refused the latest read, as the page opened or after another tab's save.
+// What's here may then lack what's saved.
+pub live is_read = not (@is_loading
+  or @saved_areas.is_unavailable
+  or @saved_readings.is_unavailable
+  or @saved_positions.is_unavailable)
+
+pub live is_blank = @is_read and @areas.is_empty() and @saved_areas.unreadable.is_empty()
+pub live is_saved = @saved_areas.is_saved and @saved_readings.is_saved and @saved_positions.is_saved
+
 pub live unreadable_count =
   @saved_areas.unreadable.size + @saved_readings.unreadable.size + @saved_positions.unreadable.size
 
 pub live areas = @saved_areas.all.values().sorted_by(area => area.serial)
 pub live log = @saved_readings.all.values().sorted_by(it => (it.reading.day, it.serial))
 
-task offer_examples_once {
-  run while not @is_loading
+// Each function that writes to the book begins with this.
+fn insist_it_is_read() {
+  if not @is_read { panic("the book can't be changed until it has been read") }
+}
 
-  if @areas.is_empty() and not @has_had_examples.value { add_examples() }
+task offer_examples_once {
+  run while @is_read
+
+  if @is_blank and not @has_had_examples.value { add_examples() }
   @has_had_examples.set(true)
 }
 
@@ -65,13 +80,17 @@ pub fn add_area(name: Str) -> Text {
   area.id
 }
 
-pub fn rename_area(id: Str, name: Str) { @saved_areas.change(id, area => area.name = name) }
+pub fn rename_area(id: Str, name: Str) {
+  insist_it_is_read()
+  @saved_areas.change(id, area => area.name = name)
+}
 
 pub type Holding = readings | positions
 
 // If the area holds anything that isn't among what was agreed to, this says what, and deletes
 // nothing.
 pub fn delete_area(id: Str, agreed: Set<Logged>, agreed_positions: Positions) -> Holding? {
+  insist_it_is_read()
   doomed = logged_in(id)
   if not doomed.all(it => agreed.has(it)) { return :readings }
   if positions_in(id).any((place, at) => agreed_positions.get(place) != at) { return :positions }
@@ -99,15 +118,20 @@ pub fn add_readings(area_id: Str, readings: [Reading]) -> ignorable List<Text> {
 
 fn next_area_serial() -> Int { (@areas.last()?.serial else 0) + 1 }
 
-fn put_area(area: Area) { @saved_areas.set(area.id, area) }
+fn put_area(area: Area) {
+  insist_it_is_read()
+  @saved_areas.set(area.id, area)
+}
 
 // Saves a reading, unless its area has been deleted meanwhile.
 fn put(logged: Logged) {
+  insist_it_is_read()
   if @saved_areas.all.has(logged.area_id) { @saved_readings.set(logged.id, logged) }
 }
 
 // An outcrop's position goes with its last reading.
 pub fn delete_readings(area_id: Str, ids: [Text]) {
+  insist_it_is_read()
   placed = positions_in(area_id)
   for id in ids { @saved_readings.remove(id) }
   visited = places_in(area_id)
@@ -164,6 +188,7 @@ pub fn positions_in(area_id: Str) -> Positions {
 
 // Leaves out any outcrop that has no readings, which another tab may have deleted meanwhile.
 pub fn set_positions(area_id: Str, positions: Positions) {
+  insist_it_is_read()
   visited = places_in(area_id)
   for place, at in positions {
     if not visited.has(place) { continue }
@@ -182,7 +207,10 @@ pub fn take_back_positions(area_id: Str, positions: Positions) {
   }
 }
 
-pub fn unplace(area_id: Str, place: Str) { @saved_positions.remove(position_id(area_id, place)) }
+pub fn unplace(area_id: Str, place: Str) {
+  insist_it_is_read()
+  @saved_positions.remove(position_id(area_id, place))
+}
 
 fn places_in(area_id: Str) -> Set<Text> { Set.of(readings_in(area_id).map(it => it.place())) }
 

@@ -70,12 +70,34 @@ pub view AreaBar(area: Area) {
 
 pub view NoAreas() {
   <main class="empty">
-    <h2>"A blank book"</h2>
+    <h2>
+      if book.is_blank { "A blank book" } else { "No area could be read" }
+    </h2>
     <p>"Start an area for each stretch of ground that might hold one structure."</p>
     <div class="row">
       <button class="primary" on.click={start_new_area()}>"Start an area"</button>
-      <button on.click={book.add_examples()}>"Bring back the examples"</button>
+      if book.is_blank {
+        <button on.click={book.add_examples()}>"Bring back the examples"</button>
+      }
     </div>
+  </main>
+}
+
+pub view UnreadBook() {
+  <main class="empty">
+    <h2>"The saved book couldn't be read"</h2>
+    <p role="alert">
+      "The browser refused its storage. What's saved has been left as it is, so try reloading the page."
+    </p>
+    if not book.is_saved {
+      <p class="warning">"Your latest changes aren't saved, so export them first."</p>
+      <div class="row">
+        for area in book.areas {
+          <button on.click={transfer.download(area)}>"Export {area.name}"</button>
+        }
+      </div>
+    }
+    <button class="primary" on.click={Nav.reload()}>"Reload"</button>
   </main>
 }
 
