@@ -1,6 +1,6 @@
 // The examples' figures were worked out separately, by power iteration on floats.
 import test_tabs { css, open_tab, wait }
-import ./steps { field, log }
+import ./steps { field, import_lines, log, open_new_area, shown }
 
 with test_tabs
 
@@ -125,4 +125,26 @@ test "both examples are placed, and a damaged position is left out with a warnin
   tab.reload()
   expect tab.is_visible("What's shown leaves out 1 saved entry that couldn't be read.")
   expect tab.count(css(".site")) == 7
+}
+
+test "once it has been opened with a connection, the book opens and works without one" {
+  set_time_limit(120s)
+  home = open_new_area()
+  log(home, "Crag", 30, 90)
+  home.set_network(:offline)
+  home.close()
+
+  camp = open_tab("/")
+  expect shown(camp, ".tally") == "1 reading at 1 outcrop"
+  log(camp, "Ford", 40, 90)
+  camp.click("How it works")
+  expect camp.is_visible("One outcrop, one vote")
+  camp.press("escape")
+  camp.click("Export CSV")
+  expect camp.downloads()[0].text().lines().size == 1 + 2
+  import_lines(camp, ["01,Tarn,50,90,,"])
+
+  camp.set_network(:ok)
+  camp.reload()
+  expect shown(camp, ".tally") == "3 readings at 3 outcrops"
 }

@@ -102,6 +102,7 @@ class Tab:
         attached = browser.call("Target.attachToTarget", targetId=self.target, flatten=True)
         self.session = attached["sessionId"]
         self.call("Page.enable")
+        self.call("Network.clearBrowserCache")  # A browser may drop its ordinary cache at any time.
         self.call("Emulation.setFocusEmulationEnabled", enabled=True)
         self.call("Page.addScriptToEvaluateOnNewDocument", source=first_script)
         self.call("Page.navigate", url=address)
