@@ -6,6 +6,7 @@ It's a web page with no server, written in Stet. Stet's pages are experimental, 
 
     stet run --watch    # serves it at http://127.0.0.1:8080, and needs Node 22.15 or later
     stet test           # some of the page tests need Chromium
+    stet test --scripts # also runs site/test, which needs Python 3 and Chromium
     stet prove
     stet release        # writes the site to site/dist
 
@@ -22,6 +23,16 @@ It's a web page with no server, written in Stet. Stet's pages are experimental, 
 - Readings are kept only in your browser, so use **Export CSV** for a backup. **Import CSV** takes the columns `date`, `outcrop`, `dip`, `dip direction` or `strike`, and optionally `note`, `easting` and `northing`. It reads `notes` as `note`, unless the file has both. Its message names each other column that it left out, except one with a blank heading. That includes `strike` in a file that has `dip direction` too. It skips readings that the area already has, which keep their own notes, and takes nothing from a file with a bad line.
 - If an area's saved entry is damaged, its readings aren't recovered. They can't be seen or exported, and the page's warning counts only that one entry. A book whose only areas are damaged isn't called blank, and doesn't offer the examples, which could replace them.
 - If the browser refuses to read any part of the book, the page says so in place of the book, and offers to reload. Nothing can be changed until it has been read. The same goes if it's another tab's save that can't be read, and changes that this tab hasn't been able to save can then still be exported.
+
+## Without a connection
+
+Once the page has been opened with a connection, it opens in that browser without one, and does all that it does with one. A service worker keeps the copy. That takes these things:
+
+- The whole of site/dist is served at the top of its site, over HTTPS or from localhost. A browser keeps no copy of a page that came over plain HTTP, or from a file.
+- The first visit stays connected for the few seconds that the copy takes. The page doesn't say when that's done, so try a reload in flight mode before leaving.
+- She comes back to the same address, in the same browser, and not in a private window. Clearing the site's data removes the copy and the book together. A browser may also do that by itself, when it's short of room or the site hasn't been used for a while, so keep exporting.
+
+A newer version arrives when she next opens or reloads the page with a connection, provided that the host doesn't have browsers cache index.html or sw.js. It then replaces the copy, and leaves the book alone. An open page stays on its version, so a half-typed reading isn't lost. If the host takes more than a few seconds to answer, the copy opens.
 
 ## Positions and the map
 
@@ -128,7 +139,7 @@ All the rest is only tested, including the size of both margins, against simulat
 
 ## The code
 
-In site/src, `rules/` has the geology and `drawing/` has the geometry of the pictures. Neither has vars or views. Most claims stand on the functions that they're about, or are in `rules/*_proofs.stet`. `book.stet` is what's saved, `viewing.stet` is what's being looked at, `logging.stet` is what's being typed, and `views/` draws them.
+In site/src, `rules/` has the geology and `drawing/` has the geometry of the pictures. Neither has vars or views. Most claims stand on the functions that they're about, or are in `rules/*_proofs.stet`. `book.stet` is what's saved, `viewing.stet` is what's being looked at, `logging.stet` is what's being typed, and `views/` draws them. The scripts in site/test drive the built page in Chromium, for what a page test can't bring about: storage that's refused, and a host that's gone.
 
 The page uses Stet's look, data tables, tabs, menus, dialogs, toasts, tooltips, combobox, file button and icons, and extra/zoomable for the map. It leaves out these parts:
 

@@ -1,4 +1,5 @@
 import icons { Icon }
+import site
 import widgets/dialog
 import widgets/tabs
 import widgets/toasts
@@ -15,6 +16,11 @@ import ./views/outcrop_map { OutcropMap }
 import ./views/sketch { Sketch }
 import ./views/stereonet { Stereonet }
 import ./views/trace { Trace }
+
+// There's no connection at camp, so the browser keeps a copy of the page.
+const config = site.Config {
+  offline: site.Offline { routes: ["", "index.html"], files: ["icon.svg"] },
+}
 
 claim before book.delete_area(_, _, _) { dialog.confirm returned true }
 

@@ -15,6 +15,7 @@ table Topic | title: Str {
   doubts    | "A hinge in doubt"
   dates     | "The form's date"
   keeping   | "Your readings"
+  offline   | "With no connection"
 }
 
 fn text_of(topic: Topic) -> Text {
@@ -98,6 +99,11 @@ fn text_of(topic: Topic) -> Text {
       direction or strike. A strike follows the right-hand rule: face along it, and the layer dips
       to your right. Columns called easting, northing, and note or notes are read too, and the page
       names any others that it left out. An import places outcrops, but never moves one.
+      """
+    :offline => """
+      Once you've opened the page with a connection, it opens in this browser without one. Try that
+      in flight mode before you leave. A newer version arrives when you next open or reload it with
+      a connection, and your book stays as it is.
       """
   }
 }
