@@ -1,4 +1,4 @@
-import test_tabs { BrowserTab, css, open_tab }
+import test_tabs { BoundingBox, BrowserTab, css, open_tab, wait }
 import ../steps { import_file, log, open_new_area, place, shown, start_area }
 
 with test_tabs
@@ -164,4 +164,67 @@ test "a book whose areas are all damaged isn't called blank, and the examples do
   expect shown(tab, "main h2") == "No area could be read"
   expect shown(tab, "main button") == "Start an area"
   expect tab.stored_file("areas/kestrel_ridge")?.text() == "smudged"
+}
+
+const open_one = ".area-bar [aria-selected=true]"
+const earlier = "Show earlier areas"
+const later = "Show later areas"
+
+fn end_of(box: BoundingBox) -> F64 { box.x + box.width }
+
+fn is_open_one_in_view(tab: BrowserTab) -> Bool {
+  (row, open) = (tab.bounding_box(css("#areas")), tab.bounding_box(css(open_one)))
+  open.x > row.x - 1.0 and end_of(open) < end_of(row) + 1.0
+}
+
+fn is_open_one_shortened(tab: BrowserTab) -> Bool {
+  tab.overflows_horizontally(css("{open_one}, {open_one} *"))
+}
+
+test "on a phone, her first area's whole name is in view, and the row shows that it has more" {
+  set_time_limit(120s)
+  tab = open_tab("/")
+  tab.resize(each(360, 390), 740)
+  start_area(tab, "Eagle Pass")
+  for _ in 0..2 {
+    wait(1s)
+    expect shown(tab, open_one) == "Eagle Pass"
+    expect is_open_one_in_view(tab) and not is_open_one_shortened(tab)
+    expect tab.is_visible(earlier) and not tab.is_visible(later)
+    tab.reload()
+  }
+
+  tab.press_in(css(open_one), "home")
+  wait(1s)
+  expect shown(tab, open_one) == "Kestrel Ridge"
+  expect tab.is_visible(later) and not tab.is_visible(earlier)
+  tab.click(later)
+  wait(1s)
+  expect tab.is_visible(earlier) and not tab.is_visible(later)
+}
+
+test "of eight areas on a phone, the open one is always in view, beside Import and Export" {
+  set_time_limit(120s)
+  width = each(360, 390)
+  tab = open_tab("/")
+  tab.resize(width, 740)
+  long = "Roadcut north of Highway 16, kilometre 234, the upper bench."
+  for name in ["Eagle Pass", "Glen", long, "Moor", "West Fork of Goat Creek", "Tarn"] {
+    start_area(tab, name)
+  }
+
+  for _ in 0..8 {
+    tab.press_in(css(open_one), "right")
+    wait(1s)
+    expect is_open_one_in_view(tab)
+    expect is_open_one_shortened(tab) == (shown(tab, open_one) == long)
+    expect not tab.overflows_horizontally(css("html"))
+    for label in ["Import CSV", "Export CSV"] {
+      box = tab.bounding_box(label)
+      expect end_of(tab.bounding_box(css("#areas"))) <= box.x and end_of(box) <= F64(width)
+    }
+  }
+
+  tab.click("Export CSV")
+  expect tab.downloads()[0].name == "Tarn.csv"
 }
