@@ -1,3 +1,4 @@
+import random
 import test_tabs { BoundingBox, BrowserTab, css, open_tab, wait }
 import ../steps { import_file, log, open_new_area, place, shown, start_area }
 
@@ -227,4 +228,46 @@ test "of eight areas on a phone, the open one is always in view, beside Import a
 
   tab.click("Export CSV")
   expect tab.downloads()[0].name == "Tarn.csv"
+}
+
+type Step = start | rename | delete | open_next | resize | reload | rename_elsewhere
+
+fn rename(tab: BrowserTab, name: Str) {
+  tab.click("This area")
+  tab.click("Rename area")
+  tab.type("Name", name)
+  tab.click("Save")
+}
+
+test "whatever changes the row, the open tab is in view, and each side says if it hides one" {
+  set_time_limit(300s)
+  var rng = random.new(each(1, 2))
+  (tab, other) = (open_tab("/"), open_tab("/"))
+  tab.resize(360, 740)
+  var steps: List<Step> = Step.all[..] + Step.all + [:start, :start]
+  rng.shuffle(edit steps)
+  for i, step in [Step.start, :start] + steps {
+    name = "{i} {"Wm".repeat(rng.below(12))}"
+    match step {
+      :start => start_area(tab, name)
+      :rename => rename(tab, name)
+      :delete => {
+        ask_to_delete_in(tab)
+        tab.click("Delete")
+      }
+      :open_next => tab.press_in(css(open_one), "right")
+      :resize => tab.resize(320 + rng.below(500), 740)
+      :reload => tab.reload()
+      :rename_elsewhere => rename(other, name)
+    }
+
+    wait(1s)
+    row = tab.bounding_box(css("#areas"))
+    boxes = tab.bounding_boxes(css("#areas [role=tab]"))
+    expect is_open_one_in_view(tab)
+    expect not is_open_one_shortened(tab) or tab.bounding_box(css(open_one)).width > row.width - 1.0
+    expect tab.is_visible(earlier) == boxes.any(it => it.x < row.x - 1.0)
+    expect tab.is_visible(later) == boxes.any(it => end_of(it) > end_of(row) + 1.0)
+    expect not tab.overflows_horizontally(css("html"))
+  }
 }
