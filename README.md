@@ -19,6 +19,7 @@ It's a web page with no server, written in Stet. Stet's pages are experimental, 
 - Pick a day in the trace to see the book as it stood that night. The trace also gives the axis of [that day alone](#that-day-alone). Click a point to pick out its outcrop, and drag the sketch to turn it.
 - The tables correct or delete a reading, and show what the answer would be without each outcrop.
 - The browser asks before a reload or a closed tab loses a half-typed reading, correction or position. A phone may not.
+- The open area's tab is brought wholly into view, and is shortened only if it can't fit alone. An arrow at either end of the row shows that it has more areas that way, and scrolls to them.
 - Each tab has its own area and notation. A correction saves only the fields that it changed, so it keeps another tab's. If both change the same field, the later one wins.
 - Readings are kept only in your browser, so use **Export CSV** for a backup. **Import CSV** takes the columns `date`, `outcrop`, `dip`, `dip direction` or `strike`, and optionally `note`, `easting` and `northing`. It reads `notes` as `note`, unless the file has both. Its message names each other column that it left out, except one with a blank heading. That includes `strike` in a file that has `dip direction` too. It skips readings that the area already has, which keep their own notes, and takes nothing from a file with a bad line.
 - If an area's saved entry is damaged, its readings aren't recovered. They can't be seen or exported, and the page's warning counts only that one entry. A book whose only areas are damaged isn't called blank, and doesn't offer the examples, which could replace them.

@@ -31,7 +31,6 @@ h2 { font-family: var(--font-heading); font-size: 1.3rem; }
 .eyebrow { color: var(--muted-foreground); font-size: 0.8rem; }
 
 .area-bar { display: flex; align-items: center; gap: 0.5rem; }
-.area-bar [role="tablist"] { flex: 1; min-width: 0; }
 
 .spread {
   margin-top: 1rem;

@@ -4,12 +4,12 @@ import unicode
 import uploads
 import widgets/dialog
 import widgets/menus
-import widgets/tabs
 import widgets/toasts
 import ../book { Area }
 import ../rules/reading { key_of }
 import ../transfer
 import ../viewing
+import ./area_tabs { AreaTabs }
 
 type Naming = new_area | renaming(Area)
 
@@ -40,15 +40,7 @@ action ask_to_delete(area: Area) {
 
 pub view AreaBar(area: Area) {
   <div class="area-bar">
-    <tabs.Tabs
-      id="areas"
-      aria-label="Areas"
-      items={book.areas}
-      selected={area}
-      on.select={viewing.open_area(value.id)}
-    >
-      view label(it) { {it.name} }
-    </tabs.Tabs>
+    <AreaTabs area={area}/>
     <uploads.FileButton
       class="ghost"
       aria-label="Import CSV"
