@@ -1,5 +1,10 @@
 # Reviews
 
+These findings have since been fixed, and the rest are open:
+
+- The first review's bugs 1 and 2, and its point that's always a decimal mark, even in a file with semicolons.
+- The second review's bug 1, its hinge whose kind ignores the axis's margin, and its book that can't be opened without a connection. The page still doesn't ask the browser to keep its storage for good.
+
 ## 2027-01-08, at f457b3c
 
 **Tried,** on the built page in Chromium:
