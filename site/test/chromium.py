@@ -19,8 +19,7 @@ class Host:
 
     def __init__(self, folder):
         self.folder = folder
-        self.port = int(os.environ["PORT"])
-        self.address = f"http://127.0.0.1:{self.port}/"
+        self.port = 0  # It takes any that's free, and has the same one if it's started again.
 
     def start(self):
         class Handler(http.server.SimpleHTTPRequestHandler):
@@ -29,6 +28,8 @@ class Host:
 
         handler = functools.partial(Handler, directory=self.folder)
         self.server = http.server.ThreadingHTTPServer(("127.0.0.1", self.port), handler)
+        self.port = self.server.server_port
+        self.address = f"http://127.0.0.1:{self.port}/"
         threading.Thread(target=self.server.serve_forever, daemon=True).start()
 
     def stop(self):
