@@ -5,7 +5,7 @@ A geologist's daily log of rock layer angles. Each reading becomes a point on a 
 It's a web page with no server, written in Stet. Stet's pages are experimental, and this one has been tried only in Chromium.
 
     stet run --watch    # serves it at http://127.0.0.1:8080, and needs Node 22.15 or later
-    stet test           # some of the page tests need Chromium
+    stet test           # the page tests need Chromium
     stet test --scripts # also runs site/test, which needs Python 3 and Chromium
     stet prove
     stet release        # writes the site to site/dist
