@@ -25,8 +25,8 @@ live has_had_examples = storage.slot("has had examples", false)
 pub live is_loading =
   @saved_areas.is_loading or @saved_readings.is_loading or @saved_positions.is_loading
 
-// It's false if the browser refused the latest read, as the page opened or after another tab's save.
-// What's here may then lack what's saved.
+// It's false if the browser refused the latest read, as the page opened or after another tab's
+// save. What's here may then lack what's saved.
 pub live is_read = not (@is_loading
   or @saved_areas.is_unavailable
   or @saved_readings.is_unavailable

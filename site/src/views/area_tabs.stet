@@ -45,7 +45,11 @@ pub view AreaTabs(area: Area) {
 
   <div class="area-tabs">
     if @has_earlier {
-      <button class="plain earlier" aria-label="Show earlier areas" on.click={scroll_by(F64(@width) * -0.7)}>
+      <button
+        class="plain earlier"
+        aria-label="Show earlier areas"
+        on.click={scroll_by(F64(@width) * -0.7)}
+      >
         <Icon name={icons.chevron_left}/>
       </button>
     }
@@ -61,7 +65,11 @@ pub view AreaTabs(area: Area) {
       view label(it) { <span class="name">{it.name}</span> }
     </tabs.Tabs>
     if @has_later {
-      <button class="plain later" aria-label="Show later areas" on.click={scroll_by(F64(@width) * 0.7)}>
+      <button
+        class="plain later"
+        aria-label="Show later areas"
+        on.click={scroll_by(F64(@width) * 0.7)}
+      >
         <Icon name={icons.chevron_right}/>
       </button>
     }

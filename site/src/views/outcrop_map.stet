@@ -128,9 +128,9 @@ fn along(hinge: Hinge, trend: Bearing) -> Text {
 }
 
 table class_of(kind: Bend?) -> Literal {
-  some(:arch) => "arch"
+  some(:arch)   => "arch"
   some(:trough) => "trough"
-  none => "in-doubt"
+  none          => "in-doubt"
 }
 
 view Gap(hinge: Hinge, trend: Bearing) {
