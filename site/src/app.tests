@@ -1,6 +1,6 @@
 // The examples' figures were worked out separately, by power iteration on floats.
 import test_tabs { css, open_tab, wait }
-import ./steps { field, import_lines, log, open_new_area, shown }
+import ./steps { field, import_lines, log, open_new_area, shown, unplaced }
 
 with test_tabs
 

@@ -1,13 +1,13 @@
 // What becomes of a position when its outcrop's readings are deleted or corrected.
 import test_tabs { BrowserTab, css, open_tab }
-import ./steps { known_position, log, log_at, open_new_area, place, shown, unplaced }
+import ./steps { log, log_at, open_new_area, place, position_in_form, shown, unplaced }
 
 with test_tabs
 
 // These use the keyboard, since a toast may cover a row's buttons.
 fn delete(tab: BrowserTab, reading: Str) { tab.press_in("Delete {reading}", "enter") }
 
-fn rename(tab: BrowserTab, reading: Str, outcrop: Str) {
+fn correct_outcrop(tab: BrowserTab, reading: Str, outcrop: Str) {
   tab.press_in("Correct {reading}", "enter")
   tab.type(css("#old-outcrop"), outcrop)
   tab.press_in(css("#old-dip"), "enter")
@@ -18,18 +18,18 @@ test "a position goes with the last reading, comes back with Undo, and follows a
   tab = open_new_area()
   log_at(tab, "D", "400", "50")
   delete(tab, "40° → 090° at D")
-  expect known_position(tab, "D") == unplaced
+  expect position_in_form(tab, "D") == unplaced
   tab.click("Undo")
-  expect known_position(tab, "D") == "400, 50"
+  expect position_in_form(tab, "D") == "400, 50"
 
-  rename(tab, "40° → 090° at D", "Dell")
+  correct_outcrop(tab, "40° → 090° at D", "Dell")
   log(tab, "D", 30, 90)
-  expect known_position(tab, "Dell") == "400, 50" and known_position(tab, "D") == unplaced
+  expect position_in_form(tab, "Dell") == "400, 50" and position_in_form(tab, "D") == unplaced
 
   delete(tab, "40° → 090° at Dell")
   log(tab, "Dell", 20, 90)
   tab.reload()
-  expect known_position(tab, "Dell") == unplaced
+  expect position_in_form(tab, "Dell") == unplaced
 }
 
 test "a position stays while its outcrop has a reading, and never replaces another's" {
@@ -39,13 +39,13 @@ test "a position stays while its outcrop has a reading, and never replaces anoth
   log_at(tab, "Crag", "1", "2")
   for dip in [20, 30] { log(tab, "Crag", dip, 90) }
   delete(tab, "20° → 090° at Crag")
-  rename(tab, "30° → 090° at Crag", "Tarn")
-  rename(tab, "40° → 090° at Crag", "CRAG")
-  expect known_position(tab, "Crag") == "1, 2" and known_position(tab, "Tarn") == unplaced
+  correct_outcrop(tab, "30° → 090° at Crag", "Tarn")
+  correct_outcrop(tab, "40° → 090° at Crag", "CRAG")
+  expect position_in_form(tab, "Crag") == "1, 2" and position_in_form(tab, "Tarn") == unplaced
 
-  rename(tab, "40° → 090° at CRAG", "Ford")
+  correct_outcrop(tab, "40° → 090° at CRAG", "Ford")
   log(tab, "Crag", 10, 90)
-  expect known_position(tab, "Ford") == "3, 4" and known_position(tab, "Crag") == unplaced
+  expect position_in_form(tab, "Ford") == "3, 4" and position_in_form(tab, "Crag") == unplaced
 }
 
 test "Undo brings an outcrop back at its position, whichever of its readings comes back first" {
@@ -57,7 +57,7 @@ test "Undo brings an outcrop back at its position, whichever of its readings com
   delete(tab, "30° → 090° at Crag")
   tab.click(css(".toast:last-of-type button", text: "Undo"))
   expect shown(tab, "td:nth-child(3)") == "40°"
-  expect known_position(tab, "Crag") == "1, 2"
+  expect position_in_form(tab, "Crag") == "1, 2"
 }
 
 test "Undo leaves a position as another tab has set or cleared it since" {
@@ -69,10 +69,10 @@ test "Undo leaves a position as another tab has set or cleared it since" {
   log_at(second, "Crag", "3", "4")
   log(second, "Crag", 30, 90)
   first.click("Undo")
-  expect known_position(first, "Crag") == "3, 4"
+  expect position_in_form(first, "Crag") == "3, 4"
 
   delete(first, "30° → 090° at Crag")
   place(second, "Crag", "", "")
   first.click("Undo")
-  expect known_position(first, "Crag") == unplaced
+  expect position_in_form(first, "Crag") == unplaced
 }

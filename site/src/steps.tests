@@ -1,10 +1,40 @@
-// What a person does with the page, for the page tests to share.
+// What a person does with the page and what she sees there, for the page tests to share.
 import test_tabs { BrowserTab, css, open_tab, role }
+
+pub fn shown(tab: BrowserTab, selector: Str) -> Text { tab.texts(css(selector)).join(" | ") }
+
+// The tables have headers with the same labels as the fields.
+pub fn field(label: Str) -> Text { role(:field, label) }
+
+pub fn transform(tab: BrowserTab, selector: Str) -> Text {
+  tab.attribute(css(selector), "transform") else panic("that has no transform")
+}
+
+pub fn number(tab: BrowserTab, target: Str, attribute: Str) -> F64 {
+  tab.attribute(target, attribute)?.to_float() else panic("that isn't a number")
+}
 
 pub fn start_area(tab: BrowserTab, name: Str) {
   tab.click("New area")
   tab.type("Name", name)
   tab.click("Save")
+}
+
+pub fn rename_area(tab: BrowserTab, name: Str) {
+  tab.click("This area")
+  tab.click("Rename area")
+  tab.type("Name", name)
+  tab.click("Save")
+}
+
+pub fn ask_to_delete_area(tab: BrowserTab) {
+  tab.click("This area")
+  tab.click("Delete area")
+}
+
+pub fn delete_area(tab: BrowserTab) {
+  ask_to_delete_area(tab)
+  tab.click("Delete")
 }
 
 pub fn open_new_area() -> BrowserTab {
@@ -13,10 +43,12 @@ pub fn open_new_area() -> BrowserTab {
   tab
 }
 
-pub fn shown(tab: BrowserTab, selector: Str) -> Text { tab.texts(css(selector)).join(" | ") }
-
-// The tables have headers with the same labels as the fields.
-pub fn field(label: Str) -> Text { role(:field, label) }
+// A new area that has these lines, which are as `import_lines` takes them.
+pub fn open_with(lines: [Text]) -> BrowserTab {
+  tab = open_new_area()
+  import_lines(tab, lines)
+  tab
+}
 
 pub fn log(tab: BrowserTab, outcrop: Str, dip: Int, direction: Int) {
   tab.type(field("Outcrop"), outcrop)
@@ -25,14 +57,37 @@ pub fn log(tab: BrowserTab, outcrop: Str, dip: Int, direction: Int) {
   tab.press("enter")
 }
 
+pub fn log_at(tab: BrowserTab, outcrop: Str, easting: Str, northing: Str) {
+  tab.type(field("Outcrop"), outcrop)
+  tab.type(css("#new-easting"), easting)
+  tab.type(css("#new-northing"), northing)
+  log(tab, outcrop, 40, 90)
+}
+
 pub fn import_file(tab: BrowserTab, bytes: [u8]) {
   tab.add_file("sheet.csv", "text/csv", bytes)
   tab.type(css("input[type=file]"), "sheet.csv")
 }
 
-pub fn position(tab: BrowserTab, circle: Str) -> Text {
-  ["cx", "cy"].map(name => tab.attribute(css(circle), name) else "?").join(",")
+// Each line has a day of June, an outcrop, its dip and dip direction, and its easting and northing.
+pub fn import_lines(tab: BrowserTab, lines: [Text]) {
+  rows = lines.map(line => "2026-06-{line}\n").join("")
+  import_file(tab, "date,outcrop,dip,dip direction,easting,northing\n{rows}")
 }
+
+// A line that has no position.
+pub fn line_of(day: Int, outcrop: Str, dip: Int, direction: Int) -> Text {
+  "{day.zero_pad(2)},{outcrop},{dip},{direction},,"
+}
+
+// Two outcrops to the west of easting 200, and two to the east. Each side's layer is given as its
+// dip and dip direction.
+pub fn glen_with(west: Str, east: Str) -> List<Text> {
+  ["01,A,{west},0,0", "01,B,{west},100,50", "01,C,{east},300,0", "01,D,{east},400,50"]
+}
+
+// It's an arch.
+pub const glen = glen_with("40,270", "40,90")
 
 pub fn open_position(tab: BrowserTab, outcrop: Str) {
   tab.click("Outcrops")
@@ -46,47 +101,35 @@ pub fn place(tab: BrowserTab, outcrop: Str, easting: Str, northing: Str) {
   tab.click("Save")
 }
 
-// As the table of outcrops shows them, where an unplaced one reads "Set".
-pub fn positions(tab: BrowserTab) -> Text {
+// An unplaced outcrop's reads "Set".
+pub fn positions_in_table(tab: BrowserTab) -> Text {
   tab.click("Outcrops")
   listed = shown(tab, "td:nth-child(7)")
   tab.click(role(:tab, "Readings"))
   listed
 }
 
-pub fn log_at(tab: BrowserTab, outcrop: Str, easting: Str, northing: Str) {
-  tab.type(field("Outcrop"), outcrop)
-  tab.type(css("#new-easting"), easting)
-  tab.type(css("#new-northing"), northing)
-  log(tab, outcrop, 40, 90)
-}
-
 // What the form's position fields hold once it has been given this outcrop.
-pub fn known_position(tab: BrowserTab, outcrop: Str) -> Text {
+pub fn position_in_form(tab: BrowserTab, outcrop: Str) -> Text {
   tab.type(field("Outcrop"), outcrop)
   "{tab.value(css("#new-easting"))}, {tab.value(css("#new-northing"))}"
 }
 
+// What they hold for an outcrop that has no position.
 pub const unplaced = ", "
 
-// Each line has a day of June, an outcrop, its dip and dip direction, and its easting and northing.
-pub fn import_lines(tab: BrowserTab, lines: [Text]) {
-  rows = lines.map(line => "2026-06-{line}\n").join("")
-  import_file(tab, "date,outcrop,dip,dip direction,easting,northing\n{rows}")
-}
-
-pub const glen: List<Text> = [
-  "01,A,40,270,0,0", "01,B,40,270,100,50", "01,C,40,90,300,0", "01,D,40,90,400,50",
-]
-
-// As an export has them.
-pub fn saved_positions(tab: BrowserTab) -> Text {
+pub fn positions_in_export(tab: BrowserTab) -> Text {
   tab.click("Export CSV")
   file = tab.downloads().last() else panic("nothing was exported")
   var found = Map<Text, Text>()
   for line in file.text().lines()[1..] {
-    cells = line.replace("\"", "").trim().split(',').list().map(cell => Text(cell))
-    if cells[5] != "" { found[cells[1].upper_ascii()] = "{cells[5]} {cells[6]}" }
+    [_, outcrop, _, _, _, easting, northing] = line.replace("\"", "")
+        .trim()
+        .split(',')
+        .list()
+        .map(cell => Text(cell))
+      else panic("an export has seven columns")
+    if easting != "" { found[outcrop.upper_ascii()] = "{easting} {northing}" }
   }
 
   found.map((name, at) => "{name} {at}").join(" | ")

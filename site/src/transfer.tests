@@ -1,6 +1,6 @@
 import test_tabs { css, open_tab }
 import ./steps {
-  glen, import_file, import_lines, log_at, open_new_area, saved_positions, shown, start_area,
+  glen, import_file, import_lines, log_at, open_new_area, positions_in_export, shown, start_area,
 }
 
 with test_tabs
@@ -122,25 +122,25 @@ test "an import places outcrops even from skipped readings, moves none, and can 
   import_lines(tab, ["01,A,40,270,5,5", "01,B,40,270,,", "01,C,40,90,,", "01,D,40,90,,"])
   import_lines(tab, glen[..3] + ["01,D,40,90,400,"])
   expect tab.is_visible("Nothing was imported. Line 5: Give the northing too, or leave both blank.")
-  expect saved_positions(tab) == "A 5 5"
+  expect positions_in_export(tab) == "A 5 5"
 
   import_lines(tab, glen)
   expect tab.is_visible(
     "Added 0 readings to Glen. It already had 4. Placed 3 outcrops. "
       + "The file also puts 1 outcrop elsewhere, but an import moves none."
   )
-  expect saved_positions(tab) == "A 5 5 | B 100 50 | C 300 0 | D 400 50"
+  expect positions_in_export(tab) == "A 5 5 | B 100 50 | C 300 0 | D 400 50"
   expect shown(tab, ".hinges").starts_with("An arch lies between B and C")
 
   tab.click(css(".toast:first-of-type button", text: "Undo"))
-  expect saved_positions(tab) == "A 5 5" and shown(tab, ".tally") == "4 readings at 4 outcrops"
+  expect positions_in_export(tab) == "A 5 5" and shown(tab, ".tally") == "4 readings at 4 outcrops"
 }
 
 test "an outcrop gets the file's first position, and is counted once however many others it has" {
   tab = open_new_area()
   import_lines(tab, ["03,A,40,90,,", "02,a,41,90,1,2", "01,A,42,90,3,4", "01,A,43,90,5,6"])
   expect shown(tab, ".toast").contains("Placed 1 outcrop. The file also puts 1 outcrop elsewhere")
-  expect saved_positions(tab) == "A 1 2"
+  expect positions_in_export(tab) == "A 1 2"
 }
 
 test "undoing an import keeps a position that another tab has changed since" {
@@ -150,7 +150,7 @@ test "undoing an import keeps a position that another tab has changed since" {
   import_lines(first, glen)
   log_at(second, "A", "7", "8")
   first.click("Undo")
-  expect saved_positions(first) == "A 7 8"
+  expect positions_in_export(first) == "A 7 8"
 }
 
 test "eastings with points for thousands import nothing, and without them give the arch" {

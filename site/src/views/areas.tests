@@ -1,15 +1,15 @@
 import random
 import test_tabs { BoundingBox, BrowserTab, css, open_tab, wait }
-import ../steps { import_file, log, open_new_area, place, shown, start_area }
+import ../steps {
+  ask_to_delete_area, delete_area, import_file, log, open_new_area, place, rename_area, shown,
+  start_area,
+}
 
 with test_tabs
 
 test "a new area is empty, and is still there after it's renamed and reloaded" {
   tab = open_new_area()
-  tab.click("This area")
-  tab.click("Rename area")
-  tab.type("Name", " Upper Glen ")
-  tab.click("Save")
+  rename_area(tab, " Upper Glen ")
   tab.reload()
   expect shown(tab, ".area-bar [role=tab]") == "Kestrel Ridge | North Quarry | Upper Glen"
   expect shown(tab, ".tally") == "0 readings at 0 outcrops"
@@ -45,8 +45,7 @@ test "deleting asks first, and the examples come back only when they're asked fo
     ("Delete", "North Quarry"),
     ("Delete", ""),
   ] {
-    tab.click("This area")
-    tab.click("Delete area")
+    ask_to_delete_area(tab)
     tab.click(answer)
     expect shown(tab, ".area-bar [role=tab]") == left
   }
@@ -67,9 +66,7 @@ test "an area that's started in one tab appears in another, without taking it ov
 test "deleting an area erases its readings, and no other area's" {
   tab = open_tab("/")
   expect tab.stored_file("readings/kestrel_ridge-0") is not none
-  tab.click("This area")
-  tab.click("Delete area")
-  tab.click("Delete")
+  delete_area(tab)
   tab.reload()
   expect tab.stored_file("readings/kestrel_ridge-0") is none
   expect shown(tab, ".tally") == "11 readings at 8 outcrops"
@@ -78,9 +75,7 @@ test "deleting an area erases its readings, and no other area's" {
 test "Undo doesn't bring back a reading whose area another tab has deleted" {
   (first, second) = (open_tab("/"), open_tab("/"))
   first.click("Delete 48° → 331° at Last Bluff")
-  second.click("This area")
-  second.click("Delete area")
-  second.click("Delete")
+  delete_area(second)
   first.click("Undo")
   first.reload()
   expect first.stored_file("readings/kestrel_ridge-42") is none
@@ -89,17 +84,11 @@ test "Undo doesn't bring back a reading whose area another tab has deleted" {
 test "a yes to deleting an empty area doesn't delete what another tab has logged in it since" {
   first = open_new_area()
   second = open_tab("/")
-  first.click("This area")
-  first.click("Delete area")
+  ask_to_delete_area(first)
   expect shown(first, "dialog").contains("It has 0 readings.")
   log(second, "Crag", 40, 120)
   first.click("Delete")
   expect shown(second, ".tally") == "1 reading at 1 outcrop"
-}
-
-fn ask_to_delete_in(tab: BrowserTab) {
-  tab.click("This area")
-  tab.click("Delete area")
 }
 
 type Change = correct | replace | undo | import_a_file
@@ -110,7 +99,7 @@ test "an area isn't deleted while it has anything that's newer than the question
   second = open_tab("/")
   log(second, "Crag", 40, 120)
   for change in Change.all {
-    ask_to_delete_in(first)
+    ask_to_delete_area(first)
     match change {
       :correct => {
         second.click("Correct 40° → 120° at Crag")
@@ -133,7 +122,7 @@ test "an area isn't deleted while it has anything that's newer than the question
   }
 
   // With less to lose than she agreed to, her yes stands.
-  ask_to_delete_in(first)
+  ask_to_delete_area(first)
   second.click("Delete 30° → 100° at Ford")
   first.click("Delete")
   expect shown(second, ".area-bar [role=tab]") == "Kestrel Ridge | North Quarry"
@@ -144,15 +133,14 @@ test "an area isn't deleted if another tab has placed an outcrop since the quest
   first = open_new_area()
   second = open_tab("/")
   log(second, "Crag", 40, 120)
-  ask_to_delete_in(first)
+  ask_to_delete_area(first)
   place(second, "Crag", "1", "2")
   first.click("Delete")
   expect first.is_visible("Glen wasn't deleted, since another tab has changed its positions.")
 
   saved = "positions/{first.stored(:local, "open area") else ""} crag"
   expect first.stored_file(saved) is not none
-  ask_to_delete_in(first)
-  first.click("Delete")
+  delete_area(first)
   first.reload()
   expect first.stored_file(saved) is none
 }
@@ -232,13 +220,6 @@ test "of eight areas on a phone, the open one is always in view, beside Import a
 
 type Step = start | rename | delete | open_next | resize | reload | rename_elsewhere
 
-fn rename(tab: BrowserTab, name: Str) {
-  tab.click("This area")
-  tab.click("Rename area")
-  tab.type("Name", name)
-  tab.click("Save")
-}
-
 test "whatever changes the row, the open tab is in view, and each side says if it hides one" {
   set_time_limit(300s)
   var rng = random.new(each(1, 2))
@@ -250,15 +231,12 @@ test "whatever changes the row, the open tab is in view, and each side says if i
     name = "{i} {"Wm".repeat(rng.below(12))}"
     match step {
       :start => start_area(tab, name)
-      :rename => rename(tab, name)
-      :delete => {
-        ask_to_delete_in(tab)
-        tab.click("Delete")
-      }
+      :rename => rename_area(tab, name)
+      :delete => delete_area(tab)
       :open_next => tab.press_in(css(open_one), "right")
       :resize => tab.resize(320 + rng.below(500), 740)
       :reload => tab.reload()
-      :rename_elsewhere => rename(other, name)
+      :rename_elsewhere => rename_area(other, name)
     }
 
     wait(1s)

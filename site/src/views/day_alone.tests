@@ -1,6 +1,6 @@
-// The ticket's cases for a day's own axis, as the page shows them.
+// A day's own axis, as the trace and the net show it.
 import test_tabs { BrowserTab, css, open_tab }
-import ../steps { import_lines, log, open_new_area, shown }
+import ../steps { log, open_new_area, open_with, shown, transform }
 
 with test_tabs
 
@@ -12,12 +12,6 @@ fn ridge(days: Int = 10) -> List<Text> {
 
 const second_fold: List<Text> = ["11,P,50,15,,", "11,Q,50,135,,"]
 
-fn open_with(lines: [Text]) -> BrowserTab {
-  tab = open_new_area()
-  import_lines(tab, lines)
-  tab
-}
-
 // A day's axis, its angle and any warning, or else all that its cell has.
 fn alone(tab: BrowserTab, day: Int) -> Text {
   cell = ".day:nth-of-type({day}) .alone"
@@ -27,11 +21,9 @@ fn alone(tab: BrowserTab, day: Int) -> Text {
   parts.join(", ") + if is_warned { ", warning" } else { "" }
 }
 
-fn marked_at(tab: BrowserTab, mark: Str) -> Text? { tab.attribute(css(".net {mark}"), "transform") }
-
 fn has_key(tab: BrowserTab) -> Bool { tab.texts(css("#plot .key")).has("That day alone") }
 
-fn correct(tab: BrowserTab, reading: Str, direction: Int) {
+fn correct_direction(tab: BrowserTab, reading: Str, direction: Int) {
   tab.click("Correct {reading}")
   tab.type(css("#old-bearing"), "{direction}")
   tab.click("Save")
@@ -57,16 +49,16 @@ test "a day on a second fold is a warning, though the answer stays settled" {
 // The places on the net were worked out separately.
 test "the net marks the shown day's axis as well as the night's, and never over it" {
   tab = open_with(ridge() + second_fold)
-  expect marked_at(tab, ".own-axis") == "translate(135 -36.2)" and has_key(tab)
+  expect transform(tab, ".net .own-axis") == "translate(135 -36.2)" and has_key(tab)
   expect tab.count(css(".net .own-axis ~ .answer .axis")) == 1
   tab.click(css(".date", text: "Jun 10"))
-  expect marked_at(tab, ".own-axis") == "translate(98.8 -98.8)"
-  expect marked_at(tab, ".marker") == "translate(98.8 -98.8)"
+  expect transform(tab, ".net .own-axis") == "translate(98.8 -98.8)"
+  expect transform(tab, ".net .marker") == "translate(98.8 -98.8)"
 }
 
 test "a level axis is marked at the end that its figures name" {
   tab = open_with(["01,A,40,60,,", "01,B,40,240,,"])
-  expect alone(tab, 1) == "0° → 150°" and marked_at(tab, ".own-axis") == "translate(100 173.2)"
+  expect alone(tab, 1) == "0° → 150°" and transform(tab, ".net .own-axis") == "translate(100 173.2)"
 }
 
 test "at old outcrops, only that day's readings count" {
@@ -78,11 +70,11 @@ test "at old outcrops, only that day's readings count" {
 test "the row follows corrections, and warns from 20°" {
   set_time_limit(120s)
   tab = open_with(ridge() + second_fold)
-  correct(tab, "50° → 015° at P", 8)
-  correct(tab, "50° → 135° at Q", 128)
+  correct_direction(tab, "50° → 015° at P", 8)
+  correct_direction(tab, "50° → 135° at Q", 128)
   expect alone(tab, 11) == "31° → 068°, 20° off, warning"
-  correct(tab, "50° → 008° at P", 7)
-  correct(tab, "50° → 128° at Q", 127)
+  correct_direction(tab, "50° → 008° at P", 7)
+  correct_direction(tab, "50° → 128° at Q", 127)
   expect alone(tab, 11) == "31° → 067°, 19° off" and tab.count(css(".far")) == 0
 }
 

@@ -1,30 +1,23 @@
 import test_tabs { BrowserTab, css, open_tab }
-import ../rules/helpers { june, taken }
-import ../rules/reading { Reading }
-import ../rules/sheet
-import ../steps { import_file, open_new_area, shown }
+import ../steps { import_lines, line_of, open_new_area, open_with, shown }
 
 with test_tabs
 
 const advice = "Check for a slip of the pen."
 
-fn add(tab: BrowserTab, readings: [Reading]) { import_file(tab, sheet.write(readings)) }
-
 // Three new outcrops a day from June 1 to 10, which all dip about 40° to the east.
 fn open_ten_days() -> BrowserTab {
-  var readings = List<Reading>()
+  var lines = List<Text>()
   for day in 1..=10 {
-    for dip in [38, 40, 42] { readings.push(taken(day, "E{day}-{dip}", dip, 90)) }
+    for dip in [38, 40, 42] { lines.push(line_of(day, "E{day}-{dip}", dip, 90)) }
   }
 
-  tab = open_new_area()
-  add(tab, readings)
-  tab
+  open_with(lines)
 }
 
 fn open_other_limb() -> BrowserTab {
   tab = open_ten_days()
-  add(tab, [taken(11, "W1", 40, 270), taken(11, "W2", 40, 270)])
+  import_lines(tab, [line_of(11, "W1", 40, 270), line_of(11, "W2", 40, 270)])
   tab
 }
 
@@ -57,7 +50,7 @@ test "new ground fits at 30° off in the table, and not at 31°" {
     (72, "31°", "New ground doesn't fit", "Measure more there."),
   )
   tab = open_ten_days()
-  add(tab, [taken(11, "X", dip, 90)])
+  import_lines(tab, [line_of(11, "X", dip, 90)])
   expect misfit_of(tab, "X") == off
   expect shown(tab, "td .warning") == if off == "31°" { off } else { "" }
   expect shown(tab, ".strays").starts_with("X is a stray") == (off == "31°")
@@ -67,7 +60,7 @@ test "new ground fits at 30° off in the table, and not at 31°" {
 test "new ground that's off a fold's arc doesn't fit" {
   tab = open_tab("/")
   expect marked_days(tab) == "" and shown(tab, ".strays") == ""
-  add(tab, [taken(22, "X", 30, 223)])
+  import_lines(tab, [line_of(22, "X", 30, 223)])
   expect marked_days(tab) == "Jun 22"
   expect shown(tab, ".finding h2") == "A fold" and shown(tab, ".finding dd") == "20° → 043° ±13°"
   expect shown(tab, ".day[aria-pressed=true] .movement") == "2.3°"
@@ -78,7 +71,7 @@ test "new ground that's off a fold's arc doesn't fit" {
 
 test "a third outcrop on the other limb makes a fold, which has no strays" {
   tab = open_other_limb()
-  add(tab, [taken(12, "W3", 40, 270)])
+  import_lines(tab, [line_of(12, "W3", 40, 270)])
   expect shown(tab, ".finding h2") == "A fold" and shown(tab, ".finding dd") == "0° → 000° ±4°"
   expect shown(tab, ".standing strong") == "Upset" and shown(tab, ".strays") == ""
   expect marked_days(tab) == "Jun 11"
@@ -87,12 +80,12 @@ test "a third outcrop on the other limb makes a fold, which has no strays" {
 test "three more days on new ground settle it again, and the strays are still named" {
   tab = open_other_limb()
   for (next, standing, days) in [
-    (taken(12, "A", 40, 90), "Settling", "1 day"),
-    (taken(13, "W1", 40, 270), "Settling", "1 day"),
-    (taken(14, "B", 40, 90), "Settling", "2 days"),
-    (taken(15, "C", 40, 90), "Settled", "3 days"),
+    (line_of(12, "A", 40, 90), "Settling", "1 day"),
+    (line_of(13, "W1", 40, 270), "Settling", "1 day"),
+    (line_of(14, "B", 40, 90), "Settling", "2 days"),
+    (line_of(15, "C", 40, 90), "Settled", "3 days"),
   ] {
-    add(tab, [next])
+    import_lines(tab, [next])
     expect shown(tab, ".standing strong") == standing
     expect shown(tab, ".standing p").contains("through {days} on new ground")
     expect shown(tab, ".strays")
@@ -104,7 +97,7 @@ test "three more days on new ground settle it again, and the strays are still na
 test "three strays are named, and any more are counted" {
   (count, names) = each((3, "W1, W2, and W3"), (4, "W1, W2, W3, and 1 more"))
   tab = open_ten_days()
-  add(tab, List.filled_by(count, i => taken(11, "W{i + 1}", 80, 90)))
+  import_lines(tab, List.filled_by(count, i => line_of(11, "W{i + 1}", 80, 90)))
   expect shown(tab, ".strays")
     == "{names} are strays, 31° or more off the mean on average. {advice}"
 }
@@ -116,31 +109,29 @@ test "a small cluster's margin is Fisher's" {
     ([(90, 90), (86, 270), (86, 90)], "90° → 090° ±7°"),
     ([(90, 270), (86, 270), (86, 90)], "90° → 090° ±7°"),
   )
-  readings = List.filled_by(3, i => taken(1, "Crag {i}", angles[i].0, angles[i].1))
-  tab = open_new_area()
-  add(tab, readings)
+  tab = open_with(List.filled_by(3, i => line_of(1, "Crag {i}", angles[i].0, angles[i].1)))
   expect shown(tab, ".finding dd") == expected
 
-  add(tab, List.filled_by(9, i => Reading { ..readings[0], day: june(i + 2) }))
+  import_lines(tab, List.filled_by(9, i => line_of(i + 2, "Crag 0", angles[0].0, angles[0].1)))
   expect shown(tab, ".tally") == "12 readings at 3 outcrops"
   expect shown(tab, ".finding dd") == expected
 }
 
 // The mean dip was worked out separately.
 test "outcrops that mirror each other across north have a mean to the north" {
-  tab = open_new_area()
-  add(tab, [
-    taken(1, "A", 30, 20), taken(1, "A", 36, 8), taken(1, "B", 50, 345), taken(2, "C", 40, 0),
-    taken(2, "D", 36, 352), taken(3, "E", 50, 15), taken(3, "D", 30, 340),
+  tab = open_with([
+    line_of(1, "A", 30, 20), line_of(1, "A", 36, 8), line_of(1, "B", 50, 345),
+    line_of(2, "C", 40, 0), line_of(2, "D", 36, 352), line_of(3, "E", 50, 15),
+    line_of(3, "D", 30, 340),
   ])
   expect shown(tab, ".finding dd").starts_with("40° → 000°")
 }
 
 // One outcrop for each (dip, direction), each with a name of its own.
 fn add_day(tab: BrowserTab, day: Int, angles: [(Int, Int)]) {
-  add(
+  import_lines(
     tab,
-    List.filled_by(angles.size, i => taken(day, "Stop {day}.{i + 1}", angles[i].0, angles[i].1)),
+    List.filled_by(angles.size, i => line_of(day, "Stop {day}.{i + 1}", angles[i].0, angles[i].1)),
   )
 }
 
@@ -205,13 +196,14 @@ test "a fold is only a first guess once its margin is over 20°" {
 
 // S1 to S30, three a day from June 1 to 10, each read once as 40° → 090°.
 fn open_ridge() -> BrowserTab {
-  tab = open_new_area()
-  add(tab, List.filled_by(30, i => taken(i / 3 + 1, "S{i + 1}", 40, 90)))
-  tab
+  open_with(List.filled_by(30, i => line_of(i / 3 + 1, "S{i + 1}", 40, 90)))
 }
 
 fn add_gully(tab: BrowserTab, dip: Int, direction: Int) {
-  add(tab, List.filled(2, taken(11, "Gully", 40, 90)) + [taken(11, "Gully", dip, direction)])
+  import_lines(
+    tab,
+    List.filled(2, line_of(11, "Gully", 40, 90)) + [line_of(11, "Gully", dip, direction)],
+  )
 }
 
 fn is_settled_through(tab: BrowserTab, days: Int) -> Bool {
@@ -236,12 +228,12 @@ test "the other limb doesn't fit at a new outcrop that also has ordinary reading
 
 test "the other limb doesn't fit at an old outcrop, but going back to that stray does" {
   tab = open_ridge()
-  add(tab, [taken(11, "S1", 40, 270)])
+  import_lines(tab, [line_of(11, "S1", 40, 270)])
   expect shown(tab, ".standing strong") == "New ground doesn't fit"
   expect shown(tab, ".strays").starts_with("S1 is a stray")
 
   for day in 12..=14 { add_day(tab, day, [(40, 90)]) }
-  add(tab, [taken(15, "S1", 40, 270)])
+  import_lines(tab, [line_of(15, "S1", 40, 270)])
   expect is_settled_through(tab, 3) and marked_days(tab) == "Jun 11"
 }
 
@@ -263,7 +255,7 @@ test "each sort of stray is named in its own words, and neither crowds out the o
   expect shown(tab, ".strays")
     == "Gully is a stray, with a reading 45° or more off the mean. {advice}"
 
-  add(tab, [taken(12, "S1", 40, 90), taken(12, "S1", 40, 270)])
+  import_lines(tab, [line_of(12, "S1", 40, 90), line_of(12, "S1", 40, 270)])
   add_day(tab, 12, List.filled(3, (80, 90)))
   expect tab.texts(css(".strays")) == [
     "Stop 12.1, Stop 12.2, and Stop 12.3 are strays, 31° or more off the mean on average. "
@@ -273,7 +265,7 @@ test "each sort of stray is named in its own words, and neither crowds out the o
 
 test "an old outcrop doesn't fit if one new reading there is off a fold's arc" {
   tab = open_tab("/")
-  add(tab, [taken(22, "Old Adit", 30, 223)])
+  import_lines(tab, [line_of(22, "Old Adit", 30, 223)])
   expect shown(tab, ".strays")
     == "Old Adit is a stray, with a reading 45° or more off the arc. {advice}"
   expect shown(tab, ".standing strong") == "New ground doesn't fit" and marked_days(tab) == "Jun 22"
@@ -282,7 +274,7 @@ test "an old outcrop doesn't fit if one new reading there is off a fold's arc" {
 test "a fold that rests on one slumped block doesn't settle until another outcrop bears it out" {
   tab = open_new_area()
   add_day(tab, 1, List.filled(4, (40, 90)))
-  add(tab, [taken(1, "Slump", 40, 270)])
+  import_lines(tab, [line_of(1, "Slump", 40, 270)])
   expect shown(tab, ".standing strong") == "Not tested yet"
   for day in 2..=4 {
     add_day(tab, day, [(40, 90)])

@@ -1,22 +1,12 @@
-// The ticket's cases for hinges, as the finding gives them.
+// A fold's hinges, as the finding gives them.
 import test_tabs { BrowserTab, css, open_tab }
-import ../steps { glen, import_file, import_lines, open_new_area, place, shown, start_area }
+import ../steps { glen, glen_with, import_file, import_lines, open_with, place, shown, start_area }
 
 with test_tabs
 
 const glen_arch = "An arch lies between B and C, in a gap of 200 m."
 
-fn open_with(lines: [Text]) -> BrowserTab {
-  tab = open_new_area()
-  import_lines(tab, lines)
-  tab
-}
-
 fn hinges(tab: BrowserTab) -> Text { shown(tab, ".hinges p") }
-
-fn at_the_glen(west: Str, east: Str) -> List<Text> {
-  ["01,A,{west},0,0", "01,B,{west},100,50", "01,C,{east},300,0", "01,D,{east},400,50"]
-}
 
 test "the glen is an arch, or with its dips swapped a trough, wherever the origin is" {
   (west, east, kind) = each((270, 90, "An arch"), (90, 270, "A trough"))
@@ -84,7 +74,7 @@ test "a fold without a hinge says what's lacking, and a cluster says nothing of 
     ("70,320", "70,40", "A fold", "that takes an axis that plunges under 60°."),
     ("10,270", "10,90", "One cluster", ""),
   )
-  tab = open_with(at_the_glen(west, east))
+  tab = open_with(glen_with(west, east))
   expect shown(tab, ".finding h2") == verdict and hinges(tab).ends_with(ending)
   expect shown(tab, ".finding").contains("hinge") == (verdict == "A fold")
 }

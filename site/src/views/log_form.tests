@@ -1,7 +1,13 @@
 import test_tabs { BrowserTab, css, open_tab, wait }
-import ../steps { field, import_file, log, open_new_area, position, shown, start_area }
+import ../steps {
+  delete_area, field, import_file, log, open_new_area, shown, start_area, transform,
+}
 
 with test_tabs
+
+fn point_on_net(tab: BrowserTab, circle: Str) -> Text {
+  ["cx", "cy"].map(name => tab.attribute(css(circle), name) else "?").join(",")
+}
 
 test "three outcrops reveal a fold, which is still there after a reload" {
   tab = open_new_area()
@@ -19,7 +25,7 @@ test "three outcrops reveal a fold, which is still there after a reload" {
   expect shown(tab, ".caution") == "The margin is wide, so take this as a first guess."
 
   // That's 200 × √2 × sin((90° - 26.8°) / 2) from the middle.
-  expect tab.attribute(css(".marker"), "transform") == "translate(0 -148.3)"
+  expect transform(tab, ".marker") == "translate(0 -148.3)"
 }
 
 test "a point is previewed where it then lands, opposite its dip" {
@@ -27,15 +33,15 @@ test "a point is previewed where it then lands, opposite its dip" {
   tab.type(field("Dip"), "60")
   tab.type(field("Dip direction"), "120")
   expect shown(tab, ".receipt") == "This layer dips 60° to the southeast."
-  expect position(tab, ".pending circle") == "-122.5,-70.7"
+  expect point_on_net(tab, ".pending circle") == "-122.5,-70.7"
   log(tab, "Crag", 60, 120)
-  expect position(tab, ".net .dot") == "-122.5,-70.7" and tab.count(css(".pending")) == 0
+  expect point_on_net(tab, ".net .dot") == "-122.5,-70.7" and tab.count(css(".pending")) == 0
 }
 
 test "a vertical layer lands in one place from either side" {
   tab = open_new_area()
   log(tab, "Wall", 90, each(45, 225))
-  expect position(tab, ".net .dot") == "-141.4,141.4"
+  expect point_on_net(tab, ".net .dot") == "-141.4,141.4"
 }
 
 test "an outcrop that's measured five times still has one vote" {
@@ -146,7 +152,7 @@ test "nothing that's done in another tab changes what a half-typed reading logs,
     match errand {
       :open_an_area => second.click("North Quarry")
       :start_an_area => start_area(second, "Moor")
-      :delete_that_area => for step in ["This area", "Delete area", "Delete"] { second.click(step) }
+      :delete_that_area => delete_area(second)
       :log_a_reading => log(second, "Ford", 10, 20)
       :import_a_file => import_file(second, "date,outcrop,dip,strike\n2026-06-02,Ford,30,10\n")
       :switch_notation => second.click("By strike")
@@ -171,8 +177,8 @@ test "the browser asks before a reload loses a half-typed reading" {
 test "the mean of three vertical layers is marked on their points, and not across the plot" {
   tab = open_new_area()
   for name in ["A", "B", "C"] { log(tab, name, 90, 90) }
-  expect position(tab, ".net .dot:last-of-type") == "-200,0"
-  expect tab.attribute(css(".marker"), "transform") == "translate(-200 0)"
+  expect point_on_net(tab, ".net .dot:last-of-type") == "-200,0"
+  expect transform(tab, ".marker") == "translate(-200 0)"
 }
 
 test "a level axis is marked at the trend that the finding gives" {
@@ -182,7 +188,7 @@ test "a level axis is marked at the trend that the finding gives" {
   }
 
   expect shown(tab, ".finding dd").starts_with("0° → 135°")
-  expect tab.attribute(css(".marker"), "transform") == "translate(141.4 141.4)"
+  expect transform(tab, ".marker") == "translate(141.4 141.4)"
 }
 
 const not_today = "This isn't today's date."

@@ -1,19 +1,9 @@
 import test_tabs { BrowserTab, css, open_tab, wait }
-import ../steps { glen, import_lines, open_new_area, shown }
+import ../steps { glen, glen_with, number, open_with, shown, transform, unplaced }
 
 with test_tabs
 
-fn open_with(lines: [Text]) -> BrowserTab {
-  tab = open_new_area()
-  import_lines(tab, lines)
-  tab
-}
-
 fn symbol(outcrop: Str) -> Text { ".site[data-tip^='{outcrop},']" }
-
-fn transform(tab: BrowserTab, selector: Str) -> Text {
-  tab.attribute(css(selector), "transform") else ""
-}
 
 // The glen's 400 m take 340 of the map's 400 units, so a metre is 0.85.
 test "each outcrop is drawn where it is, with its tick down the dip, beside a true scale bar" {
@@ -67,26 +57,16 @@ test "picking an outcrop on the map or the net picks it on both" {
   expect tab.count(css(".faded")) == 0
 }
 
-fn number(tab: BrowserTab, selector: Str, attribute: Str) -> F64 {
-  tab.attribute(css(selector), attribute)?.to_float() else panic("that isn't a number")
-}
-
 // Easting 200 is the middle of the map.
 test "the glen's hinge runs north to south at easting 200, with its gap shaded" {
-  (lines, kind, tip) = each(
-    (glen, "arch", "M-18,0l7"),
-    (
-      glen.map(line => line.replace(",270,", ",W,").replace(",90,", ",270,").replace("W", "90")),
-      "trough",
-      "M-2,0l-7",
-    ),
-  )
+  (lines, kind, tip) =
+    each((glen, "arch", "M-18,0l7"), (glen_with("40,90", "40,270"), "trough", "M-2,0l-7"))
   tab = open_with(lines)
   for part in [".terrain .hinge-line.{kind}", ".gap.{kind}"] {
     expect transform(tab, part) == "translate(0 0) rotate(0)"
   }
 
-  expect number(tab, ".gap", "x") == -85.0 and number(tab, ".gap", "width") == 170.0
+  expect number(tab, css(".gap"), "x") == -85.0 and number(tab, css(".gap"), "width") == 170.0
   expect (tab.attribute(css(".terrain .arrows"), "d") else "").contains(tip)
 }
 
@@ -107,12 +87,7 @@ test "every hinge is drawn, though the finding lists only three" {
 
 test "a steep fold, a one-sided fold and a cluster each have a map, with no hinge" {
   (west, east) = each(("70,320", "70,40"), ("80,90", "20,90"), ("10,270", "10,90"))
-  tab = open_with([
-    "01,A,{west},0,0",
-    "01,B,{west},100,50",
-    "01,C,{east},300,0",
-    "01,D,{east},400,50",
-  ])
+  tab = open_with(glen_with(west, east))
   expect tab.count(css(".site")) == 4 and tab.count(css(".hinge-line, .gap")) == 0
 }
 

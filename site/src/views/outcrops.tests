@@ -1,5 +1,5 @@
 import test_tabs { css, open_tab }
-import ../steps { log, open_new_area, open_position, place, positions, shown, start_area }
+import ../steps { log, open_new_area, open_position, place, positions_in_table, shown, start_area }
 
 with test_tabs
 
@@ -96,19 +96,19 @@ test "the table sets, moves and clears a position, which holds on every night" {
   log(tab, "Ford", 30, 90)
   place(tab, "Crag", "1200.4", "-350")
   tab.reload()
-  expect positions(tab) == "(1200, -350) | Set"
+  expect positions_in_table(tab) == "(1200, -350) | Set"
 
   tab.type("Day shown", "1")
   open_position(tab, "Crag")
   expect tab.value(css("#outcrop-easting")) == "1200"
   tab.type(css("#outcrop-northing"), "7")
   tab.click("Save")
-  expect positions(tab) == "(1200, 7)"
+  expect positions_in_table(tab) == "(1200, 7)"
 
   open_position(tab, "Crag")
   tab.click("Clear")
   tab.reload()
-  expect positions(tab) == "Set | Set"
+  expect positions_in_table(tab) == "Set | Set"
 }
 
 test "the table refuses half a position, and takes a blank one for none" {
@@ -120,9 +120,9 @@ test "the table refuses half a position, and takes a blank one for none" {
   expect shown(tab, "dialog .danger") == "Give the northing too, or leave both blank."
   expect tab.is_focused(css("#outcrop-northing"))
   tab.click("Cancel")
-  expect positions(tab) == "(1, 2)"
+  expect positions_in_table(tab) == "(1, 2)"
   place(tab, "Crag", "", "")
-  expect positions(tab) == "Set"
+  expect positions_in_table(tab) == "Set"
 }
 
 test "a position is saved whatever its outcrop is called, and only in its own area" {
@@ -134,9 +134,9 @@ test "a position is saved whatever its outcrop is called, and only in its own ar
   start_area(tab, "Moor")
   log(tab, name, 30, 90)
   tab.reload()
-  expect positions(tab) == "Set"
+  expect positions_in_table(tab) == "Set"
   tab.click("Glen")
-  expect positions(tab) == "(1, 2)"
+  expect positions_in_table(tab) == "(1, 2)"
 }
 
 test "two tabs can place outcrops at once, and saving an untouched position moves nothing" {
@@ -148,5 +148,5 @@ test "two tabs can place outcrops at once, and saving an untouched position move
   place(second, "Crag", "1", "2")
   first.click("Save")
   place(first, "Ford", "3", "4")
-  for tab in [first, second] { expect positions(tab) == "(1, 2) | (3, 4)" }
+  for tab in [first, second] { expect positions_in_table(tab) == "(1, 2) | (3, 4)" }
 }

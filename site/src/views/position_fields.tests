@@ -1,6 +1,7 @@
 import test_tabs { css, open_tab }
 import ../steps {
-  field, known_position, log, log_at, open_new_area, place, positions, shown, start_area, unplaced,
+  field, log, log_at, open_new_area, place, position_in_form, positions_in_table, shown, start_area,
+  unplaced,
 }
 
 with test_tabs
@@ -12,9 +13,9 @@ test "the form takes a position, shows a known outcrop's, and gives it to no oth
   expect shown(tab, ".receipt") == "Logged 40° → 090° at Crag. It's now at (1200, -350)."
   expect tab.value(field("Easting")) == "1200"
   log(tab, "Ford", 30, 90)
-  expect known_position(tab, "crag") == "1200, -350"
+  expect position_in_form(tab, "crag") == "1200, -350"
   tab.reload()
-  expect known_position(tab, "Ford") == unplaced and known_position(tab, "crag") == "1200, -350"
+  expect position_in_form(tab, "Ford") == unplaced and position_in_form(tab, "crag") == "1200, -350"
 }
 
 test "half a position or one that's too far adds no reading" {
@@ -34,11 +35,11 @@ test "a blank position changes nothing, and another moves the outcrop" {
   log_at(tab, "Crag", "1", "2")
   log_at(tab, "Crag", "", "")
   expect shown(tab, ".receipt") == "Logged 40° → 090° at Crag."
-  expect known_position(tab, "Crag") == "1, 2"
+  expect position_in_form(tab, "Crag") == "1, 2"
   tab.type(field("Northing"), "3")
   log(tab, "Crag", 40, 90)
   tab.reload()
-  expect known_position(tab, "Crag") == "1, 3"
+  expect position_in_form(tab, "Crag") == "1, 3"
 }
 
 test "a position that's typed for one outcrop goes to no other, in its area or another" {
@@ -48,10 +49,10 @@ test "a position that's typed for one outcrop goes to no other, in its area or a
   tab.type(field("Dip"), "40")
   tab.type(field("Easting"), "1")
   tab.type(field("Northing"), "2")
-  expect known_position(tab, "B") == unplaced and known_position(tab, "a") == "1, 2"
+  expect position_in_form(tab, "B") == unplaced and position_in_form(tab, "a") == "1, 2"
   start_area(tab, "Moor")
   log(tab, "A", 40, 90)
-  expect shown(tab, ".tally") == "1 reading at 1 outcrop" and known_position(tab, "A") == unplaced
+  expect shown(tab, ".tally") == "1 reading at 1 outcrop" and position_in_form(tab, "A") == unplaced
 }
 
 test "a position that's typed before any name goes with the name that follows" {
@@ -60,11 +61,11 @@ test "a position that's typed before any name goes with the name that follows" {
   tab.type(field("Easting"), "1")
   tab.type(field("Northing"), "2")
   log(tab, "Crag", 40, 90)
-  expect known_position(tab, "Ford") == unplaced and known_position(tab, "Crag") == "1, 2"
+  expect position_in_form(tab, "Ford") == unplaced and position_in_form(tab, "Crag") == "1, 2"
 
   tab.type(field("Outcrop"), "")
   for text in ["5", ""] { tab.type(field("Easting"), text) }
-  expect known_position(tab, "Crag") == "1, 2"
+  expect position_in_form(tab, "Crag") == "1, 2"
 }
 
 test "a reading doesn't undo another tab's move of its outcrop" {
@@ -75,7 +76,7 @@ test "a reading doesn't undo another tab's move of its outcrop" {
   first.type(field("Dip"), "0")
   log_at(second, "Crag", "3", "4")
   first.click("Add reading")
-  for tab in [first, second] { expect known_position(tab, "Crag") == "3, 4" }
+  for tab in [first, second] { expect position_in_form(tab, "Crag") == "3, 4" }
 }
 
 test "an outcrop with a very long name keeps its position" {
@@ -95,7 +96,7 @@ test "the browser asks before a reload loses a position that's typed, but not on
   tab = open_new_area()
   log_at(tab, "Crag", "1", "2")
   tab.reload()
-  expect known_position(tab, "Crag") == "1, 2"
+  expect position_in_form(tab, "Crag") == "1, 2"
   tab.reload()
   expect tab.browser_messages().is_empty()
   tab.type(css("#new-easting"), "5")
@@ -113,11 +114,11 @@ test "the form and the table refuse a point before a comma, and read other numbe
     expect shown(tab, "form [role=alert]")
       == "Write the northing with no point before a comma, as in 1100,5 or 1100.5."
     if in_table { tab.click("Cancel") }
-    expect positions(tab) == "(7, 8)"
+    expect positions_in_table(tab) == "(7, 8)"
   }
 
   for (typed, metres) in [("1,100.5", 1101), ("500,000", 500_000), ("1.100", 1)] {
     if in_table { place(tab, "Crag", typed, "0") } else { log_at(tab, "Crag", typed, "0") }
-    expect positions(tab) == "({metres}, 0)"
+    expect positions_in_table(tab) == "({metres}, 0)"
   }
 }

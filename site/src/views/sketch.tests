@@ -1,11 +1,7 @@
 import test_tabs { BrowserTab, css, open_tab }
-import ../steps { glen, import_lines, log, open_new_area, shown }
+import ../steps { glen_with, log, number, open_new_area, open_with, shown }
 
 with test_tabs
-
-fn number(tab: BrowserTab, target: Str, attribute: Str) -> F64 {
-  tab.attribute(target, attribute)?.to_float() else panic("that isn't a number")
-}
 
 test "a fold is sketched as an arch or a trough, and a cluster as neither" {
   tab = open_new_area()
@@ -21,16 +17,7 @@ test "a fold is sketched as an arch or a trough, and a cluster as neither" {
 test "a fold with one hinge is sketched as that kind, however steep its limbs are" {
   (dip, is_arch) = (each(40, 75), each(true, false))
   (west, east) = if is_arch { (270, 90) } else { (90, 270) }
-  tab = open_new_area()
-  import_lines(
-    tab,
-    glen.map(
-      line => line
-        .replace("40,270", "{dip},W")
-        .replace("40,90", "{dip},{east}")
-        .replace("W", "{west}")
-    ),
-  )
+  tab = open_with(glen_with("{dip},{west}", "{dip},{east}"))
   expect shown(tab, ".sketch p").starts_with(if is_arch { "An arch," } else { "A trough," })
   expect tab.count(css(".sketch button")) == 0
 
