@@ -1,6 +1,6 @@
 // What becomes of a position when its outcrop's readings are deleted or corrected.
 import test_tabs { BrowserTab, css, open_tab }
-import ./steps { log, log_at, open_new_area, place, position_in_form, shown, unplaced }
+import ./steps { column, log, log_at, open_new_area, place, position_in_form, unplaced }
 
 with test_tabs
 
@@ -56,7 +56,7 @@ test "Undo brings an outcrop back at its position, whichever of its readings com
   delete(tab, "40° → 090° at Crag")
   delete(tab, "30° → 090° at Crag")
   tab.click(css(".toast:last-of-type button", text: "Undo"))
-  expect shown(tab, "td:nth-child(3)") == "40°"
+  expect column(tab, "Dip") == "40°"
   expect position_in_form(tab, "Crag") == "1, 2"
 }
 

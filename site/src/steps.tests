@@ -14,6 +14,21 @@ pub fn number(tab: BrowserTab, target: Str, attribute: Str) -> F64 {
   tab.attribute(target, attribute)?.to_float() else panic("that isn't a number")
 }
 
+// This and the next two read whichever table is open.
+pub fn cells_under(tab: BrowserTab, heading: Str) -> List<Text> {
+  at = tab.texts(css("th")).find(heading) else panic("the table has no such column")
+  tab.texts(css("td:nth-child({at + 1})"))
+}
+
+pub fn column(tab: BrowserTab, heading: Str) -> Text { cells_under(tab, heading).join(" | ") }
+
+// Each row's cells, apart from its buttons.
+pub fn table_rows(tab: BrowserTab) -> List<List<Text>> {
+  headings = tab.texts(css("th"))
+  width = headings.find("Actions") else headings.size
+  tab.texts(css("td")).chunks(headings.size).map(row => copy row[..width])
+}
+
 pub fn start_area(tab: BrowserTab, name: Str) {
   tab.click("New area")
   tab.type("Name", name)
@@ -104,7 +119,7 @@ pub fn place(tab: BrowserTab, outcrop: Str, easting: Str, northing: Str) {
 // An unplaced outcrop's reads "Set".
 pub fn positions_in_table(tab: BrowserTab) -> Text {
   tab.click("Outcrops")
-  listed = shown(tab, "td:nth-child(7)")
+  listed = column(tab, "Position")
   tab.click(role(:tab, "Readings"))
   listed
 }

@@ -1,6 +1,7 @@
 import test_tabs { css, open_tab }
 import ./steps {
-  glen, import_file, import_lines, log_at, open_new_area, positions_in_export, shown, start_area,
+  cells_under, column, glen, import_file, import_lines, log_at, open_new_area, positions_in_export,
+  shown, start_area,
 }
 
 with test_tabs
@@ -59,7 +60,7 @@ test "a backup brings back a deleted reading with its note, even if it has a twi
   tab.click("Delete 21° → 089° at Goat Ledge")
   import_file(tab, tab.downloads()[0].body)
   tab.type(css(".ledger input[type=search]"), "Goat")
-  expect tab.texts(css("td:nth-child(6)")) == ["Dips are easing uphill", ""]
+  expect cells_under(tab, "Note") == ["Dips are easing uphill", ""]
 }
 
 test "an export doesn't count as leaving a half-typed reading" {
@@ -76,18 +77,18 @@ test "an import tells names apart as the book does" {
     import_file(tab, "{start}{name},30,10\n")
   }
 
-  expect shown(tab, "td:nth-child(2)") == "L 11 2 | Devil's Gully | L 1 12"
+  expect column(tab, "Outcrop") == "L 11 2 | Devil's Gully | L 1 12"
 }
 
 test "a column of notes is read, and the message names the column that's left out" {
   tab = open_new_area()
   start = "date,outcrop,dip,dip direction,notes,lithology\n2026-06-01,A,40,90"
   import_file(tab, "{start},slumped?,shale\n")
-  expect shown(tab, "td:nth-child(6)") == "slumped?"
+  expect column(tab, "Note") == "slumped?"
   expect tab.is_visible("Added 1 reading to Glen. The column “lithology” was left out.")
 
   import_file(tab, "{start},in place,shale\n")
-  expect shown(tab, "td:nth-child(6)") == "slumped?"
+  expect column(tab, "Note") == "slumped?"
   expect tab.is_visible(
     "Added 0 readings to Glen. It already had 1. The column “lithology” was left out."
   )
@@ -110,7 +111,7 @@ test "each column of a file is read, or named as it's headed, unless its heading
     import_file(tab, "{header.join(",")}\n{row.join(",")}\n")
 
     source = headings.first_where(it => it == "Note" or it == " NOTES")
-    expect tab.texts(css("td"))[5] == (source.map(it => "From {it.trim()}") else "")
+    expect cells_under(tab, "Note")[0] == (source.map(it => "From {it.trim()}") else "")
     named = shown(tab, ".toast").split_text("“").list()[1..].map(it => Text(it.cut_text("”").0))
     expect named == headings.filter(it => it != source and it != " ").map(it => Text(it.trim()))
     tab.click("Undo")

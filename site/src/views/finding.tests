@@ -1,5 +1,5 @@
 import test_tabs { BrowserTab, css, open_tab }
-import ../steps { import_lines, line_of, open_new_area, open_with, shown }
+import ../steps { column, import_lines, line_of, open_new_area, open_with, shown }
 
 with test_tabs
 
@@ -21,10 +21,9 @@ fn open_other_limb() -> BrowserTab {
   tab
 }
 
-fn misfit_of(tab: BrowserTab, outcrop: Str) -> Text {
+fn look_up(tab: BrowserTab, outcrop: Str) {
   tab.click("Outcrops")
   tab.type(css(".ledger input[type=search]"), outcrop)
-  shown(tab, "td:nth-child(4)")
 }
 
 fn marked_days(tab: BrowserTab) -> Text { shown(tab, ".day:has(.no-fit) .date") }
@@ -51,7 +50,8 @@ test "new ground fits at 30° off in the table, and not at 31°" {
   )
   tab = open_ten_days()
   import_lines(tab, [line_of(11, "X", dip, 90)])
-  expect misfit_of(tab, "X") == off
+  look_up(tab, "X")
+  expect column(tab, "Off the mean") == off
   expect shown(tab, "td .warning") == if off == "31°" { off } else { "" }
   expect shown(tab, ".strays").starts_with("X is a stray") == (off == "31°")
   expect shown(tab, ".standing strong") == standing and shown(tab, ".standing p").contains(words)
@@ -64,7 +64,8 @@ test "new ground that's off a fold's arc doesn't fit" {
   expect marked_days(tab) == "Jun 22"
   expect shown(tab, ".finding h2") == "A fold" and shown(tab, ".finding dd") == "20° → 043° ±13°"
   expect shown(tab, ".day[aria-pressed=true] .movement") == "2.3°"
-  expect misfit_of(tab, "X") == "50°"
+  look_up(tab, "X")
+  expect column(tab, "Off the arc") == "50°"
   expect shown(tab, ".strays") == "X is a stray, 31° or more off the arc on average. {advice}"
   expect shown(tab, ".standing strong") == "New ground doesn't fit"
 }
@@ -144,8 +145,9 @@ test "a dome upsets a cluster, and is given no axis, mean or strays" {
   expect shown(tab, ".finding dd, .strays, .standing") == ""
   expect tab.count(css(".net .marker, .net .arc, .sketch")) == 0
   expect shown(tab, ".ribbon") == "Cluster | Unclear | Unclear | Unclear"
-  expect misfit_of(tab, "Stop 4.1") == "–" and shown(tab, "td:nth-child(5)") == "–"
-  expect shown(tab, "td:nth-child(6)") == "–"
+  look_up(tab, "Stop 4.1")
+  expect column(tab, "Off the arc") == "–" and column(tab, "Farthest reading") == "–"
+  expect column(tab, "Answer without it") == "–"
   tab.type("Day shown", "2")
   expect shown(tab, ".standing strong") == "Upset"
   expect shown(tab, ".standing p") == "This day's readings changed the verdict. Keep measuring."
@@ -244,8 +246,9 @@ test "one reading fits at 43.7° off, and not at 44.7°" {
   expect is_settled_through(tab, 10) == not is_far
   expect shown(tab, ".strays").starts_with("Gully is a stray") == is_far
   expect marked_days(tab) == if is_far { "Jun 11" } else { "" }
-  expect misfit_of(tab, "Gully") == "15°"
-  expect shown(tab, "td:nth-child(5)") == if is_far { "45°" } else { "44°" }
+  look_up(tab, "Gully")
+  expect column(tab, "Off the mean") == "15°"
+  expect column(tab, "Farthest reading") == if is_far { "45°" } else { "44°" }
   expect shown(tab, "td .warning") == if is_far { "45°" } else { "" }
 }
 

@@ -1,6 +1,7 @@
 import test_tabs { BrowserTab, css, open_tab, wait }
 import ../steps {
-  delete_area, field, import_file, log, open_new_area, shown, start_area, transform,
+  column, delete_area, field, import_file, log, open_new_area, shown, start_area, table_rows,
+  transform,
 }
 
 with test_tabs
@@ -161,8 +162,7 @@ test "nothing that's done in another tab changes what a half-typed reading logs,
 
     first.click("Add reading")
     expect shown(first, ".area-bar [aria-selected=true]") == "Glen"
-    expect first.texts(css("td"))[..6]
-      == ["Jun 1, 2026", "Crag {i}", "40°", "120°", "030°", "Shale"]
+    expect table_rows(first)[0] == ["Jun 1, 2026", "Crag {i}", "40°", "120°", "030°", "Shale"]
   }
 }
 
@@ -211,7 +211,7 @@ test "a digit left overnight keeps its date, with a warning, but the next readin
   expect tab.value(field("Date")) == "2027-03-02" and not tab.is_visible(not_today)
   expect tab.value(field("Outcrop")) == "Crag"
   log(tab, "Ford", 40, 90)
-  expect shown(tab, "td:nth-child(1)") == "Mar 2, 2027 | Mar 1, 2027"
+  expect column(tab, "Date") == "Mar 2, 2027 | Mar 1, 2027"
 }
 
 test "a date that she sets after the break stays" {
@@ -220,7 +220,7 @@ test "a date that she sets after the break stays" {
   tab.type(field("Date"), "2027-02-27")
   log(tab, "Crag", 40, 90)
   log(tab, "Ford", 40, 90)
-  expect shown(tab, "td:nth-child(1)") == "Feb 27, 2027 | Feb 27, 2027"
+  expect column(tab, "Date") == "Feb 27, 2027 | Feb 27, 2027"
 }
 
 test "clearing the reading that was left overnight brings the date up to today" {

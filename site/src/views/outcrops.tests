@@ -1,5 +1,7 @@
 import test_tabs { css, open_tab }
-import ../steps { log, open_new_area, open_position, place, positions_in_table, shown, start_area }
+import ../steps {
+  column, log, open_new_area, open_position, place, positions_in_table, shown, start_area,
+}
 
 with test_tabs
 
@@ -57,15 +59,16 @@ test "on an earlier night, the table has only the outcrops and readings known by
   tab = open_tab("/")
   tab.click("Outcrops")
   tab.type("Day shown", "2")
-  expect shown(tab, "td:nth-child(1)") == "Camp Creek | The Ford | Alder Bank | Old Adit"
-  expect shown(tab, "td:nth-child(2)") == "3 | 1 | 2 | 6"
+  expect column(tab, "Outcrop") == "Camp Creek | The Ford | Alder Bank | Old Adit"
+  expect column(tab, "Readings") == "3 | 1 | 2 | 6"
 }
 
 test "three outcrops can't spare one" {
   tab = open_new_area()
   for dip in [30, 33, 36] { log(tab, "Bank {dip}", dip, 90) }
   tab.click("Outcrops")
-  expect shown(tab, "td:nth-child(6)") == "Too few outcrops | Too few outcrops | Too few outcrops"
+  expect column(tab, "Answer without it")
+    == "Too few outcrops | Too few outcrops | Too few outcrops"
 }
 
 test "a gap between digits tells outcrops apart, and the kind of apostrophe doesn't" {

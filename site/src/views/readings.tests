@@ -1,5 +1,5 @@
 import test_tabs { BrowserTab, css, open_tab }
-import ../steps { field, import_file, log, open_new_area, shown }
+import ../steps { column, field, import_file, log, open_new_area, shown, table_rows }
 
 with test_tabs
 
@@ -15,8 +15,8 @@ fn open_three_readings() -> BrowserTab {
 
 test "readings are listed with the newest first" {
   tab = open_three_readings()
-  expect shown(tab, "td:nth-child(2)") == "Crest | West | East"
-  expect tab.texts(css("td"))[..6] == ["Jun 1, 2026", "Crest", "27°", "000°", "270°", "Shale"]
+  expect column(tab, "Outcrop") == "Crest | West | East"
+  expect table_rows(tab)[0] == ["Jun 1, 2026", "Crest", "27°", "000°", "270°", "Shale"]
 }
 
 test "a correction is checked, and changes the answer only once it's saved" {
@@ -35,17 +35,17 @@ test "a correction is checked, and changes the answer only once it's saved" {
   tab.type(css("#old-dip"), "59")
   tab.click("Save")
   tab.reload()
-  expect shown(tab, "td:nth-child(3)") == "27° | 59° | 45°"
+  expect column(tab, "Dip") == "27° | 59° | 45°"
   expect shown(tab, ".tally") == "3 readings at 2 outcrops"
 }
 
 test "a double click deletes one reading, and Undo puts it back in its place" {
   tab = open_three_readings()
   tab.double_click("Delete 45° → 300° at West")
-  expect shown(tab, "td:nth-child(2)") == "Crest | East"
+  expect column(tab, "Outcrop") == "Crest | East"
   expect shown(tab, ".finding h2") == "Too few outcrops"
   tab.click("Undo")
-  expect shown(tab, "td:nth-child(2)") == "Crest | West | East"
+  expect column(tab, "Outcrop") == "Crest | West | East"
 }
 
 test "on a phone, Delete doesn't overlap Correct" {
@@ -72,7 +72,7 @@ test "correcting a reading's outcrop keeps the dip that another tab has correcte
   second.click("Save")
   first.type(css("#old-outcrop"), "Summit")
   first.click("Save")
-  expect second.texts(css("td"))[..6] == ["Jun 1, 2026", "Summit", "29°", "000°", "270°", "Shale"]
+  expect table_rows(second)[0] == ["Jun 1, 2026", "Summit", "29°", "000°", "270°", "Shale"]
 }
 
 fn correct_top_row(tab: BrowserTab) {
@@ -114,7 +114,7 @@ test "whichever fields two tabs correct at once, both corrections are kept" {
       "{round + 320}°",
       "{round + 50}",
     ]
-    expect second.texts(css("td"))[..6] == cells
+    expect table_rows(second)[0] == cells
   }
 }
 
@@ -126,22 +126,21 @@ test "a correction outlasts another tab's Delete, and then its Undo" {
   second.click("Delete 27° → 000° at Crest")
   first.click("Save")
   second.click("Undo")
-  expect shown(first, "td:nth-child(3)") == "29° | 45° | 45°"
+  expect column(first, "Dip") == "29° | 45° | 45°"
 }
 
 test "a reading is found by its dip direction as the table shows it" {
   tab = open_three_readings()
   tab.type(css(".ledger input[type=search]"), "060")
-  expect shown(tab, "td:nth-child(2)") == "East"
+  expect column(tab, "Outcrop") == "East"
 }
 
 test "a reading is found by the text of any of its cells" {
   tab = open_three_readings()
-  rows = tab.texts(css("td"))
-  for row in rows.chunks(7) {
-    for cell in row[..6] {
+  for row in table_rows(tab) {
+    for cell in row {
       tab.type(css(".ledger input[type=search]"), cell)
-      expect tab.texts(css("td:nth-child(2)")).has(row[1])
+      expect table_rows(tab).has(row)
     }
   }
 }
