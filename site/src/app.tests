@@ -1,6 +1,8 @@
 // The examples' figures were worked out separately, by power iteration on floats.
 import test_tabs { css, open_tab, wait }
-import ./steps { field, import_lines, log, open_new_area, shown, unplaced }
+import ./steps {
+  field, import_lines, log, log_at, open_new_area, position_in_form, shown, unplaced,
+}
 
 with test_tabs
 
@@ -114,6 +116,18 @@ test "a book that was saved before there were positions opens with none" {
   tab.reload()
   tab.click("Old")
   expect tab.texts(css(".tally, .unplaced")) == ["1 reading at 1 outcrop", "1 outcrop is unplaced."]
+}
+
+test "a position that an earlier version saved opens, and is still saved in the same way" {
+  set_time_limit(120s)
+  tab = open_tab("/")
+  saved = `{"area_id":"kestrel_ridge","place":"oldadit","position":{"easting":1,"northing":2}}`
+  tab.store_file("positions/kestrel_ridge oldadit", saved)
+  tab.reload()
+  expect position_in_form(tab, "Old Adit") == "1, 2"
+  log_at(tab, "Old Adit", "3", "2")
+  tab.reload()
+  expect tab.stored_file("positions/kestrel_ridge oldadit")?.text() == saved.replace("1", "3")
 }
 
 test "both examples are placed, and a damaged position is left out with a warning" {

@@ -76,3 +76,15 @@ test "Undo leaves a position as another tab has set or cleared it since" {
   first.click("Undo")
   expect position_in_form(first, "Crag") == unplaced
 }
+
+// The Saddle has one reading, and so has The Ford, at (4898, 7660).
+test "a position whose only reading is damaged doesn't stop another from following a correction" {
+  set_time_limit(120s)
+  tab = open_tab("/")
+  tab.store_file("readings/kestrel_ridge-16", "smudged")
+  tab.reload()
+  expect position_in_form(tab, "The Saddle") == unplaced
+  tab.type(css(".ledger input[type=search]"), "The Ford")
+  correct_outcrop(tab, "41° → 100° at The Ford", "The Saddle")
+  expect position_in_form(tab, "The Saddle") == "4898, 7660"
+}

@@ -37,6 +37,13 @@ test "a file with a bad line adds nothing" {
   expect shown(tab, ".tally") == "0 readings at 0 outcrops"
 }
 
+test "a file whose year isn't in full adds nothing" {
+  tab = open_new_area()
+  import_file(tab, "date,outcrop,dip,dip direction\n0026-06-01,Crag,40,90\n")
+  expect tab.is_visible("Nothing was imported. Line 2: Give the year in full.")
+  expect shown(tab, ".tally") == "0 readings at 0 outcrops"
+}
+
 test "an import into the wrong area can be undone" {
   tab = open_tab("/")
   import_file(tab, "date,outcrop,dip,strike\n2026-06-01,Crag,30,10\n")
@@ -92,6 +99,13 @@ test "a column of notes is read, and the message names the column that's left ou
   expect tab.is_visible(
     "Added 0 readings to Glen. It already had 1. The column “lithology” was left out."
   )
+}
+
+test "a file with both a dip direction and a strike is read by its dip direction" {
+  tab = open_new_area()
+  import_file(tab, "date,outcrop,dip,dip direction,strike,rock\n2026-06-01,Crag,40,90,180,shale\n")
+  expect tab.is_visible("Added 1 reading to Glen. The columns “strike” and “rock” were left out.")
+  expect column(tab, "Dip direction") == "090°" and column(tab, "Strike") == "000°"
 }
 
 // Every combination of these follows the four columns that a file needs.

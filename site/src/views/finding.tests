@@ -136,6 +136,13 @@ fn add_day(tab: BrowserTab, day: Int, angles: [(Int, Int)]) {
   )
 }
 
+test "vertical layers that face different ways are a fold with a vertical axis" {
+  tab = open_new_area()
+  add_day(tab, 1, [(90, 0), (90, 30), (90, 60), (90, 90)])
+  expect shown(tab, ".finding h2") == "A fold" and shown(tab, ".finding dd") == "90° → 000° ±16°"
+  expect shown(tab, ".explanation").ends_with("Its axis is vertical.")
+}
+
 test "a dome upsets a cluster, and is given no axis, mean or strays" {
   tab = open_new_area()
   add_day(tab, 1, [(40, 0), (40, 0), (40, 0)])

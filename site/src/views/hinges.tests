@@ -79,6 +79,14 @@ test "a fold without a hinge says what's lacking, and a cluster says nothing of 
   expect shown(tab, ".finding").contains("hinge") == (verdict == "A fold")
 }
 
+test "a fold whose outcrops dip each way by turns has no hinge, since each may be a slump" {
+  tab = open_with(["01,A,40,270,0,0", "01,B,40,90,100,0", "01,C,40,270,200,0", "01,D,40,90,300,0"])
+  expect shown(tab, ".finding h2") == "A fold"
+  expect hinges(tab)
+    == "No hinge yet. It takes two neighbours that dip west, and two that dip east. "
+      + "An outcrop with no such neighbour may be a slump."
+}
+
 test "three hinges are listed, and the rest are counted" {
   (pairs, rest) = each((4, ""), (5, " | The map has 1 more hinge."))
   tab = open_with(List.filled_by(pairs * 2, i => "01,S{i},40,{270 - i / 2 % 2 * 180},{i * 1000},0"))
@@ -149,6 +157,16 @@ test "it's the sides' averages that count, and not the two outcrops beside the h
     "01,A,40,270,-400,2000", "01,B,40,270,-10,0", "01,C,40,90,10,2000", "01,D,40,90,400,0",
   ])
   expect hinges(tab) == "An arch lies between B and C, in a gap of 20 m."
+}
+
+test "a later day that measures straight across the fold ends the doubt, from that night on" {
+  tab = open_with(limbs_apart(2000) + ["02,E,40,270,-400,2000", "02,F,40,90,400,0"])
+  expect shown(tab, ".finding dd") == "0° → 000° ±6°"
+  expect hinges(tab) == "An arch lies between B and C, in a gap of 20 m."
+  expect tab.is_visible("An arch, as the map shows.")
+  tab.click(css(".date", text: "Jun 1"))
+  expect shown(tab, ".finding dd") == "0° → 000° ±14°"
+  expect hinges(tab) == in_doubt("B and C, in a gap of 20 m")
 }
 
 test "each hinge has its own doubt, which is told even if the hinge isn't listed" {

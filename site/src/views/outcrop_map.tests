@@ -1,4 +1,4 @@
-import test_tabs { BrowserTab, css, open_tab, wait }
+import test_tabs { BrowserTab, css, open_tab, role, wait }
 import ../steps { glen, glen_with, number, open_with, shown, transform, unplaced }
 
 with test_tabs
@@ -55,6 +55,47 @@ test "picking an outcrop on the map or the net picks it on both" {
     and tab.count(css(".site.faded")) == 18
   tab.click(css(symbol("The Saddle")))
   expect tab.count(css(".faded")) == 0
+}
+
+// Old Adit is picked, and its second reading spells it another way.
+fn open_with_old_adit_picked() -> BrowserTab {
+  tab = open_with([
+    "01,A,40,270,0,0",
+    "01,Old Adit,38,270,100,50",
+    "01,C,40,90,300,0",
+    "01,D,40,90,400,50",
+    "02,OLD ADIT,42,270,,",
+  ])
+  tab.click("Outcrops")
+  tab.click(css("td button", text: "Old Adit"))
+  tab
+}
+
+fn expect_picked_as(tab: BrowserTab, name: Str, dip: Int) {
+  expect shown(tab, ".whereabouts")
+    == "{name} is at (100, 50), and its mean layer is {dip}° → 270°. Unpick it"
+  expect shown(tab, "#plot .picked") == "The thin curves are the layers at {name}. Show all"
+  expect shown(tab, ".hinges p") == "An arch lies between {name} and C, in a gap of 200 m."
+  expect tab.count(css("{symbol(name)}.chosen")) == 1
+}
+
+test "a twice-spelled outcrop is picked as one, and unpicking it removes both its notes" {
+  set_time_limit(120s)
+  tab = open_with_old_adit_picked()
+  expect_picked_as(tab, "Old Adit", 40)
+  expect tab.count(css(".net .dot:not(.faded)")) == 2
+  tab.click("Unpick it")
+  expect shown(tab, ".whereabouts, #plot .picked") == ""
+}
+
+test "a twice-spelled outcrop stays picked and placed when its first spelling is deleted" {
+  set_time_limit(120s)
+  tab = open_with_old_adit_picked()
+  tab.click(role(:tab, "Readings"))
+  tab.press_in("Delete 38° → 270° at Old Adit", "enter")
+  expect_picked_as(tab, "OLD ADIT", 42)
+  tab.click(css(".toast:first-of-type button", text: "Undo"))
+  expect_picked_as(tab, "Old Adit", 40)
 }
 
 // Easting 200 is the middle of the map.

@@ -1,5 +1,5 @@
 import test_tabs { BrowserTab, css, open_tab }
-import ../steps { column, field, import_file, log, open_new_area, shown, table_rows }
+import ../steps { column, field, import_file, log, open_new_area, open_with, shown, table_rows }
 
 with test_tabs
 
@@ -115,6 +115,22 @@ test "whichever fields two tabs correct at once, both corrections are kept" {
       "{round + 50}",
     ]
     expect table_rows(second)[0] == cells
+  }
+}
+
+test "if two tabs correct the same field, the one that saves last wins" {
+  set_time_limit(120s)
+  first = open_with(["01,Crag,30,90,,"])
+  second = open_tab("/")
+  for (tab, dip) in [(first, "35"), (second, "38")] {
+    correct_top_row(tab)
+    tab.type(css("#old-dip"), dip)
+  }
+
+  (order, last_dip) = each(([first, second], "38°"), ([second, first], "35°"))
+  for tab in order { tab.click("Save") }
+  for tab in order {
+    expect column(tab, "Dip") == last_dip and shown(tab, ".tally") == "1 reading at 1 outcrop"
   }
 }
 
