@@ -3,6 +3,7 @@ import json { Json }
 import page
 import storage
 import ./examples/examples { Example }
+import ./rules/names { OutcropKey }
 import ./rules/position { Position, Positions, placing_of }
 import ./rules/reading { Reading }
 
@@ -13,9 +14,8 @@ Area is Json
 pub data Logged { key id: Text, serial: Int, area_id: Text, reading: Reading }
 Logged is Json
 
-// `place` is the key of the outcrop's name, so a change to `key_of` has to bring these along.
-data Placed { area_id: Text, place: Text, position: Position }
-Placed is Json
+data Placed { area_id: Text, key: OutcropKey, position: Position }
+Placed is Json { key as "place" }
 
 live saved_areas = storage.records<Area>("areas")
 live saved_readings = storage.records<Logged>("readings")
@@ -93,10 +93,10 @@ pub fn delete_area(id: Str, agreed: Set<Logged>, agreed_positions: Positions) ->
   insist_it_is_read()
   doomed = logged_in(id)
   if not doomed.all(it => agreed.has(it)) { return :readings }
-  if positions_in(id).any((place, at) => agreed_positions.get(place) != at) { return :positions }
+  if positions_in(id).any((key, at) => agreed_positions.get(key) != at) { return :positions }
 
   for logged in doomed { @saved_readings.remove(logged.id) }
-  for placed in placed_in(id) { unplace(id, placed.place) }
+  for placed in saved_positions_in(id) { unplace(id, placed.key) }
   @saved_areas.remove(id)
   none
 }
@@ -134,9 +134,9 @@ pub fn delete_readings(area_id: Str, ids: [Text]) {
   insist_it_is_read()
   placed = positions_in(area_id)
   for id in ids { @saved_readings.remove(id) }
-  visited = places_in(area_id)
-  for place, _ in placed {
-    if not visited.has(place) { unplace(area_id, place) }
+  visited = visited_in(area_id)
+  for key, _ in placed {
+    if not visited.has(key) { unplace(area_id, key) }
   }
 }
 
@@ -144,10 +144,10 @@ pub fn delete_readings(area_id: Str, ids: [Text]) {
 pub type Deletion { logged: Logged, position: Position?, was_last: Bool }
 
 pub fn delete_reading(logged: Logged) -> Deletion {
-  place = logged.reading.place()
-  position = positions_in(logged.area_id).get(place)
+  key = logged.reading.outcrop_key()
+  position = positions_in(logged.area_id).get(key)
   delete_readings(logged.area_id, [logged.id])
-  Deletion { logged, position, was_last: not places_in(logged.area_id).has(place) }
+  Deletion { logged, position, was_last: not visited_in(logged.area_id).has(key) }
 }
 
 // Another tab may have corrected the reading since it was opened, so only what was changed here is
@@ -159,10 +159,10 @@ pub fn correct_reading(opened: Logged, corrected: Reading) {
   put(Logged { ..opened, reading: merged })
 
   // An outcrop's last reading takes its position along.
-  at = placed.get(current.place()) else return
-  if places_in(opened.area_id).has(current.place()) { return }
-  unplace(opened.area_id, current.place())
-  if not placed.has(merged.place()) { set_position(opened.area_id, merged.place(), at) }
+  at = placed.get(current.outcrop_key()) else return
+  if visited_in(opened.area_id).has(current.outcrop_key()) { return }
+  unplace(opened.area_id, current.outcrop_key())
+  if not placed.has(merged.outcrop_key()) { set_position(opened.area_id, merged.outcrop_key(), at) }
 }
 
 // Undoes a deletion, unless a correction has already brought the reading back.
@@ -170,53 +170,55 @@ pub fn restore_reading(deletion: Deletion) {
   Deletion { logged, position, was_last } = deletion
 
   // If it wasn't the last, the position may have gone with one that was deleted after it.
-  is_position_due = was_last or not places_in(logged.area_id).has(logged.reading.place())
+  is_position_due = was_last or not visited_in(logged.area_id).has(logged.reading.outcrop_key())
   if not @saved_readings.all.has(logged.id) { put(logged) }
 
-  place = (@saved_readings.all.get(logged.id) else return).reading.place()
-  if is_position_due and position is some(at) and not positions_in(logged.area_id).has(place) {
-    set_position(logged.area_id, place, at)
+  key = (@saved_readings.all.get(logged.id) else return).reading.outcrop_key()
+  if is_position_due and position is some(at) and not positions_in(logged.area_id).has(key) {
+    set_position(logged.area_id, key, at)
   }
 }
 
 // An outcrop with no readings has no position, even if one is saved, as when its reading is
 // damaged.
 pub fn positions_in(area_id: Str) -> Positions {
-  visited = places_in(area_id)
-  Map.of(placed_in(area_id).filter(it => visited.has(it.place)), it => (it.place, it.position))
+  visited = visited_in(area_id)
+  Map.of(saved_positions_in(area_id).filter(it => visited.has(it.key)), it => (it.key, it.position))
 }
 
 // Leaves out any outcrop that has no readings, which another tab may have deleted meanwhile.
 pub fn set_positions(area_id: Str, positions: Positions) {
   insist_it_is_read()
-  visited = places_in(area_id)
-  for place, at in positions {
-    if not visited.has(place) { continue }
-    @saved_positions.set(position_id(area_id, place), Placed { area_id, place, position: at })
+  visited = visited_in(area_id)
+  for key, at in positions {
+    if not visited.has(key) { continue }
+    @saved_positions.set(position_id(area_id, key), Placed { area_id, key, position: at })
   }
 }
 
-pub fn set_position(area_id: Str, place: Str, at: Position) {
-  set_positions(area_id, Map.of_pairs([(Text(place), at)]))
+pub fn set_position(area_id: Str, key: OutcropKey, at: Position) {
+  set_positions(area_id, Map.of_pairs([(key, at)]))
 }
 
 // Undoes `set_positions`, except where an outcrop has been moved since.
 pub fn take_back_positions(area_id: Str, positions: Positions) {
-  for place, at in positions_in(area_id) {
-    if positions.get(place) == at { unplace(area_id, place) }
+  for key, at in positions_in(area_id) {
+    if positions.get(key) == at { unplace(area_id, key) }
   }
 }
 
-pub fn unplace(area_id: Str, place: Str) {
+pub fn unplace(area_id: Str, key: OutcropKey) {
   insist_it_is_read()
-  @saved_positions.remove(position_id(area_id, place))
+  @saved_positions.remove(position_id(area_id, key))
 }
 
-fn places_in(area_id: Str) -> Set<Text> { Set.of(readings_in(area_id).map(it => it.place())) }
+fn visited_in(area_id: Str) -> Set<OutcropKey> {
+  Set.of(readings_in(area_id).map(it => it.outcrop_key()))
+}
 
-fn placed_in(area_id: Str) -> List<Placed> {
+fn saved_positions_in(area_id: Str) -> List<Placed> {
   @saved_positions.all.values().filter(it => it.area_id == area_id)
 }
 
 // An outcrop has one id, so two tabs can't give it two positions.
-fn position_id(area_id: Str, place: Str) -> Text { "{area_id} {place}" }
+fn position_id(area_id: Str, key: OutcropKey) -> Text { "{area_id} {key}" }

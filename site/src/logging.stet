@@ -44,10 +44,10 @@ pub fn log_in(area_id: Str) -> (Reading, Position?) fails Mistake {
   taken = @draft.reading(@notation, today())
   known = book.positions_in(area_id)
   given = @draft.coordinates(area_id, known).position()
-  new_position = if given == known.get(taken.place()) { none } else { given }
+  new_position = if given == known.get(taken.outcrop_key()) { none } else { given }
 
   book.add_readings(area_id, [taken])
-  if new_position is some(at) { book.set_position(area_id, taken.place(), at) }
+  if new_position is some(at) { book.set_position(area_id, taken.outcrop_key(), at) }
   revise(Entry { day: taken.day, outcrop: taken.outcrop })
   (taken, new_position)
 }

@@ -2,10 +2,12 @@
 import time { Date }
 import ./book
 import ./rules/day_alone { days_alone }
+import ./rules/fabric { Outcrop }
 import ./rules/hinge { Hinge, Site, hinges_of }
 import ./rules/influence { influences_of, is_stray }
+import ./rules/names { OutcropKey }
 import ./rules/position { Positions }
-import ./rules/reading { by_outcrop, key_of }
+import ./rules/reading { by_outcrop }
 import ./rules/season { nights_of, standing_of }
 import ./rules/vector { Line }
 import ./rules/verdict { Verdict, judge }
@@ -16,7 +18,7 @@ var area_id: Text? = Storage.get(:local, "open area")
 // The night that's been gone back to, or none to follow the latest.
 var cutoff: Date? = none
 
-var picked_place: Text? = none
+var picked_key: OutcropKey? = none
 
 pub live area = book.areas.first_where(it => it.id == @area_id) else book.areas.first()
 pub live log = book.log.filter(it => it.area_id == @area?.id)
@@ -42,19 +44,14 @@ pub live keystones: List<Text> = if @answer is :fold(_) {
 }
 
 pub live standing = standing_of(@nights, @keystones)
-pub live picked = if @picked_place is some(place) { @outcrops.get(place) } else { none }
+pub live picked = if @picked_key is some(key) { @outcrops.get(key) } else { none }
 
-// These are the keys of their names.
-pub live strays = Set.of(@outcrops.filter((_, outcrop) => is_stray(outcrop, @answer)).keys())
+pub live strays: Set<OutcropKey> =
+  Set.of(@outcrops.filter((_, outcrop) => is_stray(outcrop, @answer)).keys())
 
 pub live sites = @influences.filter_map(it => {
-  place = key_of(it.outcrop.name)
-  Site {
-    name: it.outcrop.name,
-    position: try @positions.get(place),
-    mean: it.mean,
-    is_stray: @strays.has(place),
-  }
+  Outcrop { key, name, .. } = it.outcrop
+  Site { key, name, position: try @positions.get(key), mean: it.mean, is_stray: @strays.has(key) }
 })
 
 pub live unplaced_count = @outcrops.size - @sites.size
@@ -78,9 +75,9 @@ tested claim if @answer is :fold(_) and @standing is :settling(_) | :settled(_) 
   @influences.all(it => it.without is not :cluster(_))
 }
 
-pub fn pick(outcrop: Str) { @picked_place = key_of(outcrop) }
+pub fn pick(key: OutcropKey) { @picked_key = key }
 
-pub fn unpick() { @picked_place = none }
+pub fn unpick() { @picked_key = none }
 
 pub fn open_area(id: Str) {
   unpick()

@@ -1,9 +1,11 @@
 import ../rules/layer { Layer }
+import ../rules/names { key_of }
 import ../rules/position { Position }
 
 fn written(eastings: [Int], mean: Layer, zoom: F64) -> Text {
   sites = eastings.map(easting => {
     Site {
+      key: key_of("At {easting}"),
       name: "At {easting}",
       position: Position { easting, northing: 0 },
       mean,

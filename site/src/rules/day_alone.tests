@@ -7,7 +7,7 @@ type Few = Int where 1 <= it <= 4
 type Entry = (Few, Few, Layer)
 
 fn readings_of(entries: [Entry]) -> List<Reading> {
-  entries.map(((day, place, it)) => taken(day, "Stop {place}", it.dip, it.direction))
+  entries.map(((day, number, it)) => taken(day, "Stop {number}", it.dip, it.direction))
 }
 
 fn row_of(readings: [Reading]) -> List<DayAlone?> { days_alone(readings, nights_of(readings)) }

@@ -3,8 +3,9 @@ import json { Json }
 import time { Date }
 import unicode
 import ./layer { Layer, Slope, turn }
+import ./names { OutcropKey, key_of }
 import ./position { Metres, Position, Positions, farthest_metres }
-import ./reading { Reading, key_of }
+import ./reading { Reading }
 import ./vector { whole }
 
 // A strike follows the right-hand rule: face along it, and the layer dips to your right.
@@ -25,7 +26,7 @@ pub data Entry {
 }
 
 // A position that she has typed, and the outcrop that the form had when she did.
-pub data TypedPosition { area_id: Text, place: Text, coordinates: Coordinates }
+pub data TypedPosition { area_id: Text, key: OutcropKey, coordinates: Coordinates }
 
 pub data Coordinates { easting: Text = "", northing: Text = "" }
 
@@ -57,7 +58,7 @@ pub fn Entry.reading(self, notation: Notation, today: Date) -> Reading fails Mis
   }
 
   outcrop = unicode.trim(@outcrop)
-  if key_of(outcrop).is_empty() {
+  if names.is_blank(outcrop) {
     fail Mistake { field: :outcrop, message: "Name the outcrop." }
   }
 
@@ -89,22 +90,22 @@ pub fn Entry.coordinates(self, area_id: Str, positions: Positions) -> Coordinate
     or (@position is some(typed)
       and result == typed.coordinates
       and typed.area_id == area_id
-      and (typed.place == key_of(@outcrop) or typed.place == ""))
+      and (typed.key == key_of(@outcrop) or typed.key == ""))
 
-  place = key_of(@outcrop)
+  key = key_of(@outcrop)
   match @position {
-    some(typed) if typed.area_id == area_id and (typed.place == place or typed.place == "") =>
+    some(typed) if typed.area_id == area_id and (typed.key == key or typed.key == "") =>
       typed.coordinates
-    else => Coordinates.of(positions.get(place))
+    else => Coordinates.of(positions.get(key))
   }
 }
 
 pub fn Entry.with_coordinates(self, area_id: Str, coordinates: Coordinates) -> Entry {
-  place = key_of(@outcrop)
+  key = key_of(@outcrop)
 
   // Blank fields that have no outcrop mustn't hide the position of the one that she then names.
-  if place == "" and coordinates.is_blank() { return Entry { ..self, position: none } }
-  Entry { ..self, position: TypedPosition { area_id, place, coordinates } }
+  if key == "" and coordinates.is_blank() { return Entry { ..self, position: none } }
+  Entry { ..self, position: TypedPosition { area_id, key, coordinates } }
 }
 
 pub fn Coordinates.of(known: Position?) -> Coordinates {

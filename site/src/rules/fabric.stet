@@ -3,6 +3,7 @@
 // bearings, so north is no seam, and it's the same for either end of a pole, so nor is the
 // vertical.
 import ./layer { Layer, Millionths, million, times }
+import ./names { OutcropKey }
 
 // The six entries of a symmetric matrix, whose rows and columns are north, east and down.
 pub data Fabric {
@@ -14,8 +15,8 @@ pub data Fabric {
   ed: Millionths,
 }
 
-// All that was measured at one place.
-pub data Outcrop { name: Text, layers: List<Layer> } where layers.size > 0
+// All that was measured under one key. `name` is its first spelling, which is the one that's shown.
+pub data Outcrop { key: OutcropKey, name: Text, layers: List<Layer> } where layers.size > 0
 
 // The squared cosine of 20°, in the units of `agreement`, less a little to allow for rounding.
 pub const within_20_degrees = 883_000 * million

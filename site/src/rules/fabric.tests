@@ -1,4 +1,4 @@
-fn outcrop_of(layers: [Layer]) -> Outcrop { Outcrop { name: "Crag", layers } }
+import ./helpers { outcrop_of }
 
 test "nine readings at one outcrop weigh the same as one at another" {
   flat = outcrop_of(List.filled(9, Layer { dip: 0, direction: 0 }))

@@ -10,7 +10,9 @@ pub fn outcrops_of(angles: [(Int, Int)]) -> List<Outcrop> {
   angles.map(((dip, direction)) => measured_once(Layer { dip, direction }))
 }
 
-pub fn measured_once(measured: Layer) -> Outcrop { Outcrop { name: "Crag", layers: [measured] } }
+pub fn outcrop_of(layers: [Layer]) -> Outcrop { Outcrop { key: "crag", name: "Crag", layers } }
+
+pub fn measured_once(measured: Layer) -> Outcrop { outcrop_of([measured]) }
 
 // The pole of the layer that is `roll` degrees round a fold from its crest.
 pub fn pole_on_fold(axis: Vector, roll: F64) -> Vector {

@@ -1,6 +1,7 @@
 // Where a fold turns over, and whether it's an arch or a trough. Left and right are as they're seen
 // when looking along the axis's trend.
 import ./layer { Bearing, Layer, cosine, million, sine }
+import ./names { OutcropKey }
 import ./position { Position }
 import ./vector { Line, whole }
 
@@ -15,13 +16,13 @@ pub const steepest_dip = 80
 const metre = million
 
 // An outcrop that has a position.
-pub data Site { name: Text, position: Position, mean: Layer, is_stray: Bool }
+pub data Site { key: OutcropKey, name: Text, position: Position, mean: Layer, is_stray: Bool }
 
 pub type Side = left | right
 
 // A site that dips to one side. `across` is how far it is to the right of the first site, and
 // `along` is how far ahead of it.
-pub data Flank { name: Text, across: Int, along: Int, dips: Side }
+pub data Flank { key: OutcropKey, name: Text, across: Int, along: Int, dips: Side }
 
 pub type Bend = arch | trough
 
@@ -123,7 +124,7 @@ fn flank_of(trend: Bearing, origin: Position, site: Site) -> Flank? {
   if site.is_stray { return none }
   across = distance_across(trend, origin, site.position)
   along = distance_along(trend, origin, site.position)
-  Flank { name: site.name, across, along, dips: try side_of(trend, site.mean) }
+  Flank { key: site.key, name: site.name, across, along, dips: try side_of(trend, site.mean) }
 }
 
 fn distance_across(trend: Bearing, from: Position, to: Position) -> Int {

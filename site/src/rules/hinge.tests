@@ -1,11 +1,13 @@
 import random
 import ./layer { turn }
+import ./names { key_of }
 import ./vector { Vector, toward }
 
 const north = Line { plunge: 0, trend: 0 }
 
 fn site(name: Str, easting: Int, northing: Int, dip: Int, direction: Int) -> Site {
   Site {
+    key: key_of(name),
     name,
     position: Position { easting, northing },
     mean: Layer { dip, direction },

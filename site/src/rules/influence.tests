@@ -1,4 +1,4 @@
-import ./helpers { outcrops_of }
+import ./helpers { outcrop_of, outcrops_of }
 
 test "leaving an outcrop out is the same as never having measured it" (outcrops: List<Outcrop>) {
   for i, found in influences_of(outcrops) {
@@ -19,11 +19,8 @@ test "a misfit is measured from a fold's arc" {
 test "a stray is one that shows as 31° or more off the mean or the arc" {
   upright = verdict.Estimate { direction: vector.straight_down, margin: 5.0 }
   (off, expected) = each(([30, 30, 31], false), ([30, 31, 31], true))
-  off_the_mean = Outcrop { name: "Crag", layers: off.map(dip => Layer { dip, direction: 0 }) }
-  off_the_arc = Outcrop {
-    name: "Crag",
-    layers: off.map(it => Layer { dip: 90 - it, direction: 0 }),
-  }
+  off_the_mean = outcrop_of(off.map(dip => Layer { dip, direction: 0 }))
+  off_the_arc = outcrop_of(off.map(it => Layer { dip: 90 - it, direction: 0 }))
 
   expect is_stray(off_the_mean, :cluster(upright)) == expected
   expect is_stray(off_the_arc, :fold(upright)) == expected
@@ -33,11 +30,8 @@ test "so is one with a reading 45° or more off, however many ordinary ones it h
   upright = verdict.Estimate { direction: vector.straight_down, margin: 5.0 }
   (far, expected) = each((44, none), (45, some(Straying.by_one_reading)))
   off = List.filled(each(1, 50), 0) + [far, 0]
-  off_the_mean = Outcrop { name: "Crag", layers: off.map(dip => Layer { dip, direction: 0 }) }
-  off_the_arc = Outcrop {
-    name: "Crag",
-    layers: off.map(it => Layer { dip: 90 - it, direction: 0 }),
-  }
+  off_the_mean = outcrop_of(off.map(dip => Layer { dip, direction: 0 }))
+  off_the_arc = outcrop_of(off.map(it => Layer { dip: 90 - it, direction: 0 }))
 
   expect straying_of(off_the_mean, :cluster(upright)) == expected
   expect straying_of(off_the_arc, :fold(upright)) == expected

@@ -1,5 +1,5 @@
 // The proofs stop at the fabric. These read the mean and the axis from it, as the page does.
-import ./helpers { outcrops_of }
+import ./helpers { outcrop_of, outcrops_of }
 import ./layer { Slope }
 import ./shape { Shape, shape_of }
 import ./vector
@@ -9,8 +9,7 @@ type Lean = Int where -44 <= it <= 44
 type Leanings = List<(Slope, Lean)> where 1 <= it.size <= 4
 
 fn leaning_outcrop(leanings: [(Slope, Lean)], side: Int) -> Outcrop {
-  layers = leanings.map(((dip, lean)) => Layer { dip, direction: layer.turn(0, side * lean) })
-  Outcrop { name: "Crag", layers }
+  outcrop_of(leanings.map(((dip, lean)) => Layer { dip, direction: layer.turn(0, side * lean) }))
 }
 
 // The mean of a mirrored area, worked out in the north-south plane alone.

@@ -3,7 +3,8 @@
 import time { Date }
 import ./fabric { Fabric, Outcrop, average, of_layer, of_outcrop }
 import ./layer { Layer }
-import ./reading { Reading, layers_at, outcrops_in, places_in }
+import ./names { OutcropKey }
+import ./reading { Reading, keys_in, layers_at, outcrops_in }
 import ./season { Night }
 import ./season_proofs { is_in_order, is_judged, is_true_to, up_to }
 import ./verdict { judge }
@@ -48,16 +49,16 @@ pub proof fn one_layer_only_repeats(again: [Layer], before: [Layer]) {
 // they were.
 pub proof fn repeats_change_no_verdict(log: [Reading], again: [Reading]) {
   require log.size + again.size <= Size.max_items()
-  require every place: Text { only_repeats(layers_at(again, place), layers_at(log, place)) }
+  require every key: OutcropKey { only_repeats(layers_at(again, key), layers_at(log, key)) }
   claim identical(judge(outcrops_in(log + again)), judge(outcrops_in(log)))
 
   spec before = outcrops_in(log)
   spec after = outcrops_in(log + again)
-  old_places_keep_their_order(log, again)
+  old_outcrops_keep_their_order(log, again)
   prove every i in 0..before.size { of_outcrop(after[i]) == of_outcrop(before[i]) } by {
-    spec place = places_in(log)[i]
-    prove after[i].layers == before[i].layers + layers_at(again, place)
-    repeats_keep_the_average(before[i], layers_at(again, place), after[i])
+    spec key = keys_in(log)[i]
+    prove after[i].layers == before[i].layers + layers_at(again, key)
+    repeats_keep_the_average(before[i], layers_at(again, key), after[i])
   }
 
   only_averages_count(after, before)
@@ -71,9 +72,7 @@ pub proof fn repeats_change_no_night(log: [Reading], first: Night, last: Night) 
   spec before = up_to(log, first.day)
   spec again = between(log, first.day, last.day)
 
-  require every place: Text {
-    only_repeats(layers_at(again, place), layers_at(before, place))
-  }
+  require every key: OutcropKey { only_repeats(layers_at(again, key), layers_at(before, key)) }
 
   claim if is_judged(before) and is_judged(up_to(log, last.day)) {
     identical(last.verdict, first.verdict)
@@ -101,11 +100,11 @@ proof fn standard_keeps_fabrics(layers: [Layer]) {
   claim identical(layers.map(it => it.standard()).map(of_layer), layers.map(of_layer))
 }
 
-proof fn old_places_keep_their_order(log: [Reading], again: [Reading]) {
-  require every taken in again { places_in(log).has(taken.place()) }
-  claim identical(places_in(log + again), places_in(log))
+proof fn old_outcrops_keep_their_order(log: [Reading], again: [Reading]) {
+  require every taken in again { keys_in(log).has(taken.outcrop_key()) }
+  claim identical(keys_in(log + again), keys_in(log))
 
-  if again.size > 0 { old_places_keep_their_order(log, again[..again.size - 1]) }
+  if again.size > 0 { old_outcrops_keep_their_order(log, again[..again.size - 1]) }
 }
 
 proof fn repeats_keep_the_average(before: Outcrop, again: [Layer], after: Outcrop) {

@@ -2,6 +2,7 @@
 import time { Date }
 import ./fabric { Outcrop }
 import ./influence { is_stray }
+import ./names { OutcropKey }
 import ./reading { Reading, gather, gathered_in_order, is_gathered, outcrops_in }
 import ./season_proofs {
   are_nights_before, is_answer_to, is_in_order, is_morning_of, is_true_to, night_ends_day, sums_up,
@@ -43,7 +44,7 @@ pub fn nights_of(readings: [Reading]) -> List<Night> {
   claim every night in result { is_true_to(night, by_day(readings)) }
 
   log = by_day(readings)
-  var nights = List<Night>(), outcrops = Map<Text, Outcrop>(), morning = 0
+  var nights = List<Night>(), outcrops = Map<OutcropKey, Outcrop>(), morning = 0
   var known = List<Outcrop>(), averages = List<Average>(), answer = Verdict.too_few
   for at, taken in log {
     // Every reading so far is gathered, and `known`, its averages and its answer are last night's.

@@ -106,9 +106,9 @@ test "each night is judged on the readings up to then, in whatever order they we
   expect nights_of(readings) == expected
 }
 
-// A stop in a day's walk. Only an odd one can be at a place that has been measured before. It may
-// be one of the first day's, and may have ordinary readings that dilute the odd one.
-type Stop = more_of_the_same | odd(place: Few, is_base: Bool, ordinary: UpToThree, found: Layer)
+// A stop in a day's walk. Only an odd one can be at an outcrop that has been measured before. It
+// may be one of the first day's, and may have ordinary readings that dilute the odd one.
+type Stop = more_of_the_same | odd(number: Few, is_base: Bool, ordinary: UpToThree, found: Layer)
 type UpToThree = Int where 0 <= it <= 3
 type Walks = List<(Stop, Stop?)> where it.size <= 8
 
@@ -123,8 +123,8 @@ fn season_with(walks: Walks, is_folded: Bool) -> List<Reading> {
     for stop in [some(first), second].filter_map(it => it) {
       match stop {
         :more_of_the_same => readings.push(taken(i + 2, "Same {readings.size}", 40, 90))
-        :odd(place, is_base, ordinary, found) => {
-          name = if is_base { "Base {place}" } else { "Odd {place}" }
+        :odd(number, is_base, ordinary, found) => {
+          name = if is_base { "Base {number}" } else { "Odd {number}" }
           readings.extend(List.filled(ordinary, taken(i + 2, name, 40, 90)))
           readings.push(taken(i + 2, name, found.dip, found.direction))
         }
@@ -185,7 +185,7 @@ test "just the days since a measured outcrop last became a stray count toward se
 type Line = (Few, Few, Layer)
 
 fn readings_of(lines: [Line]) -> List<Reading> {
-  lines.map(((day, place, it)) => taken(day, "Stop {place}", it.dip, it.direction))
+  lines.map(((day, number, it)) => taken(day, "Stop {number}", it.dip, it.direction))
 }
 
 fn last_verdict(readings: [Reading]) -> Verdict? { nights_of(readings).last()?.verdict }
@@ -196,7 +196,7 @@ test "taking all of an outcrop's readings again changes nothing, whenever they'r
   visits: List<Few>,
 ) {
   once = lines.filter(line => line.1 == revisited).reversed()
-  again = visits.flat_map(day => once.map(((_, place, it)) => (day, place, it)))
+  again = visits.flat_map(day => once.map(((_, number, it)) => (day, number, it)))
   expect last_verdict(readings_of(again + lines)) == last_verdict(readings_of(lines))
 }
 

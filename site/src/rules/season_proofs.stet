@@ -3,7 +3,8 @@ import time { Date }
 import ./fabric { Outcrop, agreement, of_layer, within_20_degrees }
 import ./fabric_proofs { are_all_within_20_degrees }
 import ./influence { influences_of, is_stray, keystones }
-import ./reading { Reading, outcrop_at, outcrops_in, places_in }
+import ./names { OutcropKey }
+import ./reading { Reading, outcrop_at, keys_in, outcrops_in }
 import ./season { Night, standing_of }
 import ./verdict { Verdict, judge }
 
@@ -59,19 +60,18 @@ pub proof fn a_day_fits_unless_it_makes_a_stray(night: Night, log: [Reading]) {
 
   require is_judged(earlier), is_judged(so_far)
 
-  claim night.fits == not any place in places_in(during(log, night.day)) {
-    is_stray_in(so_far, place) and not is_stray_in(earlier, place)
+  claim night.fits == not any key in keys_in(during(log, night.day)) {
+    is_stray_in(so_far, key) and not is_stray_in(earlier, key)
   }
 
   the_day_comes_last(log, night.day)
-  fitting_goes_by_place(night, earlier, during(log, night.day))
+  fitting_goes_by_key(night, earlier, during(log, night.day))
 }
 
-spec fn is_stray_in(readings: [Reading], place: Text) -> Bool {
+spec fn is_stray_in(readings: [Reading], key: OutcropKey) -> Bool {
   require readings.size <= Size.max_items()
 
-  places_in(readings).has(place)
-    and is_stray(outcrop_at(readings, place), judge(outcrops_in(readings)))
+  keys_in(readings).has(key) and is_stray(outcrop_at(readings, key), judge(outcrops_in(readings)))
 }
 
 // Nobody is told to stop, or that she's on the way to it, over a fold that one slumped block made.
@@ -172,7 +172,7 @@ proof fn filter_is_prefix(log: [Reading], keeps: fn(Reading) -> Bool, size: Int)
   claim identical(log.filter(keeps), log[..size])
 }
 
-proof fn fitting_goes_by_place(night: Night, earlier: [Reading], fresh: [Reading]) {
+proof fn fitting_goes_by_key(night: Night, earlier: [Reading], fresh: [Reading]) {
   require earlier.size + fresh.size <= Size.max_items()
 
   spec so_far = earlier + fresh
@@ -180,36 +180,33 @@ proof fn fitting_goes_by_place(night: Night, earlier: [Reading], fresh: [Reading
   require is_judged(earlier), is_judged(so_far)
   require sums_up(night, outcrops_in(so_far), outcrops_in(earlier))
 
-  claim night.fits == not any place in places_in(fresh) {
-    is_stray_in(so_far, place) and not is_stray_in(earlier, place)
-  }
+  claim night.fits
+    == not any key in keys_in(fresh) { is_stray_in(so_far, key) and not is_stray_in(earlier, key) }
 
   spec known = outcrops_in(earlier)
   spec outcrops = outcrops_in(so_far)
-  spec places = places_in(so_far)
-  old_places_come_first(earlier, fresh)
-  prove every i, place in places {
+  spec keys = keys_in(so_far)
+  old_outcrops_come_first(earlier, fresh)
+  prove every i, key in keys {
     becomes_a_stray(outcrops, known, i)
-      == (places_in(fresh).has(place)
-        and is_stray_in(so_far, place)
-        and not is_stray_in(earlier, place))
+      == (keys_in(fresh).has(key) and is_stray_in(so_far, key) and not is_stray_in(earlier, key))
   } by {
-    prove is_stray_in(earlier, place) == (i < known.size and is_stray(known[i], judge(known)))
-    prove places_in(fresh).has(place)
+    prove is_stray_in(earlier, key) == (i < known.size and is_stray(known[i], judge(known)))
+    prove keys_in(fresh).has(key)
       == (i >= known.size or outcrops[i].layers.size > known[i].layers.size)
   }
 
   prove night.fits == not any i in 0..outcrops.size { becomes_a_stray(outcrops, known, i) }
 }
 
-proof fn old_places_come_first(earlier: [Reading], fresh: [Reading]) {
-  spec known = places_in(earlier)
-  claim known.size <= places_in(earlier + fresh).size
-  claim every i, place in places_in(earlier + fresh) {
-    if i < known.size { place == known[i] } else { not known.has(place) }
+proof fn old_outcrops_come_first(earlier: [Reading], fresh: [Reading]) {
+  spec known = keys_in(earlier)
+  claim known.size <= keys_in(earlier + fresh).size
+  claim every i, key in keys_in(earlier + fresh) {
+    if i < known.size { key == known[i] } else { not known.has(key) }
   }
 
-  if fresh.size > 0 { old_places_come_first(earlier, fresh[..fresh.size - 1]) }
+  if fresh.size > 0 { old_outcrops_come_first(earlier, fresh[..fresh.size - 1]) }
 }
 
 proof fn the_day_comes_last(log: [Reading], day: Date) {

@@ -2,8 +2,9 @@
 import csv
 import time { Date }
 import ./entry { Coordinates, Entry, Notation }
+import ./names
 import ./position { Fix, Positions }
-import ./reading { Reading, key_of }
+import ./reading { Reading }
 
 // `left_out` has the headings of the columns that weren't read, unless they're blank.
 pub data Contents { readings: List<Reading>, fixes: List<Fix> = [], left_out: List<Text> }
@@ -14,7 +15,7 @@ pub fn write(readings: [Reading], positions: Positions = Positions()) -> Text {
   var sheet = csv.Writer.for_people(',', [:general, :words, :general, :general, :words])
   sheet.write_row(["date", "outcrop", "dip", "dip direction", "note", "easting", "northing"])
   for it in readings {
-    Coordinates { easting, northing } = Coordinates.of(positions.get(it.place()))
+    Coordinates { easting, northing } = Coordinates.of(positions.get(it.outcrop_key()))
     sheet.write_row([
       "{it.day}",
       it.outcrop,
@@ -42,7 +43,7 @@ fn read_rows(text: Str, today: Date) -> Contents {
   (header, _) = text.trim().cut('\n')
   separator = csv.guess_separator(header)
 
-  // Semicolons come from places that write a decimal comma.
+  // Semicolons come from countries that write a decimal comma.
   has_decimal_comma = separator == ';'
   var rows = csv.named_reader(text, separator)
   headings = copy rows.names
@@ -65,7 +66,7 @@ fn read_rows(text: Str, today: Date) -> Contents {
       fail Unreadable { message: "Line {rows.line}: {mistake.message}" }
     }
 
-    if given is some(at) { fixes.push(Fix { place: taken.place(), position: at }) }
+    if given is some(at) { fixes.push(Fix { key: taken.outcrop_key(), position: at }) }
     readings.push(taken)
   }
 
@@ -74,7 +75,7 @@ fn read_rows(text: Str, today: Date) -> Contents {
   ]
   var left_out = List<Text>()
   for i, heading in headings {
-    if not (used.has(rows.names[i]) or key_of(heading).is_empty()) { left_out.push(heading.trim()) }
+    if not (used.has(rows.names[i]) or names.is_blank(heading)) { left_out.push(heading.trim()) }
   }
 
   Contents { readings, fixes, left_out }
@@ -169,7 +170,7 @@ pub fn not_yet_in(book: [Reading], incoming: [Reading]) -> List<Reading> {
 }
 
 fn essence(taken: Reading) -> Reading {
-  Reading { ..taken, outcrop: taken.place(), layer: taken.layer.standard(), note: "" }
+  Reading { ..taken, outcrop: Text(taken.outcrop_key()), layer: taken.layer.standard(), note: "" }
 }
 
 spec fn copies(readings: [Reading], of: Reading) -> Int { readings.count(it => essence(it) == of) }

@@ -71,7 +71,7 @@ test "an export gives an empty area every position" (lines: List<(Text, Few, Pos
   for (name, times, given) in lines {
     line = taken(1, unicode.trim("{name}1"), 30, 100)
     readings.extend(List.filled(times, line))
-    if given is some(at) { positions[line.place()] = at }
+    if given is some(at) { positions[line.outcrop_key()] = at }
   }
 
   placing = placing_of(Positions(), read(write(readings, positions: positions), june(1)).fixes)
@@ -84,7 +84,7 @@ test "a comma in a position marks thousands, unless the file has semicolons" {
     ("date;outcrop;dip;strike;easting;northing\n2026-06-01;A;30;10;123,456;-7", 123),
   )
   expect read(text, june(1)).fixes
-    == [Fix { place: "a", position: Position { easting, northing: -7 } }]
+    == [Fix { key: "a", position: Position { easting, northing: -7 } }]
   expect read(text, june(1)).left_out == []
 }
 

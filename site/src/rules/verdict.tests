@@ -1,5 +1,5 @@
 import random
-import ./helpers { measured_once, outcrops_of, pole_on_fold }
+import ./helpers { measured_once, outcrop_of, outcrops_of, pole_on_fold }
 import ./layer { Bearing, Layer }
 import ./vector { Line }
 
@@ -172,6 +172,6 @@ test "a cluster's margin is from 2° to 90°" (first: Outcrop, second: Outcrop, 
 expect margin_round_first(outcrops_of([(0, 0), (80, 90), (80, 270)])) == 90.0
 
 test "scatter within an outcrop doesn't widen a cluster's margin" {
-  rough = Outcrop { name: "Crag", layers: [30, 50].map(dip => Layer { dip, direction: 90 }) }
+  rough = outcrop_of([30, 50].map(dip => Layer { dip, direction: 90 }))
   expect judge([rough, rough, rough]) is :cluster(found) and found.margin == 2.0
 }

@@ -6,7 +6,7 @@ import widgets/dialog
 import widgets/menus
 import widgets/toasts
 import ../book { Area }
-import ../rules/reading { key_of }
+import ../rules/names
 import ../transfer
 import ../viewing
 import ./area_tabs { AreaTabs }
@@ -104,7 +104,7 @@ pub view AreaDialog() {
 view NameForm(title: Str, area: Area?) {
   var typed: Text = area?.name else ""
   live name = unicode.trim(@typed)
-  live is_taken = book.areas.any(it => it.id != area?.id and key_of(it.name) == key_of(@name))
+  live is_taken = book.areas.any(it => it.id != area?.id and names.are_same(it.name, @name))
 
   fn save() {
     if area is some(known) {
@@ -125,7 +125,7 @@ view NameForm(title: Str, area: Area?) {
       }
       <footer>
         <button type="button" on.click={@naming = none}>"Cancel"</button>
-        <button class="primary" disabled={key_of(@name).is_empty() or @is_taken}>"Save"</button>
+        <button class="primary" disabled={names.is_blank(@name) or @is_taken}>"Save"</button>
       </footer>
     </form>
   </dialog.Dialog>

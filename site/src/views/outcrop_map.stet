@@ -4,9 +4,9 @@ import extra/zoomable/zoom { Zoom }
 import ../drawing/chart { Frame }
 import ../drawing/labels { labels_of }
 import ../drawing/net { Point }
+import ../rules/fabric { Outcrop }
 import ../rules/hinge { Bend, Hinge, Site }
 import ../rules/layer { Bearing, Layer }
-import ../rules/reading { key_of }
 import ../viewing
 import ../words
 import ./stereonet { Key, StrayMark }
@@ -17,7 +17,7 @@ live frame = chart.frame_of(viewing.positions.values())
 live points = viewing.sites.map(site => @frame.plot(site.position))
 
 live measured_that_day =
-  Set.of(viewing.readings.filter(it => it.day == viewing.day).map(it => it.place()))
+  Set.of(viewing.readings.filter(it => it.day == viewing.day).map(it => it.outcrop_key()))
 
 pub view OutcropMap() {
   <section class="map card" aria-labelledby="map-title">
@@ -37,7 +37,7 @@ pub view OutcropMap() {
       </p>
     } else {
       <figure><Sheet/><Legend/></figure>
-      if viewing.picked is some(outcrop) { <Whereabouts name={outcrop.name}/> }
+      if viewing.picked is some(outcrop) { <Whereabouts outcrop={outcrop}/> }
     }
   </section>
 }
@@ -55,10 +55,11 @@ view Sheet() {
   // The symbols are drawn smaller as the map is enlarged, so that zooming in parts them.
   live size = @seen_size / @enlargement
 
+  // It looks again when another outcrop is picked, or the picked one is spelled another way.
   task keep_picked_in_sight {
     restart on viewing.picked?.name
 
-    at = @frame.plot(viewing.positions.get(key_of(viewing.picked?.name else return)) else return)
+    at = @frame.plot(viewing.positions.get(viewing.picked?.key else return) else return)
     @seen = chart.showing(@seen, at)
   }
 
@@ -76,7 +77,7 @@ view Sheet() {
             <HingeLine hinge={it} trend={axis.trend} enlargement={@enlargement}/>
           }
         }
-        for site in viewing.sites key site.name { <Symbol site={site} size={@size}/> }
+        for site in viewing.sites key site.key { <Symbol site={site} size={@size}/> }
         for i, label in @labels key i {
           <text
             class.name={label.is_name}
@@ -95,12 +96,12 @@ view Sheet() {
 }
 
 // A phone has no tooltips, and a crowded map has no room for names.
-view Whereabouts(name: Str) {
+view Whereabouts(outcrop: Outcrop) {
   <p class="whereabouts">
-    if viewing.sites.first_where(it => it.name == name) is some(site) {
-      "{name} is at {words.coordinates(site.position)}, and its mean layer is {words.layer_angles(site.mean)}. "
+    if viewing.sites.first_where(it => it.key == outcrop.key) is some(site) {
+      "{outcrop.name} is at {words.coordinates(site.position)}, and its mean layer is {words.layer_angles(site.mean)}. "
     } else {
-      "{name} has no position. "
+      "{outcrop.name} has no position. "
     }
     <button class="link" on.click={viewing.unpick()}>"Unpick it"</button>
   </p>
@@ -116,8 +117,8 @@ view ScaleBar(enlargement: F64) {
 }
 
 fn middle_of(hinge: Hinge) -> Point {
-  left = @frame.plot(viewing.positions[key_of(hinge.left.name)])
-  right = @frame.plot(viewing.positions[key_of(hinge.right.name)])
+  left = @frame.plot(viewing.positions[hinge.left.key])
+  right = @frame.plot(viewing.positions[hinge.right.key])
   Point { x: (left.x + right.x) / 2.0, y: (left.y + right.y) / 2.0 }
 }
 
@@ -173,8 +174,8 @@ view Arrows(kind: Bend) {
 // A click picks its outcrop. With the keyboard, that's done from the table of outcrops.
 view Symbol(site: Site, size: F64) {
   live at = @frame.plot(site.position)
-  live is_fresh = @measured_that_day.has(key_of(site.name))
-  live is_picked = viewing.picked?.name == site.name
+  live is_fresh = @measured_that_day.has(site.key)
+  live is_picked = viewing.picked?.key == site.key
 
   <g
     class="site"
@@ -183,7 +184,7 @@ view Symbol(site: Site, size: F64) {
     class.faded={viewing.picked is not none and not @is_picked}
     role="presentation"
     transform="translate({@at.x} {@at.y}) scale({size / 10.0})"
-    on.click={if @is_picked { viewing.unpick() } else { viewing.pick(site.name) }}
+    on.click={if @is_picked { viewing.unpick() } else { viewing.pick(site.key) }}
     data-tip="{site.name}, {words.coordinates(site.position)}: {words.layer_angles(site.mean)}"
   >
     <circle class="spot" r="10"/>

@@ -6,7 +6,7 @@ import widgets/dialog
 import ../book { Area }
 import ../rules/entry { Coordinates, Mistake }
 import ../rules/influence { Influence, Straying }
-import ../rules/reading { key_of }
+import ../rules/names { OutcropKey }
 import ../rules/vector { whole }
 import ../rules/verdict { Kind }
 import ../viewing
@@ -14,6 +14,7 @@ import ../words
 import ./position_fields { PositionFields }
 
 data Row {
+  key: OutcropKey,
   name: Text,
   readings: Int,
   mean: Text,
@@ -28,6 +29,7 @@ Row is fields.Fields
 
 fn row_of(it: Influence) -> Row {
   Row {
+    key: it.outcrop.key,
     name: it.outcrop.name,
     readings: it.outcrop.layers.size,
     mean: words.layer_angles(it.mean),
@@ -35,12 +37,12 @@ fn row_of(it: Influence) -> Row {
     farthest: it.farthest,
     shift: it.without.distance_to(viewing.answer),
     without: it.without.kind(),
-    position: viewing.positions.get(key_of(it.outcrop.name)).map(at => words.coordinates(at)),
+    position: viewing.positions.get(it.outcrop.key).map(at => words.coordinates(at)),
   }
 }
 
 pub view Outcrops(area: Area) {
-  var placing: Text? = none
+  var placing: Row? = none
 
   live kind = viewing.answer.kind()
   live columns = [
@@ -56,7 +58,7 @@ pub view Outcrops(area: Area) {
     data_table.column("shift", "Answer without it", searchable: false),
     data_table.column("position", "Position"),
   ]
-  live table = data_table.table(viewing.influences.map(row_of), row => row.name, @columns)
+  live table = data_table.table(viewing.influences.map(row_of), row => Text(row.key), @columns)
 
   <DataTable table={@table} label="Outcrops">
     view buttons() {
@@ -64,7 +66,7 @@ pub view Outcrops(area: Area) {
     }
     view cell(row, field) {
       match field {
-        "name" => <button class="link" on.click={show_on_plot(row.name)}>{row.name}</button>
+        "name" => <button class="link" on.click={show_on_plot(row.key)}>{row.name}</button>
         "misfit" => <Offset angle={row.misfit} limit={:on_average}/>
         "farthest" => <Offset angle={row.farthest} limit={:by_one_reading}/>
         "shift" => match row.shift {
@@ -75,7 +77,7 @@ pub view Outcrops(area: Area) {
         "position" => <button
           class="link"
           aria-label="{row.position else "Set"}: the position of {row.name}"
-          on.click={@placing = row.name}
+          on.click={@placing = row}
         >
           {row.position else "Set"}
         </button>
@@ -83,13 +85,19 @@ pub view Outcrops(area: Area) {
       }
     }
   </DataTable>
-  if @placing is some(name) {
-    <PositionDialog area={area} name={name} key={name} on.close={@placing = none}/>
+  if @placing is some(row) {
+    <PositionDialog
+      area={area}
+      outcrop_key={row.key}
+      name={row.name}
+      key={row.key}
+      on.close={@placing = none}
+    />
   }
 }
 
-view PositionDialog(area: Area, name: Str, on.close) {
-  var opened = Coordinates.of(viewing.positions.get(key_of(name)))
+view PositionDialog(area: Area, outcrop_key: OutcropKey, name: Str, on.close) {
+  var opened = Coordinates.of(viewing.positions.get(outcrop_key))
   var typed = @opened
   var mistake: Mistake? = none
 
@@ -100,7 +108,7 @@ view PositionDialog(area: Area, name: Str, on.close) {
   }
 
   fn clear() {
-    book.unplace(area.id, key_of(name))
+    book.unplace(area.id, outcrop_key)
     on.close()
   }
 
@@ -113,7 +121,7 @@ view PositionDialog(area: Area, name: Str, on.close) {
       return
     }
 
-    book.set_position(area.id, key_of(name), given else return clear())
+    book.set_position(area.id, outcrop_key, given else return clear())
     on.close()
   }
 
@@ -148,7 +156,7 @@ view Offset(angle: F64?, limit: Straying) {
   }
 }
 
-fn show_on_plot(name: Str) {
-  viewing.pick(name)
+fn show_on_plot(key: OutcropKey) {
+  viewing.pick(key)
   Window.scroll_into_view("plot")
 }

@@ -66,17 +66,17 @@ view Paper() {
 // A click picks its outcrop. With the keyboard, that's done from the table of outcrops.
 view Dot(taken: Reading) {
   live at = net.plot(pole_of(taken.layer))
-  live place = taken.place()
+  live key = taken.outcrop_key()
 
-  outcrop = viewing.outcrops.get(@place) else return
-  is_picked = viewing.picked?.name == outcrop.name
+  outcrop = viewing.outcrops.get(@key) else return
+  is_picked = viewing.picked?.key == @key
 
   <circle
     class="dot"
     class.fresh={taken.day == viewing.day}
     class.faded={viewing.picked is not none and not is_picked}
     role="presentation"
-    on.click={if is_picked { viewing.unpick() } else { viewing.pick(outcrop.name) }}
+    on.click={if is_picked { viewing.unpick() } else { viewing.pick(@key) }}
     cx={@at.x}
     cy={@at.y}
     r={net.dot_radius(outcrop.layers.size)}
@@ -101,8 +101,8 @@ view PickedRings() {
 
 // Every point of a stray is marked, since it's the outcrop that strays.
 view Strays() {
-  for place in viewing.strays {
-    for i, measured in (viewing.outcrops.get(place)?.layers else []) key i {
+  for key in viewing.strays {
+    for i, measured in (viewing.outcrops.get(key)?.layers else []) key i {
       at = net.plot(pole_of(measured))
       <g transform="translate({at.x} {at.y})"><StrayMark/></g>
     }
