@@ -5,8 +5,9 @@ import router
 import storage
 import time { Date }
 import ./book
-import ./rules/entry { Entry, Mistake, Notation }
+import ./rules/entry { Entry, Notation }
 import ./rules/layer { Layer }
+import ./rules/mistake { Mistake }
 import ./rules/position { Position }
 import ./rules/reading { Reading }
 import ./rules/typing { Typing }

@@ -1,8 +1,10 @@
 // Readings and positions as a CSV file, for a backup or a spreadsheet.
 import csv
 import time { Date }
-import ./entry { Coordinates, Entry, Notation }
+import ./coordinates { Coordinates }
+import ./entry { Entry, Notation }
 import ./names
+import ./numbers { Commas }
 import ./position { Fix, Positions }
 import ./reading { Reading }
 
@@ -44,7 +46,7 @@ fn read_rows(text: Str, today: Date) -> Contents {
   separator = csv.guess_separator(header)
 
   // Semicolons come from countries that write a decimal comma.
-  has_decimal_comma = separator == ';'
+  commas: Commas = if separator == ';' { :decimal_only } else { :decimal_or_thousands }
   var rows = csv.named_reader(text, separator)
   headings = copy rows.names
   has_note = headings.any(heading => column_of(heading) == "note")
@@ -61,7 +63,7 @@ fn read_rows(text: Str, today: Date) -> Contents {
   while rows.next() {
     (taken, given) = (
       entry_in(rows, notation).reading(notation, today),
-      coordinates_in(rows).position(has_decimal_comma: has_decimal_comma),
+      coordinates_in(rows).position(commas: commas),
     ) catch mistake {
       fail Unreadable { message: "Line {rows.line}: {mistake.message}" }
     }

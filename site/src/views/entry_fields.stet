@@ -1,7 +1,8 @@
 // The fields of a reading, for logging a new one or correcting an old one.
 import text_search
 import widgets/combobox
-import ../rules/entry { Entry, Field, Mistake, Notation }
+import ../rules/entry { Entry, Notation }
+import ../rules/mistake { Field, Mistake }
 import ../rules/reading { by_outcrop }
 import ../viewing
 

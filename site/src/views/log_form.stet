@@ -1,7 +1,8 @@
 // The form for the evening's readings.
 import ../book { Area }
 import ../logging
-import ../rules/entry { Entry, Mistake, Notation }
+import ../rules/entry { Entry, Notation }
+import ../rules/mistake { Mistake }
 import ../viewing
 import ../words
 import ./areas

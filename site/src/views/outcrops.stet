@@ -4,8 +4,9 @@ import router
 import extra/data_table { DataTable }
 import widgets/dialog
 import ../book { Area }
-import ../rules/entry { Coordinates, Mistake }
+import ../rules/coordinates { Coordinates }
 import ../rules/influence { Influence, Straying }
+import ../rules/mistake { Mistake }
 import ../rules/names { OutcropKey }
 import ../rules/vector { whole }
 import ../rules/verdict { Kind }

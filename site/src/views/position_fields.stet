@@ -1,5 +1,6 @@
 // The two fields of a position.
-import ../rules/entry { Coordinates, Mistake }
+import ../rules/coordinates { Coordinates }
+import ../rules/mistake { Mistake }
 
 // They have no inputmode, since a phone's keypad for numbers may have no minus sign.
 pub view PositionFields(

@@ -9,8 +9,9 @@ import widgets/dialog
 import widgets/toasts
 import ../book { Logged }
 import ../logging
-import ../rules/entry { Entry, Mistake }
+import ../rules/entry { Entry }
 import ../rules/layer { Bearing, Slope, turn }
+import ../rules/mistake { Mistake }
 import ../viewing
 import ../words
 import ./entry_fields { EntryFields }
