@@ -5,6 +5,7 @@ import router
 import storage
 import time { Date }
 import ./book
+import ./rules/draft { Draft }
 import ./rules/entry { Entry, Notation }
 import ./rules/layer { Layer }
 import ./rules/mistake { Mistake }
@@ -22,11 +23,10 @@ var form = Typing(Clock.now(), today())
 // How often the date has caught up while she was away.
 pub var fresh_starts = 0
 
-pub live draft = @form.entry
-pub live is_begun = @draft.is_begun()
+pub live draft = @form.draft
+pub live is_begun = @draft.entry.is_begun()
 pub live is_date_stale = @form.is_date_stale()
-pub live pending: Layer? = some(@draft.layer(@notation)) catch _ { none }
-live has_typed_position = @draft.position is some(typed) and not typed.coordinates.is_blank()
+pub live pending: Layer? = some(@draft.entry.layer(@notation)) catch _ { none }
 
 pub fn today() -> Date { locale.local_date(Clock.now()) else time.date(Clock.now()) }
 
@@ -35,26 +35,26 @@ pub fn use_notation(chosen: Notation) {
   @saved_notation.set(chosen)
 }
 
-pub fn revise(typed: Entry) { @form.revise(typed, Clock.now(), today()) }
+pub fn revise(typed: Draft) { @form.revise(typed, Clock.now(), today()) }
 
 pub fn leave_outcrop() { @form.leave_outcrop() }
 
 // Returns the reading, and its outcrop's position if that's new. The date and the outcrop stay,
 // since the next reading often shares them.
 pub fn log_in(area_id: Str) -> (Reading, Position?) fails Mistake {
-  taken = @draft.reading(@notation, today())
+  taken = @draft.entry.reading(@notation, today())
   known = book.positions_in(area_id)
   given = @draft.coordinates(area_id, known).position()
   new_position = if given == known.get(taken.outcrop_key()) { none } else { given }
 
   book.add_readings(area_id, [taken])
   if new_position is some(at) { book.set_position(area_id, taken.outcrop_key(), at) }
-  revise(Entry { day: taken.day, outcrop: taken.outcrop })
+  revise(Draft { entry: Entry { day: taken.day, outcrop: taken.outcrop } })
   (taken, new_position)
 }
 
 task guard_the_draft {
-  run while @is_begun or not @draft.note.is_blank() or @has_typed_position
+  run while @is_begun or not @draft.entry.note.is_blank() or @draft.has_typed_position()
 
   await router.ask_before_leaving("Leave without adding this reading?")
 }
@@ -62,8 +62,8 @@ task guard_the_draft {
 task start_each_evening_afresh {
   loop {
     await sleep(5s)
-    day = @draft.day
+    day = @draft.entry.day
     @form.catch_up(Clock.now(), today())
-    if @draft.day != day { @fresh_starts += 1 }
+    if @draft.entry.day != day { @fresh_starts += 1 }
   }
 }

@@ -2,12 +2,10 @@
 import json { Json }
 import time { Date }
 import unicode
-import ./coordinates { Coordinates }
 import ./layer { Layer, Slope, turn }
 import ./mistake { Mistake }
-import ./names { OutcropKey, key_of }
+import ./names
 import ./numbers { degrees }
-import ./position { Positions }
 import ./reading { Reading }
 
 // A strike follows the right-hand rule: face along it, and the layer dips to your right.
@@ -24,11 +22,7 @@ pub data Entry {
   dip: Text = "",
   bearing: Text = "",
   note: Text = "",
-  position: TypedPosition? = none,
 }
-
-// A position that she has typed, and the outcrop that the form had when she did.
-pub data TypedPosition { area_id: Text, key: OutcropKey, coordinates: Coordinates }
 
 pub fn Entry.of(reading: Reading, notation: Notation) -> Entry {
   Entry {
@@ -71,29 +65,4 @@ pub fn Entry.layer(self, notation: Notation) -> Layer fails Mistake {
   bearing = degrees(@bearing, 360.0)
     else fail Mistake { field: :bearing, message: "{notation.label} is from 0° to 360°." }
   Layer { dip, direction: turn(bearing % 360, notation.to_direction) }
-}
-
-// What the form's position fields hold. `positions` are those of the area that's open.
-pub fn Entry.coordinates(self, area_id: Str, positions: Positions) -> Coordinates {
-  // It's the outcrop's own position, or else one that wasn't typed for any other outcrop.
-  claim result == Coordinates.of(positions.get(key_of(@outcrop)))
-    or (@position is some(typed)
-      and result == typed.coordinates
-      and typed.area_id == area_id
-      and (typed.key == key_of(@outcrop) or typed.key == ""))
-
-  key = key_of(@outcrop)
-  match @position {
-    some(typed) if typed.area_id == area_id and (typed.key == key or typed.key == "") =>
-      typed.coordinates
-    else => Coordinates.of(positions.get(key))
-  }
-}
-
-pub fn Entry.with_coordinates(self, area_id: Str, coordinates: Coordinates) -> Entry {
-  key = key_of(@outcrop)
-
-  // Blank fields that have no outcrop mustn't hide the position of the one that she then names.
-  if key == "" and coordinates.is_blank() { return Entry { ..self, position: none } }
-  Entry { ..self, position: TypedPosition { area_id, key, coordinates } }
 }

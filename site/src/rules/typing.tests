@@ -30,20 +30,20 @@ test "only the reading that was half typed keeps a date from before a break, and
       }
 
       typed = match move {
-        :begin => Entry { ..form.entry, dip: "4" }
-        :clear => Entry { ..form.entry, dip: "" }
-        :add => Entry { day: form.entry.day, outcrop: "Crag" }
-        :set_date => Entry { ..form.entry, day }
-        else => Entry { ..form.entry, note: "Note {i}" }
+        :begin => Entry { ..form.draft.entry, dip: "4" }
+        :clear => Entry { ..form.draft.entry, dip: "" }
+        :add => Entry { day: form.draft.entry.day, outcrop: "Crag" }
+        :set_date => Entry { ..form.draft.entry, day }
+        else => Entry { ..form.draft.entry, note: "Note {i}" }
       }
 
-      form.revise(typed, start + 1h * hours, today)
+      form.revise(Draft { entry: typed }, start + 1h * hours, today)
       last_used = hours
       if move is :begin | :clear | :add { is_half_typed = move == :begin }
       if is_from_before and not is_half_typed { (day, is_from_before) = (today, false) }
     }
 
-    expect form.entry.day == day and form.entry.is_begun() == is_half_typed
+    expect form.draft.entry.day == day and form.draft.entry.is_begun() == is_half_typed
     expect form.is_date_stale() == (is_from_before and day != today)
   }
 }

@@ -1,7 +1,8 @@
 // The form for the evening's readings.
 import ../book { Area }
 import ../logging
-import ../rules/entry { Entry, Notation }
+import ../rules/draft { Draft }
+import ../rules/entry { Notation }
 import ../rules/mistake { Mistake }
 import ../viewing
 import ../words
@@ -15,7 +16,7 @@ pub view LogForm(area: Area) {
 
   task arrive { logging.leave_outcrop() }
 
-  fn revise(typed: Entry) {
+  fn revise(typed: Draft) {
     logging.revise(typed)
     @mistake = none
     @receipt = ""
@@ -41,12 +42,12 @@ pub view LogForm(area: Area) {
     <NotationSwitch/>
     <EntryFields
       id="new"
-      typed={logging.draft}
+      typed={logging.draft.entry}
       notation={logging.notation}
       mistake={@mistake}
       date_key={logging.fresh_starts}
       is_date_stale={logging.is_date_stale}
-      on.revise={revise(value)}
+      on.revise={revise(Draft { ..logging.draft, entry: value })}
     >
       <PositionFields
         id="new"
