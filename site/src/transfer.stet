@@ -4,6 +4,7 @@ import locale
 import widgets/toasts
 import ./book { Area }
 import ./logging
+import ./rules/merging { not_yet_in }
 import ./rules/position { Placing, placing_of }
 import ./rules/sheet
 
@@ -17,7 +18,7 @@ pub action upload(file: File, area: Area) {
 
   text = await Files.read_text(file) else return refuse("That file isn't UTF-8 text.")
   found = sheet.read(text, logging.today()) catch problem { return refuse(problem.message) }
-  fresh = sheet.not_yet_in(book.readings_in(area.id), found.readings)
+  fresh = not_yet_in(book.readings_in(area.id), found.readings)
   placing = placing_of(book.positions_in(area.id), found.fixes)
   ids = book.add_readings(area.id, fresh)
   book.set_positions(area.id, placing.placed)
