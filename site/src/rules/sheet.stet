@@ -1,5 +1,5 @@
 // Readings and positions as a CSV file, for a backup or a spreadsheet.
-import csv
+import csv { ColumnFormat }
 import time { Date }
 import ./coordinates { Coordinates }
 import ./entry { Entry, Notation }
@@ -8,29 +8,49 @@ import ./numbers { Commas }
 import ./position { Fix, Positions }
 import ./reading { Reading }
 
+// An export has them all, in this order. A file to import has to have those that are needed.
+table Column | is_needed: Bool | format: ColumnFormat {
+  date       | true            | :general
+  outcrop    | true            | :words
+  dip        | true            | :general
+  bearing    | true            | :general
+  note       | false           | :words
+  easting    | false           | :general
+  northing   | false           | :general
+}
+
+// The bearing's heading says whether it's a dip direction or a strike.
+fn Column.heading(self, notation: Notation) -> Text {
+  if self == :bearing { notation.label.lower_ascii() } else { @name }
+}
+
 // `left_out` has the headings of the columns that weren't read, unless they're blank.
 pub data Contents { readings: List<Reading>, fixes: List<Fix> = [], left_out: List<Text> }
 
 pub data Unreadable { message: Text }
 
 pub fn write(readings: [Reading], positions: Positions = Positions()) -> Text {
-  var sheet = csv.Writer.for_people(',', [:general, :words, :general, :general, :words])
-  sheet.write_row(["date", "outcrop", "dip", "dip direction", "note", "easting", "northing"])
-  for it in readings {
-    Coordinates { easting, northing } = Coordinates.of(positions.get(it.outcrop_key()))
-    sheet.write_row([
-      "{it.day}",
-      it.outcrop,
-      "{it.layer.dip}",
-      "{it.layer.direction}",
-      it.note,
-      easting,
-      northing,
-    ])
+  var sheet = csv.Writer.for_people(',', Column.all.map(column => column.format))
+  sheet.write_row(Column.all.map(column => column.heading(:dip_direction)))
+  for taken in readings {
+    at = Coordinates.of(positions.get(taken.outcrop_key()))
+    sheet.write_row(Column.all.map(column => cell_of(taken, at, column)))
   }
 
   // The mark at the start tells a spreadsheet that the file is in UTF-8.
   "\u{feff}{sheet.take_text()}"
+}
+
+fn cell_of(taken: Reading, at: Coordinates, column: Column) -> Text {
+  match column {
+    :date => "{taken.day}"
+    :outcrop => taken.outcrop
+    :dip => "{taken.layer.dip}"
+    :bearing => "{taken.layer.direction}"
+    :note => taken.note
+    :easting => at.easting
+    :northing => at.northing
+  }
 }
 
 // One bad line fails the whole file, so that nothing is left out unnoticed.
@@ -48,60 +68,58 @@ fn read_rows(text: Str, today: Date) -> Contents {
   // Semicolons come from countries that write a decimal comma.
   commas: Commas = if separator == ';' { :decimal_only } else { :decimal_or_thousands }
   var rows = csv.named_reader(text, separator)
-  headings = copy rows.names
-  has_note = headings.any(heading => column_of(heading) == "note")
-  rows.rename_columns(heading => {
-    column = column_of(heading)
-    if column == "notes" and not has_note { "note" } else { column }
-  })
-
+  as_written = copy rows.names
+  standardize_headings(edit rows)
   notation = notation_of(rows.names) else fail Unreadable {
     message: "The first line has to name these columns: date, outcrop, dip, and dip direction or strike.",
   }
 
   var readings = List<Reading>(), fixes = List<Fix>()
   while rows.next() {
-    (taken, given) = (
-      entry_in(rows, notation).reading(notation, today),
-      coordinates_in(rows).position(commas: commas),
-    ) catch mistake {
+    (typed, at) =
+      line_of(column => csv.unescape_formula(rows.get(column.heading(notation)) else ""))
+    (taken, given) = (typed.reading(notation, today), at.position(commas: commas)) catch mistake {
       fail Unreadable { message: "Line {rows.line}: {mistake.message}" }
     }
 
-    if given is some(at) { fixes.push(Fix { key: taken.outcrop_key(), position: at }) }
+    if given is some(position) { fixes.push(Fix { key: taken.outcrop_key(), position }) }
     readings.push(taken)
   }
 
-  used: List<Text> = [
-    "date", "outcrop", "dip", notation.label.lower_ascii(), "note", "easting", "northing",
-  ]
   var left_out = List<Text>()
-  for i, heading in headings {
-    if not (used.has(rows.names[i]) or names.is_blank(heading)) { left_out.push(heading.trim()) }
+  for i, heading in as_written {
+    is_read = Column.all.any(column => column.heading(notation) == rows.names[i])
+    if not (is_read or names.is_blank(heading)) { left_out.push(heading.trim()) }
   }
 
   Contents { readings, fixes, left_out }
 }
 
-fn column_of(heading: Str) -> Text { heading.trim().lower_ascii().replace("_", " ") }
-
-fn notation_of(columns: [Text]) -> Notation? {
-  if not (columns.has("date") and columns.has("outcrop") and columns.has("dip")) { return none }
-  Notation.all.first_where(notation => columns.has(notation.label.lower_ascii()))
+// "Notes" is taken for the note's column, unless the file has that too.
+fn standardize_headings(edit rows: csv.Reader) {
+  note = Column.note.name
+  has_note = rows.names.any(heading => standard(heading) == note)
+  rows.rename_columns(heading => {
+    if standard(heading) == "notes" and not has_note { note } else { standard(heading) }
+  })
 }
 
-fn entry_in(row: csv.Reader, notation: Notation) -> Entry {
-  Entry {
-    day: Date.parse(cell(row, "date").trim()),
-    outcrop: cell(row, "outcrop"),
-    dip: cell(row, "dip"),
-    bearing: cell(row, notation.label.lower_ascii()),
-    note: cell(row, "note"),
+fn standard(heading: Str) -> Text { heading.trim().lower_ascii().replace("_", " ") }
+
+// The first in which the file has every column that's needed.
+fn notation_of(headings: [Text]) -> Notation? {
+  needed = Column.all.filter(column => column.is_needed)
+  Notation.all.first_where(notation => needed.all(it => headings.has(it.heading(notation))))
+}
+
+fn line_of(cell: fn(Column) -> Text) -> (Entry, Coordinates) {
+  typed = Entry {
+    day: Date.parse(cell(:date).trim()),
+    outcrop: cell(:outcrop),
+    dip: cell(:dip),
+    bearing: cell(:bearing),
+    note: cell(:note),
   }
-}
 
-fn coordinates_in(row: csv.Reader) -> Coordinates {
-  Coordinates { easting: cell(row, "easting"), northing: cell(row, "northing") }
+  (typed, Coordinates { easting: cell(:easting), northing: cell(:northing) })
 }
-
-fn cell(row: csv.Reader, column: Str) -> Text { csv.unescape_formula(row.get(column) else "") }
