@@ -63,7 +63,7 @@ pub live hinges: List<Hinge> = if @answer is :fold(found) {
   []
 }
 
-pub live has_hinge_in_doubt = @hinges.any(it => it.kind is none)
+pub live has_hinge_in_doubt = @hinges.any(it => it.kind == :in_doubt)
 
 // The verdict comes from the nights, and the points and tables from the readings. Whichever night
 // is shown, they have to be about the same ground.

@@ -32,7 +32,7 @@ pub table title(kind: Kind) -> Str {
   :scatter => "No clear pattern"
 }
 
-pub table a_bend(kind: Bend) -> Str {
+pub table a_bend(bend: Bend) -> Str {
   :arch   => "An arch"
   :trough => "A trough"
 }

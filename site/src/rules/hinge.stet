@@ -26,8 +26,10 @@ pub data Flank { key: OutcropKey, name: Text, across: Int, along: Int, dips: Sid
 
 pub type Bend = arch | trough
 
-// It has no kind if that's in doubt.
-pub data Hinge { kind: Bend?, left: Flank, right: Flank }
+pub type HingeKind = known(Bend) | in_doubt
+
+// It lies between two neighbours that dip opposite ways.
+pub data Hinge { kind: HingeKind, left: Flank, right: Flank }
 
 // Two neighbours that dip opposite ways. `slant` is the acute angle between the trend and the line
 // that joins the average positions of their two sides, to the nearest degree.
@@ -49,8 +51,8 @@ pub fn hinges_of(axis: Line, margin: Int, sites: [Site]) -> List<Hinge> {
 
   // They dip apart for an arch, and together for a trough.
   claim every hinge in result {
-    hinge.kind is none
-      or hinge.kind == if hinge.left.dips == :left { Bend.arch } else { Bend.trough }
+    hinge.kind == :in_doubt
+      or hinge.kind == :known(if hinge.left.dips == :left { :arch } else { :trough })
   }
 
   if axis.plunge >= steep_plunge { return [] }
@@ -62,7 +64,7 @@ pub fn hinges_of(axis: Line, margin: Int, sites: [Site]) -> List<Hinge> {
 fn hinge_at(reversal: Reversal, margin: Int) -> Hinge {
   Reversal { left, right, slant } = reversal
   kind = if right.dips == :right { Bend.arch } else { Bend.trough }
-  Hinge { kind: if slant <= margin { none } else { kind }, left, right }
+  Hinge { kind: if slant <= margin { :in_doubt } else { :known(kind) }, left, right }
 }
 
 spec fn is_borne_out(left: Flank, right: Flank, flanks: [Flank]) -> Bool {
@@ -253,6 +255,6 @@ pub proof fn margin_moves_no_hinge(axis: Line, narrow: Int, wide: Int, sites: [S
   claim hinges_of(axis, wide, sites).size == hinges_of(axis, narrow, sites).size
   claim every i, hinge in hinges_of(axis, narrow, sites) {
     hinges_of(axis, wide, sites)[i] == hinge
-      or hinges_of(axis, wide, sites)[i] == Hinge { ..hinge, kind: none }
+      or hinges_of(axis, wide, sites)[i] == Hinge { ..hinge, kind: :in_doubt }
   }
 }

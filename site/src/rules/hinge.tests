@@ -22,9 +22,13 @@ fn glen() -> List<Site> {
   ]
 }
 
+fn name_of(kind: HingeKind) -> Text {
+  if kind is :known(bend) { bend.name } else { "either" }
+}
+
 fn found(axis: Line, sites: [Site], margin: Int = 0) -> Text {
   hinges_of(axis, margin, sites)
-    .map(it => "{it.kind?.name else "either"} {it.left.name} {it.right.name} {it.gap()}")
+    .map(it => "{name_of(it.kind)} {it.left.name} {it.right.name} {it.gap()}")
     .join(", ")
 }
 
@@ -115,7 +119,7 @@ expect lack_of(north, traverse("<><>")) == :no_pairs
 
 // README.md's five steps, in floats. Each site is (distance across, whether it dips right,
 // position).
-fn modelled(trend: Bearing, margin: Int, sites: [Site]) -> List<(Bend?, Int)> {
+fn modelled(trend: Bearing, margin: Int, sites: [Site]) -> List<(HingeKind, Int)> {
   right = toward(F64(trend) + 90.0, 0.0)
   var dipping = List<(F64, Bool, Position)>()
   for it in sites {
@@ -139,13 +143,14 @@ fn modelled(trend: Bearing, margin: Int, sites: [Site]) -> List<(Bend?, Int)> {
     runs[runs.size - 1].push(it)
   }
 
-  var hinges = List<(Bend?, Int)>()
+  var hinges = List<(HingeKind, Int)>()
   for i in 1..runs.size {
     (before, after) = (runs[i - 1], runs[i])
     gap = whole(after[0].0 - before[before.size - 1].0 + 1e-9)
     line = middle(after.map(it => it.2)).plus(middle(before.map(it => it.2)).times(-1.0))
     is_in_doubt = whole(line.angle_to(toward(F64(trend), 0.0))) <= margin
-    hinges.push((if is_in_doubt { none } else if after[0].1 { :arch } else { :trough }, gap))
+    bend: Bend = if after[0].1 { :arch } else { :trough }
+    hinges.push((if is_in_doubt { :in_doubt } else { :known(bend) }, gap))
   }
 
   hinges
@@ -215,7 +220,7 @@ test "an arch is never called a trough, nor a trough an arch, while the margin h
 
     axis = Line { plunge: 0, trend: turn(true_trend, rng.below(2 * margin + 1) - margin) }
     for it in hinges_of(axis, margin, sites) {
-      expect it.kind != if is_arch { Bend.trough } else { Bend.arch }
+      expect it.kind != :known(if is_arch { :trough } else { :arch })
     }
   }
 }

@@ -14,10 +14,9 @@ pub view Hinges() {
   <div class="hinges">
     if viewing.hinges.is_empty() { <p>{what_is_lacking(axis)}</p> }
     for i, it in viewing.hinges[..min(viewing.hinges.size, most_hinges)] key i {
-      if it.kind is some(kind) {
-        <p><strong>{words.a_bend(kind)}</strong>" {whereabouts(it)}"</p>
-      } else {
-        <p><strong>"A hinge"</strong>" {whereabouts(it)} It {either_kind}."</p>
+      match it.kind {
+        :known(bend) => <p><strong>{words.a_bend(bend)}</strong>" {whereabouts(it)}"</p>
+        :in_doubt => <p><strong>"A hinge"</strong>" {whereabouts(it)} It {either_kind}."</p>
       }
     }
     if viewing.hinges.size > most_hinges { <p>{about_unlisted(viewing.hinges[most_hinges..])}</p> }
@@ -32,7 +31,7 @@ fn whereabouts(it: Hinge) -> Text {
 }
 
 fn about_unlisted(hinges: [Hinge]) -> Text {
-  doubts = match hinges.count(it => it.kind is none) {
+  doubts = match hinges.count(it => it.kind == :in_doubt) {
     0 => ""
     count => ", including {count} that {either_kind}"
   }

@@ -5,7 +5,7 @@ import ../drawing/chart { Frame }
 import ../drawing/labels { labels_of }
 import ../drawing/net { Point }
 import ../rules/fabric { Outcrop }
-import ../rules/hinge { Bend, Hinge, Site }
+import ../rules/hinge { Bend, Hinge, HingeKind, Site }
 import ../rules/layer { Bearing, Layer }
 import ../viewing
 import ../words
@@ -128,10 +128,10 @@ fn along(hinge: Hinge, trend: Bearing) -> Text {
   "translate({middle.x} {middle.y}) rotate({trend})"
 }
 
-table class_of(kind: Bend?) -> Literal {
-  some(:arch)   => "arch"
-  some(:trough) => "trough"
-  none          => "in-doubt"
+table class_of(kind: HingeKind) -> Literal {
+  :known(:arch)   => "arch"
+  :known(:trough) => "trough"
+  :in_doubt       => "in-doubt"
 }
 
 view Gap(hinge: Hinge, trend: Bearing) {
@@ -155,17 +155,17 @@ view HingeLine(hinge: Hinge, trend: Bearing, enlargement: F64) {
       y1={-chart.reach}
       y2={chart.reach}
       stroke-width={1.8 / enlargement}
-      stroke-dasharray={if hinge.kind is none { some(6.0 / enlargement) } else { none }}
+      stroke-dasharray={if hinge.kind == :in_doubt { some(6.0 / enlargement) } else { none }}
     />
-    if hinge.kind is some(kind) {
-      <g transform="scale({1.0 / enlargement}) translate(0 {-@shift})"><Arrows kind={kind}/></g>
+    if hinge.kind is :known(bend) {
+      <g transform="scale({1.0 / enlargement}) translate(0 {-@shift})"><Arrows bend={bend}/></g>
     }
   </g>
 }
 
 // They point down the dip: apart for an arch, and together for a trough.
-view Arrows(kind: Bend) {
-  match kind {
+view Arrows(bend: Bend) {
+  match bend {
     :arch => <path class="arrows" d="M-12,0H12M-18,0l7,-4v8ZM18,0l-7,-4v8Z"/>
     :trough => <path class="arrows" d="M-18,0H-8M8,0H18M-2,0l-7,-4v8ZM2,0l7,-4v8Z"/>
   }
@@ -216,12 +216,12 @@ view Legend() {
       <Key label={words.short_date(day)}><g class="fresh"><circle class="spot" r="8"/></g></Key>
     }
     if viewing.sites.any(it => it.is_stray) { <Key label="Stray"><StrayMark scale={0.65}/></Key> }
-    for kind in Bend.all {
-      if viewing.hinges.any(it => it.kind == kind) {
-        <Key label={words.a_bend(kind)}>
-          <g class="hinge-line {kind.name}" transform="scale(0.55)">
+    for bend in Bend.all {
+      if viewing.hinges.any(it => it.kind == :known(bend)) {
+        <Key label={words.a_bend(bend)}>
+          <g class="hinge-line {bend.name}" transform="scale(0.55)">
             <line y1="-18" y2="18" stroke-width="2.5"/>
-            <Arrows kind={kind}/>
+            <Arrows bend={bend}/>
           </g>
         </Key>
       }

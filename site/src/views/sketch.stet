@@ -10,12 +10,17 @@ import ../words
 pub view Sketch() {
   var is_arch = true
 
-  live known: Bend? = if viewing.hinges is [only] { only.kind } else { none }
+  live known: Bend? = if viewing.hinges is [only] and only.kind is :known(bend) {
+    bend
+  } else {
+    none
+  }
+
   live rock: Slab? = match viewing.answer {
     :fold(axis) => slab.folded(
       axis.direction,
       viewing.readings.map(it => pole_of(it.layer)),
-      if @known is some(kind) { kind == :arch } else { @is_arch },
+      if @known is some(bend) { bend == :arch } else { @is_arch },
       is_upright: viewing.hinges.size == 1,
     )
     :cluster(mean) => slab.tilted(mean.direction)
@@ -27,8 +32,8 @@ pub view Sketch() {
   <figure class="sketch">
     <Turntable rock={shown} key="rock"/>
     <figcaption>
-      if @known is some(kind) {
-        <p>"{words.a_bend(kind)}, as the map shows."</p>
+      if @known is some(bend) {
+        <p>"{words.a_bend(bend)}, as the map shows."</p>
       } else if viewing.answer is :fold(_) {
         <div class="segmented" role="group" aria-label="Draw it as">
           <button class="small" aria-pressed={@is_arch} on.click={@is_arch = true}>"Arch"</button>
