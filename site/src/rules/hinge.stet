@@ -1,5 +1,6 @@
 // Where a fold turns over, and whether it's an arch or a trough. Left and right are as they're seen
 // when looking along the axis's trend.
+import ./hinge_proofs { is_borne_out, is_hinge_of, is_in_order, is_part_of }
 import ./layer { Bearing, Layer, cosine, million, sine }
 import ./names { OutcropKey }
 import ./position { Position }
@@ -28,12 +29,14 @@ pub type Bend = arch | trough
 
 pub type HingeKind = known(Bend) | in_doubt
 
-// It lies between two neighbours that dip opposite ways.
-pub data Hinge { kind: HingeKind, left: Flank, right: Flank }
+// It lies between two neighbours that dip opposite ways. `slant` is the acute angle between the
+// trend and the line that joins the average positions of its two sides, to the nearest degree.
+pub data Hinge { kind: HingeKind, left: Flank, right: Flank, slant: Int }
 
-// Two neighbours that dip opposite ways. `slant` is the acute angle between the trend and the line
-// that joins the average positions of their two sides, to the nearest degree.
-data Reversal { left: Flank, right: Flank, slant: Int }
+// To the nearest metre.
+pub fn Hinge.gap(self) -> Int { (@right.across - @left.across + metre / 2) / metre }
+
+pub fn Hinge.exact_gap(self) -> F64 { F64(@right.across - @left.across) / F64(metre) }
 
 // Why a fold has no hinge. `too_few` has the numbers of sites that dip each way.
 pub type Lack = too_steep | no_positions | too_few(left: Int, right: Int) | too_close | no_pairs
@@ -56,58 +59,15 @@ pub fn hinges_of(axis: Line, margin: Int, sites: [Site]) -> List<Hinge> {
   }
 
   if axis.plunge >= steep_plunge { return [] }
-  reversals_among(clear_cut(flanks_of(axis.trend, sites))).map(it => hinge_at(it, margin))
-}
 
-// If a trend within the margin could put the two sides the other way round, they might as well dip
-// together as apart.
-fn hinge_at(reversal: Reversal, margin: Int) -> Hinge {
-  Reversal { left, right, slant } = reversal
-  kind = if right.dips == :right { Bend.arch } else { Bend.trough }
-  Hinge { kind: if slant <= margin { :in_doubt } else { :known(kind) }, left, right }
-}
-
-spec fn is_borne_out(left: Flank, right: Flank, flanks: [Flank]) -> Bool {
-  left.dips != right.dips
-    and up_to(flanks, left.dips, left.across) >= 2
-    and onward_from(flanks, right.dips, right.across) >= 2
-}
-
-spec fn up_to(flanks: [Flank], side: Side, across: Int) -> Int {
-  flanks.count(it => it.dips == side and it.across <= across)
-}
-
-spec fn onward_from(flanks: [Flank], side: Side, across: Int) -> Int {
-  flanks.count(it => it.dips == side and it.across >= across)
-}
-
-spec fn is_in_order(row: [Flank]) -> Bool {
-  every later in 0..row.size {
-    every earlier in 0..later { row[earlier].across <= row[later].across }
-  }
-}
-
-// This is for a fold whose sites give no hinge.
-pub fn lack_of(axis: Line, sites: [Site]) -> Lack {
-  if axis.plunge >= steep_plunge { return :too_steep }
-  if sites.is_empty() { return :no_positions }
-
+  // These are README.md's five steps, and their functions follow in the same order.
   flanks = flanks_of(axis.trend, sites)
-  (left, right) = tally(flanks)
-  if min(left, right) < 2 { return :too_few(left, right) }
-  clear = tally(clear_cut(flanks))
-  if min(clear.0, clear.1) < 2 { :too_close } else { :no_pairs }
+  clear = clear_cut(flanks)
+  row = without_slumps(clear)
+  hinges_along(row).map(hinge => with_doubt(hinge, margin))
 }
 
-fn tally(flanks: [Flank]) -> (Int, Int) {
-  (flanks.count(it => it.dips == :left), flanks.count(it => it.dips == :right))
-}
-
-// To the nearest metre.
-pub fn Hinge.gap(self) -> Int { (@right.across - @left.across + metre / 2) / metre }
-
-pub fn Hinge.exact_gap(self) -> F64 { F64(@right.across - @left.across) / F64(metre) }
-
+// Step 1: the sites that dip to one side or the other.
 fn flanks_of(trend: Bearing, sites: [Site]) -> List<Flank> {
   // Each site counts once, on the side that it dips to, and a stray doesn't count.
   claim every side: Side {
@@ -118,7 +78,9 @@ fn flanks_of(trend: Bearing, sites: [Site]) -> List<Flank> {
   flank_of_each(trend, sites).filter_map(it => it)
 }
 
-fn flank_of_each(trend: Bearing, sites: [Site]) -> List<Flank?> {
+// This is apart from `flanks_of` for the proof that the grid's origin changes no hinge. That
+// compares two lists site by site, so it needs one in which no site has been left out yet.
+pub fn flank_of_each(trend: Bearing, sites: [Site]) -> List<Flank?> {
   sites.map(site => flank_of(trend, sites[0].position, site))
 }
 
@@ -147,16 +109,12 @@ fn side_of(trend: Bearing, mean: Layer) -> Side? {
   if apparent < 0.0 { :left } else { :right }
 }
 
-// Puts them in order, without those that are too close to an opposite one to say which comes first.
+// Step 2: puts them in order, without those that are too close to an opposite one to say which
+// comes first.
 fn clear_cut(flanks: [Flank]) -> List<Flank> {
-  claim is_in_order(result)
+  claim is_in_order(result) and is_part_of(result, flanks)
   claim every a in result {
     every b in result { not are_too_close(a, b) }
-  }
-
-  claim every side: Side, at: Int {
-    up_to(result, side, at) <= up_to(flanks, side, at)
-      and onward_from(result, side, at) <= onward_from(flanks, side, at)
   }
 
   flanks.filter(it => not flanks.any(other => are_too_close(it, other))).sorted_by(it => it.across)
@@ -166,54 +124,72 @@ fn are_too_close(a: Flank, b: Flank) -> Bool {
   a.dips != b.dips and (a.across - b.across).abs() < metre
 }
 
-fn reversals_among(row: [Flank]) -> List<Reversal> {
+// Step 3: leaves out each that has no neighbour dipping its way, since it may be a slump.
+fn without_slumps(row: [Flank]) -> List<Flank> {
   proved require is_in_order(row)
-  claim every reversal in result { is_reversal_of(reversal, row) }
+  claim is_in_order(result) and is_part_of(result, row)
+  claim every flank in result { row.has(flank) }
+  claim every at in 0..result.size { has_like_neighbour(result, at) }
 
-  var reversals = List<Reversal>(), last: Int? = none
-  for i, flank in row {
-    invariant if last is some(before) {
-      0 <= before < i
-        and has_like_neighbour(row, before)
-        and every skipped in before + 1..i { not has_like_neighbour(row, skipped) }
+  var kept = List<Flank>()
+  for at, flank in row {
+    // Each that's kept has its like beside it, unless that's the next to be kept.
+    invariant every i in 0..kept.size {
+      has_like_neighbour(kept, i)
+        or (i == kept.size - 1
+          and 0 < at < row.size
+          and kept[i] == row[at - 1]
+          and kept[i].dips == row[at].dips)
     }
 
-    // It may be a slump.
-    if not has_like_neighbour(row, i) { continue }
+    invariant if at > 0 and has_like_neighbour(row, at - 1) { kept.last() == row[at - 1] }
 
-    if last is some(before) and row[before].dips != flank.dips {
-      reversals.push(Reversal { left: row[before], right: flank, slant: slant_of(row, before, i) })
-    }
-
-    last = i
+    if has_like_neighbour(row, at) { kept.push(flank) }
   }
 
-  reversals
+  kept
 }
 
-spec fn is_reversal_of(reversal: Reversal, row: [Flank]) -> Bool {
-  is_borne_out(reversal.left, reversal.right, row)
-    and row.has(reversal.left)
-    and row.has(reversal.right)
-    and reversal.left.across <= reversal.right.across
+fn has_like_neighbour(row: [Flank], at: Int) -> Bool {
+  (at > 0 and row[at - 1].dips == row[at].dips)
+    or (at + 1 < row.size and row[at + 1].dips == row[at].dips)
 }
 
-fn slant_of(row: [Flank], left: Int, right: Int) -> Int {
-  (from, to) = (run_from(row, left, -1), run_from(row, right, 1))
-  across = average(to, it => it.across) - average(from, it => it.across)
-  along = average(to, it => it.along) - average(from, it => it.along)
+// Step 4: a hinge lies between each two neighbours that dip opposite ways.
+fn hinges_along(row: [Flank]) -> List<Hinge> {
+  proved require is_in_order(row), every at in 0..row.size { has_like_neighbour(row, at) }
+  claim every hinge in result { is_hinge_of(hinge, row) }
+
+  var hinges = List<Hinge>()
+  for at in 1..row.size {
+    (left, right) = (row[at - 1], row[at])
+    if left.dips == right.dips { continue }
+    bend: Bend = if right.dips == :right { :arch } else { :trough }
+    hinges.push(Hinge { kind: :known(bend), left, right, slant: slant_at(row, at) })
+  }
+
+  hinges
+}
+
+// Step 5: if a trend within the margin could put the two sides the other way round, they might as
+// well dip together as apart.
+fn with_doubt(hinge: Hinge, margin: Int) -> Hinge {
+  if hinge.slant <= margin { Hinge { ..hinge, kind: :in_doubt } } else { hinge }
+}
+
+// The hinge lies just before the flank at `at`.
+fn slant_at(row: [Flank], at: Int) -> Int {
+  (left, right) = (run_from(row, at - 1, -1), run_from(row, at, 1))
+  across = average(right, it => it.across) - average(left, it => it.across)
+  along = average(right, it => it.along) - average(left, it => it.along)
   whole(across.atan2(along.abs()).to_degrees())
 }
 
-// One side of a hinge. A possible slump is neither part of the run nor a break in it.
+// One side of a hinge, which goes on for as long as the flanks dip the same way.
 fn run_from(row: [Flank], start: Int, step: Int) -> List<Flank> {
   var run = List<Flank>(), at = start
-  while row.get(at) is some(flank) {
-    if has_like_neighbour(row, at) {
-      if flank.dips != row[start].dips { break }
-      run.push(flank)
-    }
-
+  while row.get(at) is some(flank) and flank.dips == row[start].dips {
+    run.push(flank)
     at += step
   }
 
@@ -224,37 +200,18 @@ fn average(run: [Flank], distance: fn(Flank) -> Int) -> F64 {
   run.sum(it => F64(distance(it))) / F64(run.size)
 }
 
-fn has_like_neighbour(row: [Flank], at: Int) -> Bool {
-  (at > 0 and row[at - 1].dips == row[at].dips)
-    or (at + 1 < row.size and row[at + 1].dips == row[at].dips)
+// This is for a fold whose sites give no hinge.
+pub fn lack_of(axis: Line, sites: [Site]) -> Lack {
+  if axis.plunge >= steep_plunge { return :too_steep }
+  if sites.is_empty() { return :no_positions }
+
+  flanks = flanks_of(axis.trend, sites)
+  (left, right) = tally(flanks)
+  if min(left, right) < 2 { return :too_few(left, right) }
+  clear = tally(clear_cut(flanks))
+  if min(clear.0, clear.1) < 2 { :too_close } else { :no_pairs }
 }
 
-pub proof fn origin_changes_no_hinge(
-  axis: Line,
-  margin: Int,
-  sites: [Site],
-  moved: [Site],
-  east: Int,
-  north: Int,
-) {
-  require moved.size == sites.size, sites.size <= Size.max_items()
-  require every i, site in sites {
-    moved[i] == Site { ..site, position: moved[i].position }
-      and moved[i].position.easting == site.position.easting + east
-      and moved[i].position.northing == site.position.northing + north
-  }
-
-  claim hinges_of(axis, margin, moved) == hinges_of(axis, margin, sites)
-
-  prove identical(flank_of_each(axis.trend, moved), flank_of_each(axis.trend, sites))
-}
-
-// A wider margin can put a hinge's kind in doubt, and changes nothing else.
-pub proof fn margin_moves_no_hinge(axis: Line, narrow: Int, wide: Int, sites: [Site]) {
-  require narrow <= wide
-  claim hinges_of(axis, wide, sites).size == hinges_of(axis, narrow, sites).size
-  claim every i, hinge in hinges_of(axis, narrow, sites) {
-    hinges_of(axis, wide, sites)[i] == hinge
-      or hinges_of(axis, wide, sites)[i] == Hinge { ..hinge, kind: :in_doubt }
-  }
+fn tally(flanks: [Flank]) -> (Int, Int) {
+  (flanks.count(it => it.dips == :left), flanks.count(it => it.dips == :right))
 }
