@@ -22,7 +22,7 @@ const config = site.Config {
   offline: site.Offline { routes: ["", "index.html"], files: ["icon.svg"] },
 }
 
-claim before book.delete_area(_, _, _) { dialog.confirm returned true }
+claim before book.remove_area(_) { dialog.confirm returned true }
 
 view Page() {
   <div class="book">

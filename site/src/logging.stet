@@ -4,7 +4,7 @@ import locale
 import router
 import storage
 import time { Date }
-import ./book
+import ./recording
 import ./rules/draft { Draft }
 import ./rules/entry { Entry, Notation }
 import ./rules/layer { Layer }
@@ -43,12 +43,12 @@ pub fn leave_outcrop() { @form.leave_outcrop() }
 // since the next reading often shares them.
 pub fn log_in(area_id: Str) -> (Reading, Position?) fails Mistake {
   taken = @draft.entry.reading(@notation, today())
-  known = book.positions_in(area_id)
+  known = recording.positions_in(area_id)
   given = @draft.coordinates(area_id, known).position()
   new_position = if given == known.get(taken.outcrop_key()) { none } else { given }
 
-  book.add_readings(area_id, [taken])
-  if new_position is some(at) { book.set_position(area_id, taken.outcrop_key(), at) }
+  recording.add_readings(area_id, [taken])
+  if new_position is some(at) { recording.set_position(area_id, taken.outcrop_key(), at) }
   revise(Draft { entry: Entry { day: taken.day, outcrop: taken.outcrop } })
   (taken, new_position)
 }

@@ -4,12 +4,13 @@ import locale
 import widgets/toasts
 import ./book { Area }
 import ./logging
+import ./recording
 import ./rules/merging { not_yet_in }
 import ./rules/position { Placing, placing_of }
 import ./rules/sheet
 
 pub fn download(area: Area) {
-  text = sheet.write(book.readings_in(area.id), positions: book.positions_in(area.id))
+  text = sheet.write(book.readings_in(area.id), positions: recording.positions_in(area.id))
   Files.download(File([text], "{area.name}.csv"))
 }
 
@@ -19,9 +20,9 @@ pub action upload(file: File, area: Area) {
   text = await Files.read_text(file) else return refuse("That file isn't UTF-8 text.")
   found = sheet.read(text, logging.today()) catch problem { return refuse(problem.message) }
   fresh = not_yet_in(book.readings_in(area.id), found.readings)
-  placing = placing_of(book.positions_in(area.id), found.fixes)
-  ids = book.add_readings(area.id, fresh)
-  book.set_positions(area.id, placing.placed)
+  placing = placing_of(recording.positions_in(area.id), found.fixes)
+  ids = recording.add_readings(area.id, fresh)
+  recording.set_positions(area.id, placing.placed)
 
   added = "Added {fresh.size.with_noun("reading", "readings")} to {area.name}."
   known = found.readings.size - fresh.size
@@ -29,8 +30,8 @@ pub action upload(file: File, area: Area) {
   report = "{added}{skipped}{about_placing(placing)}{about_left_out(found.left_out)}"
   if ids.is_empty() and placing.placed.is_empty() { return toasts.show(report) }
   if await toasts.show_with_button(report, "Undo") {
-    book.take_back_positions(area.id, placing.placed)
-    book.delete_readings(area.id, ids)
+    recording.take_back_positions(area.id, placing.placed)
+    recording.delete_readings(area.id, ids)
   }
 }
 

@@ -1,6 +1,7 @@
 // What's being looked at, and all that follows from it.
 import time { Date }
 import ./book
+import ./recording
 import ./rules/day_alone { days_alone }
 import ./rules/fabric { Outcrop }
 import ./rules/hinge { Hinge, Site, hinges_of }
@@ -25,7 +26,7 @@ pub live log = book.log.filter(it => it.area_id == @area?.id)
 pub live all_readings = @log.map(it => it.reading)
 pub live all_nights = nights_of(@all_readings)
 pub live all_days_alone = days_alone(@all_readings, @all_nights)
-pub live positions = if @area is some(open) { book.positions_in(open.id) } else { Positions() }
+pub live positions = if @area is some(open) { recording.positions_in(open.id) } else { Positions() }
 
 // These are as they stood on the night that's shown.
 pub live nights = @all_nights.filter(night => night.day <= (@cutoff else night.day))

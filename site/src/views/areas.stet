@@ -5,7 +5,9 @@ import uploads
 import widgets/dialog
 import widgets/menus
 import widgets/toasts
+import ../area_list
 import ../book { Area }
+import ../recording
 import ../rules/names
 import ../transfer
 import ../viewing
@@ -21,7 +23,7 @@ action ask_to_delete(area: Area) {
   skip if running
 
   at_stake = Set.of(book.logged_in(area.id))
-  positions = book.positions_in(area.id)
+  positions = recording.positions_in(area.id)
   is_agreed = await dialog.confirm(
     "Delete {area.name}?",
     detail: "It has {at_stake.size.with_noun("reading", "readings")}. This can't be undone.",
@@ -29,7 +31,7 @@ action ask_to_delete(area: Area) {
     is_destructive: true,
   )
 
-  if is_agreed and book.delete_area(area.id, at_stake, positions) is some(newer) {
+  if is_agreed and area_list.delete(area.id, at_stake, positions) is some(newer) {
     toasts.show(
       "{area.name} wasn't deleted, since another tab has changed its {newer.name}.",
       kind: :warning,
@@ -69,7 +71,7 @@ pub view NoAreas() {
     <div class="row">
       <button class="primary" on.click={start_new_area()}>"Start an area"</button>
       if book.is_blank {
-        <button on.click={book.add_examples()}>"Bring back the examples"</button>
+        <button on.click={area_list.add_examples()}>"Bring back the examples"</button>
       }
     </div>
   </main>
@@ -108,9 +110,9 @@ view NameForm(title: Str, area: Area?) {
 
   fn save() {
     if area is some(known) {
-      book.rename_area(known.id, @name)
+      area_list.rename(known.id, @name)
     } else {
-      viewing.open_area(book.add_area(@name))
+      viewing.open_area(area_list.add(@name))
     }
 
     @naming = none

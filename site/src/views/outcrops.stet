@@ -4,6 +4,7 @@ import router
 import extra/data_table { DataTable }
 import widgets/dialog
 import ../book { Area }
+import ../recording
 import ../rules/coordinates { Coordinates }
 import ../rules/influence { Influence, Straying }
 import ../rules/mistake { Mistake }
@@ -109,7 +110,7 @@ view PositionDialog(area: Area, outcrop_key: OutcropKey, name: Str, on.close) {
   }
 
   fn clear() {
-    book.unplace(area.id, outcrop_key)
+    recording.clear_position(area.id, outcrop_key)
     on.close()
   }
 
@@ -122,7 +123,7 @@ view PositionDialog(area: Area, outcrop_key: OutcropKey, name: Str, on.close) {
       return
     }
 
-    book.set_position(area.id, outcrop_key, given else return clear())
+    recording.set_position(area.id, outcrop_key, given else return clear())
     on.close()
   }
 

@@ -9,6 +9,7 @@ import widgets/dialog
 import widgets/toasts
 import ../book { Logged }
 import ../logging
+import ../recording
 import ../rules/entry { Entry }
 import ../rules/layer { Bearing, Slope, turn }
 import ../rules/mistake { Mistake }
@@ -56,9 +57,9 @@ fn name_of(logged: Logged) -> Text {
 action delete(logged: Logged) {
   overlap if running
 
-  deletion = book.delete_reading(logged)
+  deletion = recording.delete_reading(logged)
   if await toasts.show_with_button("Deleted {name_of(logged)}.", "Undo") {
-    book.restore_reading(deletion)
+    recording.restore_reading(deletion)
   }
 }
 
@@ -131,7 +132,7 @@ view Correction(logged: Logged, on.close) {
       return
     }
 
-    book.correct_reading(logged, corrected)
+    recording.correct_reading(logged, corrected)
     on.close()
   }
 
