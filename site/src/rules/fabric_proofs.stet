@@ -2,25 +2,7 @@
 import ./fabric {
   Fabric, Outcrop, agreement, average, of_area, of_layer, of_outcrop, rounding, within_20_degrees,
 }
-import ./layer { Bearing, Layer, Pole, Slope, million }
-
-// Measuring the same layer again and again at an outcrop is the same as measuring it once.
-pub proof fn repeats_add_no_weight(outcrop: Outcrop, measured: Layer) {
-  require every other in outcrop.layers { other == measured }
-  claim of_outcrop(outcrop) == of_layer(measured)
-
-  average_of_equals(outcrop.layers.map(of_layer), of_layer(measured))
-}
-
-// Taking all of one outcrop's readings a second time leaves the area's fabric exactly as it was.
-pub proof fn a_second_visit_adds_no_weight(outcrops: [Outcrop], at: Int, revisited: Outcrop) {
-  require 0 <= at < outcrops.size
-  require revisited.layers == outcrops[at].layers + outcrops[at].layers
-  claim of_area(outcrops.with_item_at(at, revisited)) == of_area(outcrops)
-
-  spec once = outcrops[at].layers.map(of_layer)
-  average_of_doubled(once, revisited.layers.map(of_layer))
-}
+import ./layer { million }
 
 // Whatever is measured at one of n outcrops, and however often, it moves an entry of the area's
 // fabric by no more than an nth of that entry's range.
@@ -39,15 +21,6 @@ pub proof fn no_outcrop_outvotes_the_rest(outcrops: [Outcrop], at: Int, remeasur
 pub proof fn outcrops_are_interchangeable(outcrops: [Outcrop], reordered: [Outcrop]) {
   require outcrops.size > 0, reordered.size > 0, is_permutation(reordered, outcrops)
   claim of_area(reordered) == of_area(outcrops)
-}
-
-// Two layers that lean equally to either side of north have no lean to the east or the west.
-pub proof fn leans_cancel_across_north(dip: Slope, offset: Bearing) {
-  spec east = of_layer(Layer { dip, direction: offset })
-  spec west = of_layer(Layer { dip, direction: (360 - offset) % 360 })
-  claim average([east, west]) == Fabric { ..east, ne: 0, ed: 0 }
-
-  fabrics_mirror_across_north(dip, offset)
 }
 
 pub spec fn are_all_within_20_degrees(outcrops: [Outcrop]) -> Bool {
@@ -124,35 +97,6 @@ proof fn rounding_is_small(total: Int, count: Int, factor: Int) {
   claim (total / count) * factor * count >= total * factor - million * count
 }
 
-proof fn average_of_equals(parts: [Fabric], same: Fabric) {
-  require parts.size > 0, every part in parts { part == same }
-  claim average(parts) == same
-
-  sum_bounds(parts, part => part.nn, same.nn, same.nn)
-  sum_bounds(parts, part => part.ee, same.ee, same.ee)
-  sum_bounds(parts, part => part.dd, same.dd, same.dd)
-  sum_bounds(parts, part => part.ne, same.ne, same.ne)
-  sum_bounds(parts, part => part.nd, same.nd, same.nd)
-  sum_bounds(parts, part => part.ed, same.ed, same.ed)
-}
-
-proof fn average_of_doubled(once: [Fabric], twice: [Fabric]) {
-  require once.size > 0, twice == once + once
-  claim average(twice) == average(once)
-
-  doubling_cancels(once.sum(part => part.nn), once.size)
-  doubling_cancels(once.sum(part => part.ee), once.size)
-  doubling_cancels(once.sum(part => part.dd), once.size)
-  doubling_cancels(once.sum(part => part.ne), once.size)
-  doubling_cancels(once.sum(part => part.nd), once.size)
-  doubling_cancels(once.sum(part => part.ed), once.size)
-}
-
-proof fn doubling_cancels(total: Int, count: Int) {
-  require count > 0
-  claim (total + total) / (count + count) == total / count
-}
-
 spec fn are_within(a: Fabric, b: Fabric, gap: Int) -> Bool {
   [a.nn - b.nn, a.ee - b.ee, a.dd - b.dd, a.ne - b.ne, a.nd - b.nd, a.ed - b.ed].all(
     difference => difference.abs() <= gap
@@ -174,29 +118,4 @@ proof fn one_part_has_one_share(parts: [Fabric], changed: [Fabric], at: Int, par
 proof fn change_is_shared(after: Int, before: Int, count: Int) {
   require count > 0, (after - before).abs() <= 2 * million
   claim (after / count - before / count).abs() <= 2 * million / count + 2
-}
-
-pub proof fn fabrics_mirror_across_north(dip: Slope, offset: Bearing) {
-  spec east = of_layer(Layer { dip, direction: offset })
-  spec west = of_layer(Layer { dip, direction: (360 - offset) % 360 })
-  claim west == Fabric { ..east, ne: -east.ne, ed: -east.ed }
-
-  spec one = Layer { dip, direction: offset }
-  spec other = Layer { dip, direction: (360 - offset) % 360 }
-  if dip < 90 { layer.poles_mirror_across_north(dip, offset) }
-
-  // A vertical layer's pole may be the far end of the mirrored line, which has the same fabric.
-  prove are_mirrored(one.pole(), other.pole())
-  mirrored_poles_mirror_fabrics(one, other)
-}
-
-spec fn are_mirrored(a: Pole, b: Pole) -> Bool {
-  b == Pole { ..a, east: -a.east } or b == Pole { ..a, north: -a.north, down: -a.down }
-}
-
-proof fn mirrored_poles_mirror_fabrics(one: Layer, other: Layer) {
-  require are_mirrored(one.pole(), other.pole())
-
-  spec first = of_layer(one)
-  claim of_layer(other) == Fabric { ..first, ne: -first.ne, ed: -first.ed }
 }

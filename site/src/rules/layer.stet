@@ -64,23 +64,3 @@ pub proof fn vertical_layer_has_one_pole(direction: Bearing) {
   spec other_side = Layer { dip: 90, direction: (direction + 180) % 360 }
   claim one_side.pole() == other_side.pole()
 }
-
-pub proof fn poles_mirror_across_north(dip: Slope, offset: Bearing) {
-  require dip < 90
-
-  spec east = Layer { dip, direction: offset }.pole()
-  spec west = Layer { dip, direction: (360 - offset) % 360 }.pole()
-  claim east.north == west.north and east.east == -west.east and east.down == west.down
-}
-
-// A vertical layer's pole may be at either end of its line.
-pub proof fn pole_of_northward_layer(measured: Layer) {
-  require measured.direction <= 45 or measured.direction >= 315
-
-  spec pole = measured.pole()
-  claim pole.east.abs() <= pole.north.abs()
-  claim pole.down == 0 or (pole.north <= 0 and pole.down > 0)
-
-  spec direction = measured.standard().direction
-  prove sine(direction).abs() <= cosine(direction).abs()
-}

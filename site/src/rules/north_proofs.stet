@@ -1,8 +1,7 @@
 // Directions on either side of north average to north, proved of a whole area's fabric. The lemmas
 // come last.
 import ./fabric { Fabric, Outcrop, average, of_area, of_layer, of_outcrop }
-import ./fabric_proofs { fabrics_mirror_across_north }
-import ./layer { Layer }
+import ./layer { Bearing, Layer, Pole, Slope, cosine, sine }
 
 // Whether one outcrop's readings are the other's mirrored across north, in any order.
 spec fn are_twins(one: Outcrop, other: Outcrop) -> Bool {
@@ -67,6 +66,40 @@ proof fn twins_have_mirrored_fabrics(one: Outcrop, other: Outcrop) {
   average_of_mirrored(one.layers.map(of_layer), images.map(of_layer), other.layers.map(of_layer))
 }
 
+// Two layers that lean equally to either side of north differ only in their lean east or west.
+proof fn fabrics_mirror_across_north(dip: Slope, offset: Bearing) {
+  spec east = of_layer(Layer { dip, direction: offset })
+  spec west = of_layer(Layer { dip, direction: (360 - offset) % 360 })
+  claim west == Fabric { ..east, ne: -east.ne, ed: -east.ed }
+
+  spec one = Layer { dip, direction: offset }
+  spec other = Layer { dip, direction: (360 - offset) % 360 }
+  if dip < 90 { poles_mirror_across_north(dip, offset) }
+
+  // A vertical layer's pole may be the far end of the mirrored line, which has the same fabric.
+  prove are_mirrored(one.pole(), other.pole())
+  mirrored_poles_mirror_fabrics(one, other)
+}
+
+spec fn are_mirrored(a: Pole, b: Pole) -> Bool {
+  b == Pole { ..a, east: -a.east } or b == Pole { ..a, north: -a.north, down: -a.down }
+}
+
+proof fn mirrored_poles_mirror_fabrics(one: Layer, other: Layer) {
+  require are_mirrored(one.pole(), other.pole())
+
+  spec first = of_layer(one)
+  claim of_layer(other) == Fabric { ..first, ne: -first.ne, ed: -first.ed }
+}
+
+proof fn poles_mirror_across_north(dip: Slope, offset: Bearing) {
+  require dip < 90
+
+  spec east = Layer { dip, direction: offset }.pole()
+  spec west = Layer { dip, direction: (360 - offset) % 360 }.pole()
+  claim east.north == west.north and east.east == -west.east and east.down == west.down
+}
+
 proof fn average_of_mirrored(parts: [Fabric], images: [Fabric], reordered: [Fabric]) {
   require parts.size > 0, images.size == parts.size, reordered.size == parts.size
   require every i in 0..parts.size { images[i] == mirrored(parts[i]) }
@@ -106,7 +139,19 @@ proof fn layer_is_northward(measured: Layer) {
   require measured.direction <= 45 or measured.direction >= 315
   claim is_northward(of_layer(measured))
 
-  layer.pole_of_northward_layer(measured)
+  pole_of_northward_layer(measured)
+}
+
+// A vertical layer's pole may be at either end of its line.
+proof fn pole_of_northward_layer(measured: Layer) {
+  require measured.direction <= 45 or measured.direction >= 315
+
+  spec pole = measured.pole()
+  claim pole.east.abs() <= pole.north.abs()
+  claim pole.down == 0 or (pole.north <= 0 and pole.down > 0)
+
+  spec direction = measured.standard().direction
+  prove sine(direction).abs() <= cosine(direction).abs()
 }
 
 proof fn average_stays_northward(parts: [Fabric]) {

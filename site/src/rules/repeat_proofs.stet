@@ -45,6 +45,22 @@ pub proof fn one_layer_only_repeats(again: [Layer], before: [Layer]) {
   }
 }
 
+// Such readings add no weight, since they leave their outcrop's fabric exactly as it was.
+pub proof fn repeats_keep_the_average(before: Outcrop, again: [Layer], after: Outcrop) {
+  require after.layers == before.layers + again, only_repeats(again, before.layers)
+  claim of_outcrop(after) == of_outcrop(before)
+
+  spec a = again.map(of_layer)
+  spec b = before.layers.map(of_layer)
+  prove after.layers.map(of_layer) == b + a
+  entry_is_kept(a, b, it => it.nn)
+  entry_is_kept(a, b, it => it.ee)
+  entry_is_kept(a, b, it => it.dd)
+  entry_is_kept(a, b, it => it.ne)
+  entry_is_kept(a, b, it => it.nd)
+  entry_is_kept(a, b, it => it.ed)
+}
+
 // Readings that only repeat, at any number of outcrops, leave the verdict and its margin exactly as
 // they were.
 pub proof fn repeats_change_no_verdict(log: [Reading], again: [Reading]) {
@@ -105,21 +121,6 @@ proof fn old_outcrops_keep_their_order(log: [Reading], again: [Reading]) {
   claim identical(keys_in(log + again), keys_in(log))
 
   if again.size > 0 { old_outcrops_keep_their_order(log, again[..again.size - 1]) }
-}
-
-proof fn repeats_keep_the_average(before: Outcrop, again: [Layer], after: Outcrop) {
-  require after.layers == before.layers + again, only_repeats(again, before.layers)
-  claim of_outcrop(after) == of_outcrop(before)
-
-  spec a = again.map(of_layer)
-  spec b = before.layers.map(of_layer)
-  prove after.layers.map(of_layer) == b + a
-  entry_is_kept(a, b, it => it.nn)
-  entry_is_kept(a, b, it => it.ee)
-  entry_is_kept(a, b, it => it.dd)
-  entry_is_kept(a, b, it => it.ne)
-  entry_is_kept(a, b, it => it.nd)
-  entry_is_kept(a, b, it => it.ed)
 }
 
 proof fn entry_is_kept(a: [Fabric], b: [Fabric], entry: fn(Fabric) -> Int) {
