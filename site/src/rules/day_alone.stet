@@ -1,8 +1,8 @@
 // The axis that each day's readings give by themselves. It's worked out after the nights, and
 // nothing that decides an answer reads it.
 import time { Date }
+import ./cluster_proofs { are_all_within_20_degrees, close_layers_are_tight }
 import ./fabric { Outcrop }
-import ./fabric_proofs { are_all_within_20_degrees, close_layers_are_tight }
 import ./reading { Reading, by_outcrop, outcrops_in }
 import ./season { Night }
 import ./season_proofs { during }

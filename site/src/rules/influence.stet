@@ -1,6 +1,6 @@
 // How well each outcrop fits the answer, and how much the answer leans on it.
+import ./cluster_proofs { are_all_within_20_degrees }
 import ./fabric { Outcrop }
-import ./fabric_proofs { are_all_within_20_degrees }
 import ./layer { Layer }
 import ./vector { pole_of, whole }
 import ./verdict { Average, Verdict, average_of, averages_judge_alike, judge, judge_averages }

@@ -58,9 +58,3 @@ pub fn Layer.pole(self) -> Pole {
     down: cosine(dip),
   }
 }
-
-pub proof fn vertical_layer_has_one_pole(direction: Bearing) {
-  spec one_side = Layer { dip: 90, direction }
-  spec other_side = Layer { dip: 90, direction: (direction + 180) % 360 }
-  claim one_side.pole() == other_side.pole()
-}

@@ -8,7 +8,7 @@ import ./reading { Reading, keys_in, layers_at, outcrops_in }
 import ./season { Night }
 import ./season_proofs { is_in_order, is_judged, is_true_to, up_to }
 import ./verdict { judge }
-import ./verdict_proofs { only_averages_count }
+import ./weight_proofs { only_averages_count }
 
 // Whether `again` has the layers of `before` in the same proportions, or has none. A vertical layer
 // is the same from either side.

@@ -1,7 +1,7 @@
 // What it means for a night to be true to the log, and the lemmas that show it.
 import time { Date }
+import ./cluster_proofs { are_all_within_20_degrees }
 import ./fabric { Outcrop, agreement, of_layer, within_20_degrees }
-import ./fabric_proofs { are_all_within_20_degrees }
 import ./influence { influences_of, is_stray, keystones }
 import ./names { OutcropKey }
 import ./reading { Reading, outcrop_at, keys_in, outcrops_in }

@@ -1,6 +1,6 @@
 // Decides whether an area's poles form one cluster, or the arc of a fold.
+import ./cluster_proofs { are_all_within_20_degrees, close_layers_are_tight }
 import ./fabric { Fabric, Outcrop }
-import ./fabric_proofs { are_all_within_20_degrees, close_layers_are_tight }
 import ./shape { Shape, lean, shape_of }
 import ./vector { Vector }
 

@@ -1,14 +1,13 @@
-// What makes no difference to a verdict or its margin.
-import ./fabric { Outcrop, of_each, of_layer, of_outcrop }
-import ./layer { Layer }
+// A vertical layer is the same from either side.
+import ./fabric { Outcrop, of_layer, of_outcrop }
+import ./layer { Bearing, Layer }
 import ./verdict { judge }
+import ./weight_proofs { only_averages_count }
 
-// The verdict can't see how many readings an outcrop has, or what it's called.
-pub proof fn only_averages_count(a: [Outcrop], b: [Outcrop]) {
-  require a.size == b.size, every i in 0..a.size { of_outcrop(a[i]) == of_outcrop(b[i]) }
-  claim identical(judge(a), judge(b))
-
-  prove identical(of_each(a), of_each(b))
+pub proof fn vertical_layer_has_one_pole(direction: Bearing) {
+  spec one_side = Layer { dip: 90, direction }
+  spec other_side = Layer { dip: 90, direction: (direction + 180) % 360 }
+  claim one_side.pole() == other_side.pole()
 }
 
 // Any number of vertical layers can be measured from their other side, and the verdict is the same.
