@@ -192,6 +192,8 @@ proof fn fitting_goes_by_key(night: Night, earlier: [Reading], fresh: [Reading])
       == (keys_in(fresh).has(key) and is_stray_in(so_far, key) and not is_stray_in(earlier, key))
   } by {
     prove is_stray_in(earlier, key) == (i < known.size and is_stray(known[i], judge(known)))
+
+    // It was measured that day just when it's new or has gained a layer.
     prove keys_in(fresh).has(key)
       == (i >= known.size or outcrops[i].layers.size > known[i].layers.size)
   }
