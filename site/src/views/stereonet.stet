@@ -8,6 +8,10 @@ import ../rules/verdict { Estimate }
 import ../viewing
 import ../words
 
+// Stet follows each entry of a Map by itself only if its keys are plain text. Without this, a
+// change at one outcrop would have every dot drawn again.
+live outcrops_by_text = Map.of(viewing.outcrops.values(), it => (Text(it.key), it))
+
 pub view Stereonet() {
   <figure>
     <svg
@@ -68,15 +72,15 @@ view Dot(taken: Reading) {
   live at = net.plot(pole_of(taken.layer))
   live key = taken.outcrop_key()
 
-  outcrop = viewing.outcrops.get(@key) else return
-  is_picked = viewing.picked?.key == @key
+  outcrop = @outcrops_by_text.get(Str(@key)) else return
+  is_picked = viewing.picked?.key == outcrop.key
 
   <circle
     class="dot"
     class.fresh={taken.day == viewing.day}
     class.faded={viewing.picked is not none and not is_picked}
     role="presentation"
-    on.click={if is_picked { viewing.unpick() } else { viewing.pick(@key) }}
+    on.click={if is_picked { viewing.unpick() } else { viewing.pick(outcrop.key) }}
     cx={@at.x}
     cy={@at.y}
     r={net.dot_radius(outcrop.layers.size)}
