@@ -16,6 +16,35 @@ test "the first visit shows an example of a fold" {
   expect tab.count(css(".net .axis")) == 1 and tab.count(css(".net .arc")) == 1
 }
 
+test "README.md's example gives what it shows" {
+  set_time_limit(120s)
+  tab = open_new_area()
+  for row in [
+    ["A", "40", "270", "0", "0"],
+    ["B", "40", "270", "100", "50"],
+    ["C", "40", "90", "300", "0"],
+    ["D", "40", "90", "400", "50"],
+  ] {
+    for i, label in ["Outcrop", "Dip", "Dip direction", "Easting", "Northing"] {
+      tab.type(field(label), row[i])
+    }
+
+    tab.click("Add reading")
+  }
+
+  expect tab.texts(
+    css(".finding h2, .finding dd, .explanation, .caution, .hinges, .standing strong")
+  )
+    == [
+      "A fold",
+      "0° → 000° ±14°",
+      "The points spread along an arc, as a fold's do. Its axis is level, and runs north to south.",
+      "An arch lies between B and C, in a gap of 200 m.",
+      "Not tested yet",
+    ]
+  expect tab.count(css(".site")) == 4 and tab.count(css(".terrain .hinge-line.arch")) == 1
+}
+
 test "a tight cluster across north has a mean to the north, and no axis" {
   tab = open_tab("/")
   tab.click("North Quarry")
